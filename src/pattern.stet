@@ -1,0 +1,49 @@
+// What a pattern says to knit.
+import unicode
+import ./panel { Count, Symbol }
+import ./refusal { Refusal }
+
+pub data Pattern { colors: List<Color> = [], pieces: List<Piece> = [] }
+
+pub data Color { symbol: Symbol, name: Text }
+
+// The rows, and each row's stitches, are in the order in which they're knitted. Plain knitting is
+// a chart of one stitch.
+pub data Chart { name: Text, rows: List<List<Symbol>> }
+
+// A stretch of rounds that follow one chart.
+pub data Band { chart: Chart, rounds: Count, is_centered: Bool }
+
+// The instructions for one piece, or for several that are alike, such as two sleeves.
+pub data Plan {
+  piece_names: List<Text>,
+  cast_on: List<Count> = [],  // The stitches in each panel.
+  bands: List<Band> = [],
+}
+
+pub data Piece { name: Text, plan: Plan }
+
+pub fn Plan.rounds(self) -> Int { @bands.sum(band => band.rounds) }
+
+pub fn Color.is_called(self, word: Str) -> Bool {
+  word == "{@symbol}" or unicode.equals_no_case(word, @name)
+}
+
+pub fn Pattern.has_color(self, symbol: Symbol) -> Bool {
+  @colors.any(color => color.symbol == symbol)
+}
+
+// Finds a color by its name or its symbol.
+pub fn Pattern.color(self, word: Str) -> Color {
+  @colors.first_where(color => color.is_called(word)) else {
+    names = @colors.map(color => color.name).join(", ")
+    fail Refusal { message: "there's no color '{word}'. The pattern has {names}" }
+  }
+}
+
+pub fn Pattern.piece(self, name: Str) -> Piece {
+  @pieces.first_where(piece => piece.name == name) else {
+    names = @pieces.map(piece => piece.name).join(", ")
+    fail Refusal { message: "there's no piece '{name}'. The pattern has {names}" }
+  }
+}

@@ -1,0 +1,2 @@
+// Why something that the knitter asked for or wrote can't be done, in words for them to read.
+pub data Refusal { message: Text }
