@@ -2,6 +2,7 @@
 import unicode
 import ./panel { Count, Symbol }
 import ./refusal { Refusal }
+import ./shaping { Scheduled }
 
 pub data Pattern { colors: List<Color> = [], pieces: List<Piece> = [] }
 
@@ -19,6 +20,7 @@ pub data Plan {
   piece_names: List<Text>,
   cast_on: List<Count> = [],  // The stitches in each panel.
   bands: List<Band> = [],
+  shaping: List<Scheduled> = [],
 }
 
 pub data Piece { name: Text, plan: Plan }

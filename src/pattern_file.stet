@@ -4,6 +4,7 @@ import ./panel { Count, Symbol, max_count }
 import ./pattern { Band, Chart, Color, Pattern, Piece, Plan }
 import ./phrase { Phrase }
 import ./refusal { Refusal }
+import ./shaping { Scheduled, read_schedule, read_shaping }
 
 pub data Mistake { line_number: Int, message: Text }
 
@@ -133,6 +134,13 @@ fn Reader.read_pieces(edit self, edit heading: Phrase, body: [Line]) {
   }
 
   if plan.bands.is_empty() { fail Refusal { message: "this piece has no 'knit' line" } }
+  if plan.shaping.map(planned => planned.schedule.last_round()).max() is some(last)
+      and last > plan.rounds() {
+    fail Refusal {
+      message: "this piece ends on round {plan.rounds()}, but is shaped on round {last}",
+    }
+  }
+
   for name in plan.piece_names {
     if @pattern.pieces.any(piece => piece.name == name) { fail in_use(name) }
     @pattern.pieces.push(Piece { name, plan })
@@ -144,8 +152,10 @@ fn Reader.read_instruction(self, edit plan: Plan, take phrase: Phrase) {
     phrase.demand("cast on")
     plan.cast_on.push(phrase.count("a number of stitches"))
     while phrase.accept("+") { plan.cast_on.push(phrase.count("a number of stitches")) }
+  } else if read_shaping(edit phrase, plan.cast_on.size) is some(shaping) {
+    plan.shaping.push(Scheduled { shaping, schedule: read_schedule(edit phrase) })
   } else {
-    phrase.demand("knit")
+    if not phrase.accept("knit") { fail phrase.unexpected("'knit', 'increase' or 'decrease'") }
     plan.bands.push(@read_band(edit phrase))
     if plan.rounds() > max_count {
       fail Refusal { message: "a piece can't have more than {max_count} rounds" }

@@ -55,3 +55,10 @@ test "a mistake in a piece is reported on its line" {
   expect mistake_in("piece hat\ncast on {count}")
     == "4: expected a number of stitches, from 1 to 10000, but found '{count}'"
 }
+
+test "shaping has to end by the piece's last round" {
+  piece = "piece hat\ncast on 8\nincrease 1 at end every 3 rounds from round 4, 3 times\n"
+  expect mistake_in(piece + "knit x for 10 rounds") == "none"
+  expect mistake_in(piece + "knit x for 9 rounds")
+    == "3: this piece ends on round 9, but is shaped on round 10"
+}
