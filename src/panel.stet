@@ -27,7 +27,10 @@ pub data Row { colors: List<Symbol>, is_centered: Bool } where colors.size > 0
 // One new stitch, and how many of the last round's it uses: 1 to knit, 0 to make, 2 for a k2tog.
 pub data Stitch { color: Symbol, uses: Size }
 
-pub type Misfit = too_few_stitches | too_many_stitches
+pub table Misfit    | words: Str {
+  too_few_stitches  | "no stitches"
+  too_many_stitches | "more than 10000 stitches"
+}
 
 pub fn Panel.new(stitches: Count) -> Panel {
   Panel { stitches, first_column: 0, middle_column: stitches / 2 }
