@@ -35,6 +35,12 @@ pub fn Pattern.has_color(self, symbol: Symbol) -> Bool {
   @colors.any(color => color.symbol == symbol)
 }
 
+pub fn Pattern.color_name(self, symbol: Symbol) -> Text {
+  color = @colors.first_where(color => color.symbol == symbol)
+    else panic("a round only uses the pattern's colors")
+  color.name
+}
+
 // Finds a color by its name or its symbol.
 pub fn Pattern.color(self, word: Str) -> Color {
   @colors.first_where(color => color.is_called(word)) else {

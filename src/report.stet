@@ -1,0 +1,57 @@
+// What the commands print about pieces.
+import unicode
+import ./pattern { Piece }
+import ./project { Forecast, Project }
+import ./round_text
+
+// Returns the piece's next round, or says that it's finished.
+pub fn next_round(project: Project, piece: Piece) -> Text {
+  done = project.rounds_done(piece)
+  place = project.place(piece)
+  stitches = count_stitches(place.stitches())
+  round = project.next_round(piece)
+    else return "{piece.name} is finished: {done.with_noun("round")}, ending with {stitches}.\n"
+
+  row = round.place.chart_row else panic("a round that's worked has a chart row")
+  total = project.forecast(piece).total_rounds()
+  var text = "{piece.name}, round {done + 1} of {total}: {round_text.describe_row(row)}\n"
+  if done == 0 {
+    panels = place.panels.map(panel => "{panel.stitches}").join(", place marker, cast on ")
+    text.add("  First cast on {panels}, and join.\n")
+  }
+
+  text.add(round_text.instructions(round, project.pattern))
+  before = place.stitches()
+  after = round.place.stitches()
+  text.add(
+    if after == before {
+      "  ({stitches})\n"
+    } else {
+      "  ({count_stitches(after)}, from {before})\n"
+    }
+  )
+  text
+}
+
+pub fn count_stitches(count: Int) -> Text { count.with_noun("stitch", "stitches") }
+
+pub fn status(forecasts: [Forecast]) -> Text {
+  var rows: List<List<Text>> = [["Piece", "Rounds done", "Stitches now", "Next"]]
+  for forecast in forecasts {
+    next = if forecast.ahead.first()?.place.chart_row is some(row) {
+      round_text.describe_row(row)
+    } else {
+      "finished"
+    }
+
+    stitches = if forecast.knitted.last() is some(last) { "{last.place.stitches()}" } else { "-" }
+    rows.push([
+      forecast.piece,
+      "{forecast.knitted.size} of {forecast.total_rounds()}",
+      stitches,
+      next,
+    ])
+  }
+
+  unicode.format_table(rows, [:left, :right, :right, :left])
+}
