@@ -105,6 +105,63 @@ test "a mistake in the pattern is reported before its round is reached" with sce
   })
 }
 
+test "unraveling to a round restores all that was saved and printed there" with scenarios {
+  with_sweater(() => {
+    round = each(1..8)
+    _ = output_of("done body")
+    printed = output_of("done left --through {round}")
+    saved = read_file("progress.json")
+    _ = output_of("done left --through 8")
+    expect output_of("unravel left {round}") == "Unraveled left to round {round}.\n{printed}"
+    expect read_file("progress.json") == saved
+  })
+}
+
+test "unraveling only goes back" with scenarios {
+  with_sweater(() => {
+    expect refusal_of("unravel left 0") == "left hasn't been begun"
+    expect refusal_of("unravel hat 0").starts_with("there's no piece 'hat'")
+    first = output_of("next left")
+    _ = output_of("done left --through 3")
+    expect refusal_of("unravel left {each(-1, 3, 4)}")
+      == "left can be unraveled to a round from 0 to 2"
+    expect output_of("unravel left 0") == "Unraveled left to its cast-on.\n{first}"
+  })
+}
+
+test "the pattern can be edited where that doesn't move the knitter's place" with scenarios {
+  with_sweater(() => {
+    _ = output_of("done left --through 3")
+    edited = sweater.replace("cross for 6", "cross for 9").replace(". . x .", "x x x x")
+    write_file("pattern.txt", edited)
+    expect output_of("next left") == """
+      left, round 4 of 11: cross row 1
+        k18 Fawn
+        (18 stitches)
+      """
+  })
+}
+
+test "an edit that would move the place is refused until it's unraveled" with scenarios {
+  with_sweater(() => {
+    _ = output_of("done left --through 6")
+    (before, after, round) = each(
+      ("cast on 16", "cast on 20", 1),
+      ("left and", "first and", 1),
+      ("cross for 6", "cross centered for 6", 1),
+      ("cross for 6", "cross for 3", 4),
+      ("round 2, 2 times", "round 2, 1 time", 5),
+    )
+    write_file("pattern.txt", sweater.replace(before, after))
+    expect refusal_of("done left")
+      == "pattern.txt no longer matches round {round} of left, which is knitted. "
+        + "Undo that edit, or unravel left to round {round - 1}"
+    expect output_of("unravel left 5").contains("To go on: pattern.txt no longer matches")
+    _ = output_of("unravel left {round - 1}")
+    _ = output_of("status")
+  })
+}
+
 test "damaged progress is reported and left alone" with scenarios {
   with_sweater(() => {
     write_file("progress.json", `{"pieces":`)
@@ -117,6 +174,7 @@ test "damaged progress is reported and left alone" with scenarios {
 table Concurrent | arguments: Str {
   status         | "status"
   done_left      | "done left"
+  unravel        | "unravel left 0"
   done_body      | "done body"
 }
 

@@ -40,3 +40,14 @@ pub fn Progress.knit(edit self, piece: Str, take round: Knitted) {
 
   @pieces.get_or_insert(piece, []).push(round)
 }
+
+// Keeps the piece's first `round` rounds.
+pub fn Progress.unravel(edit self, piece: Str, round: Size) {
+  require round <= @rounds(piece).size
+  claim @rounds(piece) == (old self).rounds(piece)[..round]
+  claim every other: Text { other == piece or @rounds(other) == (old self).rounds(other) }
+
+  edit rounds = @pieces.get(piece) else return
+  rounds.truncate(round)
+  if round == 0 { @pieces.retain((name, _) => name != piece) }
+}

@@ -61,3 +61,38 @@ pub fn Project.knit_through(edit self, piece: Piece, last: Int) {
 
   for knitted in forecast.ahead[..last - done] { @progress.knit(piece.name, knitted) }
 }
+
+// This works even if the pattern no longer matches what's knitted, since it's the way to mend that.
+pub fn Project.unravel(edit self, name: Str, last: Int) {
+  done = @progress.rounds(name).size
+  if done == 0 {
+    fail Refusal { message: "{@pattern.piece(name).name} hasn't been begun" }
+  }
+
+  if not (0 <= last < done) {
+    fail Refusal { message: "{name} can be unraveled to a round from 0 to {done - 1}" }
+  }
+
+  @progress.unravel(name, last)
+}
+
+// Refuses a pattern that has been edited so that it doesn't lead to where the knitter is. A knitted
+// row's colors may differ, so that a misprint in a chart can be mended for the repeats to come.
+pub fn Project.check_knitted(self) {
+  for name, rounds in @progress.pieces {
+    piece = @pattern.piece(name) catch _ { fail mismatch(name, 1) }
+    var place = round.cast_on(piece.plan)
+    for index, knitted in rounds {
+      replayed = round.next_round(piece.plan, place) catch _ { fail mismatch(name, index + 1) }
+      if replayed?.place != knitted.place { fail mismatch(name, index + 1) }
+      place = knitted.place
+    }
+  }
+}
+
+fn mismatch(piece: Str, round_number: Int) -> Refusal {
+  Refusal {
+    message: "pattern.txt no longer matches round {round_number} of {piece}, which is knitted. "
+      + "Undo that edit, or unravel {piece} to round {round_number - 1}",
+  }
+}
