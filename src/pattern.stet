@@ -35,10 +35,9 @@ pub fn Pattern.has_color(self, symbol: Symbol) -> Bool {
   @colors.any(color => color.symbol == symbol)
 }
 
+// A recorded change may name a color that has since left the pattern. Only its symbol is known.
 pub fn Pattern.color_name(self, symbol: Symbol) -> Text {
-  color = @colors.first_where(color => color.symbol == symbol)
-    else panic("a round only uses the pattern's colors")
-  color.name
+  @colors.first_where(color => color.symbol == symbol)?.name else "{symbol}"
 }
 
 // Finds a color by its name or its symbol.

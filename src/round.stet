@@ -1,13 +1,16 @@
 // Works out a piece's next round from the place where the last one left it.
+import ./alteration { Alteration }
 import ./panel { Panel, Row, Shape, Stitch, Symbol }
 import ./pattern { Band, Plan }
 import ./refusal { Refusal }
-import ./shaping
+import ./shaping { Shaping }
 
 // Where a piece stands between rounds.
 pub data Place {
-  pattern_round: Size = 0,      // The last of the plan's rounds that was worked.
+  pattern_round: Size = 0,  // The last of the plan's rounds that was worked.
   chart_row: ChartRow? = none,  // The row that was worked last. It's none at the cast-on.
+  extra_rounds: Size = 0,  // Added rounds that are still to come before the plan goes on.
+  yarns: Map<Symbol, Symbol> = Map(),  // What's being knitted in place of a charted color.
   panels: List<Panel>,
 }
 
@@ -25,19 +28,24 @@ pub fn cast_on(plan: Plan) -> Place {
 
 pub fn Place.stitches(self) -> Int { @panels.sum(panel => panel.stitches) }
 
-// Returns none if the piece is finished.
-pub fn next_round(plan: Plan, from: Place) -> Round? {
+// Returns the round after `from`, with the alterations that start on it, or none if the piece is
+// finished.
+pub fn next_round(plan: Plan, from: Place, alterations: [Alteration] = []) -> Round? {
   claim if succeeds and result is some(round) { follows(from.panels, round) }
 
-  pattern_round = from.pattern_round + 1
+  // An extra round carries on with the band in hand, while the rest of the plan waits.
+  extra_rounds = from.extra_rounds + alterations.sum(alteration => alteration.rounds_added())
+  is_extra = extra_rounds > 0
+  pattern_round = if is_extra { from.pattern_round } else { from.pattern_round + 1 - extra_rounds }
   (band, band_start) = try find_band(plan, pattern_round)
-  previous_row = if band_start > from.pattern_round { none } else { from.chart_row?.number }
+  is_new_band = band_start > max(from.pattern_round, 1)
+  previous_row = if is_new_band { none } else { from.chart_row?.number }
   row_index = (previous_row else 0) % band.chart.rows.size
-  row = Row { colors: band.chart.rows[row_index], is_centered: band.is_centered }
+  charted = band.chart.rows[row_index]
 
-  due = plan.shaping.filter(each => each.schedule.is_due(pattern_round)).map(each => each.shaping)
+  due = shaping_due(plan, if is_extra { none } else { pattern_round }, alterations)
   shapes = List.filled_by(from.panels.size, index => shaping.combine(due, index + 1))
-  is_between_motifs = previous_row is none or (row_index == 0 and is_one_color(row.colors))
+  is_between_motifs = previous_row is none or (row_index == 0 and is_one_color(charted))
   if not is_between_motifs and shapes.any(shape => shape.evenly != 0) {
     fail Refusal {
       message: "shaping evenly would break the motifs of {band.chart.name}. "
@@ -45,15 +53,48 @@ pub fn next_round(plan: Plan, from: Place) -> Round? {
     }
   }
 
-  (stitches, panels) = work_panels(from.panels, shapes, row)
+  yarns = yarns_after(from.yarns, alterations)
+  colors = charted.map(color => yarns.get(color) else color)
+  (stitches, panels) =
+    work_panels(from.panels, shapes, Row { colors, is_centered: band.is_centered })
   chart_row = ChartRow {
     chart: band.chart.name,
     number: row_index + 1,
-    width: row.colors.size,
+    width: colors.size,
     is_centered: band.is_centered,
   }
 
-  Round { stitches, place: Place { pattern_round, chart_row, panels } }
+  place = Place { pattern_round, extra_rounds: max(extra_rounds - 1, 0), chart_row, yarns, panels }
+  Round { stitches, place }
+}
+
+// An extra round has no `pattern_round`, and so none of the plan's shaping.
+fn shaping_due(plan: Plan, pattern_round: Int?, alterations: [Alteration]) -> List<Shaping> {
+  var due = List<Shaping>()
+  if pattern_round is some(number) and not alterations.has(:skip_shaping) {
+    for planned in plan.shaping {
+      if planned.schedule.is_due(number) { due.push(planned.shaping) }
+    }
+  }
+
+  for alteration in alterations {
+    if alteration is :shape(added) { due.push(added) }
+  }
+
+  due
+}
+
+fn yarns_after(take yarns: Map<Symbol, Symbol>, alterations: [Alteration]) -> Map<Symbol, Symbol> {
+  for alteration in alterations {
+    :recolor(recolor) = alteration else continue
+    if recolor.yarn == recolor.charted {
+      _ = yarns.swap_remove(recolor.charted)
+    } else {
+      yarns[recolor.charted] = recolor.yarn
+    }
+  }
+
+  yarns
 }
 
 // In each panel, the round uses exactly the stitches that were there, and its place has exactly
@@ -69,7 +110,8 @@ pub spec fn turn_into(before: [Panel], stitches: [List<Stitch>], after: [Panel])
   }
 }
 
-// Returns the band that has this round, and the round on which it starts.
+// Returns the band that has this round, and the round on which it starts. The cast-on, which is
+// round 0, goes with the first band.
 fn find_band(plan: Plan, pattern_round: Int) -> (read Band, Int)? {
   var start = 1
   for band in plan.bands {

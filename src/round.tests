@@ -15,10 +15,14 @@ const charts = """
   """
 
 // Returns each round's colors as they're knitted, with a bar between panels.
-fn knit(instructions: Str) -> List<Text> {
-  plan = pattern_file.parse(charts + instructions).pieces[0].plan
+fn knit(instructions: Str, changes: [(Int, Str)] = []) -> List<Text> {
+  pattern = pattern_file.parse(charts + instructions)
+  plan = pattern.pieces[0].plan
   var place = cast_on(plan), rounds = List<Text>()
-  while next_round(plan, place) is some(round) {
+  loop {
+    due = changes.filter(change => change.0 == rounds.size + 1)
+    alterations = due.map(change => alteration.parse(change.1, pattern, plan))
+    round = next_round(plan, place, alterations) else break
     panels = round.stitches.map(panel => panel.map(stitch => "{stitch.color}").join(""))
     rounds.push(panels.join("|"))
     place = round.place
@@ -68,4 +72,36 @@ test "a panel can't be decreased away" {
   expect knit(
     "cast on 9 + 2\nknit x\ndecrease 1 at both ends in each panel on round 1"
   ) fails Refusal { message: "the shaping would leave no stitches in panel 2" }
+}
+
+const sleeve =
+  "cast on 4\nknit cross for 2 rounds\nknit x for 2 rounds\nincrease 1 at end on round 3"
+
+test "added rounds carry on with the chart in hand, and put off the shaping" {
+  expect knit(sleeve) == [".x..", "xxx.", "xxxxx", "xxxxx"]
+  round = each(1..=3)
+  expect knit(sleeve, [(round, "add 1 round"), (round, "add 1 round")])
+    == [".x..", "xxx.", ".x..", ".x..", "xxxxx", "xxxxx"]
+  expect knit(sleeve, [(5, "add 1 round")]) == [".x..", "xxx.", "xxxxx", "xxxxx", "xxxxx"]
+}
+
+test "skipped rounds take their shaping with them, but no row of a motif" {
+  expect knit(sleeve, [(2, "skip 2 rounds")]) == [".x..", "xxxx"]
+  expect knit(sleeve, [(2, "skip 3 rounds")]) == [".x.."]
+  expect knit(sleeve, [(1, "add 3 rounds"), (2, "skip 2 rounds")]).size == 5
+  expect knit("cast on 4\nknit cross for 5 rounds", [(2, "skip 2 rounds")])
+    == [".x..", "xxx.", ".x.."]
+  expect knit("cast on 4\nknit x\nknit cross", [(2, "skip 1 round")]) == ["xxxx", ".x..", "xxx."]
+}
+
+test "shaping can be added to a round, or left out of it" {
+  expect knit(sleeve, [(3, "skip shaping"), (4, "increase 1 at end")])
+    == [".x..", "xxx.", "xxxx", "xxxxx"]
+  expect knit(sleeve, [(2, "increase 1 at start")]) == [".x..", ".xxx.", "xxxxxx", "xxxxxx"]
+  expect knit(sleeve, [(2, "increase 2 evenly")]) fails Refusal { .. }
+}
+
+test "a color stands in for another until it's changed back" {
+  changes = [(2, "use . for x"), (2, "use x for ."), (4, "use x for x")]
+  expect knit(sleeve, changes) == [".x..", "...x", ".....", "xxxxx"]
 }

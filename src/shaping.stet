@@ -47,6 +47,12 @@ pub fn combine(shapings: [Shaping], panel_number: Int) -> Shape {
   shape
 }
 
+pub fn Shaping.describe(self, panel_count: Int) -> Text {
+  words = "{if @amount > 0 { "increase" } else { "decrease" }} {@amount.abs()} {@site.words}"
+  if @panel is some(number) { return "{words} in panel {number}" }
+  if panel_count > 1 { "{words} in each panel" } else { words }
+}
+
 // Reads words such as "decrease 1 at both ends in panel 2". Returns none if they don't begin with
 // "increase" or "decrease".
 pub fn read_shaping(edit phrase: Phrase, panel_count: Int) -> Shaping? {
