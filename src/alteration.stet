@@ -53,9 +53,9 @@ fn read_alteration(edit phrase: Phrase, pattern: Pattern, plan: Plan) -> Alterat
 }
 
 // Returns the words that `parse` reads as this alteration.
-pub fn describe(alteration: Alteration, pattern: Pattern, plan: Plan) -> Text {
+pub fn describe(alteration: Alteration, pattern: Pattern, panel_count: Int) -> Text {
   match alteration {
-    :shape(shaping) => shaping.describe(plan.cast_on.size)
+    :shape(shaping) => shaping.describe(panel_count)
     :skip_shaping => "skip shaping"
     :add_rounds(count) => "add {describe_rounds(count)}"
     :skip_rounds(count) => "skip {describe_rounds(count)}"

@@ -4,7 +4,7 @@ import ./refusal { Refusal }
 fn reworded(text: Str) -> Text {
   pattern = pattern_file.parse("color . Moorit\ncolor x Fawn\npiece body\ncast on 8 + 8\nknit x")
   plan = pattern.pieces[0].plan
-  describe(parse(text, pattern, plan), pattern, plan)
+  describe(parse(text, pattern, plan), pattern, 2)
 }
 
 test "an alteration is described in the words that make it" {

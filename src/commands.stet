@@ -1,13 +1,19 @@
 // Carries out a command on a project in memory, and returns what to print.
 import cli
+import ./changes
 import ./project { Project }
 import ./report
 
 pub type Command =
-  | status                            // show where each piece stands
-  | next(piece: Text)                 // print a piece's next round
-  | done(piece: Text, Done)           // record that round as knitted, and print the one after it
+  | status  // show where each piece stands
+  | next(piece: Text)  // print a piece's next round
+  | done(piece: Text, Done)  // record that round as knitted, and print the one after it
   | unravel(piece: Text, round: Int)  // go back to the end of a round, or with 0 to the cast-on
+  | change(piece: Text, words: Words, Scope)  // depart from the pattern, as in: add 5 rounds
+  | changes  // list the changes, and which pieces have them
+  | forget(change: Int)  // drop a change that isn't knitted, by its number
+
+pub type Words = List<Text> where it.size > 0
 
 pub data Done {
   through: Int?,  // record every round up to and including this one
@@ -15,10 +21,17 @@ pub data Done {
 
 pub Done is cli.Cli { through as "--through ROUND" }
 
+pub data Scope {
+  round: Int?,  // make the change on this round, and not the next
+  only: Bool,   // don't copy the change to the pieces that are like this one
+}
+
+pub Scope is cli.Cli { round as "--round ROUND" }
+
 pub fn Command.saves(self) -> Bool {
   match self {
-    :status | :next(_) => false
-    :done(_, _) | :unravel(_, _) => true
+    :status | :next(_) | :changes => false
+    :done(_, _) | :unravel(_, _) | :change(_, _, _) | :forget(_) => true
   }
 }
 
@@ -33,6 +46,17 @@ pub fn run(command: Command, edit project: Project) -> Text {
       report.next_round(project, piece)
     }
     :unravel(name, round) => unravel(edit project, name, round)
+    :change(name, words, scope) => {
+      piece = project.pattern.piece(name)
+      round = scope.round else (project.rounds_done(piece) + 1)
+      change = changes.record(edit project, piece, round, words.join(" "), not scope.only)
+      changes.describe(project, change) + report.next_round(project, piece)
+    }
+    :changes => changes.list(project)
+    :forget(number) => {
+      changes.forget(edit project, number)
+      "Forgot change {number}.\n"
+    }
   }
 }
 

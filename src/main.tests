@@ -162,6 +162,115 @@ test "an edit that would move the place is refused until it's unraveled" with sc
   })
 }
 
+test "the second sleeve copies the changes that were made to the first" with scenarios {
+  with_sweater(() => {
+    _ = output_of("done left --through 2")
+    expect output_of("change left use Moorit for Fawn") == """
+      Change 1 on left, round 3: use Moorit for Fawn
+        left will have it, for 8 rounds in all, ending with 20 stitches.
+        right will have it, for 8 rounds in all, ending with 20 stitches.
+      left, round 3 of 8: cross row 3
+        Change 1: use Moorit for Fawn
+        k18 Moorit
+        (18 stitches)
+      """
+    _ = output_of("change left add 2 rounds --round 4")
+    _ = output_of("change left skip shaping --round 7")
+    _ = output_of("done left --through 10")
+    expect output_of("done right --through 2") == """
+      right, round 3 of 10: cross row 3
+        Change 1, copied from left: use Moorit for Fawn
+        k18 Moorit
+        (18 stitches)
+      """
+    expect output_of("done right --through 10")
+      == "right is finished: 10 rounds, ending with 18 stitches."
+    expect output_of("next body").contains("round 1 of 5")
+  })
+}
+
+test "a change can be for one sleeve alone" with scenarios {
+  with_sweater(() => {
+    _ = output_of("change right skip 3 rounds --only")
+    expect output_of("next right").contains("round 1 of 5")
+    expect output_of("next left").contains("round 1 of 8")
+  })
+}
+
+test "a sleeve that's past a change keeps its place, and gets it once unraveled" with scenarios {
+  with_sweater(() => {
+    printed = output_of("done right --through 4")
+    _ = output_of("change left increase 1 at end --round 3")
+    expect output_of("next right") == printed
+    expect output_of("changes") == """
+      Change 1 on left, round 3: increase 1 at end
+        left will have it, for 8 rounds in all, ending with 21 stitches.
+        right was knitted without it. To match, unravel right to round 2.
+      """
+    expect output_of("unravel right 2").contains("(19 stitches, from 18)")
+  })
+}
+
+test "a change outlasts unraveling, and can be forgotten only while it isn't knitted"
+    with scenarios {
+  with_sweater(() => {
+    first = output_of("done left")
+    _ = output_of("change left add 1 round")
+    _ = output_of("done right --through 2")
+    expect refusal_of("forget 1")
+      == "change 1 is knitted into right. Unravel right to round 1 first"
+    expect output_of("unravel right 1").contains("Change 1, copied from left")
+    expect output_of("forget 1") == "Forgot change 1."
+    expect output_of("next left") == first
+    expect output_of("changes") == "No changes are recorded."
+    expect refusal_of("forget 1") == "there's no change 1"
+  })
+}
+
+test "a change is refused if it can't be knitted, or leaves a round that can't" with scenarios {
+  with_sweater(() => {
+    _ = output_of("done body --through 2")
+    expect refusal_of("change body decrease 18 at end in panel 2")
+      == "body, round 4: the shaping would leave no stitches in panel 2"
+    expect refusal_of("change body skip shaping") == "body has no shaping to skip on round 3"
+    expect refusal_of("change body skip 4 rounds") == "body has only 3 rounds left from round 3"
+    expect refusal_of("change body note x --round {each(2, 6)}")
+      == "body has rounds 3 to 5 left to knit"
+    _ = output_of("change right decrease 10 at end --only")
+    expect refusal_of("change left decrease 10 at start")
+      == "right, round 1: the shaping would leave no stitches"
+    _ = output_of("change right increase 9 at end --only")
+    _ = output_of("change left decrease 10 at start")
+    expect refusal_of("forget 2") == "right, round 1: the shaping would leave no stitches"
+  })
+}
+
+test "a finished piece can be lengthened, and a piece can be ended early" with scenarios {
+  with_sweater(() => {
+    _ = output_of("done body --through 5")
+    expect refusal_of("change body note x") == "body is finished"
+    expect output_of("change body add 2 rounds").contains("body, round 6 of 7: cross row 1")
+    _ = output_of("done left --through 6")
+    expect output_of("change left skip 2 rounds").contains("left is finished: 6 rounds")
+  })
+}
+
+test "a change can't outlive the color or the panel that it needs" with scenarios {
+  with_sweater(() => {
+    write_file("pattern.txt", "color o Rust\n{sweater}")
+    _ = output_of("change left use Rust for Fawn --round 2")
+    _ = output_of("change body increase 1 at end in panel 2")
+    write_file("pattern.txt", sweater.replace("20 + 20", "40"))
+    expect refusal_of("next body")
+      == "body, round 1: a change shapes a panel that has left the pattern"
+    _ = output_of("forget 2")
+    expect refusal_of("next left")
+      == "left, round 2: a change uses the color 'o', which has left the pattern"
+    _ = output_of("forget 1")
+    _ = output_of("status")
+  })
+}
+
 test "damaged progress is reported and left alone" with scenarios {
   with_sweater(() => {
     write_file("progress.json", `{"pieces":`)
@@ -175,6 +284,7 @@ table Concurrent | arguments: Str {
   status         | "status"
   done_left      | "done left"
   unravel        | "unravel left 0"
+  change         | "change left add 1 round"
   done_body      | "done body"
 }
 

@@ -1,21 +1,37 @@
 // All that's saved between commands.
 import json { Json }
+import ./alteration { Alteration }
 import ./panel { Symbol }
+import ./pattern { Piece }
 import ./round { Place, Round }
 
 pub data Progress {
   // Each piece's rounds, from the first. A piece that hasn't been begun has no entry.
   pieces: Map<Text, List<Knitted>> = Map(),
+  changes: List<Change> = [],
 }
 
 pub Progress is Json { is_saved = true }
 
 // What's kept of a round.
-pub data Knitted { place: Place, colors: List<ColorCount> }
+pub data Knitted {
+  place: Place,
+  colors: List<ColorCount>,
+  changes: List<Size> = [],  // The numbers of the changes that were made on it.
+}
 
 pub data ColorCount { color: Symbol, stitches: u32 }
 
-pub fn Knitted.of(round: Round) -> Knitted {
+// A deliberate departure from the pattern.
+pub data Change {
+  number: Size,
+  piece: Text,
+  round: Size,
+  alteration: Alteration,
+  is_copied: Bool,  // Whether the pieces that are like this one get it too.
+}
+
+pub fn Knitted.of(round: Round, changes: [Change]) -> Knitted {
   var colors = List<ColorCount>()
   for panel in round.stitches {
     for stitch in panel {
@@ -27,7 +43,37 @@ pub fn Knitted.of(round: Round) -> Knitted {
     }
   }
 
-  Knitted { place: round.place, colors }
+  Knitted { place: round.place, colors, changes: changes.map(change => change.number) }
+}
+
+pub fn Change.is_for(self, piece: Piece) -> Bool {
+  @piece == piece.name or (@is_copied and piece.plan.piece_names.has(@piece))
+}
+
+// Returns the changes to make when the piece's round of this number is knitted.
+pub fn Progress.changes_on(self, piece: Piece, round: Int) -> List<Change> {
+  @changes.filter(change => change.round == round and change.is_for(piece))
+}
+
+// Of two pieces that are alike, each gets every change that's made on either, in the same order
+// and on the same round, unless it was meant for one alone.
+pub proof fn like_pieces_get_the_same_changes(progress: Progress, a: Piece, b: Piece, round: Int) {
+  require a.plan.piece_names == b.plan.piece_names
+  require a.plan.piece_names.has(a.name), b.plan.piece_names.has(b.name)
+  require every change in progress.changes { change.round != round or change.is_copied }
+
+  claim progress.changes_on(a, round) == progress.changes_on(b, round)
+  claim every change in progress.changes {
+    if change.piece == a.name and change.round == round {
+      progress.changes_on(b, round).has(change)
+    }
+  }
+
+  filter_same(
+    progress.changes,
+    change => change.round == round and change.is_for(a),
+    change => change.round == round and change.is_for(b),
+  )
 }
 
 pub fn Progress.rounds(self, piece: Str) -> [Knitted] {

@@ -1,6 +1,7 @@
 // A pattern, and the knitter's progress through it.
+import ./alteration { Alteration }
 import ./pattern { Pattern, Piece }
-import ./progress { Knitted, Progress }
+import ./progress { Change, Knitted, Progress }
 import ./refusal { Refusal }
 import ./round { Place, Round }
 
@@ -10,6 +11,15 @@ pub data Project { pattern: Pattern, progress: Progress }
 pub data Forecast { piece: Text, knitted: List<Knitted>, ahead: List<Knitted> }
 
 pub fn Forecast.total_rounds(self) -> Int { @knitted.size + @ahead.size }
+
+pub fn Forecast.check_ahead(self, number: Int) {
+  if @ahead.is_empty() { fail Refusal { message: "{@piece} is finished" } }
+  if not (@knitted.size < number <= @total_rounds()) {
+    fail Refusal {
+      message: "{@piece} has rounds {@knitted.size + 1} to {@total_rounds()} left to knit",
+    }
+  }
+}
 
 pub fn Project.rounds_done(self, piece: Piece) -> Size { @progress.rounds(piece.name).size }
 
@@ -29,9 +39,21 @@ pub fn Project.next_round(self, piece: Piece) -> Round? {
 }
 
 fn Project.round_from(self, piece: Piece, number: Int, place: Place) -> Round? {
-  round.next_round(piece.plan, place) catch refusal {
+  changes = @progress.changes_on(piece, number)
+  {
+    next = try round.next_round(piece.plan, place, alterations_of(changes))
+    if next.place.yarns.values().first_where(yarn => not @pattern.has_color(yarn)) is some(yarn) {
+      fail Refusal { message: "a change uses the color '{yarn}', which has left the pattern" }
+    }
+
+    next
+  } catch refusal {
     fail Refusal { message: "{piece.name}, round {number}: {refusal.message}" }
   }
+}
+
+fn alterations_of(changes: [Change]) -> List<Alteration> {
+  changes.map(change => change.alteration)
 }
 
 // Fails if any round that's left can't be knitted, so the knitter hears of it long before then.
@@ -39,7 +61,8 @@ pub fn Project.forecast(self, piece: Piece) -> Forecast {
   var forecast = Forecast { piece: piece.name, knitted: @progress.rounds(piece.name), ahead: [] }
   var place = @place(piece)
   while @round_from(piece, forecast.total_rounds() + 1, place) is some(next) {
-    forecast.ahead.push(Knitted.of(next))
+    changes = @progress.changes_on(piece, forecast.total_rounds() + 1)
+    forecast.ahead.push(Knitted.of(next, changes))
     place = next.place
   }
 
@@ -52,13 +75,7 @@ pub fn Project.forecasts(self) -> List<Forecast> { @pattern.pieces.map(piece => 
 pub fn Project.knit_through(edit self, piece: Piece, last: Int) {
   forecast = @forecast(piece)
   done = forecast.knitted.size
-  if forecast.ahead.is_empty() { fail Refusal { message: "{piece.name} is finished" } }
-  if not (done < last <= forecast.total_rounds()) {
-    fail Refusal {
-      message: "{piece.name} has rounds {done + 1} to {forecast.total_rounds()} left to knit",
-    }
-  }
-
+  forecast.check_ahead(last)
   for knitted in forecast.ahead[..last - done] { @progress.knit(piece.name, knitted) }
 }
 
@@ -83,7 +100,11 @@ pub fn Project.check_knitted(self) {
     piece = @pattern.piece(name) catch _ { fail mismatch(name, 1) }
     var place = round.cast_on(piece.plan)
     for index, knitted in rounds {
-      replayed = round.next_round(piece.plan, place) catch _ { fail mismatch(name, index + 1) }
+      made = @progress.changes.filter(change => knitted.changes.has(change.number))
+      replayed = round.next_round(piece.plan, place, alterations_of(made)) catch _ {
+        fail mismatch(name, index + 1)
+      }
+
       if replayed?.place != knitted.place { fail mismatch(name, index + 1) }
       place = knitted.place
     }

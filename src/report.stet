@@ -1,5 +1,6 @@
 // What the commands print about pieces.
 import unicode
+import ./alteration
 import ./pattern { Piece }
 import ./project { Forecast, Project }
 import ./round_text
@@ -18,6 +19,12 @@ pub fn next_round(project: Project, piece: Piece) -> Text {
   if done == 0 {
     panels = place.panels.map(panel => "{panel.stitches}").join(", place marker, cast on ")
     text.add("  First cast on {panels}, and join.\n")
+  }
+
+  for change in project.progress.changes_on(piece, done + 1) {
+    source = if change.piece == piece.name { "" } else { ", copied from {change.piece}" }
+    words = alteration.describe(change.alteration, project.pattern, piece.plan.cast_on.size)
+    text.add("  Change {change.number}{source}: {words}\n")
   }
 
   text.add(round_text.instructions(round, project.pattern))

@@ -44,6 +44,10 @@ pub fn next_round(plan: Plan, from: Place, alterations: [Alteration] = []) -> Ro
   charted = band.chart.rows[row_index]
 
   due = shaping_due(plan, if is_extra { none } else { pattern_round }, alterations)
+  if due.any(shaping => shaping.panel is some(number) and number > from.panels.size) {
+    fail Refusal { message: "a change shapes a panel that has left the pattern" }
+  }
+
   shapes = List.filled_by(from.panels.size, index => shaping.combine(due, index + 1))
   is_between_motifs = previous_row is none or (row_index == 0 and is_one_color(charted))
   if not is_between_motifs and shapes.any(shape => shape.evenly != 0) {

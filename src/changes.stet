@@ -1,0 +1,114 @@
+// Records, forgets and describes deliberate changes.
+import ./alteration { Alteration }
+import ./pattern { Piece }
+import ./progress { Change }
+import ./project { Project }
+import ./refusal { Refusal }
+import ./report
+
+// The project is left half changed if this fails, so it mustn't be saved then.
+pub fn record(
+  edit project: Project,
+  piece: Piece,
+  round: Int,
+  words: Str,
+  is_copied: Bool,
+) -> Change {
+  wanted = alteration.parse(words, project.pattern, piece.plan)
+  check_timing(project, piece, round, wanted)
+  number = (project.progress.changes.map(change => change.number).max() else 0) + 1
+  change = Change { number, piece: piece.name, round, alteration: wanted, is_copied }
+  project.progress.changes.push(change)
+  check_knittable(project, change)
+  change
+}
+
+// Refuses an alteration that couldn't take effect on this round.
+fn check_timing(project: Project, piece: Piece, round: Int, wanted: Alteration) {
+  forecast = project.forecast(piece)
+  if wanted is :add_rounds(_) and round == forecast.total_rounds() + 1 { return }
+  forecast.check_ahead(round)
+
+  rounds_left = forecast.total_rounds() - round + 1
+  if wanted is :skip_rounds(count) and count > rounds_left {
+    fail Refusal {
+      message: "{piece.name} has only {rounds_left.with_noun("round")} left from round {round}",
+    }
+  }
+
+  if wanted is :skip_shaping {
+    index = round - forecast.knitted.size - 1
+    before = if index == 0 { project.place(piece) } else { forecast.ahead[index - 1].place }
+    pattern_round = forecast.ahead[index].place.pattern_round
+    is_due = piece.plan.shaping.any(planned => planned.schedule.is_due(pattern_round))
+    if pattern_round == before.pattern_round or not is_due {
+      fail Refusal { message: "{piece.name} has no shaping to skip on round {round}" }
+    }
+  }
+}
+
+fn pieces_for(project: Project, change: Change) -> List<Piece> {
+  project.pattern.pieces.filter(piece => change.is_for(piece))
+}
+
+fn check_knittable(project: Project, change: Change) {
+  for piece in pieces_for(project, change) { _ = project.forecast(piece) }
+}
+
+// The project is left half changed if this fails, so it mustn't be saved then.
+pub fn forget(edit project: Project, number: Int) {
+  at = project.progress.changes.find_where(change => change.number == number)
+    else fail Refusal { message: "there's no change {number}" }
+  for piece, rounds in project.progress.pieces {
+    if rounds.find_where(knitted => knitted.changes.any(made => made == number)) is some(before) {
+      fail Refusal {
+        message: "change {number} is knitted into {piece}. Unravel {piece} to round {before} first",
+      }
+    }
+  }
+
+  // Where an edit to the pattern has broken several changes, they can be forgotten one by one.
+  change = project.progress.changes[at]
+  was_knittable = {
+    check_knittable(project, change)
+    true
+  } catch _ {
+    false
+  }
+
+  _ = project.progress.changes.remove(at)
+  if was_knittable { check_knittable(project, change) }
+}
+
+pub fn list(project: Project) -> Text {
+  if project.progress.changes.is_empty() { return "No changes are recorded.\n" }
+  project.progress.changes.map(change => describe(project, change)).join("")
+}
+
+// Says what the change is, and how it stands in each piece that it's for.
+pub fn describe(project: Project, change: Change) -> Text {
+  pieces = pieces_for(project, change)
+  panel_count = pieces.first()?.plan.cast_on.size else 1
+  words = alteration.describe(change.alteration, project.pattern, panel_count)
+  var text = "Change {change.number} on {change.piece}, round {change.round}: {words}\n"
+  for piece in pieces {
+    text.add("  {piece.name} {standing(project, piece, change)}.\n")
+  }
+
+  if pieces.is_empty() { text.add("  The pattern no longer has that piece.\n") }
+  text
+}
+
+fn standing(project: Project, piece: Piece, change: Change) -> Text {
+  if project.progress.rounds(piece.name).get(change.round - 1) is some(knitted) {
+    if knitted.changes.has(change.number) { return "has it" }
+    return "was knitted without it. To match, unravel {piece.name} to round {change.round - 1}"
+  }
+
+  // The list is how the knitter finds a change to forget, so it's shown even if one is broken.
+  forecast = project.forecast(piece) catch refusal { return "can't be finished: {refusal.message}" }
+  rounds = forecast.total_rounds().with_noun("round")
+  if forecast.total_rounds() < change.round { return "ends before that round, with {rounds}" }
+  last = forecast.ahead[forecast.ahead.size - 1].place
+  "will have it, for {rounds} in all, ending with {report.count_stitches(last.stitches())}"
+}
