@@ -9,6 +9,7 @@ pub data Progress {
   // Each piece's rounds, from the first. A piece that hasn't been begun has no entry.
   pieces: Map<Text, List<Knitted>> = Map(),
   changes: List<Change> = [],
+  weighings: List<Weighing> = [],  // The latest is last.
 }
 
 pub Progress is Json { is_saved = true }
@@ -30,6 +31,20 @@ pub data Change {
   alteration: Alteration,
   is_copied: Bool,  // Whether the pieces that are like this one get it too.
 }
+
+pub type Grams = Decimal(2)
+pub type Weight = Grams where 0 <= it <= 1_000_000
+
+// All of a color's balls, weighed at one time.
+pub data Weighing {
+  color: Symbol,
+  grams: Weight,
+  new_grams: Weight = 0,  // How much of that wasn't there at the weighing before.
+  lengths_knitted: Size,  // How much of the color was in the pieces, as src/yarn.stet measures it.
+}
+
+// This is negative if there's more yarn than there was.
+pub fn Weighing.used_since(self, earlier: Weighing) -> Grams { earlier.grams + @new_grams - @grams }
 
 pub fn Knitted.of(round: Round, changes: [Change]) -> Knitted {
   var colors = List<ColorCount>()

@@ -1,0 +1,114 @@
+// Projects from weighings whether a color will last.
+//
+// Yarn is measured in lengths. One length is a float behind one stitch, and a knitted stitch takes
+// four. Weighings then say what a length weighs, so no gauge is needed.
+import ./panel { Symbol }
+import ./progress { Knitted, Weighing }
+import ./project { Forecast }
+
+const lengths_per_stitch = 4
+
+// The weighings showed that `lengths` of yarn weigh `centigrams`.
+pub data Rate { centigrams: Int, lengths: Int } where centigrams > 0, lengths > 0
+
+// Weights here are in tenths of a gram. Each is rounded so that it can't hide a shortage.
+pub data Projection { left: Int, needs: List<Need> }
+
+pub data Need { piece: Text, weight: Int }
+
+pub fn Projection.needed(self) -> Int { @needs.sum(need => need.weight) }
+
+pub fn Projection.is_short(self) -> Bool { @needed() > @left }
+
+// A tenth more is allowed for casting off, darning in and changes of tension.
+pub fn Projection.is_tight(self) -> Bool { @needed() * 11 > @left * 10 }
+
+// A color that's in a round is carried behind all of that round's other stitches.
+fn lengths_in_round(round: Knitted, color: Symbol) -> Int {
+  own = round.colors.first_where(count => count.color == color) else return 0
+  floats = round.colors.sum(count => Int(count.stitches)) - own.stitches
+  Int(own.stitches) * lengths_per_stitch + floats
+}
+
+pub fn lengths_in(rounds: [Knitted], color: Symbol) -> Int {
+  rounds.sum(round => lengths_in_round(round, color))
+}
+
+pub fn lengths_knitted(forecasts: [Forecast], color: Symbol) -> Int {
+  forecasts.sum(forecast => lengths_in(forecast.knitted, color))
+}
+
+// Returns the rate at which these colors have been used, if the weighings show any use.
+pub fn measure_rate(weighings: [Weighing], colors: [Symbol]) -> Rate? {
+  var centigrams = 0, lengths = 0
+  for color in colors {
+    own = weighings.filter(weighing => weighing.color == color)
+    for at in 1..own.size {
+      used = own[at].used_since(own[at - 1]).units
+      knitted = own[at].lengths_knitted - own[at - 1].lengths_knitted
+
+      // Yarn that came or went without knitting says nothing about the rate.
+      if knitted > 0 and used >= 0 {
+        centigrams += used
+        lengths += knitted
+      }
+    }
+  }
+
+  if centigrams > 0 and lengths > 0 { Rate { centigrams, lengths } } else { none }
+}
+
+// Returns the weight in tenths of a gram, rounded up.
+fn Rate.weight_of(self, lengths: Int) -> Int {
+  claim (result - 1) * 10 * @lengths < lengths * @centigrams <= result * 10 * @lengths
+
+  (lengths * @centigrams).ceil_div(@lengths * 10)
+}
+
+// Returns what each unfinished piece needs of a color, in the order of `forecasts`.
+fn needs(forecasts: [Forecast], color: Symbol, rate: Rate) -> List<Need> {
+  claim every forecast in forecasts {
+    forecast.ahead.is_empty() or result.any(need => need.piece == forecast.piece)
+  }
+
+  claim result.sum(need => need.weight) * 10 * rate.lengths
+    >= forecasts.sum(forecast => lengths_in(forecast.ahead, color)) * rate.centigrams
+
+  var found = List<Need>()
+  for at, forecast in forecasts {
+    invariant every done in forecasts[..at] {
+      done.ahead.is_empty() or found.any(need => need.piece == done.piece)
+    }
+
+    invariant found.sum(need => need.weight) * 10 * rate.lengths
+      >= forecasts[..at].sum(done => lengths_in(done.ahead, color)) * rate.centigrams
+
+    lengths = lengths_in(forecast.ahead, color)
+    if not forecast.ahead.is_empty() {
+      found.push(Need { piece: forecast.piece, weight: rate.weight_of(lengths) })
+    }
+  }
+
+  found
+}
+
+// Projects a color's use from its latest weighing to the end of every piece.
+pub fn project_use(forecasts: [Forecast], latest: Weighing, rate: Rate) -> Projection {
+  // No unfinished piece is left out.
+  claim every forecast in forecasts {
+    forecast.ahead.is_empty() or result.needs.any(need => need.piece == forecast.piece)
+  }
+
+  // If the color is still needed, and at this rate all the knitting from the weighing to the end of
+  // the last piece takes more than was weighed, then it's reported as short.
+  spec ahead = forecasts.sum(forecast => lengths_in(forecast.ahead, latest.color))
+  spec since = lengths_knitted(forecasts, latest.color) - latest.lengths_knitted
+  claim if ahead > 0 and (since + ahead) * rate.centigrams > latest.grams.units * rate.lengths {
+    result.is_short()
+  }
+
+  // This is negative after unraveling, which gives the yarn back.
+  knitted_since = lengths_knitted(forecasts, latest.color) - latest.lengths_knitted
+  left = latest.grams.units / 10 - rate.weight_of(knitted_since)
+  Projection { left: max(left, 0), needs: needs(forecasts, latest.color, rate) }
+}
