@@ -1,8 +1,11 @@
 // Carries out a command on a project in memory, and returns what to print.
 import cli
 import ./changes
+import ./pattern { Piece }
 import ./project { Project }
 import ./report
+import ./weighing
+import ./yarn_text
 
 pub type Command =
   | status  // show where each piece stands
@@ -12,6 +15,9 @@ pub type Command =
   | change(piece: Text, words: Words, Scope)  // depart from the pattern, as in: add 5 rounds
   | changes  // list the changes, and which pieces have them
   | forget(change: Int)  // drop a change that isn't knitted, by its number
+  | weigh(color: Text, grams: Words, Purchase)  // record every ball's weight, as in: 12.5 4x25
+  | unweigh(color: Text)  // take back a color's latest weighing
+  | yarn  // say whether each color will last
 
 pub type Words = List<Text> where it.size > 0
 
@@ -28,36 +34,54 @@ pub data Scope {
 
 pub Scope is cli.Cli { round as "--round ROUND" }
 
+pub data Purchase {
+  new: List<Text>,  // also count balls that you've added since the last weighing, as in 2x25
+}
+
+pub Purchase is cli.Cli { new as "--new GRAMS" }
+
 pub fn Command.saves(self) -> Bool {
   match self {
-    :status | :next(_) | :changes => false
+    :status | :next(_) | :changes | :yarn => false
     :done(_, _) | :unravel(_, _) | :change(_, _, _) | :forget(_) => true
+    :weigh(_, _, _) | :unweigh(_) => true
   }
 }
 
 pub fn run(command: Command, edit project: Project) -> Text {
   if command is not :unravel(_, _) { project.check_knitted() }
   match command {
-    :status => report.status(project.forecasts())
-    :next(name) => report.next_round(project, project.pattern.piece(name))
+    :status => report.status(project.forecasts()) + yarn_text.warnings(project)
+    :next(name) => next_round(project, project.pattern.piece(name))
     :done(name, options) => {
       piece = project.pattern.piece(name)
       project.knit_through(piece, options.through else (project.rounds_done(piece) + 1))
-      report.next_round(project, piece)
+      next_round(project, piece)
     }
     :unravel(name, round) => unravel(edit project, name, round)
     :change(name, words, scope) => {
       piece = project.pattern.piece(name)
       round = scope.round else (project.rounds_done(piece) + 1)
       change = changes.record(edit project, piece, round, words.join(" "), not scope.only)
-      changes.describe(project, change) + report.next_round(project, piece)
+      changes.describe(project, change) + next_round(project, piece)
     }
     :changes => changes.list(project)
     :forget(number) => {
       changes.forget(edit project, number)
       "Forgot change {number}.\n"
     }
+    :weigh(name, balls, purchase) => {
+      color = project.pattern.color(name)
+      recorded = weighing.record(edit project, color, balls, purchase.new)
+      recorded + yarn_text.outlooks(project, [color])
+    }
+    :unweigh(name) => weighing.remove_latest(edit project.progress, project.pattern.color(name))
+    :yarn => yarn_text.outlooks(project, project.pattern.colors)
   }
+}
+
+fn next_round(project: Project, piece: Piece) -> Text {
+  report.next_round(project, piece) + yarn_text.warnings(project)
 }
 
 fn unravel(edit project: Project, name: Str, round: Int) -> Text {

@@ -271,6 +271,76 @@ test "a change can't outlive the color or the panel that it needs" with scenario
   })
 }
 
+// The body's first two rounds are 80 plain stitches, so this makes a stitch weigh 0.1 g.
+fn measure_moorit() {
+  _ = output_of("weigh Moorit 25 2x25")
+  _ = output_of("done body --through 2")
+  _ = output_of("weigh Moorit 17 2x25g")
+}
+
+test "weighings project whether each color will last" with scenarios {
+  with_sweater(() => {
+    expect output_of("weigh x 50") == """
+      You have 50 g of Fawn in all.
+      Fawn: 50 g when weighed. Knit some, and weigh it again.
+      """
+    expect output_of("yarn").starts_with("Moorit: not weighed yet.\n")
+    measure_moorit()
+
+    // The body has 64 more stitches in Moorit and 48 floats, and each sleeve has 65 and 45.
+    expect output_of("yarn") == """
+      Moorit: enough (67 g left, 23 g needed).
+        Still to knit: body 7.6 g, left 7.7 g, right 7.7 g
+      Fawn: enough (50 g left, 26.8 g needed).
+        Still to knit: body 6.4 g, left 10.2 g, right 10.2 g
+        This goes by the other colors, until you weigh Fawn again.
+      """
+    expect not output_of("next body").contains("Warning")
+  })
+}
+
+test "a shortage is shown with each round, and counts pieces that aren't begun" with scenarios {
+  with_sweater(() => {
+    measure_moorit()
+
+    // This is plenty for the body and one sleeve.
+    expect output_of("weigh Moorit 20").contains("A weighing has to list every ball.")
+    warning = """
+      Warning: Moorit will be about 3 g short (20 g left, 23 g needed).
+        Still to knit: body 7.6 g, left 7.7 g, right 7.7 g
+      """
+    expect output_of(each("next body", "next right", "status")).ends_with(warning)
+    expect output_of("done body --through 5").ends_with("Still to knit: left 7.7 g, right 7.7 g")
+    expect output_of("unravel body 2").ends_with(warning)
+
+    expect output_of("weigh Moorit 20 --new 4").contains("Warning: Moorit will only just last")
+    expect output_of("unweigh Moorit") == "Took back the weighing of 24 g of Moorit."
+    expect output_of("status").ends_with(warning)
+
+    // A change to one sleeve saves yarn on both.
+    expect not output_of("change left use Fawn for Moorit").contains("Warning")
+    expect output_of("yarn").contains("body 7.6 g, left 0 g, right 0 g")
+  })
+}
+
+test "a color that has run out is reported even with no rate" with scenarios {
+  with_sweater(() => {
+    _ = output_of("weigh Fawn 0")
+    expect output_of("status")
+      .ends_with("Warning: Fawn has run out.\n  Still to knit: body, left, right")
+    expect output_of("weigh Fawn 25").contains("That's 25 g more than last time")
+  })
+}
+
+test "only real weights are recorded" with scenarios {
+  with_sweater(() => {
+    word = each("-3", "1.234", "ten", "0x25", "2x", "1000001", "1e99")
+    expect refusal_of("weigh Fawn {word}").starts_with("'{word}' isn't a weight in grams")
+    expect refusal_of("weigh Fawn 10000x1000000") == "that's more than 1,000 kg of yarn"
+    expect refusal_of("unweigh Fawn") == "Fawn hasn't been weighed"
+  })
+}
+
 test "damaged progress is reported and left alone" with scenarios {
   with_sweater(() => {
     write_file("progress.json", `{"pieces":`)
@@ -285,6 +355,7 @@ table Concurrent | arguments: Str {
   done_left      | "done left"
   unravel        | "unravel left 0"
   change         | "change left add 1 round"
+  weigh          | "weigh Fawn 25"
   done_body      | "done body"
 }
 

@@ -58,6 +58,8 @@ fn alterations_of(changes: [Change]) -> List<Alteration> {
 
 // Fails if any round that's left can't be knitted, so the knitter hears of it long before then.
 pub fn Project.forecast(self, piece: Piece) -> Forecast {
+  claim if succeeds { result.piece == piece.name }
+
   var forecast = Forecast { piece: piece.name, knitted: @progress.rounds(piece.name), ahead: [] }
   var place = @place(piece)
   while @round_from(piece, forecast.total_rounds() + 1, place) is some(next) {
@@ -69,7 +71,15 @@ pub fn Project.forecast(self, piece: Piece) -> Forecast {
   forecast
 }
 
-pub fn Project.forecasts(self) -> List<Forecast> { @pattern.pieces.map(piece => @forecast(piece)) }
+pub fn Project.forecasts(self) -> List<Forecast> {
+  // Every piece in the pattern is there, whether or not it has been begun.
+  claim if succeeds {
+    result.size == @pattern.pieces.size
+      and every at in 0..result.size { result[at].piece == @pattern.pieces[at].name }
+  }
+
+  @pattern.pieces.map(piece => @forecast(piece))
+}
 
 // Records the piece's rounds up to and including `last` as knitted.
 pub fn Project.knit_through(edit self, piece: Piece, last: Int) {

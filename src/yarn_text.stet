@@ -1,0 +1,75 @@
+// What the commands print about yarn.
+import ./pattern { Color }
+import ./progress { Grams }
+import ./project { Forecast, Project }
+import ./weighing
+import ./yarn { Projection }
+
+type Outlook { is_warning: Bool = false, text: Text }
+
+// Says of each of these colors whether it will last.
+pub fn outlooks(project: Project, colors: [Color]) -> Text {
+  forecasts = project.forecasts()
+  colors.map(color => outlook(project, forecasts, color).text).join("")
+}
+
+// Says the same, for just the colors that may run out.
+pub fn warnings(project: Project) -> Text {
+  forecasts = project.forecasts()
+  found = project.pattern.colors.map(color => outlook(project, forecasts, color))
+  found.filter(each => each.is_warning).map(each => each.text).join("")
+}
+
+fn outlook(project: Project, forecasts: [Forecast], color: Color) -> Outlook {
+  if forecasts.all(forecast => yarn.lengths_in(forecast.ahead, color.symbol) == 0) {
+    return Outlook { text: "{color.name}: no more is needed.\n" }
+  }
+
+  latest = weighing.latest(project.progress, color.symbol)
+    else return Outlook { text: "{color.name}: not weighed yet.\n" }
+
+  // A sweater's colors are usually shades of one yarn, so the others' rate is a fair first guess.
+  weighings = project.progress.weighings
+  own_rate = yarn.measure_rate(weighings, [color.symbol])
+  rate = own_rate
+    else yarn.measure_rate(weighings, project.pattern.colors.map(each => each.symbol))
+    else return without_rate(forecasts, color, latest.grams)
+
+  projection = yarn.project_use(forecasts, latest, rate)
+  var text = describe(color, projection)
+  if own_rate is none {
+    text.add("  This goes by the other colors, until you weigh {color.name} again.\n")
+  }
+
+  Outlook { is_warning: projection.is_tight(), text }
+}
+
+fn without_rate(forecasts: [Forecast], color: Color, grams: Grams) -> Outlook {
+  if grams > 0 {
+    return Outlook {
+      text: "{color.name}: {weighing.describe(grams)} when weighed. Knit some, and weigh it again.\n",
+    }
+  }
+
+  unfinished = forecasts.filter(each => not each.ahead.is_empty()).map(each => each.piece)
+  Outlook {
+    is_warning: true,
+    text: "Warning: {color.name} has run out.\n  Still to knit: {unfinished.join(", ")}\n",
+  }
+}
+
+fn describe(color: Color, projection: Projection) -> Text {
+  verdict = if projection.is_short() {
+    "Warning: {color.name} will be about {tenths(projection.needed() - projection.left)} short"
+  } else if projection.is_tight() {
+    "Warning: {color.name} will only just last"
+  } else {
+    "{color.name}: enough"
+  }
+
+  needs = projection.needs.map(need => "{need.piece} {tenths(need.weight)}").join(", ")
+  "{verdict} ({tenths(projection.left)} left, {tenths(projection.needed())} needed).\n"
+    + "  Still to knit: {needs}\n"
+}
+
+fn tenths(weight: Int) -> Text { weighing.describe(Grams.units(weight * 10)) }
