@@ -61,9 +61,7 @@ pub fn run(command: Command, edit project: Project) -> Text {
     :unravel(name, round) => unravel(edit project, name, round)
     :change(name, words, scope) => {
       piece = project.pattern.piece(name)
-      round = scope.round else (project.rounds_done(piece) + 1)
-      change = changes.record(edit project, piece, round, words.join(" "), not scope.only)
-      changes.describe(project, change) + next_round(project, piece)
+      change(edit project, piece, words.join(" "), scope) + next_round(project, piece)
     }
     :changes => changes.list(project)
     :forget(number) => {
@@ -82,6 +80,18 @@ pub fn run(command: Command, edit project: Project) -> Text {
 
 fn next_round(project: Project, piece: Piece) -> Text {
   report.next_round(project, piece) + yarn_text.warnings(project)
+}
+
+fn change(edit project: Project, piece: Piece, words: Str, scope: Scope) -> Text {
+  round = scope.round else (project.rounds_done(piece) + 1)
+  before = project.final_stitches(piece)
+  recorded = changes.record(edit project, piece, round, words, not scope.only)
+  text = changes.describe(project, recorded)
+
+  // Skipped rounds take their shaping with them, which is easy to overlook.
+  after = project.final_stitches(piece)
+  if after == before { return text }
+  "{text}  This takes {piece.name}'s last round from {before} to {report.count_stitches(after)}.\n"
 }
 
 fn unravel(edit project: Project, name: Str, round: Int) -> Text {

@@ -189,6 +189,13 @@ test "the second sleeve copies the changes that were made to the first" with sce
   })
 }
 
+test "a change says so if it alters the stitches that a piece ends with" with scenarios {
+  with_sweater(() => {
+    expect output_of("change left skip 2 rounds")
+      .contains("This takes left's last round from 20 to 18 stitches.")
+  })
+}
+
 test "a change can be for one sleeve alone" with scenarios {
   with_sweater(() => {
     _ = output_of("change right skip 3 rounds --only")

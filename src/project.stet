@@ -81,6 +81,12 @@ pub fn Project.forecasts(self) -> List<Forecast> {
   @pattern.pieces.map(piece => @forecast(piece))
 }
 
+// Returns the stitches that the piece will have when it's finished.
+pub fn Project.final_stitches(self, piece: Piece) -> Int {
+  forecast = @forecast(piece)
+  (forecast.ahead.last()?.place else @place(piece)).stitches()
+}
+
 // Records the piece's rounds up to and including `last` as knitted.
 pub fn Project.knit_through(edit self, piece: Piece, last: Int) {
   forecast = @forecast(piece)
