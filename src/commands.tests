@@ -1,0 +1,344 @@
+// Compares what the commands print with a slow model of two sleeves. The model keeps a list of the
+// rounds to come and a list of each panel's columns, and shares no code with the program.
+import json
+import ./pattern_file
+import ./progress { Progress }
+
+type Small = Int where 1 <= it <= 4
+type Width = Int where 5 <= it <= 30
+
+table Motif | rows: Str {  // The rows are in knitting order.
+  solid     | "a"
+  rib       | "aab"
+  peerie    | "aaaa abaa bcba"
+  wave      | "bbaaccc baaaacb"
+}
+
+table Spot | words: Str {
+  start    | "at start"
+  end      | "at end"
+  both     | "at both ends"
+  evenly   | "evenly"
+}
+
+table Sleeve | other: Str {
+  left       | "right"
+  right      | "left"
+}
+
+data Stretch { motif: Motif, rounds: Small, is_centered: Bool }
+data Taper { count: Small, is_decrease: Bool, spot: Spot, is_second_panel_only: Bool }
+data Rhythm { taper: Taper, first: Small, interval: Small, times: Small }
+data Design { widths: [Width; 2], stretches: [Stretch; 3], rhythms: [Rhythm?; 3] }
+
+type Tweak = taper(Taper) | add(Small) | skip(Small) | skip_shaping | recolor(Bool)
+type Step = knit(Sleeve, Small) | unravel(Sleeve, Small) | change(Sleeve, Small, Tweak, Bool)
+
+data Planned { stretch: Int, tapers: List<Taper> }
+data Needle { columns: List<Int>, middle: Int }
+data Worked { colors: List<Text>, stitches_before: List<Int>, stitches_below: List<List<Int?>> }
+
+fn Stretch.length(self) -> Int { @rounds * 2 + 4 }
+
+fn Taper.words(self) -> Text {
+  panels = if @is_second_panel_only { "in panel 2" } else { "in each panel" }
+  "{if @is_decrease { "decrease" } else { "increase" }} {@count} {@spot.words} {panels}"
+}
+
+fn Tweak.words(self) -> Text {
+  match self {
+    :taper(taper) => taper.words()
+    :add(count) => "add {count} rounds"
+    :skip(count) => "skip {count} rounds"
+    :skip_shaping => "skip shaping"
+    :recolor(is_on) => if is_on { "use c for b" } else { "use b for b" }
+  }
+}
+
+fn Design.text(self) -> Text {
+  var text = "color a A1\ncolor b B1\ncolor c C1\n"
+  for motif in Motif.all {
+    drawn = motif.rows.words().list().reversed().map(row => row.char_list().reversed())
+    text += "chart {motif.name}\n"
+    for row in drawn { text += row.map(char => "{char}").join(" ") + "\n" }
+  }
+
+  text += "piece left and right\ncast on {@widths[0]} + {@widths[1]}\n"
+  for stretch in @stretches {
+    centered = if stretch.is_centered { "centered" } else { "" }
+    text += "knit {stretch.motif.name} {centered} for {stretch.length()} rounds\n"
+  }
+
+  for maybe in @rhythms {
+    rhythm = maybe else continue
+    text += "{rhythm.taper.words()} every {rhythm.interval} rounds "
+    text += "from round {rhythm.first}, {rhythm.times} times\n"
+  }
+
+  text
+}
+
+fn Design.planned(self) -> List<Planned> {
+  var rounds = List<Planned>()
+  for index, stretch in @stretches {
+    rounds.grow_by(stretch.length(), Planned { stretch: index, tapers: [] })
+  }
+
+  for maybe in @rhythms {
+    rhythm = maybe else continue
+    for time in 0..rhythm.times {
+      rounds[rhythm.first - 1 + time * rhythm.interval].tapers.push(rhythm.taper)
+    }
+  }
+
+  rounds
+}
+
+fn fresh_needle(width: Int) -> Needle {
+  Needle { columns: List.filled_by(width, column => column), middle: width / 2 }
+}
+
+fn added(tapers: [Taper], panel: Int, spots: [Spot]) -> Int {
+  tapers
+    .filter(taper => spots.has(taper.spot) and (panel == 1 or not taper.is_second_panel_only))
+    .sum(taper => if taper.is_decrease { -taper.count } else { Int(taper.count) })
+}
+
+fn Needle.reshaped(self, evenly: Int, start: Int, end: Int) -> Needle? {
+  if @columns.size + evenly < 1 { return none }
+  var needle = if evenly == 0 { self } else { fresh_needle(@columns.size + evenly) }
+  for _ in start..0 {
+    _ = try needle.columns.first()
+    _ = needle.columns.remove(0)
+  }
+
+  for _ in end..0 { _ = try needle.columns.pop() }
+  _ = try needle.columns.first()
+  for _ in 0..start { needle.columns.insert(0, needle.columns[0] - 1) }
+  for _ in 0..end {
+    needle.columns.push(needle.columns[needle.columns.size - 1] + 1)
+  }
+
+  needle
+}
+
+// Knits a whole sleeve, with these tweaks on each round. Returns none if it can't be knitted.
+fn Design.knit(self, tweaks: Map<Int, List<Tweak>>) -> List<Worked>? {
+  var to_come = @planned(), needles = @widths.map(width => fresh_needle(width))
+  var worked = List<Worked>(), in_hand = 0, rounds_in_hand = 0, is_recolored = false
+  loop {
+    here = copy (tweaks.get(worked.size + 1) else [])
+    longer = here.sum(tweak => match tweak {
+      :add(n) => Int(n)
+      :skip(n) => -n
+      else => 0
+    })
+
+    for _ in 0..longer { to_come.insert(0, Planned { stretch: in_hand, tapers: [] }) }
+    if to_come.size <= max(-longer, 0) { return worked }
+    for _ in longer..0 { _ = to_come.remove(0) }
+    planned = to_come.remove(0)
+
+    var tapers: List<Taper> = if here.has(:skip_shaping) { [] } else { planned.tapers }
+    for tweak in here {
+      if tweak is :taper(taper) { tapers.push(taper) }
+      if tweak is :recolor(is_on) { is_recolored = is_on }
+    }
+
+    if planned.stretch != in_hand { rounds_in_hand = 0 }
+    in_hand = planned.stretch
+    stretch = @stretches[in_hand]
+    rows = stretch.motif.rows.words().list()
+    row = rows[rounds_in_hand % rows.size]
+
+    var round = Worked { colors: [], stitches_before: [], stitches_below: [] }
+    for panel in 0..2 {
+      evenly = added(tapers, panel, [:evenly])
+      if evenly != 0 and rounds_in_hand > 0 and row != "a" and row != "aaaa" { return none }
+      before = needles[panel]
+      start = added(tapers, panel, [:start, :both])
+      needle = try before.reshaped(evenly, start, added(tapers, panel, [:end, :both]))
+      shift = if stretch.is_centered { row.size / 2 - needle.middle } else { 0 }
+      colors = needle.columns.map(at => "{Char(row[(at + shift).floor_mod(row.size)])}").join("")
+      round.colors.push(if is_recolored { colors.replace("b", "c") } else { colors })
+      round.stitches_before.push(before.columns.size)
+      round.stitches_below.push(needle.columns.map(at => {
+        if evenly == 0 { before.columns.find(at).map(index => Int(index)) } else { none }
+      }))
+
+      needles[panel] = needle
+    }
+
+    worked.push(round)
+    rounds_in_hand += 1
+  }
+}
+
+// Follows printed instructions as a knitter would. Returns each panel's new stitches, as a color
+// and the number of stitches that it was worked into.
+fn follow(printed: Str) -> List<List<(Text, Int)>> {
+  var panels: List<List<(Text, Int)>> = [[]]
+  for line in printed.replace(",\n", ",").lines()[1..].map(line => line.trim()) {
+    if ["First", "Change", "("].any(word => line.starts_with(word)) { continue }
+    if line == "slip marker" {
+      panels.push([])
+      continue
+    }
+
+    (times, runs) = if line.cut_text(" times: ") is (count, some(rest)) {
+      (number(count), rest)
+    } else {
+      (1, line)
+    }
+
+    for _ in 0..times {
+      for run in runs.split(',') {
+        panels[panels.size - 1].append(follow_run(run.words().list()))
+      }
+    }
+  }
+
+  panels
+}
+
+fn follow_run(words: [Str]) -> List<(Text, Int)> {
+  color = words[1][..1].lower_ascii()
+  count = number(words[0][1..].trim_suffix("tog"))
+  if words[0].ends_with("tog") {
+    return List.filled(number((words.get(2) else "x1")[1..]), (color, count))
+  }
+
+  List.filled(count, (color, if words[0].starts_with("M") { 0 } else { 1 }))
+}
+
+fn number(text: Str) -> Int { text.to_int() else panic("that isn't a number") }
+
+fn expect_round(printed: Str, worked: Worked) {
+  panels = follow(printed)
+  expect panels.map(panel => panel.map(stitch => stitch.0).join("")) == worked.colors
+  expect panels.map(panel => panel.sum(stitch => stitch.1)) == worked.stitches_before
+  for panel, stitches in panels {
+    var used = 0
+    for index, stitch in stitches {
+      if worked.stitches_below[panel][index] is some(below) {
+        expect used <= below < used + stitch.1
+      }
+
+      used += stitch.1
+    }
+  }
+}
+
+// What the knitter means to do on a sleeve's rounds, and what they did on those that are knitted.
+data Sleeves {
+  design: Design,
+  meant: Map<(Text, Int), List<Tweak>> = Map(),
+  knitted: Map<Text, List<List<Tweak>>> = Map.of_pairs([("left", []), ("right", [])]),
+}
+
+fn Sleeves.done(self, name: Str) -> Int { @knitted.get(name)?.size else 0 }
+
+fn Sleeves.rounds(self, name: Str) -> List<Worked>? {
+  var tweaks = Map<Int, List<Tweak>>()
+  for (piece, round), meant in @meant {
+    if piece == name { tweaks[round] = meant }
+  }
+
+  for index, made in try @knitted.get(name) { tweaks[index + 1] = made }
+  @design.knit(tweaks)
+}
+
+// Runs a command as main does, keeping what it saves only if it succeeds.
+fn attempt(design: Design, edit saved: Text, command: Command) -> Text? {
+  var project = Project {
+    pattern: pattern_file.parse(design.text()),
+    progress: json.decode_saved<Progress>(saved),
+  }
+
+  printed = run(command, edit project) catch _ { return none }
+  saved = json.encode(project.progress)
+  printed
+}
+
+fn take_step(edit model: Sleeves, edit saved: Text, step: Step) {
+  match step {
+    :knit(sleeve, count) => {
+      done = model.done(sleeve.name)
+      total = model.rounds(sleeve.name)?.size else 0
+      printed =
+        attempt(model.design, edit saved, :done(sleeve.name, Done { through: done + count }))
+      expect (printed is not none) == (done + count <= total)
+      if printed is none { return }
+      for round in done + 1..=done + count {
+        made = copy (model.meant.get((copy sleeve.name, round)) else [])
+        model.knitted.get_or_insert(sleeve.name, []).push(made)
+      }
+    }
+    :unravel(sleeve, count) => {
+      round = model.done(sleeve.name) - count
+      printed = attempt(model.design, edit saved, :unravel(sleeve.name, round))
+      expect (printed is not none) == (round >= 0)
+      if round >= 0 { model.knitted.get_or_insert(sleeve.name, []).truncate(round) }
+    }
+    :change(sleeve, ahead, tweak, only) => {
+      round = model.done(sleeve.name) + ahead
+      total = model.rounds(sleeve.name)?.size else 0
+      var changed = copy model
+      changed.meant.get_or_insert((copy sleeve.name, round), []).push(tweak)
+      if not only {
+        changed.meant.get_or_insert((copy sleeve.other, round), []).push(tweak)
+      }
+
+      command = Command.change(sleeve.name, [tweak.words()], Scope { round, only })
+      is_accepted = attempt(model.design, edit saved, command) is not none
+      is_in_time = match tweak {
+        :add(_) => round <= total + 1
+        :skip(count) => round + count <= total + 1
+        :skip_shaping => is_accepted  // main.tests covers a round with no shaping to skip.
+        :taper(_) | :recolor(_) => round <= total
+      }
+
+      expect is_accepted
+        == (is_in_time and Sleeve.all.all(each => changed.rounds(each.name) is not none))
+      if is_accepted { model = changed }
+    }
+  }
+}
+
+test "every printed round agrees with the model" (design: Design, steps: List<Step>) {
+  set_time_limit(120s)
+  var model = Sleeves { design }, saved = "\{}"
+  for at in 0..=steps.size {
+    if at > 0 { take_step(edit model, edit saved, steps[at - 1]) }
+    is_knittable = Sleeve.all.all(sleeve => model.rounds(sleeve.name) is not none)
+    for sleeve in Sleeve.all {
+      printed = attempt(design, edit saved, :next(sleeve.name))
+      expect (printed is not none) == is_knittable
+      rounds = model.rounds(sleeve.name) else continue
+      text = printed else continue
+      done = model.done(sleeve.name)
+      if done == rounds.size {
+        expect text.starts_with("{sleeve.name} is finished")
+      } else {
+        expect text.starts_with("{sleeve.name}, round {done + 1} of {rounds.size}:")
+        expect_round(text, rounds[done])
+      }
+    }
+
+    if not is_knittable { return }
+  }
+}
+
+test "both sleeves can be followed from the cast-on to the end" (design: Design) {
+  rounds = design.knit(Map()) else return
+  var saved = "\{}"
+  for sleeve in Sleeve.all {
+    var printed = attempt(design, edit saved, :next(sleeve.name))
+    for worked in rounds {
+      expect_round(printed else "", worked)
+      printed = attempt(design, edit saved, :done(sleeve.name, Done { through: none }))
+    }
+
+    expect printed?.starts_with("{sleeve.name} is finished") == true
+  }
+}
