@@ -64,6 +64,15 @@ pub spec fn can_take(panel: Panel, shape: Shape) -> Bool {
     and spread + shape.at_start + shape.at_end <= max_count
 }
 
+// Each of the `count` stitches below is used by the new stitch `offset` places on, if there is one.
+pub spec fn is_stacked(stitches: [Stitch], offset: Int, count: Int) -> Bool {
+  every index in 0..stitches.size {
+    below = index - offset
+    used_before = stitches[..index].sum(stitch => stitch.uses)
+    if 0 <= below < count { used_before <= below < used_before + stitches[index].uses }
+  }
+}
+
 // Returns the color that the row gives the panel's stitch at `index`.
 pub fn Row.color_at(self, panel: Panel, index: Int) -> Symbol {
   column = panel.first_column + index
@@ -92,14 +101,10 @@ pub fn Panel.work(self, shape: Shape, row: Row) -> List<Stitch> {
 
   // Through shaping at the ends, a new stitch is worked into the one that stood in its column, and
   // takes the color that the row has over that stitch.
+  claim if succeeds and shape.evenly == 0 { is_stacked(result, shape.at_start, @stitches) }
   claim if succeeds and shape.evenly == 0 {
     every index in 0..result.size {
-      below = index - shape.at_start
-      if 0 <= below < @stitches {
-        used_before = result[..index].sum(stitch => stitch.uses)
-        used_before <= below < used_before + result[index].uses
-          and result[index].color == row.color_at(self, below)
-      }
+      result[index].color == row.color_at(self, index - shape.at_start)
     }
   }
 

@@ -1,6 +1,6 @@
 // Works out a piece's next round from the place where the last one left it.
 import ./alteration { Alteration }
-import ./panel { Panel, Row, Shape, Stitch, Symbol }
+import ./panel { Panel, Row, Shape, Stitch, Symbol, is_stacked }
 import ./pattern { Band, Plan }
 import ./refusal { Refusal }
 import ./shaping { Shaping }
@@ -32,6 +32,13 @@ pub fn Place.stitches(self) -> Int { @panels.sum(panel => panel.stitches) }
 // finished.
 pub fn next_round(plan: Plan, from: Place, alterations: [Alteration] = []) -> Round? {
   claim if succeeds and result is some(round) { follows(from.panels, round) }
+
+  // Part way through a chart, no shaping moves a stitch out of its column.
+  claim if succeeds and result is some(round) and round.place.chart_row?.number != 1 {
+    every at in 0..from.panels.size {
+      keeps_columns(from.panels[at], round.stitches[at], round.place.panels[at])
+    }
+  }
 
   // An extra round carries on with the band in hand, while the rest of the plan waits.
   extra_rounds = from.extra_rounds + alterations.sum(alteration => alteration.rounds_added())
@@ -114,6 +121,11 @@ pub spec fn turn_into(before: [Panel], stitches: [List<Stitch>], after: [Panel])
   }
 }
 
+pub spec fn keeps_columns(before: Panel, stitches: [Stitch], after: Panel) -> Bool {
+  after.middle_column == before.middle_column
+    and is_stacked(stitches, before.first_column - after.first_column, before.stitches)
+}
+
 // Returns the band that has this round, and the round on which it starts. The cast-on, which is
 // round 0, goes with the first band.
 fn find_band(plan: Plan, pattern_round: Int) -> (read Band, Int)? {
@@ -131,10 +143,18 @@ fn is_one_color(colors: [Symbol]) -> Bool { colors.all(color => color == colors[
 fn work_panels(before: [Panel], shapes: [Shape], row: Row) -> (List<List<Stitch>>, List<Panel>) {
   require shapes.size == before.size
   claim if succeeds { turn_into(before, result.0, result.1) }
+  claim if succeeds {
+    every at in 0..before.size {
+      shapes[at].evenly != 0 or keeps_columns(before[at], result.0[at], result.1[at])
+    }
+  }
 
   var stitches = List<List<Stitch>>(), after = List<Panel>()
   for at, panel in before {
     invariant turn_into(before[..at], stitches, after)
+    invariant every done in 0..at {
+      shapes[done].evenly != 0 or keeps_columns(before[done], stitches[done], after[done])
+    }
 
     {
       stitches.push(panel.work(shapes[at], row))
