@@ -1,6 +1,7 @@
 // The ways in which a knitter can depart from the pattern, starting on some round.
 import printf
 import unicode
+import ./counts
 import ./panel { Count, Symbol }
 import ./pattern { Pattern, Plan }
 import ./phrase { Phrase }
@@ -57,14 +58,10 @@ pub fn describe(alteration: Alteration, pattern: Pattern, panel_count: Int) -> T
   match alteration {
     :shape(shaping) => shaping.describe(panel_count)
     :skip_shaping => "skip shaping"
-    :add_rounds(count) => "add {describe_rounds(count)}"
-    :skip_rounds(count) => "skip {describe_rounds(count)}"
+    :add_rounds(count) => "add {counts.rounds(count)}"
+    :skip_rounds(count) => "skip {counts.rounds(count)}"
     :recolor(recolor) =>
       "use {pattern.color_name(recolor.yarn)} for {pattern.color_name(recolor.charted)}"
     :note(text) => "note {text}"
   }
-}
-
-fn describe_rounds(count: Count) -> Text {
-  if count == 1 { "1 round" } else { "{count} rounds" }
 }

@@ -1,10 +1,10 @@
 // Records, forgets and describes deliberate changes.
 import ./alteration { Alteration }
+import ./counts
 import ./pattern { Piece }
 import ./progress { Change }
 import ./project { Project }
 import ./refusal { Refusal }
-import ./report
 
 // The project is left half changed if this fails, so it mustn't be saved then.
 pub fn record(
@@ -32,7 +32,7 @@ fn check_timing(project: Project, piece: Piece, round: Int, wanted: Alteration) 
   rounds_left = forecast.total_rounds() - round + 1
   if wanted is :skip_rounds(count) and count > rounds_left {
     fail Refusal {
-      message: "{piece.name} has only {rounds_left.with_noun("round")} left from round {round}",
+      message: "{piece.name} has only {counts.rounds(rounds_left)} left from round {round}",
     }
   }
 
@@ -107,8 +107,8 @@ fn standing(project: Project, piece: Piece, change: Change) -> Text {
 
   // The list is how the knitter finds a change to forget, so it's shown even if one is broken.
   forecast = project.forecast(piece) catch refusal { return "can't be finished: {refusal.message}" }
-  rounds = forecast.total_rounds().with_noun("round")
+  rounds = counts.rounds(forecast.total_rounds())
   if forecast.total_rounds() < change.round { return "ends before that round, with {rounds}" }
   last = forecast.ahead[forecast.ahead.size - 1].place
-  "will have it, for {rounds} in all, ending with {report.count_stitches(last.stitches())}"
+  "will have it, for {rounds} in all, ending with {counts.stitches(last.stitches())}"
 }

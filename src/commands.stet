@@ -1,6 +1,7 @@
 // Carries out a command on a project in memory, and returns what to print.
 import cli
 import ./changes
+import ./counts
 import ./pattern { Piece }
 import ./project { Project }
 import ./report
@@ -91,7 +92,7 @@ fn change(edit project: Project, piece: Piece, words: Str, scope: Scope) -> Text
   // Skipped rounds take their shaping with them, which is easy to overlook.
   after = project.final_stitches(piece)
   if after == before { return text }
-  "{text}  This takes {piece.name}'s last round from {before} to {report.count_stitches(after)}.\n"
+  "{text}  This takes {piece.name}'s last round from {before} to {counts.stitches(after)}.\n"
 }
 
 fn unravel(edit project: Project, name: Str, round: Int) -> Text {

@@ -348,6 +348,58 @@ test "only real weights are recorded" with scenarios {
   })
 }
 
+test "a long round is wrapped, and decreases side by side are counted" with scenarios {
+  with_sweater(() => {
+    write_file(
+      "pattern.txt",
+      sweater + """
+
+        chart wide
+          x x x x x x x x x x x x . . . . . x x x x . . . x x . x x . . . x x x x . . . . .
+        piece hat
+          cast on 82
+          knit wide
+          knit Fawn
+          decrease 41 evenly on round 2
+        """,
+    )
+    expect output_of("next hat") == """
+      hat, round 1 of 2: wide row 1
+        First cast on 82, and join.
+        2 times: k5 Moorit, k4 Fawn, k3 Moorit, k2 Fawn, k1 Moorit, k2 Fawn,
+                 k3 Moorit, k4 Fawn, k5 Moorit, k12 Fawn
+        (82 stitches)
+      """
+    expect output_of("done hat") == """
+      hat, round 2 of 2: plain
+        k2tog Fawn x41
+        (41 stitches, from 82)
+      """
+  })
+}
+
+// Changes one byte of a file, or cuts the file off there.
+fn damage(path: Str, position: u16, new_byte: u8?) {
+  var contents = (read_file(path) else panic("the file is there")).into_bytes()
+  index = Int(position) % contents.size
+  if new_byte is some(byte) { contents[index] = byte } else { contents.truncate(index) }
+  write_file(path, contents)
+}
+
+test "a damaged file never makes a command panic" (is_pattern: Bool, position: u16, new_byte: u8?)
+    with scenarios {
+  with_sweater(() => {
+    measure_moorit()
+    _ = output_of("change left use Fawn for Moorit")
+    _ = output_of("change left increase 1 at end --round 2")
+    _ = output_of("done left")
+    damage(if is_pattern { "pattern.txt" } else { "progress.json" }, position, new_byte)
+    for command in ["changes", "done left", "yarn", "unravel left 0", "forget 2"] {
+      expect run_command(command).exit_code <= 2
+    }
+  })
+}
+
 test "damaged progress is reported and left alone" with scenarios {
   with_sweater(() => {
     write_file("progress.json", `{"pieces":`)
@@ -376,6 +428,8 @@ test "two commands at once act as if one ran after the other" (
 test "whatever fails, the place is the old one or the new one" with scenarios {
   with_sweater(() => {
     _ = output_of("done body")
-    check_all_or_nothing("done left --through 3", reads: ["status"])
+    command =
+      each("done left --through 3", "unravel body 0", "change left add 1 round", "weigh x 25")
+    check_all_or_nothing(command, reads: ["status", "changes", "yarn"])
   })
 }

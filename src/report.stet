@@ -1,6 +1,7 @@
 // What the commands print about pieces.
 import unicode
 import ./alteration
+import ./counts
 import ./pattern { Piece }
 import ./project { Forecast, Project }
 import ./round_text
@@ -9,9 +10,9 @@ import ./round_text
 pub fn next_round(project: Project, piece: Piece) -> Text {
   done = project.rounds_done(piece)
   place = project.place(piece)
-  stitches = count_stitches(place.stitches())
+  stitches = counts.stitches(place.stitches())
   round = project.next_round(piece)
-    else return "{piece.name} is finished: {done.with_noun("round")}, ending with {stitches}.\n"
+    else return "{piece.name} is finished: {counts.rounds(done)}, ending with {stitches}.\n"
 
   row = round.place.chart_row else panic("a round that's worked has a chart row")
   total = project.forecast(piece).total_rounds()
@@ -34,13 +35,11 @@ pub fn next_round(project: Project, piece: Piece) -> Text {
     if after == before {
       "  ({stitches})\n"
     } else {
-      "  ({count_stitches(after)}, from {before})\n"
+      "  ({counts.stitches(after)}, from {before})\n"
     }
   )
   text
 }
-
-pub fn count_stitches(count: Int) -> Text { count.with_noun("stitch", "stitches") }
 
 pub fn status(forecasts: [Forecast]) -> Text {
   var rows: List<List<Text>> = [["Piece", "Rounds done", "Stitches now", "Next"]]
