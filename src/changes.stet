@@ -51,8 +51,20 @@ fn pieces_for(project: Project, change: Change) -> List<Piece> {
   project.pattern.pieces.filter(piece => change.is_for(piece))
 }
 
+// The pieces that a change is for have to stay knittable, however far they're later unraveled. That
+// only alters what's ahead of a piece if it goes back past a change that it was knitted without.
 fn check_knittable(project: Project, change: Change) {
-  for piece in pieces_for(project, change) { _ = project.forecast(piece) }
+  for piece in pieces_for(project, change) {
+    _ = project.forecast(piece)
+    for other in project.progress.changes {
+      knitted = project.progress.rounds(piece.name).get(other.round - 1) else continue
+      if other.is_for(piece) and not knitted.changes.has(other.number) {
+        var unraveled = copy project
+        unraveled.unravel(piece.name, other.round - 1)
+        _ = unraveled.forecast(piece)
+      }
+    }
+  }
 }
 
 // The project is left half changed if this fails, so it mustn't be saved then.

@@ -248,6 +248,15 @@ fn Sleeves.rounds(self, name: Str) -> List<Worked>? {
   @design.knit(tweaks)
 }
 
+fn Sleeves.survives_unraveling(self, name: Str) -> Bool {
+  var unraveled = copy self
+  while unraveled.rounds(name) is not none {
+    if unraveled.knitted.get_or_insert(name, []).pop() is none { return true }
+  }
+
+  false
+}
+
 // Runs a command as main does, keeping what it saves only if it succeeds.
 fn attempt(design: Design, edit saved: Text, command: Command) -> Text? {
   var project = Project {
@@ -299,7 +308,7 @@ fn take_step(edit model: Sleeves, edit saved: Text, step: Step) {
       }
 
       expect is_accepted
-        == (is_in_time and Sleeve.all.all(each => changed.rounds(each.name) is not none))
+        == (is_in_time and Sleeve.all.all(each => changed.survives_unraveling(each.name)))
       if is_accepted { model = changed }
     }
   }
@@ -311,6 +320,7 @@ test "every printed round agrees with the model" (design: Design, steps: List<St
   for at in 0..=steps.size {
     if at > 0 { take_step(edit model, edit saved, steps[at - 1]) }
     is_knittable = Sleeve.all.all(sleeve => model.rounds(sleeve.name) is not none)
+    expect is_knittable or at == 0  // No command leads to a dead end.
     for sleeve in Sleeve.all {
       printed = attempt(design, edit saved, :next(sleeve.name))
       expect (printed is not none) == is_knittable

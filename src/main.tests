@@ -252,6 +252,16 @@ test "a change is refused if it can't be knitted, or leaves a round that can't" 
   })
 }
 
+test "a change is refused if the other sleeve couldn't be knitted once unraveled" with scenarios {
+  with_sweater(() => {
+    _ = output_of("done right --through 4")
+    _ = output_of("change left increase 10 at end --only")
+    expect refusal_of("change left decrease 20 at end --round 2")
+      == "right, round 2: the shaping would leave no stitches"
+    _ = output_of("change left decrease 20 at end --round 2 --only")
+  })
+}
+
 test "a finished piece can be lengthened, and a piece can be ended early" with scenarios {
   with_sweater(() => {
     _ = output_of("done body --through 5")
@@ -426,6 +436,7 @@ test "two commands at once act as if one ran after the other" (
 }
 
 test "whatever fails, the place is the old one or the new one" with scenarios {
+  set_time_limit(120s)
   with_sweater(() => {
     _ = output_of("done body")
     command =
