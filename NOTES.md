@@ -14,3 +14,26 @@
 4. My second sleeve gets the changes that I made to the first, on the same rounds.
 5. A shortage warning counts every unfinished piece, including those that I haven't begun.
 6. My place is never lost or quietly moved, by a crash, a refused command or an edit to the pattern.
+
+## Other rules
+- So that a mistyped number can't fill the memory, a count in a pattern or a change is at most
+  10,000, as are a panel's stitches and a piece's planned rounds. A weighing is at most 1,000 kg,
+  and has up to two decimal places.
+- Colors are saved by symbol and can be renamed. Pieces and charts are saved by name, so renaming
+  one that's been knitted is an edit that moves the place.
+- An edit may recolor a chart's rows that are already knitted. Those rounds keep their saved counts.
+- A pattern or a change is refused if any round still to come can't be knitted, in any piece.
+  Unraveling, listing changes and forgetting one still work then, since they're how it's mended.
+- A change is also refused if a piece couldn't be finished after unraveling back past it.
+- A change can't be made on a round that's knitted, or forgotten while any piece has it knitted.
+- A change's round is the piece's own, as printed, and doesn't move if rounds are added or skipped
+  before it. The pattern's shaping does move.
+- Rounds that are added and skipped on the same round cancel out, and added rounds that are still to
+  come are the first to be skipped. A chart that's reached by skipping starts at its first row.
+- A chart that isn't centered keeps to the columns of the cast-on, or of the last even shaping.
+- Several decreases at one end of a panel are worked as one, such as k3tog.
+- A float takes a quarter of a stitch's yarn, and each color in a round is carried all the way round.
+  Casting on and off aren't counted.
+- Two weighings count toward a rate only if more of the color was knitted and its weight didn't rise.
+  A color with no rate of its own goes by the other colors'.
+- Yarn that's needed is rounded up to a tenth of a gram for each piece, and what's left is rounded down.
