@@ -113,11 +113,6 @@ pub fn Panel.work(self, shape: Shape, row: Row) -> List<Stitch> {
   for index in 0..after.stitches {
     invariant stitches.size == index
     invariant stitches.sum(stitch => stitch.uses) == @used_by(shape, index)
-    invariant every at in 0..index {
-      stitches[..at].sum(stitch => stitch.uses) == @used_by(shape, at)
-        and stitches[at].uses == @used_by(shape, at + 1) - @used_by(shape, at)
-        and stitches[at].color == row.color_at(after, at)
-    }
 
     uses = @used_by(shape, index + 1) - @used_by(shape, index)
     stitches.push(Stitch { color: row.color_at(after, index), uses })

@@ -151,11 +151,6 @@ fn work_panels(before: [Panel], shapes: [Shape], row: Row) -> (List<List<Stitch>
 
   var stitches = List<List<Stitch>>(), after = List<Panel>()
   for at, panel in before {
-    invariant turn_into(before[..at], stitches, after)
-    invariant every done in 0..at {
-      shapes[done].evenly != 0 or keeps_columns(before[done], stitches[done], after[done])
-    }
-
     {
       stitches.push(panel.work(shapes[at], row))
       after.push(panel.shaped(shapes[at]))

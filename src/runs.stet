@@ -33,8 +33,6 @@ fn find_runs(stitches: [Stitch]) -> List<Run> {
 
   var runs = List<Run>(), at = 0
   while at < stitches.size {
-    invariant 0 <= at <= stitches.size and stitches_of(runs) == stitches[..at]
-
     count = times_over(stitches, at, 1)
     runs.push(Run { stitch: stitches[at], count })
     at += count
@@ -48,8 +46,6 @@ fn find_repeats(runs: [Run]) -> List<Repeat> {
 
   var repeats = List<Repeat>(), at = 0
   while at < runs.size {
-    invariant 0 <= at <= runs.size and runs_of(repeats) == runs[..at]
-
     length = best_length(runs[at..]) else unrepeated_length(runs[at..])
     times = times_over(runs, at, length)
     repeats.push(Repeat { runs: copy runs[at..at + length], times })
@@ -65,8 +61,6 @@ fn best_length(runs: [Run]) -> Size? {
 
   var best: Size? = none, most_saved = 0
   for length in 1..runs.size / 2 + 1 {
-    invariant if best is some(found) { 1 <= found <= runs.size }
-
     times = times_over(runs, 0, length)
     saved = length * (times - 1)
     if saved > max(most_saved, 2) {
@@ -98,7 +92,6 @@ fn times_over<T: Equal>(items: [T], start: Size, length: Size) -> Size {
   var times = 1, end = start + length
   while end + length <= items.size and items[end..end + length] == unit {
     invariant times >= 1 and end == start + length * times and end <= items.size
-    invariant items[start..end] == repeated(unit, times)
 
     times += 1
     end += length

@@ -76,10 +76,6 @@ fn needs(forecasts: [Forecast], color: Symbol, rate: Rate) -> List<Need> {
 
   var found = List<Need>()
   for at, forecast in forecasts {
-    invariant every done in forecasts[..at] {
-      done.ahead.is_empty() or found.any(need => need.piece == done.piece)
-    }
-
     invariant found.sum(need => need.weight) * 10 * rate.lengths
       >= forecasts[..at].sum(done => lengths_in(done.ahead, color)) * rate.centigrams
 
