@@ -30,7 +30,8 @@
   before it. The pattern's shaping does move.
 - Rounds that are added and skipped on the same round cancel out, and added rounds that are still to
   come are the first to be skipped. A chart that's reached by skipping starts at its first row.
-- A chart that isn't centered keeps to the columns of the cast-on, or of the last even shaping.
+- Every chart keeps to the columns of the cast-on, or of the last even shaping. A centered one has
+  its middle above the middle stitch of that round, and not of the stitches that the panel has now.
 - Several decreases at one end of a panel are worked as one, such as k3tog.
 - A float takes a quarter of a stitch's yarn, and each color in a round is carried all the way round.
   Casting on and off aren't counted.

@@ -52,7 +52,10 @@ can't be read or saved, and 3 if the command was carried out but its output was 
       increase 1 at both ends every 5 rounds from round 4, 12 times
 
 - Colors and charts come before the lines that use them.
-- `centered` puts the chart's middle stitch (the 3rd of 4 or of 5, from the right) on the panel's.
+- `centered` puts the chart's middle stitch (the 3rd of 4 or of 5, from the right) above the
+  middle stitch that the panel was cast on with, or that its last shaping `evenly` left. That stacks
+  each band's motifs over the last, even if shaping at one end has since moved the panel's middle.
+  Cast on 21 and decrease 10 at the start, and a centered chart has its middle on stitch 1 of the 11.
 - Shaping goes `at start`, `at end`, `at both ends` or `evenly`. Its rounds count from the piece's
   cast-on, whatever charts they fall in, and instructions on the same round add up.
 - Shaping `evenly` moves every stitch, so it's only allowed where a `knit` line begins, on a plain

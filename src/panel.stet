@@ -75,6 +75,13 @@ pub spec fn is_stacked(stitches: [Stitch], offset: Int, count: Int) -> Bool {
 
 // Returns the color that the row gives the panel's stitch at `index`.
 pub fn Row.color_at(self, panel: Panel, index: Int) -> Symbol {
+  // The row repeats outward from column 0, or from its middle stitch in the middle column.
+  spec stands_in = panel.first_column + index
+  claim if not @is_centered { result == @colors[stands_in.floor_mod(@colors.size)] }
+  claim if @is_centered {
+    result == @colors[(@colors.size / 2 + stands_in - panel.middle_column).floor_mod(@colors.size)]
+  }
+
   column = panel.first_column + index
   offset = if @is_centered { @colors.size / 2 - panel.middle_column } else { 0 }
   @colors[(column + offset).floor_mod(@colors.size)]

@@ -52,6 +52,17 @@ test "motifs stay aligned while shaping runs on a rhythm of its own" {
   expect "  {rounds[5]}" == "  .x...x..."
 }
 
+test "a centered chart stands above the middle of the cast-on, or of the last even shaping" {
+  tapered = "cast on 21\nknit . for 11 rounds\nknit cross centered\n"
+    + "decrease 1 at start every round from round 1, 10 times\n"
+
+  // The middle of the cross's four stitches is the one after its x.
+  expect knit(tapered)[11] == "...x...x..."
+  expect knit(tapered + "decrease 1 at start on round 11")[11] == "..x...x..."
+  expect knit(tapered + "increase 2 at end on round 11")[11] == "...x...x...x."
+  expect knit(tapered + "increase 2 evenly on round 11")[11] == ".x...x...x..."
+}
+
 test "each panel has its own columns and shaping" {
   expect knit("cast on 5 + 6\nknit cross\ndecrease 1 at start in panel 2 on round 2")
     == [".x...|.x...x", "xxx.x|xx.xx", ".x...|x...x"]
