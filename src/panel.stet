@@ -73,14 +73,15 @@ pub spec fn is_stacked(stitches: [Stitch], offset: Int, count: Int) -> Bool {
   }
 }
 
+// A row repeats outward from column 0, or from its middle stitch in the middle column.
+pub spec fn Row.color_in(self, column: Int, middle_column: Int) -> Symbol {
+  from_first = if @is_centered { @colors.size / 2 + column - middle_column } else { column }
+  @colors[from_first.floor_mod(@colors.size)]
+}
+
 // Returns the color that the row gives the panel's stitch at `index`.
 pub fn Row.color_at(self, panel: Panel, index: Int) -> Symbol {
-  // The row repeats outward from column 0, or from its middle stitch in the middle column.
-  spec stands_in = panel.first_column + index
-  claim if not @is_centered { result == @colors[stands_in.floor_mod(@colors.size)] }
-  claim if @is_centered {
-    result == @colors[(@colors.size / 2 + stands_in - panel.middle_column).floor_mod(@colors.size)]
-  }
+  claim result == @color_in(panel.first_column + index, panel.middle_column)
 
   column = panel.first_column + index
   offset = if @is_centered { @colors.size / 2 - panel.middle_column } else { 0 }
@@ -112,6 +113,13 @@ pub fn Panel.work(self, shape: Shape, row: Row) -> List<Stitch> {
   claim if succeeds and shape.evenly == 0 {
     every index in 0..result.size {
       result[index].color == row.color_at(self, index - shape.at_start)
+    }
+  }
+
+  // With any shaping, each stitch has the color of the column that it's left in.
+  claim if succeeds and @shaped(shape) returns left {
+    every index, stitch in result {
+      stitch.color == row.color_in(left.first_column + index, left.middle_column)
     }
   }
 

@@ -1,7 +1,7 @@
 // Works out a piece's next round from the place where the last one left it.
 import ./alteration { Alteration }
 import ./panel { Panel, Row, Shape, Stitch, Symbol, is_stacked }
-import ./pattern { Band, Plan }
+import ./pattern { Plan }
 import ./refusal { Refusal }
 import ./shaping { Shaping }
 
@@ -33,10 +33,25 @@ pub fn Place.stitches(self) -> Int { @panels.sum(panel => panel.stitches) }
 pub fn next_round(plan: Plan, from: Place, alterations: [Alteration] = []) -> Round? {
   claim if succeeds and result is some(round) { follows(from.panels, round) }
 
-  // Part way through a chart, no shaping moves a stitch out of its column.
-  claim if succeeds and result is some(round) and round.place.chart_row?.number != 1 {
+  // On any row, a panel that isn't shaped evenly keeps every stitch in its column.
+  claim if succeeds and result is some(round) {
+    every at in 0..from.panels.size {
+      is_shaped_evenly(plan, from, round.place, alterations, at + 1)
+        or keeps_columns(from.panels[at], round.stitches[at], round.place.panels[at])
+    }
+  }
+
+  // Whatever the shaping, no motif that has been begun is shifted.
+  claim if succeeds and result is some(round) and not is_between_motifs(plan, from, round) {
     every at in 0..from.panels.size {
       keeps_columns(from.panels[at], round.stitches[at], round.place.panels[at])
+    }
+  }
+
+  // The round is its chart's next row, and each stitch has that row's color for its column.
+  claim if succeeds and result is some(round) {
+    any at in 0..plan.bands.size {
+      is_in_band(plan, at, round.place.pattern_round) and follows_chart(plan, at, from, round)
     }
   }
 
@@ -44,7 +59,8 @@ pub fn next_round(plan: Plan, from: Place, alterations: [Alteration] = []) -> Ro
   extra_rounds = from.extra_rounds + alterations.sum(alteration => alteration.rounds_added())
   is_extra = extra_rounds > 0
   pattern_round = if is_extra { from.pattern_round } else { from.pattern_round + 1 - extra_rounds }
-  (band, band_start) = try find_band(plan, pattern_round)
+  (band_index, band_start) = try find_band(plan, pattern_round)
+  band = plan.bands[band_index]
   is_new_band = band_start > max(from.pattern_round, 1)
   previous_row = if is_new_band { none } else { from.chart_row?.number }
   row_index = (previous_row else 0) % band.chart.rows.size
@@ -56,8 +72,8 @@ pub fn next_round(plan: Plan, from: Place, alterations: [Alteration] = []) -> Ro
   }
 
   shapes = List.filled_by(from.panels.size, index => shaping.combine(due, index + 1))
-  is_between_motifs = previous_row is none or (row_index == 0 and is_one_color(charted))
-  if not is_between_motifs and shapes.any(shape => shape.evenly != 0) {
+  may_shape_evenly = previous_row is none or (row_index == 0 and is_one_color(charted))
+  if not may_shape_evenly and shapes.any(shape => shape.evenly != 0) {
     fail Refusal {
       message: "shaping evenly would break the motifs of {band.chart.name}. "
         + "Do it where a chart begins, or on a plain round",
@@ -68,6 +84,7 @@ pub fn next_round(plan: Plan, from: Place, alterations: [Alteration] = []) -> Ro
   colors = charted.map(color => yarns.get(color) else color)
   (stitches, panels) =
     work_panels(from.panels, shapes, Row { colors, is_centered: band.is_centered })
+  prove if is_one_color(charted) { is_all(stitches, colors[0]) }
   chart_row = ChartRow {
     chart: band.chart.name,
     number: row_index + 1,
@@ -81,6 +98,13 @@ pub fn next_round(plan: Plan, from: Place, alterations: [Alteration] = []) -> Ro
 
 // An extra round has no `pattern_round`, and so none of the plan's shaping.
 fn shaping_due(plan: Plan, pattern_round: Int?, alterations: [Alteration]) -> List<Shaping> {
+  claim every shaping in result {
+    alterations.has(:shape(shaping))
+      or (pattern_round is some(number) and any planned in plan.shaping {
+        planned.shaping == shaping and planned.schedule.is_due(number)
+      })
+  }
+
   var due = List<Shaping>()
   if pattern_round is some(number) and not alterations.has(:skip_shaping) {
     for planned in plan.shaping {
@@ -126,12 +150,88 @@ pub spec fn keeps_columns(before: Panel, stitches: [Stitch], after: Panel) -> Bo
     and is_stacked(stitches, before.first_column - after.first_column, before.stitches)
 }
 
-// Returns the band that has this round, and the round on which it starts. The cast-on, which is
-// round 0, goes with the first band.
-fn find_band(plan: Plan, pattern_round: Int) -> (read Band, Int)? {
+// Whether the plan or a change has this panel shaped evenly, on the round between the two places.
+pub spec fn is_shaped_evenly(
+  plan: Plan,
+  from: Place,
+  to: Place,
+  alterations: [Alteration],
+  panel_number: Int,
+) -> Bool {
+  is_planned = to.pattern_round > from.pattern_round and any planned in plan.shaping {
+    planned.schedule.is_due(to.pattern_round) and planned.shaping.spreads_over(panel_number)
+  }
+
+  is_planned or any alteration in alterations {
+    alteration is :shape(added) and added.spreads_over(panel_number)
+  }
+}
+
+// Whether the round begins a band, or begins a repeat of its chart and is all one color.
+pub spec fn is_between_motifs(plan: Plan, from: Place, round: Round) -> Bool {
+  is_plain = any color: Symbol { is_all(round.stitches, color) }
+  (round.place.chart_row?.number == 1 and is_plain) or any at in 0..plan.bands.size {
+    is_in_band(plan, at, round.place.pattern_round) and not has_begun(plan, at, from)
+  }
+}
+
+pub spec fn is_all(stitches: [List<Stitch>], color: Symbol) -> Bool {
+  every panel in stitches {
+    every stitch in panel { stitch.color == color }
+  }
+}
+
+pub spec fn rounds_before(plan: Plan, band: Int) -> Int {
+  require 0 <= band <= plan.bands.size
+
+  plan.bands[..band].sum(each => each.rounds)
+}
+
+// Rounds that are added at the cast-on have a `pattern_round` of 0, and go with the first band.
+pub spec fn is_in_band(plan: Plan, band: Int, pattern_round: Int) -> Bool {
+  0 <= band < plan.bands.size
+    and rounds_before(plan, band) < max(pattern_round, 1) <= rounds_before(plan, band + 1)
+}
+
+pub spec fn has_begun(plan: Plan, band: Int, place: Place) -> Bool {
+  require 0 <= band < plan.bands.size
+
+  place.chart_row is not none and rounds_before(plan, band) < max(place.pattern_round, 1)
+}
+
+// A band starts at its chart's first row, and goes back to it after the last.
+pub spec fn follows_chart(plan: Plan, band: Int, from: Place, round: Round) -> Bool {
+  require 0 <= band < plan.bands.size
+
+  rows = plan.bands[band].chart.rows
+  worked = round.place.chart_row else return false
+  rows_done = if has_begun(plan, band, from) { from.chart_row?.number else 0 } else { 0 }
+  rows.size > 0 and worked.number == rows_done % rows.size + 1 and any row: Row {
+    row.colors == rows[worked.number - 1].map(color => round.place.yarns.get(color) else color)
+      and row.is_centered == plan.bands[band].is_centered
+      and has_colors(round.stitches, round.place.panels, row)
+  }
+}
+
+pub spec fn has_colors(stitches: [List<Stitch>], panels: [Panel], row: Row) -> Bool {
+  stitches.size == panels.size and every at, panel in panels {
+    every index, stitch in stitches[at] {
+      stitch.color == row.color_in(panel.first_column + index, panel.middle_column)
+    }
+  }
+}
+
+// Returns the position of the band that has this round, and the round on which it starts.
+fn find_band(plan: Plan, pattern_round: Int) -> (Size, Int)? {
+  claim if result is some((band, start)) {
+    is_in_band(plan, band, pattern_round) and start == rounds_before(plan, band) + 1
+  }
+
   var start = 1
-  for band in plan.bands {
-    if pattern_round < start + band.rounds { return (band, start) }
+  for at, band in plan.bands {
+    invariant start == rounds_before(plan, at) + 1 and start <= max(pattern_round, 1)
+
+    if pattern_round < start + band.rounds { return (at, start) }
     start += band.rounds
   }
 
@@ -143,6 +243,7 @@ fn is_one_color(colors: [Symbol]) -> Bool { colors.all(color => color == colors[
 fn work_panels(before: [Panel], shapes: [Shape], row: Row) -> (List<List<Stitch>>, List<Panel>) {
   require shapes.size == before.size
   claim if succeeds { turn_into(before, result.0, result.1) }
+  claim if succeeds { has_colors(result.0, result.1, row) }
   claim if succeeds {
     every at in 0..before.size {
       shapes[at].evenly != 0 or keeps_columns(before[at], result.0[at], result.1[at])

@@ -28,8 +28,14 @@ pub fn Schedule.is_due(self, round: Int) -> Bool {
   @first_round <= round <= @last_round() and (round - @first_round) % @interval == 0
 }
 
+pub spec fn Shaping.spreads_over(self, panel_number: Int) -> Bool {
+  @site is :evenly and (@panel is none or (@panel is some(number) and number == panel_number))
+}
+
 // Adds up all that a round's instructions do to one panel.
 pub fn combine(shapings: [Shaping], panel_number: Int) -> Shape {
+  claim result.evenly == 0 or any shaping in shapings { shaping.spreads_over(panel_number) }
+
   var shape = Shape {}
   for shaping in shapings {
     if shaping.panel is some(number) and number != panel_number { continue }
