@@ -1,7 +1,7 @@
 // All that's saved between commands.
 import json { Json }
 import ./alteration { Alteration }
-import ./panel { Symbol }
+import ./panel { Stitch, Symbol }
 import ./pattern { Piece }
 import ./round { Place, Round }
 
@@ -46,27 +46,77 @@ pub data Weighing {
 // This is negative if there's more yarn than there was.
 pub fn Weighing.used_since(self, earlier: Weighing) -> Grams { earlier.grams + @new_grams - @grams }
 
+pub spec fn Knitted.is_record_of(self, round: Round, changes: [Change]) -> Bool {
+  identical(@place, round.place)
+    and @changes == changes.map(change => change.number)
+    and is_tally_of(@colors, round.stitches)
+}
+
+pub spec fn is_tally_of(counts: [ColorCount], panels: [List<Stitch>]) -> Bool {
+  counts.sum(count => count.stitches) == panels.sum(panel => panel.size) and every color: Symbol {
+    stitches_in(counts, color) == panels.sum(panel => panel.count(stitch => stitch.color == color))
+  }
+}
+
+pub spec fn stitches_in(counts: [ColorCount], color: Symbol) -> Int {
+  if counts.find_where(count => count.color == color) is some(at) { counts[at].stitches } else { 0 }
+}
+
 pub fn Knitted.of(round: Round, changes: [Change]) -> Knitted {
+  claim result.is_record_of(round, changes)
+
   var colors = List<ColorCount>()
-  for panel in round.stitches {
-    for stitch in panel {
-      if colors.find_where(count => count.color == stitch.color) is some(at) {
-        colors[at].stitches += 1
-      } else {
-        colors.push(ColorCount { color: stitch.color, stitches: 1 })
-      }
-    }
+  for at, panel in round.stitches {
+    invariant is_tally_of(colors, round.stitches[..at])
+
+    tally(edit colors, panel)
   }
 
   Knitted { place: round.place, colors, changes: changes.map(change => change.number) }
+}
+
+fn tally(edit colors: List<ColorCount>, panel: [Stitch]) {
+  claim colors.sum(count => count.stitches)
+    == (old colors).sum(count => count.stitches) + panel.size
+  claim every color: Symbol {
+    stitches_in(colors, color)
+      == stitches_in(old colors, color) + panel.count(stitch => stitch.color == color)
+  }
+
+  for index, stitch in panel {
+    invariant colors.sum(count => count.stitches)
+      == (old colors).sum(count => count.stitches) + index
+    invariant every color: Symbol {
+      stitches_in(colors, color)
+        == stitches_in(old colors, color) + panel[..index].count(each => each.color == color)
+    }
+
+    spec before = colors
+    if colors.find_where(count => count.color == stitch.color) is some(at) {
+      colors[at].stitches += 1
+    } else {
+      colors.push(ColorCount { color: stitch.color, stitches: 1 })
+    }
+
+    prove every color: Symbol {
+      stitches_in(colors, color)
+        == stitches_in(before, color) + if color == stitch.color { 1 } else { 0 }
+    }
+  }
 }
 
 pub fn Change.is_for(self, piece: Piece) -> Bool {
   @piece == piece.name or (@is_copied and piece.plan.piece_names.has(@piece))
 }
 
+pub spec fn changes_due(changes: [Change], piece: Piece, round: Int) -> [Change] {
+  changes.filter(change => change.round == round and change.is_for(piece))
+}
+
 // Returns the changes to make when the piece's round of this number is knitted.
 pub fn Progress.changes_on(self, piece: Piece, round: Int) -> List<Change> {
+  claim result == changes_due(@changes, piece, round)
+
   @changes.filter(change => change.round == round and change.is_for(piece))
 }
 
@@ -95,9 +145,16 @@ pub fn Progress.rounds(self, piece: Str) -> [Knitted] {
   if @pieces.get(piece) is some(rounds) { rounds } else { [] }
 }
 
+// Whether all is as it was before, except for this piece's rounds.
+pub spec fn Progress.differs_only_in(self, before: Progress, piece: Str) -> Bool {
+  @changes == before.changes and @weighings == before.weighings and every other: Text {
+    other == piece or identical(@rounds(other), before.rounds(other))
+  }
+}
+
 pub fn Progress.knit(edit self, piece: Str, take round: Knitted) {
-  claim @rounds(piece) == (old self).rounds(piece) + [old round]
-  claim every other: Text { other == piece or @rounds(other) == (old self).rounds(other) }
+  claim identical(@rounds(piece), (old self).rounds(piece) + [old round])
+  claim @differs_only_in(old self, piece)
 
   @pieces.get_or_insert(piece, []).push(round)
 }
@@ -105,8 +162,8 @@ pub fn Progress.knit(edit self, piece: Str, take round: Knitted) {
 // Keeps the piece's first `round` rounds.
 pub fn Progress.unravel(edit self, piece: Str, round: Size) {
   require round <= @rounds(piece).size
-  claim @rounds(piece) == (old self).rounds(piece)[..round]
-  claim every other: Text { other == piece or @rounds(other) == (old self).rounds(other) }
+  claim identical(@rounds(piece), (old self).rounds(piece)[..round])
+  claim @differs_only_in(old self, piece)
 
   edit rounds = @pieces.get(piece) else return
   rounds.truncate(round)

@@ -1,7 +1,7 @@
 // A pattern, and the knitter's progress through it.
 import ./alteration { Alteration }
-import ./pattern { Pattern, Piece }
-import ./progress { Change, Knitted, Progress }
+import ./pattern { Pattern, Piece, Plan }
+import ./progress { Change, Knitted, Progress, changes_due }
 import ./refusal { Refusal }
 import ./round { Place, Round }
 
@@ -24,6 +24,13 @@ pub fn Forecast.check_ahead(self, number: Int) {
 pub fn Project.rounds_done(self, piece: Piece) -> Size { @progress.rounds(piece.name).size }
 
 pub fn Project.place(self, piece: Piece) -> Place {
+  spec rounds = @progress.rounds(piece.name)
+  claim if rounds.is_empty() {
+    result.panels.map(panel => panel.stitches) == piece.plan.cast_on
+  } else {
+    identical(result, rounds[rounds.size - 1].place)
+  }
+
   if @progress.rounds(piece.name).last() is some(last) {
     last.place
   } else {
@@ -39,17 +46,66 @@ pub fn Project.next_round(self, piece: Piece) -> Round? {
 }
 
 fn Project.round_from(self, piece: Piece, number: Int, place: Place) -> Round? {
-  changes = @progress.changes_on(piece, number)
-  {
-    next = try round.next_round(piece.plan, place, alterations_of(changes))
-    if next.place.yarns.values().first_where(yarn => not @pattern.has_color(yarn)) is some(yarn) {
-      fail Refusal { message: "a change uses the color '{yarn}', which has left the pattern" }
-    }
+  claim if succeeds {
+    work_round(
+      @pattern,
+      piece.plan,
+      place,
+      changes_due(@progress.changes, piece, number),
+    ) returns next and identical(result, next)
+  }
 
-    next
-  } catch refusal {
+  work_round(@pattern, piece.plan, place, @progress.changes_on(piece, number)) catch refusal {
     fail Refusal { message: "{piece.name}, round {number}: {refusal.message}" }
   }
+}
+
+// Every round that's printed, forecast or recorded comes from here.
+fn work_round(pattern: Pattern, plan: Plan, place: Place, changes: [Change]) -> Round? {
+  claim if succeeds {
+    identical(result, round.next_round(plan, place, changes.map(change => change.alteration)))
+  }
+
+  claim if succeeds and result is some(next) { round.follows(place.panels, next) }
+
+  next = try round.next_round(plan, place, alterations_of(changes))
+  if next.place.yarns.values().first_where(yarn => not pattern.has_color(yarn)) is some(yarn) {
+    fail Refusal { message: "a change uses the color '{yarn}', which has left the pattern" }
+  }
+
+  next
+}
+
+// Whether `knitted` is the record of the piece's round of this number, when that starts at `from`.
+pub spec fn Project.is_round(
+  self,
+  piece: Piece,
+  number: Int,
+  from: Place,
+  knitted: Knitted,
+) -> Bool {
+  changes = changes_due(@progress.changes, piece, number)
+  work_round(@pattern, piece.plan, from, changes) returns some(next)
+    and round.follows(from.panels, next)
+    and knitted.is_record_of(next, changes)
+}
+
+// Whether these are the rounds that come after the piece's first `done`, which left it at `from`.
+// Each of them starts where the one before it ended.
+pub spec fn Project.are_rounds(
+  self,
+  piece: Piece,
+  done: Int,
+  from: Place,
+  rounds: [Knitted],
+) -> Bool {
+  every at, knitted in rounds {
+    @is_round(piece, done + at + 1, place_after(from, rounds, at), knitted)
+  }
+}
+
+pub spec fn place_after(from: Place, rounds: [Knitted], count: Int) -> Place {
+  if 0 < count <= rounds.size { rounds[count - 1].place } else { from }
 }
 
 fn alterations_of(changes: [Change]) -> List<Alteration> {
@@ -59,10 +115,17 @@ fn alterations_of(changes: [Change]) -> List<Alteration> {
 // Fails if any round that's left can't be knitted, so the knitter hears of it long before then.
 pub fn Project.forecast(self, piece: Piece) -> Forecast {
   claim if succeeds { result.piece == piece.name }
+  claim if succeeds { identical(result.knitted, @progress.rounds(piece.name)) }
+  claim if succeeds {
+    @are_rounds(piece, @rounds_done(piece), @place(piece), result.ahead)
+  }
 
   var forecast = Forecast { piece: piece.name, knitted: @progress.rounds(piece.name), ahead: [] }
   var place = @place(piece)
   while @round_from(piece, forecast.total_rounds() + 1, place) is some(next) {
+    invariant identical(place, place_after(@place(piece), forecast.ahead, forecast.ahead.size))
+    invariant @are_rounds(piece, @rounds_done(piece), @place(piece), forecast.ahead)
+
     changes = @progress.changes_on(piece, forecast.total_rounds() + 1)
     forecast.ahead.push(Knitted.of(next, changes))
     place = next.place
@@ -89,10 +152,35 @@ pub fn Project.final_stitches(self, piece: Piece) -> Int {
 
 // Records the piece's rounds up to and including `last` as knitted.
 pub fn Project.knit_through(edit self, piece: Piece, last: Int) {
+  spec before = old self
+  spec had = before.rounds_done(piece)
+  claim if fails { identical(self, before) }
+  claim @pattern == before.pattern and @progress.differs_only_in(before.progress, piece.name)
+
+  // The earlier rounds are kept, and each new one follows the one before.
+  claim if succeeds {
+    rounds = @progress.rounds(piece.name)
+    had < last
+      and rounds.size == last
+      and identical(rounds[..had], before.progress.rounds(piece.name))
+      and before.are_rounds(piece, had, before.place(piece), rounds[had..])
+  }
+
+  // The first new one is the round that the knitter was given.
+  claim if succeeds and before.next_round(piece) returns given {
+    changes = changes_due(before.progress.changes, piece, had + 1)
+    given is some(next) and @progress.rounds(piece.name)[had].is_record_of(next, changes)
+  }
+
   forecast = @forecast(piece)
   done = forecast.knitted.size
   forecast.check_ahead(last)
-  for knitted in forecast.ahead[..last - done] { @progress.knit(piece.name, knitted) }
+  for at, knitted in forecast.ahead[..last - done] {
+    invariant identical(@progress.rounds(piece.name), forecast.knitted + forecast.ahead[..at])
+    invariant @progress.differs_only_in(before.progress, piece.name)
+
+    @progress.knit(piece.name, knitted)
+  }
 }
 
 // This works even if the pattern no longer matches what's knitted, since it's the way to mend that.

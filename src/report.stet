@@ -8,6 +8,10 @@ import ./round_text
 
 // Returns the piece's next round, or says that it's finished.
 pub fn next_round(project: Project, piece: Piece) -> Text {
+  claim if succeeds and project.next_round(piece) is some(next) {
+    result.contains(round_text.instructions(next, project.pattern))
+  }
+
   done = project.rounds_done(piece)
   place = project.place(piece)
   stitches = counts.stitches(place.stitches())
