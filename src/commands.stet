@@ -3,8 +3,10 @@ import cli
 import ./changes
 import ./counts
 import ./pattern { Piece }
+import ./progress { changes_due }
 import ./project { Project }
 import ./report
+import ./round_text
 import ./weighing
 import ./yarn_text
 
@@ -49,7 +51,48 @@ pub fn Command.saves(self) -> Bool {
   }
 }
 
+pub spec fn Command.moves(self, piece: Str) -> Bool {
+  self is :done(name, _) | :unravel(name, _) and name == piece
+}
+
 pub fn run(command: Command, edit project: Project) -> Text {
+  spec before = old project
+  claim project.pattern == before.pattern
+
+  // Whatever a command alters is saved, and it moves no place but the one that it was asked to.
+  claim if not command.saves() { identical(project, before) }
+  claim every piece: Text {
+    command.moves(piece) or identical(project.progress.rounds(piece), before.progress.rounds(piece))
+  }
+
+  // Only unraveling works on a pattern that no longer leads to the knitter's place.
+  claim if succeeds and command is not :unravel(_, _) { before.check_knitted() succeeds }
+
+  claim if succeeds and command is :unravel(name, round) {
+    0 <= round < before.progress.rounds(name).size
+      and identical(project.progress.rounds(name), before.progress.rounds(name)[..round])
+      and project.progress.differs_only_in(before.progress, name)
+  }
+
+  // The round that's printed is the next one, and that's the one that `done` records.
+  claim if succeeds and command is :next(name) | :done(name, _) | :change(name, _, _) {
+    if project.next_round(project.pattern.piece(name)) is some(next) {
+      result.contains(round_text.instructions(next, project.pattern))
+    }
+  }
+
+  claim if succeeds and command is :done(name, options) {
+    piece = before.pattern.piece(name)
+    had = before.rounds_done(piece)
+    rounds = project.progress.rounds(name)
+    rounds.size == (options.through else (had + 1))
+      and had < rounds.size
+      and if before.next_round(piece) returns given {
+        due = changes_due(before.progress.changes, piece, had + 1)
+        given is some(next) and rounds[had].is_record_of(next, due)
+      }
+  }
+
   if command is not :unravel(_, _) { project.check_knitted() }
   match command {
     :status => report.status(project.forecasts()) + yarn_text.warnings(project)
@@ -99,6 +142,12 @@ fn unravel(edit project: Project, name: Str, round: Int) -> Text {
   project.unravel(name, round)
 
   // The unraveling stands even if some other problem hides the next round.
-  next = run(:next(name), edit project) catch refusal { "To go on: {refusal.message}.\n" }
+  next = {
+    project.check_knitted()
+    next_round(project, project.pattern.piece(name))
+  } catch refusal {
+    "To go on: {refusal.message}.\n"
+  }
+
   "Unraveled {name} to {if round == 0 { "its cast-on" } else { "round {round}" }}.\n{next}"
 }

@@ -9,6 +9,9 @@ import ./progress { Progress }
 import ./project { Project }
 import ./refusal { Refusal }
 
+// The only way to write a file is to replace it whole, under a lock.
+claim never uses files except [files.read, io.update]
+
 // Keeps your place in the colorwork pattern that pattern.txt describes.
 data Options {
   folder: cli.File?,  // the folder that has pattern.txt, if it isn't this one

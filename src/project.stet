@@ -185,6 +185,14 @@ pub fn Project.knit_through(edit self, piece: Piece, last: Int) {
 
 // This works even if the pattern no longer matches what's knitted, since it's the way to mend that.
 pub fn Project.unravel(edit self, name: Str, last: Int) {
+  spec before = old self
+  claim succeeds == (0 <= last < before.progress.rounds(name).size)
+  claim if succeeds {
+    identical(@progress.rounds(name), before.progress.rounds(name)[..last])
+  }
+
+  claim @pattern == before.pattern and @progress.differs_only_in(before.progress, name)
+
   done = @progress.rounds(name).size
   if done == 0 {
     fail Refusal { message: "{@pattern.piece(name).name} hasn't been begun" }
@@ -197,21 +205,71 @@ pub fn Project.unravel(edit self, name: Str, last: Int) {
   @progress.unravel(name, last)
 }
 
+// However far a piece is knitted on, unraveling it again gives back the same rounds, the same place
+// and the same round to knit. Only the prover calls this.
+pub fn unraveling_undoes_knitting(project: Project, piece: Piece, last: Int) -> ProofOnly<Bool> {
+  claim result
+
+  var later = copy project
+  later.knit_through(piece, last) catch _ { return proof_only(true) }
+  later.unravel(piece.name, project.rounds_done(piece)) catch _ { return proof_only(false) }
+  proof_only(
+    identical(later.progress.rounds(piece.name), project.progress.rounds(piece.name))
+      and later.progress.differs_only_in(project.progress, piece.name)
+      and identical(later.place(piece), project.place(piece))
+      and if project.next_round(piece) returns given and later.next_round(piece) returns again {
+        identical(again, given)
+      }
+  )
+}
+
 // Refuses a pattern that has been edited so that it doesn't lead to where the knitter is. A knitted
 // row's colors may differ, so that a misprint in a chart can be mended for the repeats to come.
 pub fn Project.check_knitted(self) {
+  claim if succeeds {
+    every name, rounds in @progress.pieces {
+      @pattern.piece(name) returns piece
+        and @leads_through(piece.plan, round.cast_on(piece.plan), rounds)
+    }
+  }
+
   for name, rounds in @progress.pieces {
     piece = @pattern.piece(name) catch _ { fail mismatch(name, 1) }
-    var place = round.cast_on(piece.plan)
-    for index, knitted in rounds {
-      made = @progress.changes.filter(change => knitted.changes.has(change.number))
-      replayed = round.next_round(piece.plan, place, alterations_of(made)) catch _ {
-        fail mismatch(name, index + 1)
-      }
+    @check_rounds(piece, rounds)
+  }
+}
 
-      if replayed?.place != knitted.place { fail mismatch(name, index + 1) }
-      place = knitted.place
+fn Project.check_rounds(self, piece: Piece, rounds: [Knitted]) {
+  claim if succeeds {
+    @leads_through(piece.plan, round.cast_on(piece.plan), rounds)
+  }
+
+  var place = round.cast_on(piece.plan)
+  spec start = place
+  for index, knitted in rounds {
+    invariant place == place_after(start, rounds, index)
+    invariant identical(place, place_after(start, rounds, index))
+    invariant @leads_through(piece.plan, start, rounds[..index])
+
+    made = @progress.changes.filter(change => knitted.changes.has(change.number))
+    replayed = round.next_round(piece.plan, place, alterations_of(made)) catch _ {
+      fail mismatch(piece.name, index + 1)
     }
+
+    if replayed?.place != knitted.place { fail mismatch(piece.name, index + 1) }
+    place = knitted.place
+  }
+}
+
+// Whether the plan goes from each round's place to the next's, with the changes that were made
+// there.
+pub spec fn Project.leads_through(self, plan: Plan, from: Place, rounds: [Knitted]) -> Bool {
+  every at, knitted in rounds {
+    before = place_after(from, rounds, at)
+    made = @progress.changes.filter(change => knitted.changes.has(change.number))
+    round.next_round(plan, before, made.map(change => change.alteration)) returns some(next)
+      and round.follows(before.panels, next)
+      and next.place == knitted.place
   }
 }
 
