@@ -2,7 +2,7 @@
 import ./alteration { Alteration }
 import ./counts
 import ./pattern { Piece }
-import ./progress { Change }
+import ./progress { Change, changes_due }
 import ./project { Project }
 import ./refusal { Refusal }
 
@@ -14,6 +14,24 @@ pub fn record(
   words: Str,
   is_copied: Bool,
 ) -> Change {
+  spec before = old project
+  claim project.pattern == before.pattern
+    and identical(project.progress.pieces, before.progress.pieces)
+  claim if succeeds {
+    project.progress.changes == before.progress.changes + [result]
+      and result.piece == piece.name
+      and result.round == round
+      and round > before.rounds_done(piece)
+      and result.is_copied == is_copied
+      and every other in before.progress.changes { other.number != result.number }
+  }
+
+  claim every other: Piece {
+    if succeeds and before.is_up_to_date(other) and not project.has_passed(other, result) {
+      project.is_up_to_date(other)
+    }
+  }
+
   wanted = alteration.parse(words, project.pattern, piece.plan)
   check_timing(project, piece, round, wanted)
   number = (project.progress.changes.map(change => change.number).max() else 0) + 1
@@ -69,6 +87,12 @@ fn check_knittable(project: Project, change: Change) {
 
 // The project is left half changed if this fails, so it mustn't be saved then.
 pub fn forget(edit project: Project, number: Int) {
+  spec was = old project
+  claim project.pattern == was.pattern and identical(project.progress.pieces, was.progress.pieces)
+  claim every piece: Piece {
+    if was.is_up_to_date(piece) { project.is_up_to_date(piece) }
+  }
+
   at = project.progress.changes.find_where(change => change.number == number)
     else fail Refusal { message: "there's no change {number}" }
   for piece, rounds in project.progress.pieces {
@@ -89,7 +113,34 @@ pub fn forget(edit project: Project, number: Int) {
   }
 
   _ = project.progress.changes.remove(at)
+  prove every piece: Piece {
+    if was.is_up_to_date(piece) { project.is_up_to_date(piece) }
+  } by {
+    forgetting_alters_no_round(was, project, at, piece)
+  }
+
   if was_knittable { check_knittable(project, change) }
+}
+
+proof fn forgetting_alters_no_round(before: Project, after: Project, at: Size, piece: Piece) {
+  spec changes = before.progress.changes
+  spec rounds = before.progress.rounds(piece.name)
+
+  require at < changes.size, after.progress.changes == changes.without(at)
+  require after.pattern == before.pattern, identical(after.progress.pieces, before.progress.pieces)
+  require every knitted in rounds { not knitted.changes.has(changes[at].number) }
+  require before.is_up_to_date(piece)
+
+  claim after.is_up_to_date(piece)
+
+  if before.has_passed(piece, changes[at]) {
+    prove changes_due(changes, piece, changes[at].round).has(changes[at])
+    prove rounds[changes[at].round - 1].changes.has(changes[at].number)
+  }
+
+  prove every index in 0..rounds.size {
+    changes_due(after.progress.changes, piece, index + 1) == changes_due(changes, piece, index + 1)
+  }
 }
 
 pub fn list(project: Project) -> Text {

@@ -93,6 +93,26 @@ pub fn run(command: Command, edit project: Project) -> Text {
       }
   }
 
+  // A change is recorded for like pieces too, unless it's `--only`.
+  claim if succeeds and command is :change(name, _, scope) {
+    project.progress.changes.last() is some(made)
+      and project.progress.changes == before.progress.changes + [made]
+      and made.piece == name
+      and made.round == (scope.round else (before.progress.rounds(name).size + 1))
+      and made.is_copied == not scope.only
+  }
+
+  // A piece falls out of date only by a change that's copied to a round that it has knitted.
+  claim every name: Text {
+    if succeeds and before.pattern.piece(name) returns piece and before.is_up_to_date(piece) {
+      project.is_up_to_date(piece)
+        or (command is :change(_, _, _)
+          and project.progress.changes.last() is some(made)
+          and made.piece != name
+          and project.has_passed(piece, made))
+    }
+  }
+
   if command is not :unravel(_, _) { project.check_knitted() }
   match command {
     :status => report.status(project.forecasts()) + yarn_text.warnings(project)

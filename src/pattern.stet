@@ -25,6 +25,10 @@ pub data Plan {
 
 pub data Piece { name: Text, plan: Plan }
 
+pub spec fn Piece.is_like(self, other: Piece) -> Bool {
+  @plan == other.plan and @plan.piece_names.has(@name) and @plan.piece_names.has(other.name)
+}
+
 pub fn Plan.rounds(self) -> Int { @bands.sum(band => band.rounds) }
 
 pub fn Color.is_called(self, word: Str) -> Bool {

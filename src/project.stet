@@ -1,4 +1,6 @@
 // A pattern, and the knitter's progress through it.
+part like_pieces
+
 import ./alteration { Alteration }
 import ./pattern { Pattern, Piece, Plan }
 import ./progress { Change, Knitted, Progress, changes_due }
@@ -108,6 +110,17 @@ pub spec fn place_after(from: Place, rounds: [Knitted], count: Int) -> Place {
   if 0 < count <= rounds.size { rounds[count - 1].place } else { from }
 }
 
+// Whether the piece's saved rounds are those that today's pattern and changes give. That's so at
+// the cast-on, and `commands.run` claims that it stays so.
+pub spec fn Project.is_up_to_date(self, piece: Piece) -> Bool {
+  @are_rounds(piece, 0, round.cast_on(piece.plan), @progress.rounds(piece.name))
+}
+
+// Whether the change is for a round of this piece that's knitted.
+pub spec fn Project.has_passed(self, piece: Piece, change: Change) -> Bool {
+  change.is_for(piece) and 1 <= change.round <= @rounds_done(piece)
+}
+
 fn alterations_of(changes: [Change]) -> List<Alteration> {
   changes.map(change => change.alteration)
 }
@@ -165,6 +178,8 @@ pub fn Project.knit_through(edit self, piece: Piece, last: Int) {
       and identical(rounds[..had], before.progress.rounds(piece.name))
       and before.are_rounds(piece, had, before.place(piece), rounds[had..])
   }
+
+  claim if before.is_up_to_date(piece) { @is_up_to_date(piece) }
 
   // The first new one is the round that the knitter was given.
   claim if succeeds and before.next_round(piece) returns given {
