@@ -11,6 +11,7 @@ pub data Color { symbol: Symbol, name: Text }
 // The rows, and each row's stitches, are in the order in which they're knitted. Plain knitting is
 // a chart of one stitch.
 pub data Chart { name: Text, rows: List<List<Symbol>> }
+  where rows.size > 0, every row in rows { row.size > 0 }
 
 // A stretch of rounds that follow one chart.
 pub data Band { chart: Chart, rounds: Count, is_centered: Bool }

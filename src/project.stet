@@ -125,12 +125,28 @@ fn alterations_of(changes: [Change]) -> List<Alteration> {
   changes.map(change => change.alteration)
 }
 
+// Whether the forecast has the piece's saved rounds, and then every round until it's finished.
+pub spec fn Project.is_forecast(self, piece: Piece, forecast: Forecast) -> Bool {
+  end = place_after(@place(piece), forecast.ahead, forecast.ahead.size)
+  due = changes_due(@progress.changes, piece, forecast.knitted.size + forecast.ahead.size + 1)
+  forecast.piece == piece.name
+    and identical(forecast.knitted, @progress.rounds(piece.name))
+    and @are_rounds(piece, @rounds_done(piece), @place(piece), forecast.ahead)
+    and work_round(@pattern, piece.plan, end, due) returns none
+}
+
 // Fails if any round that's left can't be knitted, so the knitter hears of it long before then.
 pub fn Project.forecast(self, piece: Piece) -> Forecast {
-  claim if succeeds { result.piece == piece.name }
-  claim if succeeds { identical(result.knitted, @progress.rounds(piece.name)) }
-  claim if succeeds {
-    @are_rounds(piece, @rounds_done(piece), @place(piece), result.ahead)
+  claim if succeeds { @is_forecast(piece, result) }
+
+  // With no changes to come, that's every round that the pattern has left.
+  spec is_unchanged = every change in @progress.changes {
+    change.round <= @rounds_done(piece) or not change.is_for(piece)
+  }
+
+  spec start = @place(piece)
+  claim if succeeds and is_unchanged and round.is_within(piece.plan, start) {
+    result.ahead.size == round.rounds_left(piece.plan, start)
   }
 
   var forecast = Forecast { piece: piece.name, knitted: @progress.rounds(piece.name), ahead: [] }
@@ -138,6 +154,11 @@ pub fn Project.forecast(self, piece: Piece) -> Forecast {
   while @round_from(piece, forecast.total_rounds() + 1, place) is some(next) {
     invariant identical(place, place_after(@place(piece), forecast.ahead, forecast.ahead.size))
     invariant @are_rounds(piece, @rounds_done(piece), @place(piece), forecast.ahead)
+    invariant if round.is_within(piece.plan, start) { round.is_within(piece.plan, place) }
+    invariant if is_unchanged {
+      forecast.ahead.size + round.rounds_left(piece.plan, place)
+        == round.rounds_left(piece.plan, start)
+    }
 
     changes = @progress.changes_on(piece, forecast.total_rounds() + 1)
     forecast.ahead.push(Knitted.of(next, changes))
@@ -151,7 +172,7 @@ pub fn Project.forecasts(self) -> List<Forecast> {
   // Every piece in the pattern is there, whether or not it has been begun.
   claim if succeeds {
     result.size == @pattern.pieces.size
-      and every at in 0..result.size { result[at].piece == @pattern.pieces[at].name }
+      and every at in 0..result.size { @is_forecast(@pattern.pieces[at], result[at]) }
   }
 
   @pattern.pieces.map(piece => @forecast(piece))

@@ -33,6 +33,12 @@ pub fn Place.stitches(self) -> Int { @panels.sum(panel => panel.stitches) }
 pub fn next_round(plan: Plan, from: Place, alterations: [Alteration] = []) -> Round? {
   claim if succeeds and result is some(round) { follows(from.panels, round) }
 
+  // A round takes one off those that are left, and a piece ends only when there are none.
+  spec left = rounds_left(plan, from) + alterations.sum(alteration => alteration.rounds_added())
+  claim if succeeds and result is some(round) { rounds_left(plan, round.place) == left - 1 }
+  claim if succeeds and is_within(plan, from) { (result is none) == (left <= 0) }
+  claim if succeeds and result is some(round) { is_within(plan, round.place) }
+
   // On any row, a panel that isn't shaped evenly keeps every stitch in its column.
   claim if succeeds and result is some(round) {
     every at in 0..from.panels.size {
@@ -187,6 +193,15 @@ pub spec fn rounds_before(plan: Plan, band: Int) -> Int {
   plan.bands[..band].sum(each => each.rounds)
 }
 
+// The rounds that are still to knit, if there are no more changes.
+pub spec fn rounds_left(plan: Plan, place: Place) -> Int {
+  rounds_before(plan, plan.bands.size) - place.pattern_round + place.extra_rounds
+}
+
+pub spec fn is_within(plan: Plan, place: Place) -> Bool {
+  max(place.pattern_round, 1) <= rounds_before(plan, plan.bands.size)
+}
+
 // Rounds that are added at the cast-on have a `pattern_round` of 0, and go with the first band.
 pub spec fn is_in_band(plan: Plan, band: Int, pattern_round: Int) -> Bool {
   0 <= band < plan.bands.size
@@ -223,6 +238,7 @@ pub spec fn has_colors(stitches: [List<Stitch>], panels: [Panel], row: Row) -> B
 
 // Returns the position of the band that has this round, and the round on which it starts.
 fn find_band(plan: Plan, pattern_round: Int) -> (Size, Int)? {
+  claim (result is none) == (max(pattern_round, 1) > rounds_before(plan, plan.bands.size))
   claim if result is some((band, start)) {
     is_in_band(plan, band, pattern_round) and start == rounds_before(plan, band) + 1
   }
