@@ -340,6 +340,16 @@ test "a shortage is shown with each round, and counts pieces that aren't begun" 
   })
 }
 
+test "weighings that show no use of a color don't thin the rate that it borrows" with scenarios {
+  with_sweater(() => {
+    _ = output_of("weigh Fawn 15")
+    measure_moorit()
+    warning = "Warning: Fawn will be about 5.4 g short (15 g left, 20.4 g needed)."
+    _ = output_of("done body --through 5")
+    expect output_of("weigh Fawn 15").lines()[1] == warning
+  })
+}
+
 test "a color that has run out is reported even with no rate" with scenarios {
   with_sweater(() => {
     _ = output_of("weigh Fawn 0")

@@ -31,8 +31,9 @@ fn outlook(project: Project, forecasts: [Forecast], color: Color) -> Outlook {
   // A sweater's colors are usually shades of one yarn, so the others' rate is a fair first guess.
   weighings = project.progress.weighings
   own_rate = yarn.measure_rate(weighings, [color.symbol])
+  others = project.pattern.colors.map(each => each.symbol).filter(each => each != color.symbol)
   rate = own_rate
-    else yarn.measure_rate(weighings, project.pattern.colors.map(each => each.symbol))
+    else yarn.measure_rate(weighings, others)
     else return without_rate(forecasts, color, latest.grams)
 
   projection = yarn.project_use(forecasts, latest, rate)
