@@ -113,6 +113,15 @@ pub fn run(command: Command, edit project: Project) -> Text {
     }
   }
 
+  // No shortage goes unmentioned.
+  claim if succeeds and command is :status | :next(_) | :done(_, _) | :change(_, _, _) | :yarn {
+    every color in project.pattern.colors {
+      if yarn_text.runs_short(project, project.forecasts(), color.symbol) {
+        yarn_text.warns_of(result, color)
+      }
+    }
+  }
+
   if command is not :unravel(_, _) { project.check_knitted() }
   match command {
     :status => report.status(project.forecasts()) + yarn_text.warnings(project)

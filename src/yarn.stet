@@ -3,7 +3,7 @@
 // Yarn is measured in lengths. One length is a float behind one stitch, and a knitted stitch takes
 // four. Weighings then say what a length weighs, so no gauge is needed.
 import ./panel { Symbol }
-import ./progress { Knitted, Weighing }
+import ./progress { Knitted, Weighing, stitches_in }
 import ./project { Forecast }
 
 const lengths_per_stitch = 4
@@ -25,6 +25,12 @@ pub fn Projection.is_tight(self) -> Bool { @needed() * 11 > @left * 10 }
 
 // A color that's in a round is carried behind all of that round's other stitches.
 fn lengths_in_round(round: Knitted, color: Symbol) -> Int {
+  spec stitches = stitches_in(round.colors, color)
+  claim result >= 0
+  claim if stitches > 0 {
+    result == 4 * stitches + (round.colors.sum(count => count.stitches) - stitches)
+  }
+
   own = round.colors.first_where(count => count.color == color) else return 0
   floats = round.colors.sum(count => Int(count.stitches)) - own.stitches
   Int(own.stitches) * lengths_per_stitch + floats
@@ -38,12 +44,69 @@ pub fn lengths_knitted(forecasts: [Forecast], color: Symbol) -> Int {
   forecasts.sum(forecast => lengths_in(forecast.knitted, color))
 }
 
+// Whether one of a color's weighings counts toward its rate. Since the one before, more of the
+// color has to have been knitted, and its weight mustn't have risen.
+pub spec fn shows_use(own: [Weighing], at: Int) -> Bool {
+  0 < at < own.size
+    and own[at].lengths_knitted > own[at - 1].lengths_knitted
+    and own[at].grams.units - own[at].new_grams.units <= own[at - 1].grams.units
+}
+
+pub spec fn centigrams_used(own: [Weighing], end: Int) -> Int {
+  range_list(1, end).sum(at => if shows_use(own, at) {
+    own[at - 1].grams.units - (own[at].grams.units - own[at].new_grams.units)
+  } else {
+    0
+  })
+}
+
+pub spec fn lengths_used(own: [Weighing], end: Int) -> Int {
+  range_list(1, end).sum(at => if shows_use(own, at) {
+    own[at].lengths_knitted - own[at - 1].lengths_knitted
+  } else {
+    0
+  })
+}
+
+pub spec fn weighings_of(weighings: [Weighing], color: Symbol) -> [Weighing] {
+  weighings.filter(weighing => weighing.color == color)
+}
+
+pub spec data Use { centigrams: Int, lengths: Int }
+
+pub spec fn Use.is_rate(self) -> Bool { @centigrams > 0 and @lengths > 0 }
+
+// All the use of these colors that the weighings show.
+pub spec fn use_of(weighings: [Weighing], colors: [Symbol]) -> Use {
+  Use {
+    centigrams: colors.sum(
+      color => centigrams_used(weighings_of(weighings, color), weighings_of(weighings, color).size)
+    ),
+    lengths: colors.sum(
+      color => lengths_used(weighings_of(weighings, color), weighings_of(weighings, color).size)
+    ),
+  }
+}
+
 // Returns the rate at which these colors have been used, if the weighings show any use.
 pub fn measure_rate(weighings: [Weighing], colors: [Symbol]) -> Rate? {
+  spec shown = use_of(weighings, colors)
+  claim (result is not none) == shown.is_rate()
+  claim if result is some(rate) {
+    rate.centigrams == shown.centigrams and rate.lengths == shown.lengths
+  }
+
   var centigrams = 0, lengths = 0
-  for color in colors {
+  for done, color in colors {
+    invariant centigrams == use_of(weighings, colors[..done]).centigrams
+    invariant lengths == use_of(weighings, colors[..done]).lengths
+
     own = weighings.filter(weighing => weighing.color == color)
     for at in 1..own.size {
+      invariant centigrams
+        == use_of(weighings, colors[..done]).centigrams + centigrams_used(own, at)
+      invariant lengths == use_of(weighings, colors[..done]).lengths + lengths_used(own, at)
+
       used = own[at].used_since(own[at - 1]).units
       knitted = own[at].lengths_knitted - own[at - 1].lengths_knitted
 

@@ -1,4 +1,5 @@
 // What the commands print about yarn.
+import ./panel { Symbol }
 import ./pattern { Color }
 import ./progress { Grams }
 import ./project { Forecast, Project }
@@ -7,20 +8,59 @@ import ./yarn { Projection }
 
 type Outlook { is_warning: Bool = false, text: Text }
 
+// Whether a color that's been weighed is still needed, and all the knitting from its latest
+// weighing to the end of every piece takes more than was weighed.
+pub spec fn runs_short(project: Project, forecasts: [Forecast], color: Symbol) -> Bool {
+  weighings = project.progress.weighings
+  latest = weighings.last_where(weighing => weighing.color == color) else return false
+  ahead = forecasts.sum(forecast => yarn.lengths_in(forecast.ahead, color))
+  since =
+    forecasts.sum(forecast => yarn.lengths_in(forecast.knitted, color)) - latest.lengths_knitted
+  others = project.pattern.colors.map(each => each.symbol).filter(each => each != color)
+  own = yarn.use_of(weighings, [color])
+  shown = if own.is_rate() { own } else { yarn.use_of(weighings, others) }
+  ahead > 0
+    and if shown.is_rate() {
+      (since + ahead) * shown.centigrams > latest.grams.units * shown.lengths
+    } else {
+      latest.grams.units == 0
+    }
+}
+
+pub spec fn warns_of(text: [u8], color: Color) -> Bool { text.contains("Warning: {color.name} ") }
+
 // Says of each of these colors whether it will last.
 pub fn outlooks(project: Project, colors: [Color]) -> Text {
+  claim if succeeds {
+    every color in colors {
+      if runs_short(project, project.forecasts(), color.symbol) { warns_of(result, color) }
+    }
+  }
+
   forecasts = project.forecasts()
   colors.map(color => outlook(project, forecasts, color).text).join("")
 }
 
 // Says the same, for just the colors that may run out.
 pub fn warnings(project: Project) -> Text {
+  claim if succeeds {
+    every color in project.pattern.colors {
+      if runs_short(project, project.forecasts(), color.symbol) { warns_of(result, color) }
+    }
+  }
+
   forecasts = project.forecasts()
   found = project.pattern.colors.map(color => outlook(project, forecasts, color))
   found.filter(each => each.is_warning).map(each => each.text).join("")
 }
 
 fn outlook(project: Project, forecasts: [Forecast], color: Color) -> Outlook {
+  spec is_short = runs_short(project, forecasts, color.symbol)
+  claim if is_short { result.is_warning and warns_of(result.text, color) }
+  claim every forecast in forecasts {
+    if is_short and not forecast.ahead.is_empty() { result.text.contains(forecast.piece) }
+  }
+
   if forecasts.all(forecast => yarn.lengths_in(forecast.ahead, color.symbol) == 0) {
     return Outlook { text: "{color.name}: no more is needed.\n" }
   }
@@ -46,6 +86,12 @@ fn outlook(project: Project, forecasts: [Forecast], color: Color) -> Outlook {
 }
 
 fn without_rate(forecasts: [Forecast], color: Color, grams: Grams) -> Outlook {
+  claim result.is_warning == (grams <= 0)
+  claim if result.is_warning {
+    warns_of(result.text, color)
+      and every each in forecasts { each.ahead.is_empty() or result.text.contains(each.piece) }
+  }
+
   if grams > 0 {
     return Outlook {
       text: "{color.name}: {weighing.describe(grams)} when weighed. Knit some, and weigh it again.\n",
@@ -53,6 +99,8 @@ fn without_rate(forecasts: [Forecast], color: Color, grams: Grams) -> Outlook {
   }
 
   unfinished = forecasts.filter(each => not each.ahead.is_empty()).map(each => each.piece)
+  prove every each in forecasts { each.ahead.is_empty() or unfinished.has(each.piece) }
+  prove every piece in unfinished { unfinished.join(", ").contains(piece) }
   Outlook {
     is_warning: true,
     text: "Warning: {color.name} has run out.\n  Still to knit: {unfinished.join(", ")}\n",
@@ -60,6 +108,9 @@ fn without_rate(forecasts: [Forecast], color: Color, grams: Grams) -> Outlook {
 }
 
 fn describe(color: Color, projection: Projection) -> Text {
+  claim if projection.is_short() { warns_of(result, color) }
+  claim every need in projection.needs { result.contains(need.piece) }
+
   verdict = if projection.is_short() {
     "Warning: {color.name} will be about {tenths(projection.needed() - projection.left)} short"
   } else if projection.is_tight() {
