@@ -1,4 +1,4 @@
-// Compares what the commands print with a slow model of two sleeves. The model keeps a list of the
+// Compares what the commands print with a slow model of a sweater. The model keeps a list of the
 // rounds to come and a list of each panel's columns, and shares no code with the program.
 import json
 import ./pattern_file
@@ -21,22 +21,31 @@ table Spot | words: Str {
   evenly   | "evenly"
 }
 
-table Sleeve | other: Str {
-  left       | "right"
-  right      | "left"
-}
+type Part = left | right | body
 
 data Stretch { motif: Motif, rounds: Small, is_centered: Bool }
 data Taper { count: Small, is_decrease: Bool, spot: Spot, is_second_panel_only: Bool }
 data Rhythm { taper: Taper, first: Small, interval: Small, times: Small }
 data Design { widths: [Width; 2], stretches: [Stretch; 3], rhythms: [Rhythm?; 3] }
+data Sweater { sleeve: Design, body: Design }
 
 type Tweak = taper(Taper) | add(Small) | skip(Small) | skip_shaping | recolor(Bool)
-type Step = knit(Sleeve, Small) | unravel(Sleeve, Small) | change(Sleeve, Small, Tweak, Bool)
+
+type Step =
+  | knit(Part, Small)
+  | unravel(Part, Small)
+  | change(Part, Small, Tweak, Bool)
+  | forget(Small)
 
 data Planned { stretch: Int, tapers: List<Taper> }
 data Needle { columns: List<Int>, middle: Int }
-data Worked { colors: List<Text>, stitches_before: List<Int>, stitches_below: List<List<Int?>> }
+
+data Worked {
+  has_planned_shaping: Bool,
+  colors: List<Text> = [],
+  stitches_before: List<Int> = [],
+  stitches_below: List<List<Int?>> = [],
+}
 
 fn Stretch.length(self) -> Int { @rounds * 2 + 4 }
 
@@ -55,7 +64,7 @@ fn Tweak.words(self) -> Text {
   }
 }
 
-fn Design.text(self) -> Text {
+fn Sweater.text(self) -> Text {
   var text = "color a A1\ncolor b B1\ncolor c C1\n"
   for motif in Motif.all {
     drawn = motif.rows.words().list().reversed().map(row => row.char_list().reversed())
@@ -63,7 +72,15 @@ fn Design.text(self) -> Text {
     for row in drawn { text += row.map(char => "{char}").join(" ") + "\n" }
   }
 
-  text += "piece left and right\ncast on {@widths[0]} + {@widths[1]}\n"
+  "{text}piece left and right\n{@sleeve.text()}piece body\n{@body.text()}"
+}
+
+fn Sweater.design(self, part: Part) -> Design {
+  if part is :body { @body } else { @sleeve }
+}
+
+fn Design.text(self) -> Text {
+  var text = "cast on {@widths[0]} + {@widths[1]}\n"
   for stretch in @stretches {
     centered = if stretch.is_centered { "centered" } else { "" }
     text += "knit {stretch.motif.name} {centered} for {stretch.length()} rounds\n"
@@ -139,7 +156,7 @@ fn Design.knit(self, tweaks: Map<Int, List<Tweak>>) -> List<Worked>? {
     for _ in longer..0 { _ = to_come.remove(0) }
     planned = to_come.remove(0)
 
-    var tapers: List<Taper> = if here.has(:skip_shaping) { [] } else { planned.tapers }
+    var tapers: List<Taper> = if here.has(:skip_shaping) { [] } else { copy planned.tapers }
     for tweak in here {
       if tweak is :taper(taper) { tapers.push(taper) }
       if tweak is :recolor(is_on) { is_recolored = is_on }
@@ -151,7 +168,7 @@ fn Design.knit(self, tweaks: Map<Int, List<Tweak>>) -> List<Worked>? {
     rows = stretch.motif.rows.words().list()
     row = rows[rounds_in_hand % rows.size]
 
-    var round = Worked { colors: [], stitches_before: [], stitches_below: [] }
+    var round = Worked { has_planned_shaping: not planned.tapers.is_empty() }
     for panel in 0..2 {
       evenly = added(tapers, panel, [:evenly])
       if evenly != 0 and rounds_in_hand > 0 and row != "a" and row != "aaaa" { return none }
@@ -229,38 +246,47 @@ fn expect_round(printed: Str, worked: Worked) {
   }
 }
 
-// What the knitter means to do on a sleeve's rounds, and what they did on those that are knitted.
-data Sleeves {
-  design: Design,
-  meant: Map<(Text, Int), List<Tweak>> = Map(),
-  knitted: Map<Text, List<List<Tweak>>> = Map.of_pairs([("left", []), ("right", [])]),
+data Meant { number: Int, part: Part, round: Int, tweak: Tweak, only: Bool }
+data Made { changes: List<Meant>, worked: Worked }
+
+// The changes that the knitter means to make, and what they did on the rounds that are knitted.
+data Knitter { sweater: Sweater, meant: List<Meant> = [], knitted: [List<Made>; 3] = [[], [], []] }
+
+fn Knitter.done(self, part: Part) -> Int { @knitted[Int(part)].size }
+
+fn Knitter.meant_for(self, part: Part) -> List<Meant> {
+  @meant.filter(each => each.part == part or not (each.only or each.part is :body or part is :body))
 }
 
-fn Sleeves.done(self, name: Str) -> Int { @knitted.get(name)?.size else 0 }
-
-fn Sleeves.rounds(self, name: Str) -> List<Worked>? {
+fn Knitter.tweaks(self, part: Part) -> Map<Int, List<Tweak>> {
   var tweaks = Map<Int, List<Tweak>>()
-  for (piece, round), meant in @meant {
-    if piece == name { tweaks[round] = meant }
+  for meant in @meant_for(part) { tweaks.get_or_insert(meant.round, []).push(meant.tweak) }
+  for index, made in @knitted[Int(part)] {
+    tweaks[index + 1] = made.changes.map(each => each.tweak)
   }
 
-  for index, made in try @knitted.get(name) { tweaks[index + 1] = made }
-  @design.knit(tweaks)
+  tweaks
 }
 
-fn Sleeves.survives_unraveling(self, name: Str) -> Bool {
-  var unraveled = copy self
-  while unraveled.rounds(name) is not none {
-    if unraveled.knitted.get_or_insert(name, []).pop() is none { return true }
-  }
+fn Knitter.rounds(self, part: Part) -> List<Worked>? { @sweater.design(part).knit(@tweaks(part)) }
 
-  false
+fn Knitter.can_finish(self) -> Bool { Part.all.all(part => @rounds(part) is not none) }
+
+fn Knitter.survives_unraveling(self) -> Bool {
+  Part.all.all(part => {
+    var unraveled = copy self
+    while unraveled.rounds(part) is not none {
+      if unraveled.knitted[Int(part)].pop() is none { return true }
+    }
+
+    false
+  })
 }
 
 // Runs a command as main does, keeping what it saves only if it succeeds.
-fn attempt(design: Design, edit saved: Text, command: Command) -> Text? {
+fn attempt(sweater: Sweater, edit saved: Text, command: Command) -> Text? {
   var project = Project {
-    pattern: pattern_file.parse(design.text()),
+    pattern: pattern_file.parse(sweater.text()),
     progress: json.decode_saved<Progress>(saved),
   }
 
@@ -269,86 +295,112 @@ fn attempt(design: Design, edit saved: Text, command: Command) -> Text? {
   printed
 }
 
-fn take_step(edit model: Sleeves, edit saved: Text, step: Step) {
+fn take_step(edit model: Knitter, edit saved: Text, step: Step) {
   match step {
-    :knit(sleeve, count) => {
-      done = model.done(sleeve.name)
-      total = model.rounds(sleeve.name)?.size else 0
-      printed =
-        attempt(model.design, edit saved, :done(sleeve.name, Done { through: done + count }))
-      expect (printed is not none) == (done + count <= total)
+    :knit(part, count) => {
+      done = model.done(part)
+      rounds = model.rounds(part) else []
+      printed = attempt(model.sweater, edit saved, :done(part.name, Done { through: done + count }))
+      expect (printed is not none) == (done + count <= rounds.size)
       if printed is none { return }
       for round in done + 1..=done + count {
-        made = copy (model.meant.get((copy sleeve.name, round)) else [])
-        model.knitted.get_or_insert(sleeve.name, []).push(made)
+        made = model.meant_for(part).filter(meant => meant.round == round)
+        model.knitted[Int(part)].push(Made { changes: made, worked: rounds[round - 1] })
       }
     }
-    :unravel(sleeve, count) => {
-      round = model.done(sleeve.name) - count
-      printed = attempt(model.design, edit saved, :unravel(sleeve.name, round))
+    :unravel(part, count) => {
+      round = model.done(part) - count
+      printed = attempt(model.sweater, edit saved, :unravel(part.name, round))
       expect (printed is not none) == (round >= 0)
-      if round >= 0 { model.knitted.get_or_insert(sleeve.name, []).truncate(round) }
+      if round >= 0 { model.knitted[Int(part)].truncate(round) }
     }
-    :change(sleeve, ahead, tweak, only) => {
-      round = model.done(sleeve.name) + ahead
-      total = model.rounds(sleeve.name)?.size else 0
+    :change(part, ahead, tweak, only) => {
+      round = model.done(part) + ahead
+      rounds = model.rounds(part) else []
       var changed = copy model
-      changed.meant.get_or_insert((copy sleeve.name, round), []).push(tweak)
-      if not only {
-        changed.meant.get_or_insert((copy sleeve.other, round), []).push(tweak)
-      }
+      changed.meant.push(Meant {
+        number: (model.meant.last()?.number else 0) + 1,
+        part,
+        round,
+        tweak,
+        only,
+      })
 
-      command = Command.change(sleeve.name, [tweak.words()], Scope { round, only })
-      is_accepted = attempt(model.design, edit saved, command) is not none
+      command = Command.change(part.name, [tweak.words()], Scope { round, only })
+      is_accepted = attempt(model.sweater, edit saved, command) is not none
       is_in_time = match tweak {
-        :add(_) => round <= total + 1
-        :skip(count) => round + count <= total + 1
-        :skip_shaping => is_accepted  // main.tests covers a round with no shaping to skip.
-        :taper(_) | :recolor(_) => round <= total
+        :add(_) => round <= rounds.size + 1
+        :skip(count) => round + count <= rounds.size + 1
+        :skip_shaping => rounds.get(round - 1)?.has_planned_shaping else false
+        :taper(_) | :recolor(_) => round <= rounds.size
       }
 
+      expect is_accepted == (is_in_time and changed.survives_unraveling())
+      if is_accepted { model = changed }
+    }
+    :forget(unwanted) => {
+      var changed = copy model
+      changed.meant.retain(meant => meant.number != unwanted)
+      is_knitted = model.knitted.any(
+        rounds => rounds.any(made => made.changes.any(each => each.number == unwanted))
+      )
+      is_accepted = attempt(model.sweater, edit saved, :forget(unwanted)) is not none
       expect is_accepted
-        == (is_in_time and Sleeve.all.all(each => changed.survives_unraveling(each.name)))
+        == (changed.meant != model.meant and not is_knitted and changed.survives_unraveling())
       if is_accepted { model = changed }
     }
   }
 }
 
-test "every printed round agrees with the model" (design: Design, steps: List<Step>) {
-  set_time_limit(120s)
-  var model = Sleeves { design }, saved = "\{}"
-  for at in 0..=steps.size {
-    if at > 0 { take_step(edit model, edit saved, steps[at - 1]) }
-    is_knittable = Sleeve.all.all(sleeve => model.rounds(sleeve.name) is not none)
-    expect is_knittable or at == 0  // No command leads to a dead end.
-    for sleeve in Sleeve.all {
-      printed = attempt(design, edit saved, :next(sleeve.name))
-      expect (printed is not none) == is_knittable
-      rounds = model.rounds(sleeve.name) else continue
-      text = printed else continue
-      done = model.done(sleeve.name)
-      if done == rounds.size {
-        expect text.starts_with("{sleeve.name} is finished")
-      } else {
-        expect text.starts_with("{sleeve.name}, round {done + 1} of {rounds.size}:")
-        expect_round(text, rounds[done])
-      }
+fn expect_next_rounds(model: Knitter, edit saved: Text) {
+  can_finish = model.can_finish()
+  for part in Part.all {
+    printed = attempt(model.sweater, edit saved, :next(part.name))
+    expect (printed is not none) == can_finish
+    rounds = model.rounds(part) else continue
+    text = printed else continue
+    done = model.done(part)
+    if done == rounds.size {
+      expect text.starts_with("{part.name} is finished")
+    } else {
+      expect text.starts_with("{part.name}, round {done + 1} of {rounds.size}:")
+      expect_round(text, rounds[done])
     }
-
-    if not is_knittable { return }
   }
 }
 
-test "both sleeves can be followed from the cast-on to the end" (design: Design) {
-  rounds = design.knit(Map()) else return
+// Many drawn designs can't be knitted, and one such piece stops the whole sweater.
+fn Design.mended(self) -> Design {
+  if @knit(Map()) is none { Design { ..self, rhythms: [none, none, none] } } else { self }
+}
+
+fn expect_agreement(sweater: Sweater, steps: [Step]) {
+  var model = Knitter { sweater }, saved = "\{}"
+  expect_next_rounds(model, edit saved)
+  if not model.can_finish() { return }
+  for step in steps {
+    take_step(edit model, edit saved, step)
+    expect model.can_finish()  // No command leads to a dead end.
+    expect_next_rounds(model, edit saved)
+  }
+}
+
+test "every printed round agrees with the model" (sleeve: Design, body: Design, steps: List<Step>) {
+  set_time_limit(120s)
+  expect_agreement(Sweater { sleeve, body: body.mended() }, steps)
+}
+
+test "every piece can be followed from the cast-on to the end" (sleeve: Design, body: Design) {
+  set_time_limit(120s)
+  sweater = Sweater { sleeve: sleeve.mended(), body: body.mended() }
   var saved = "\{}"
-  for sleeve in Sleeve.all {
-    var printed = attempt(design, edit saved, :next(sleeve.name))
-    for worked in rounds {
+  for part in Part.all {
+    var printed = attempt(sweater, edit saved, :next(part.name))
+    for worked in sweater.design(part).knit(Map()) else panic("a mended design can be knitted") {
       expect_round(printed else "", worked)
-      printed = attempt(design, edit saved, :done(sleeve.name, Done { through: none }))
+      printed = attempt(sweater, edit saved, :done(part.name, Done { through: none }))
     }
 
-    expect printed?.starts_with("{sleeve.name} is finished") == true
+    expect printed?.starts_with("{part.name} is finished") == true
   }
 }
