@@ -5,6 +5,7 @@ import ./pattern_file
 import ./progress { Progress }
 
 type Small = Int where 1 <= it <= 4
+type Third = Int where 0 <= it <= 2
 type Width = Int where 5 <= it <= 30
 
 table Motif | rows: Str {  // The rows are in knitting order.
@@ -27,20 +28,31 @@ data Stretch { motif: Motif, rounds: Small, is_centered: Bool }
 data Taper { count: Small, is_decrease: Bool, spot: Spot, is_second_panel_only: Bool }
 data Rhythm { taper: Taper, first: Small, interval: Small, times: Small }
 data Design { widths: [Width; 2], stretches: [Stretch; 3], rhythms: [Rhythm?; 3] }
-data Sweater { sleeve: Design, body: Design }
+
+// Charts that are redrawn have c wherever they had a.
+data Sweater { sleeve: Design, body: Design, is_redrawn: Bool = false }
 
 type Tweak = taper(Taper) | add(Small) | skip(Small) | skip_shaping | recolor(Bool)
+
+type Revision = width(Width) | stretch(Third, Stretch) | rhythm(Third, Rhythm?) | redraw
+
+// What the knitter does if an edit to the pattern would move their place.
+type Remedy = undo | unravel
 
 type Step =
   | knit(Part, Small)
   | unravel(Part, Small)
   | change(Part, Small, Tweak, Bool)
   | forget(Small)
+  | revise(Part, Revision, Remedy)
 
 data Planned { stretch: Int, tapers: List<Taper> }
 data Needle { columns: List<Int>, middle: Int }
 
+data Footing { motif: Motif, row: Int, is_centered: Bool, needles: List<Needle> = [] }
+
 data Worked {
+  footing: Footing,
   has_planned_shaping: Bool,
   colors: List<Text> = [],
   stitches_before: List<Int> = [],
@@ -67,12 +79,27 @@ fn Tweak.words(self) -> Text {
 fn Sweater.text(self) -> Text {
   var text = "color a A1\ncolor b B1\ncolor c C1\n"
   for motif in Motif.all {
-    drawn = motif.rows.words().list().reversed().map(row => row.char_list().reversed())
+    rows = motif.rows.replace("a", @ground())
+    drawn = rows.words().list().reversed().map(row => row.char_list().reversed())
     text += "chart {motif.name}\n"
     for row in drawn { text += row.map(char => "{char}").join(" ") + "\n" }
   }
 
   "{text}piece left and right\n{@sleeve.text()}piece body\n{@body.text()}"
+}
+
+fn Sweater.ground(self) -> Str {
+  if @is_redrawn { "c" } else { "a" }
+}
+
+fn Sweater.revise(edit self, part: Part, revision: Revision) {
+  edit design = if part is :body { @body } else { @sleeve }
+  match revision {
+    :width(width) => design.widths[1] = width
+    :stretch(at, stretch) => design.stretches[at] = stretch
+    :rhythm(at, rhythm) => design.rhythms[at] = rhythm
+    :redraw => @is_redrawn = not @is_redrawn
+  }
 }
 
 fn Sweater.design(self, part: Part) -> Design {
@@ -139,10 +166,16 @@ fn Needle.reshaped(self, evenly: Int, start: Int, end: Int) -> Needle? {
   needle
 }
 
-// Knits a whole sleeve, with these tweaks on each round. Returns none if it can't be knitted.
+// Knits a whole piece, with these tweaks on each round. Returns none if it can't be knitted.
 fn Design.knit(self, tweaks: Map<Int, List<Tweak>>) -> List<Worked>? {
+  var worked = List<Worked>()
+  if @knit_into(edit worked, tweaks) { worked } else { none }
+}
+
+// Knits as far as it can, and returns whether that's to the end.
+fn Design.knit_into(self, edit worked: List<Worked>, tweaks: Map<Int, List<Tweak>>) -> Bool {
   var to_come = @planned(), needles = @widths.map(width => fresh_needle(width))
-  var worked = List<Worked>(), in_hand = 0, rounds_in_hand = 0, is_recolored = false
+  var in_hand = 0, rounds_in_hand = 0, is_recolored = false
   loop {
     here = copy (tweaks.get(worked.size + 1) else [])
     longer = here.sum(tweak => match tweak {
@@ -152,7 +185,7 @@ fn Design.knit(self, tweaks: Map<Int, List<Tweak>>) -> List<Worked>? {
     })
 
     for _ in 0..longer { to_come.insert(0, Planned { stretch: in_hand, tapers: [] }) }
-    if to_come.size <= max(-longer, 0) { return worked }
+    if to_come.size <= max(-longer, 0) { return true }
     for _ in longer..0 { _ = to_come.remove(0) }
     planned = to_come.remove(0)
 
@@ -168,13 +201,19 @@ fn Design.knit(self, tweaks: Map<Int, List<Tweak>>) -> List<Worked>? {
     rows = stretch.motif.rows.words().list()
     row = rows[rounds_in_hand % rows.size]
 
-    var round = Worked { has_planned_shaping: not planned.tapers.is_empty() }
+    footing = Footing {
+      motif: stretch.motif,
+      row: rounds_in_hand % rows.size,
+      is_centered: stretch.is_centered,
+    }
+
+    var round = Worked { footing, has_planned_shaping: not planned.tapers.is_empty() }
     for panel in 0..2 {
       evenly = added(tapers, panel, [:evenly])
-      if evenly != 0 and rounds_in_hand > 0 and row != "a" and row != "aaaa" { return none }
+      if evenly != 0 and rounds_in_hand > 0 and row != "a" and row != "aaaa" { return false }
       before = needles[panel]
       start = added(tapers, panel, [:start, :both])
-      needle = try before.reshaped(evenly, start, added(tapers, panel, [:end, :both]))
+      needle = before.reshaped(evenly, start, added(tapers, panel, [:end, :both])) else return false
       shift = if stretch.is_centered { row.size / 2 - needle.middle } else { 0 }
       colors = needle.columns.map(at => "{Char(row[(at + shift).floor_mod(row.size)])}").join("")
       round.colors.push(if is_recolored { colors.replace("b", "c") } else { colors })
@@ -183,6 +222,7 @@ fn Design.knit(self, tweaks: Map<Int, List<Tweak>>) -> List<Worked>? {
         if evenly == 0 { before.columns.find(at).map(index => Int(index)) } else { none }
       }))
 
+      round.footing.needles.push(needle)
       needles[panel] = needle
     }
 
@@ -268,7 +308,24 @@ fn Knitter.tweaks(self, part: Part) -> Map<Int, List<Tweak>> {
   tweaks
 }
 
-fn Knitter.rounds(self, part: Part) -> List<Worked>? { @sweater.design(part).knit(@tweaks(part)) }
+fn Knitter.rounds(self, part: Part) -> List<Worked>? {
+  rounds = try @sweater.design(part).knit(@tweaks(part))
+  rounds.map(round => Worked {
+    ..round,
+    colors: round.colors.map(panel => panel.replace("a", @sweater.ground())),
+  })
+}
+
+// Returns the first knitted round that the pattern would now put somewhere else.
+fn Knitter.first_moved(self, part: Part) -> Int? {
+  var worked = List<Worked>()
+  _ = @sweater.design(part).knit_into(edit worked, @tweaks(part))
+  for index, made in @knitted[Int(part)] {
+    if worked.get(index)?.footing != made.worked.footing { return index + 1 }
+  }
+
+  none
+}
 
 fn Knitter.can_finish(self) -> Bool { Part.all.all(part => @rounds(part) is not none) }
 
@@ -349,7 +406,29 @@ fn take_step(edit model: Knitter, edit saved: Text, step: Step) {
         == (changed.meant != model.meant and not is_knitted and changed.survives_unraveling())
       if is_accepted { model = changed }
     }
+    :revise(part, revision, remedy) => {
+      before = model.sweater
+      model.sweater.revise(part, revision)
+      if not keeps_revision(edit model, edit saved, remedy) { model.sweater = before }
+    }
   }
+}
+
+// Tries the commands on a pattern that has just been edited. Returns false if the edit is undone.
+fn keeps_revision(edit model: Knitter, edit saved: Text, remedy: Remedy) -> Bool {
+  for part in Part.all {
+    moved = model.first_moved(part) else continue
+    for command in [Command.status, :changes, :done(part.name, Done { through: none })] {
+      expect attempt(model.sweater, edit saved, command) is none
+    }
+
+    if remedy is :undo { return false }
+    expect attempt(model.sweater, edit saved, :unravel(part.name, moved - 1)) is not none
+    model.knitted[Int(part)].truncate(moved - 1)
+  }
+
+  expect_next_rounds(model, edit saved)
+  model.survives_unraveling()
 }
 
 fn expect_next_rounds(model: Knitter, edit saved: Text) {
