@@ -3,9 +3,11 @@
 import json
 import ./pattern_file
 import ./progress { Progress }
+import ./yarn_model { Fabric, Reading, Shade, in_grams }
 
 type Small = Int where 1 <= it <= 4
 type Third = Int where 0 <= it <= 2
+type Loss = Int where -100 <= it <= 600  // In hundredths of a gram.
 type Width = Int where 5 <= it <= 30
 
 table Motif | rows: Str {  // The rows are in knitting order.
@@ -39,12 +41,17 @@ type Revision = width(Width) | stretch(Third, Stretch) | rhythm(Third, Rhythm?) 
 // What the knitter does if an edit to the pattern would move their place.
 type Remedy = undo | unravel
 
+// How a weighing compares with the one before.
+type Scale = lighter(Loss) | with_new_ball(Loss) | unchanged | empty
+
 type Step =
   | knit(Part, Small)
   | unravel(Part, Small)
   | change(Part, Small, Tweak, Bool)
   | forget(Small)
   | revise(Part, Revision, Remedy)
+  | weigh(Shade, Scale)
+  | unweigh(Shade)
 
 data Planned { stretch: Int, tapers: List<Taper> }
 data Needle { columns: List<Int>, middle: Int }
@@ -236,7 +243,12 @@ fn Design.knit_into(self, edit worked: List<Worked>, tweaks: Map<Int, List<Tweak
 fn follow(printed: Str) -> List<List<(Text, Int)>> {
   var panels: List<List<(Text, Int)>> = [[]]
   for line in printed.replace(",\n", ",").lines()[1..].map(line => line.trim()) {
-    if ["First", "Change", "("].any(word => line.starts_with(word)) { continue }
+    if ["First", "Change", "(", "Warning", "Still to knit", "This goes by"].any(
+      word => line.starts_with(word)
+    ) {
+      continue
+    }
+
     if line == "slip marker" {
       panels.push([])
       continue
@@ -290,7 +302,12 @@ data Meant { number: Int, part: Part, round: Int, tweak: Tweak, only: Bool }
 data Made { changes: List<Meant>, worked: Worked }
 
 // The changes that the knitter means to make, and what they did on the rounds that are knitted.
-data Knitter { sweater: Sweater, meant: List<Meant> = [], knitted: [List<Made>; 3] = [[], [], []] }
+data Knitter {
+  sweater: Sweater,
+  meant: List<Meant> = [],
+  knitted: [List<Made>; 3] = [[], [], []],
+  readings: List<Reading> = [],
+}
 
 fn Knitter.done(self, part: Part) -> Int { @knitted[Int(part)].size }
 
@@ -326,6 +343,28 @@ fn Knitter.first_moved(self, part: Part) -> Int? {
 
   none
 }
+
+fn Knitter.fabrics(self) -> List<Fabric> {
+  Part.all.map(part => {
+    rounds = @rounds(part) else panic("the sweater can be finished")
+    Fabric {
+      name: part.name,
+      knitted: @knitted[Int(part)].map(made => made.worked.colors.join("")),
+      to_come: rounds[@done(part)..].map(worked => worked.colors.join("")),
+    }
+  })
+}
+
+fn Knitter.verdicts(self) -> List<Text> {
+  fabrics = @fabrics()
+  Shade.all.map(shade => yarn_model.verdict(shade, fabrics, @readings))
+}
+
+fn Knitter.warnings(self) -> Text {
+  @verdicts().filter(verdict => verdict.starts_with("Warning")).join("")
+}
+
+fn warnings_in(printed: Str) -> Str { printed[printed.find_bytes("Warning") else printed.size..] }
 
 fn Knitter.can_finish(self) -> Bool { Part.all.all(part => @rounds(part) is not none) }
 
@@ -364,12 +403,16 @@ fn take_step(edit model: Knitter, edit saved: Text, step: Step) {
         made = model.meant_for(part).filter(meant => meant.round == round)
         model.knitted[Int(part)].push(Made { changes: made, worked: rounds[round - 1] })
       }
+
+      expect printed == attempt(model.sweater, edit saved, :next(part.name))
     }
     :unravel(part, count) => {
       round = model.done(part) - count
       printed = attempt(model.sweater, edit saved, :unravel(part.name, round))
       expect (printed is not none) == (round >= 0)
-      if round >= 0 { model.knitted[Int(part)].truncate(round) }
+      text = printed else return
+      model.knitted[Int(part)].truncate(round)
+      expect text.cut('\n').1 == attempt(model.sweater, edit saved, :next(part.name))
     }
     :change(part, ahead, tweak, only) => {
       round = model.done(part) + ahead
@@ -406,12 +449,38 @@ fn take_step(edit model: Knitter, edit saved: Text, step: Step) {
         == (changed.meant != model.meant and not is_knitted and changed.survives_unraveling())
       if is_accepted { model = changed }
     }
+    :weigh(shade, scale) => weigh(edit model, edit saved, shade, scale)
+    :unweigh(shade) => {
+      latest = model.readings.find_last_where(reading => reading.shade == shade)
+      printed = attempt(model.sweater, edit saved, :unweigh(shade.title))
+      expect (printed is none) == (latest is none)
+      if latest is some(at) { _ = model.readings.remove(at) }
+    }
     :revise(part, revision, remedy) => {
       before = model.sweater
       model.sweater.revise(part, revision)
       if not keeps_revision(edit model, edit saved, remedy) { model.sweater = before }
     }
   }
+}
+
+// Each shade starts as one ball of 10 g.
+fn weigh(edit model: Knitter, edit saved: Text, shade: Shade, scale: Scale) {
+  latest = model.readings.last_where(reading => reading.shade == shade)
+  had = latest.map(reading => reading.kept + reading.bought) else 1000
+  kept = match scale {
+    :lighter(loss) | :with_new_ball(loss) => max(had - loss, 0)
+    :unchanged => had
+    :empty => 0
+  }
+
+  bought = if scale is :with_new_ball(_) { 1000 } else { 0 }
+  quarters_knitted = yarn_model.quarters_knitted(model.fabrics(), shade)
+  model.readings.push(Reading { shade, kept, bought, quarters_knitted })
+
+  purchase = Purchase { new: if bought > 0 { [in_grams(bought)] } else { [] } }
+  printed = attempt(model.sweater, edit saved, :weigh(shade.title, [in_grams(kept)], purchase))
+  expect (printed else "").ends_with(model.verdicts()[Int(shade)])
 }
 
 // Tries the commands on a pattern that has just been edited. Returns false if the edit is undone.
@@ -427,17 +496,23 @@ fn keeps_revision(edit model: Knitter, edit saved: Text, remedy: Remedy) -> Bool
     model.knitted[Int(part)].truncate(moved - 1)
   }
 
-  expect_next_rounds(model, edit saved)
+  expect_reports(model, edit saved)
   model.survives_unraveling()
 }
 
-fn expect_next_rounds(model: Knitter, edit saved: Text) {
+fn expect_reports(model: Knitter, edit saved: Text) {
   can_finish = model.can_finish()
+  if can_finish {
+    expect attempt(model.sweater, edit saved, :yarn) == model.verdicts().join("")
+  }
+
+  warnings = if can_finish { model.warnings() } else { "" }
   for part in Part.all {
     printed = attempt(model.sweater, edit saved, :next(part.name))
     expect (printed is not none) == can_finish
     rounds = model.rounds(part) else continue
     text = printed else continue
+    expect warnings_in(text) == warnings
     done = model.done(part)
     if done == rounds.size {
       expect text.starts_with("{part.name} is finished")
@@ -455,18 +530,38 @@ fn Design.mended(self) -> Design {
 
 fn expect_agreement(sweater: Sweater, steps: [Step]) {
   var model = Knitter { sweater }, saved = "\{}"
-  expect_next_rounds(model, edit saved)
+  expect_reports(model, edit saved)
   if not model.can_finish() { return }
   for step in steps {
     take_step(edit model, edit saved, step)
     expect model.can_finish()  // No command leads to a dead end.
-    expect_next_rounds(model, edit saved)
+    expect_reports(model, edit saved)
   }
 }
 
 test "every printed round agrees with the model" (sleeve: Design, body: Design, steps: List<Step>) {
   set_time_limit(120s)
   expect_agreement(Sweater { sleeve, body: body.mended() }, steps)
+}
+
+// Steps that are drawn freely seldom weigh one shade twice with knitting in between.
+test "weighings between sittings agree with the model" (
+  sleeve: Design,
+  body: Design,
+  sittings: [(Part, Small, [Scale?; 3], Step); 4],
+) {
+  set_time_limit(120s)
+  var steps = List<Step>()
+  for (part, count, scales, other_step) in sittings {
+    steps.push(:knit(part, count))
+    for shade in Shade.all {
+      if scales[Int(shade)] is some(scale) { steps.push(:weigh(shade, scale)) }
+    }
+
+    steps.push(other_step)
+  }
+
+  expect_agreement(Sweater { sleeve: sleeve.mended(), body: body.mended() }, steps)
 }
 
 test "every piece can be followed from the cast-on to the end" (sleeve: Design, body: Design) {

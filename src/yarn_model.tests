@@ -1,0 +1,88 @@
+// The yarn half of the model in commands.tests. It follows NOTES.md, and imports none of the
+// program.
+pub table Shade | title: Str {
+  a             | "A1"
+  b             | "B1"
+  c             | "C1"
+}
+
+// Weights are in hundredths of a gram, and yarn is in quarters of what a stitch takes.
+pub data Reading { shade: Shade, kept: Int, bought: Int, quarters_knitted: Int }
+
+// A round is written as a letter for each stitch.
+pub data Fabric { name: Text, knitted: List<Text>, to_come: List<Text> }
+
+fn quarters(rounds: [Text], shade: Shade) -> Int {
+  rounds
+    .filter(round => round.contains(shade.name))
+    .sum(round => round.bytes.sum(letter => if letter == shade.name[0] { 4 } else { 1 }))
+}
+
+pub fn quarters_knitted(fabrics: [Fabric], shade: Shade) -> Int {
+  fabrics.sum(fabric => quarters(fabric.knitted, shade))
+}
+
+// Returns the weight that these shades have lost, and the yarn that was knitted meanwhile.
+fn usage(readings: [Reading], shades: [Shade]) -> (Int, Int)? {
+  var lost = 0, knitted = 0
+  for at, now in readings {
+    was = readings[..at].last_where(reading => reading.shade == now.shade) else continue
+    had = was.kept + was.bought
+    if shades.has(now.shade) and now.kept <= had and now.quarters_knitted > was.quarters_knitted {
+      lost += had - now.kept
+      knitted += now.quarters_knitted - was.quarters_knitted
+    }
+  }
+
+  if lost == 0 { none } else { (lost, knitted) }
+}
+
+pub fn in_grams(hundredths: Int) -> Text {
+  "{hundredths / 100}.{(hundredths % 100).zero_pad(2)}".trim_suffix("0").trim_suffix(".0")
+}
+
+fn tenths_in_grams(tenths: Int) -> Text { "{in_grams(tenths * 10)} g" }
+
+// Returns all that `colorwork yarn` should say of this shade.
+pub fn verdict(shade: Shade, fabrics: [Fabric], readings: [Reading]) -> Text {
+  name = shade.title
+  unfinished = fabrics.filter(fabric => not fabric.to_come.is_empty())
+  if unfinished.all(fabric => quarters(fabric.to_come, shade) == 0) {
+    return "{name}: no more is needed.\n"
+  }
+
+  latest =
+    readings.last_where(reading => reading.shade == shade) else return "{name}: not weighed yet.\n"
+  weighed = latest.kept + latest.bought
+  own = usage(readings, [shade])
+  (lost, knitted) = own else usage(readings, Shade.all.filter(other => other != shade)) else {
+    if weighed > 0 {
+      return "{name}: {in_grams(weighed)} g when weighed. Knit some, and weigh it again.\n"
+    }
+
+    names = unfinished.map(fabric => fabric.name).join(", ")
+    return "Warning: {name} has run out.\n  Still to knit: {names}\n"
+  }
+
+  since = quarters_knitted(fabrics, shade) - latest.quarters_knitted
+  left = max(weighed / 10 - (since * lost).ceil_div(knitted * 10), 0)
+  var needed = 0, needs = List<Text>()
+  for fabric in unfinished {
+    need = (quarters(fabric.to_come, shade) * lost).ceil_div(knitted * 10)
+    needed += need
+    needs.push("{fabric.name} {tenths_in_grams(need)}")
+  }
+
+  heading = if needed > left {
+    "Warning: {name} will be about {tenths_in_grams(needed - left)} short"
+  } else if (left - needed) * 10 < needed {
+    "Warning: {name} will only just last"
+  } else {
+    "{name}: enough"
+  }
+
+  text = "{heading} ({tenths_in_grams(left)} left, {tenths_in_grams(needed)} needed).\n"
+    + "  Still to knit: {needs.join(", ")}\n"
+  if own is not none { return text }
+  "{text}  This goes by the other colors, until you weigh {name} again.\n"
+}
