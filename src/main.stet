@@ -23,9 +23,15 @@ Options is cli.Cli { folder as "-C --folder FOLDER", command as "COMMAND" }
 data Damaged { reason: Text }
 
 fn decode_progress(saved: [u8]?) -> Progress {
-  json.decode_saved<Progress>(saved else return Progress {}) catch e {
+  decoded = json.decode_saved<Progress>(saved else return Progress {}) catch e {
     fail Damaged { reason: "{e}" }
   }
+
+  if decoded.changes.any(change => change.round == 0) {
+    fail Damaged { reason: "a change is on round 0" }
+  }
+
+  decoded
 }
 
 fn read_if_present(path: Path) -> List<u8>? {

@@ -429,6 +429,19 @@ test "damaged progress is reported and left alone" with scenarios {
   })
 }
 
+test "a saved change on round 0 is reported as damage" with scenarios {
+  with_sweater(() => {
+    _ = output_of("change body note x")
+    _ = output_of("done body --through 5")
+    write_file(
+      "progress.json",
+      (read_file("progress.json") else "").replace(`"round":1`, `"round":0`),
+    )
+    result = run_command("changes")
+    expect result.exit_code == 2 and result.stderr.contains("progress.json can't be read")
+  })
+}
+
 table Concurrent | arguments: Str {
   status         | "status"
   done_left      | "done left"
