@@ -28,12 +28,6 @@ pub spec fn shares_changes(changes: [Change], a: Piece, b: Piece, last: Int) -> 
 proof fn same_changes_due(changes: [Change], a: Piece, b: Piece, number: Int) {
   require a.is_like(b), shares_changes(changes, a, b, number)
   claim changes_due(changes, a, number) == changes_due(changes, b, number)
-
-  filter_same(
-    changes,
-    change => change.round == number and change.is_for(a),
-    change => change.round == number and change.is_for(b),
-  )
 }
 
 proof fn like_pieces_keep_step(project: Project, a: Piece, b: Piece, done: Int) {

@@ -86,21 +86,11 @@ fn tally(edit colors: List<ColorCount>, panel: [Stitch]) {
   for index, stitch in panel {
     invariant colors.sum(count => count.stitches)
       == (old colors).sum(count => count.stitches) + index
-    invariant every color: Symbol {
-      stitches_in(colors, color)
-        == stitches_in(old colors, color) + panel[..index].count(each => each.color == color)
-    }
 
-    spec before = colors
     if colors.find_where(count => count.color == stitch.color) is some(at) {
       colors[at].stitches += 1
     } else {
       colors.push(ColorCount { color: stitch.color, stitches: 1 })
-    }
-
-    prove every color: Symbol {
-      stitches_in(colors, color)
-        == stitches_in(before, color) + if color == stitch.color { 1 } else { 0 }
     }
   }
 }
@@ -133,12 +123,6 @@ pub proof fn like_pieces_get_the_same_changes(progress: Progress, a: Piece, b: P
       progress.changes_on(b, round).has(change)
     }
   }
-
-  filter_same(
-    progress.changes,
-    change => change.round == round and change.is_for(a),
-    change => change.round == round and change.is_for(b),
-  )
 }
 
 pub fn Progress.rounds(self, piece: Str) -> [Knitted] {

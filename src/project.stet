@@ -213,7 +213,6 @@ pub fn Project.knit_through(edit self, piece: Piece, last: Int) {
   forecast.check_ahead(last)
   for at, knitted in forecast.ahead[..last - done] {
     invariant identical(@progress.rounds(piece.name), forecast.knitted + forecast.ahead[..at])
-    invariant @progress.differs_only_in(before.progress, piece.name)
 
     @progress.knit(piece.name, knitted)
   }

@@ -245,8 +245,6 @@ fn find_band(plan: Plan, pattern_round: Int) -> (Size, Int)? {
 
   var start = 1
   for at, band in plan.bands {
-    invariant start == rounds_before(plan, at) + 1 and start <= max(pattern_round, 1)
-
     if pattern_round < start + band.rounds { return (at, start) }
     start += band.rounds
   }

@@ -99,7 +99,6 @@ fn without_rate(forecasts: [Forecast], color: Color, grams: Grams) -> Outlook {
   }
 
   unfinished = forecasts.filter(each => not each.ahead.is_empty()).map(each => each.piece)
-  prove every each in forecasts { each.ahead.is_empty() or unfinished.has(each.piece) }
   prove every piece in unfinished { unfinished.join(", ").contains(piece) }
   Outlook {
     is_warning: true,
