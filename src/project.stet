@@ -44,6 +44,14 @@ pub fn Project.place(self, piece: Piece) -> Place {
 pub fn Project.next_round(self, piece: Piece) -> Round? {
   claim if succeeds and result is some(next) { round.follows(@place(piece).panels, next) }
 
+  // This makes all that src/round.stet claims of columns and colors hold for the round that's
+  // printed.
+  claim if succeeds {
+    due = changes_due(@progress.changes, piece, @progress.rounds(piece.name).size + 1)
+    alterations = due.map(change => change.alteration)
+    identical(result, round.next_round(piece.plan, @place(piece), alterations))
+  }
+
   @round_from(piece, @rounds_done(piece) + 1, @place(piece))
 }
 
