@@ -20,7 +20,8 @@
   10,000, as are a panel's stitches and a piece's planned rounds. A weighing is at most 1,000 kg,
   and has up to two decimal places.
 - Colors are saved by symbol and can be renamed. Pieces and charts are saved by name, so renaming
-  one that's been knitted is an edit that moves the place.
+  one that's been knitted is an edit that moves the place. Renaming a piece that hasn't been begun
+  leaves its changes behind. They're still listed, but no piece gets them on a round that's to come.
 - An edit may recolor a chart's rows that are already knitted. Those rounds keep their saved counts.
 - A pattern or a change is refused if any round still to come can't be knitted, in any piece.
   Unraveling, listing changes and forgetting one still work then, since they're how it's mended.
@@ -36,5 +37,5 @@
 - A float takes a quarter of a stitch's yarn, and each color in a round is carried all the way round.
   Casting on and off aren't counted.
 - Two weighings count toward a rate only if more of the color was knitted and its weight didn't rise.
-  A color with no rate of its own goes by the other colors'.
+  A color with no rate of its own goes by the other colors' weighings alone.
 - Yarn that's needed is rounded up to a tenth of a gram for each piece, and what's left is rounded down.

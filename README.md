@@ -89,24 +89,50 @@ the colors, and `colorwork unweigh COLOR` takes back a mistyped weighing.
 
 ## What's proved, and what's tested
 
-Proved:
-- In each panel, a round that's worked out uses exactly the stitches that your place has, and leaves
-  exactly those that it makes. Folding them into runs and repeats changes no stitch.
-- On any row of a chart but the first, a stitch whose column was there in the round before is worked
-  into the stitch in that column. Shaping at a panel's ends never shifts a row's colors, on any row.
-- Recording a round adds just that round, and unraveling keeps just the rounds up to the one that
-  you name. Neither touches another piece's rounds.
-- Pieces that are alike are given the same changes on a round, unless one on that round is `--only`.
-- A projection covers every piece in the pattern that has rounds left. If a color is still needed,
-  and at the measured rate the knitting since its weighing and all that's left take more than was
-  weighed, the projection says that it's short.
+The proofs start from the pattern and the progress as they were read, and are about commands that
+are carried out. Reading both files, saving the result and accepting a fair command are only tested.
 
-Only tested:
-- Reading the pattern, finding the rounds that a piece has left, choosing each one's chart row and
-  shaping, what each change does, and the printed words. These are compared with a separate model,
-  through knitting, changes and unraveling.
-- Counting the yarn in a round, measuring the rate, and showing the warning. A projection is an
-  estimate, which is as good as your scale and as steady as your tension.
-- A crash, a power cut or a second command at the same time leaves the old place or the new one.
+**Stitches**
+- Proved: in each panel, the round that `next`, `done` or `change` prints uses exactly the stitches
+  that your place has, and leaves exactly those that it makes. Folding it into runs and repeats
+  changes no stitch. `done` records that same round, with its count of each color, and each further
+  round of `--through` follows the one before.
+- Only tested: putting the runs into words, the stitch count below them, how many stitches the
+  shaping adds or removes, and what a change does to a round's shaping or yarns.
 
-Each command but `unravel` also checks, as it runs, that the pattern still leads to your place.
+**Motifs**
+- Proved: that round follows the next row of its `knit` line's chart, and each stitch has the row's
+  color for its column, or the yarn that stands in for it. On every row, unless the panel is shaped
+  `evenly` there, a stitch whose column was in the round before is worked into the stitch in that
+  column. Columns can only move where a `knit` line begins, or on a first row that's all one color.
+- Only tested: which column is the middle one after a cast-on or an even shaping.
+
+**Your place**
+- Proved: unraveling keeps exactly the rounds up to the one that you name. Knitting on and then
+  unraveling gives back the same place, counts and next round, and alters no change or weighing. Only
+  `done` and `unravel` alter a piece's rounds, and only those of the piece that they name.
+- Checked as each command but `unravel` runs: the pattern still leads through every saved round to
+  your place. It's proved that none of them succeeds otherwise.
+- Only tested: the round that `unravel` prints, and that a refused command saves nothing. A crash, a
+  power cut or a second command at the same time leaves the old place or the new one.
+
+**The second sleeve**
+- Proved: a change is recorded for pieces that are alike, on the same round, unless it's `--only`.
+  Each round that the second is given then has the place, the count of each color and the changes
+  that were recorded for the first. That leaves out the rounds from an `--only` change on, and a piece
+  whose knitted rounds have since been overtaken by a change or by an edit to the pattern.
+- Only tested: those cases, and that `piece a and b` makes two pieces alike.
+
+**Yarn**
+- Proved: a projection counts every round that's left of every piece, begun or not. The rate is the
+  weight lost over the yarn knitted, between the weighings that NOTES.md says count, and a color with
+  none goes by the other colors'. Suppose that a weighed color is still needed, and that at this rate
+  the knitting since its weighing and all that's left take more than was weighed, or that there's no
+  rate and it weighed nothing. Then `status`, `next`, `done`, `change` and `yarn` print a warning for
+  it, which names every unfinished piece.
+- Only tested: recording and taking back a weighing, the grams that are printed, "only just last",
+  the warnings of `weigh` and `unravel`, and that there's no warning when there's plenty. A projection
+  is an estimate, which is as good as your scale and as steady as your tension.
+
+The rounds and the yarn reports are also compared with a separate model of a body and two sleeves,
+through drawn runs of knitting, unraveling, changes, `forget`, weighings and edits to the pattern.
