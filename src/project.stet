@@ -44,8 +44,7 @@ pub fn Project.place(self, piece: Piece) -> Place {
 pub fn Project.next_round(self, piece: Piece) -> Round? {
   claim if succeeds and result is some(next) { round.follows(@place(piece).panels, next) }
 
-  // This makes all that src/round.stet claims of columns and colors hold for the round that's
-  // printed.
+  // This extends src/round.stet's claims on columns and colors to the round that's printed.
   claim if succeeds {
     due = changes_due(@progress.changes, piece, @progress.rounds(piece.name).size + 1)
     alterations = due.map(change => change.alteration)

@@ -4,6 +4,7 @@ import ./alteration
 import ./counts
 import ./pattern { Piece }
 import ./project { Forecast, Project }
+import ./round { Round }
 import ./round_text
 
 // Returns the piece's next round, or says that it's finished.
@@ -18,6 +19,19 @@ pub fn next_round(project: Project, piece: Piece) -> Text {
   round = project.next_round(piece)
     else return "{piece.name} is finished: {counts.rounds(done)}, ending with {stitches}.\n"
 
+  above = heading(project, piece, round)
+  instructions = round_text.instructions(round, project.pattern)
+  text = above + instructions + count_line(place.stitches(), round.place.stitches())
+
+  // Saying where the instructions are saves the prover a long search.
+  prove appears_at(text, instructions, above.size)
+  text
+}
+
+// Returns the lines above a round's stitches.
+fn heading(project: Project, piece: Piece, round: Round) -> Text {
+  done = project.rounds_done(piece)
+  place = project.place(piece)
   row = round.place.chart_row else panic("a round that's worked has a chart row")
   total = project.forecast(piece).total_rounds()
   var text = "{piece.name}, round {done + 1} of {total}: {round_text.describe_row(row)}\n"
@@ -32,17 +46,12 @@ pub fn next_round(project: Project, piece: Piece) -> Text {
     text.add("  Change {change.number}{source}: {words}\n")
   }
 
-  text.add(round_text.instructions(round, project.pattern))
-  before = place.stitches()
-  after = round.place.stitches()
-  text.add(
-    if after == before {
-      "  ({stitches})\n"
-    } else {
-      "  ({counts.stitches(after)}, from {before})\n"
-    }
-  )
   text
+}
+
+fn count_line(before: Int, after: Int) -> Text {
+  stitches = counts.stitches(after)
+  if after == before { "  ({stitches})\n" } else { "  ({stitches}, from {before})\n" }
 }
 
 pub fn status(forecasts: [Forecast]) -> Text {
