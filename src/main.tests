@@ -162,6 +162,16 @@ test "an edit that would move the place is refused until it's unraveled" with sc
   })
 }
 
+test "an edit can't move the place from one plain stripe into another" with scenarios {
+  with_sweater(() => {
+    hat = "piece hat\ncast on 20\nknit Moorit for 10 rounds\nknit Fawn for 10 rounds"
+    write_file("pattern.txt", "{sweater}\n{hat}")
+    _ = output_of("done hat --through 15")
+    write_file("pattern.txt", "{sweater}\n{hat.replace("Moorit for 10", "Moorit for 20")}")
+    expect refusal_of("next hat").starts_with("pattern.txt no longer matches round 11 of hat")
+  })
+}
+
 test "the second sleeve copies the changes that were made to the first" with scenarios {
   with_sweater(() => {
     _ = output_of("done left --through 2")
