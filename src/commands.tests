@@ -10,11 +10,14 @@ type Third = Int where 0 <= it <= 2
 type Loss = Int where -100 <= it <= 600  // In hundredths of a gram.
 type Width = Int where 5 <= it <= 30
 
-table Motif | rows: Str {  // The rows are in knitting order.
+// The rows are in knitting order. A stripe has no chart, and is knitted by naming its color.
+table Motif | rows: Str | is_stripe: Bool = false {
   solid     | "a"
   rib       | "aab"
   peerie    | "aaaa abaa bcba"
   wave      | "bbaaccc baaaacb"
+  a         | "a"       | true
+  b         | "b"       | true
 }
 
 table Spot | words: Str {
@@ -85,7 +88,7 @@ fn Tweak.words(self) -> Text {
 
 fn Sweater.text(self) -> Text {
   var text = "color a A1\ncolor b B1\ncolor c C1\n"
-  for motif in Motif.all {
+  for motif in Motif.all.filter(each => not each.is_stripe) {
     rows = motif.rows.replace("a", @ground())
     drawn = rows.words().list().reversed().map(row => row.char_list().reversed())
     text += "chart {motif.name}\n"
@@ -217,7 +220,7 @@ fn Design.knit_into(self, edit worked: List<Worked>, tweaks: Map<Int, List<Tweak
     var round = Worked { footing, has_planned_shaping: not planned.tapers.is_empty() }
     for panel in 0..2 {
       evenly = added(tapers, panel, [:evenly])
-      if evenly != 0 and rounds_in_hand > 0 and row != "a" and row != "aaaa" { return false }
+      if evenly != 0 and rounds_in_hand > 0 and not ["a", "b", "aaaa"].has(row) { return false }
       before = needles[panel]
       start = added(tapers, panel, [:start, :both])
       needle = before.reshaped(evenly, start, added(tapers, panel, [:end, :both])) else return false
@@ -327,9 +330,9 @@ fn Knitter.tweaks(self, part: Part) -> Map<Int, List<Tweak>> {
 
 fn Knitter.rounds(self, part: Part) -> List<Worked>? {
   rounds = try @sweater.design(part).knit(@tweaks(part))
-  rounds.map(round => Worked {
-    ..round,
-    colors: round.colors.map(panel => panel.replace("a", @sweater.ground())),
+  rounds.map(round => {
+    ground = if round.footing.motif.is_stripe { "a" } else { @sweater.ground() }
+    Worked { ..round, colors: round.colors.map(panel => panel.replace("a", ground)) }
   })
 }
 
@@ -562,6 +565,20 @@ test "weighings between sittings agree with the model" (
   }
 
   expect_agreement(Sweater { sleeve: sleeve.mended(), body: body.mended() }, steps)
+}
+
+// Steps that are drawn freely seldom edit a stretch that's already knitted.
+test "an edit to a knitted stretch agrees with the model" {
+  set_time_limit(120s)
+  first = Stretch { motif: each(Motif.all), rounds: 1, is_centered: false }
+  second = Stretch { ..first, motif: each(Motif.all) }
+  edited = each(Stretch { ..first, rounds: 2 }, second)
+  design = Design { widths: [5, 6], stretches: [first, second, first], rhythms: [none, none, none] }
+  expect_agreement(Sweater { sleeve: design, body: design }, [
+    :knit(:body, 4),
+    :knit(:body, 4),
+    :revise(:body, :stretch(0, edited), :unravel),
+  ])
 }
 
 test "every piece can be followed from the cast-on to the end" (sleeve: Design, body: Design) {

@@ -3,7 +3,7 @@ part like_pieces
 
 import ./alteration { Alteration }
 import ./pattern { Pattern, Piece, Plan }
-import ./progress { Change, Knitted, Progress, changes_due }
+import ./progress { Change, Knitted, Progress, changes_due, is_tally_of }
 import ./refusal { Refusal }
 import ./round { Place, Round }
 
@@ -304,7 +304,7 @@ fn Project.check_rounds(self, piece: Piece, rounds: [Knitted]) {
 }
 
 // Whether the plan goes from each round's place to the next's, with the changes that were made
-// there.
+// there, and has each plain round in the color that it was knitted in.
 pub spec fn Project.leads_through(self, plan: Plan, from: Place, rounds: [Knitted]) -> Bool {
   every at, knitted in rounds {
     before = place_after(from, rounds, at)
@@ -312,6 +312,9 @@ pub spec fn Project.leads_through(self, plan: Plan, from: Place, rounds: [Knitte
     round.next_round(plan, before, made.map(change => change.alteration)) returns some(next)
       and round.follows(before.panels, next)
       and next.place == knitted.place
+      and if next.place.chart_row is some(row) and row.is_plain() {
+        is_tally_of(knitted.colors, next.stitches)
+      }
   }
 }
 

@@ -17,6 +17,9 @@ pub data Place {
 // Which row of which chart a round follows, and all else that decides where its motifs stand.
 pub data ChartRow { chart: Text, number: Size, width: Size, is_centered: Bool }
 
+// Whether the round's `knit` line names a color, and not a chart.
+pub fn ChartRow.is_plain(self) -> Bool { @width == 1 and @chart == "plain" }
+
 pub data Round {
   stitches: List<List<Stitch>>,  // There's a list for each panel.
   place: Place,                  // Where this round leaves the piece.

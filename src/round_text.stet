@@ -7,7 +7,7 @@ import ./runs { Repeat, Run }
 const line_width = 78
 
 pub fn describe_row(row: ChartRow) -> Text {
-  if row.width == 1 and row.chart == "plain" { "plain" } else { "{row.chart} row {row.number}" }
+  if row.is_plain() { "plain" } else { "{row.chart} row {row.number}" }
 }
 
 // Returns a line for each repeat, and one for each marker between panels.
