@@ -23,6 +23,8 @@
   one that's been knitted is an edit that moves the place. Renaming a piece that hasn't been begun
   leaves its changes behind. They're still listed, but no piece gets them on a round that's to come.
 - An edit may recolor a chart's rows that are already knitted. Those rounds keep their saved counts.
+  A `knit` line that names a color is known by that color, so giving one of its knitted rounds another
+  color, or another symbol, is an edit that moves the place.
 - A pattern or a change is refused if any round still to come can't be knitted, in any piece.
   Unraveling, listing changes and forgetting one still work then, since they're how it's mended.
 - A change is also refused if a piece couldn't be finished after unraveling back past it.

@@ -75,6 +75,17 @@ pub fn Knitted.of(round: Round, changes: [Change]) -> Knitted {
   Knitted { place: round.place, colors, changes: changes.map(change => change.number) }
 }
 
+// A place names its chart, but only their colors tell one plain stripe from another.
+pub fn Knitted.is_same_round(self, round: Round) -> Bool {
+  claim if result { @place == round.place }
+  claim if result and round.place.chart_row is some(row) and row.is_plain() {
+    is_tally_of(@colors, round.stitches)
+  }
+
+  is_plain = @place.chart_row?.is_plain() else false
+  @place == round.place and (not is_plain or @colors == Knitted.of(round, []).colors)
+}
+
 fn tally(edit colors: List<ColorCount>, panel: [Stitch]) {
   claim colors.sum(count => count.stitches)
     == (old colors).sum(count => count.stitches) + panel.size

@@ -265,8 +265,8 @@ pub fn unraveling_undoes_knitting(project: Project, piece: Piece, last: Int) -> 
   )
 }
 
-// Refuses a pattern that has been edited so that it doesn't lead to where the knitter is. A knitted
-// row's colors may differ, so that a misprint in a chart can be mended for the repeats to come.
+// Refuses a pattern that has been edited so that it doesn't lead to where the knitter is. A chart's
+// knitted rows may differ in color, so that a misprint can be mended for the repeats to come.
 pub fn Project.check_knitted(self) {
   claim if succeeds {
     every name, rounds in @progress.pieces {
@@ -298,7 +298,10 @@ fn Project.check_rounds(self, piece: Piece, rounds: [Knitted]) {
       fail mismatch(piece.name, index + 1)
     }
 
-    if replayed?.place != knitted.place { fail mismatch(piece.name, index + 1) }
+    if not (replayed is some(next) and knitted.is_same_round(next)) {
+      fail mismatch(piece.name, index + 1)
+    }
+
     place = knitted.place
   }
 }
