@@ -298,6 +298,31 @@ test "a change can't outlive the color or the panel that it needs" with scenario
   })
 }
 
+test "a change can't outlive the piece that it was made on" with scenarios {
+  with_sweater(() => {
+    _ = output_of("change left add 9 rounds")
+    _ = output_of("done right --through 17")
+    write_file("pattern.txt", sweater.replace("left and", "port and"))
+    why = "change 1 was made on left, which is no longer in the pattern. "
+      + "Put that name back, or forget the change"
+    expect refusal_of(each("status", "next port", "done port", "change port note x", "yarn")) == why
+    expect output_of("changes").ends_with("The pattern no longer has that piece.")
+    expect output_of("unravel right 0").ends_with("To go on: {why}.")
+    _ = output_of("forget 1")
+    expect output_of("next port").starts_with("port, round 1 of 8")
+  })
+}
+
+test "a change can't outlive the color that it replaces" with scenarios {
+  with_sweater(() => {
+    _ = output_of("change left use Moorit for Fawn")
+    _ = output_of("done left --through 6")
+    write_file("pattern.txt", sweater.replace("x", "*"))
+    expect refusal_of("next right")
+      == "right, round 1: a change uses the color 'x', which has left the pattern"
+  })
+}
+
 // The body's first two rounds are 80 plain stitches, so this makes a stitch weigh 0.1 g.
 fn measure_moorit() {
   _ = output_of("weigh Moorit 25 2x25")
