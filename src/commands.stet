@@ -55,6 +55,11 @@ pub spec fn Command.moves(self, piece: Str) -> Bool {
   self is :done(name, _) | :unravel(name, _) and name == piece
 }
 
+// Whether the command is there to tell the knitter what's to come.
+pub spec fn Command.looks_ahead(self) -> Bool {
+  self is :status | :next(_) | :done(_, _) | :change(_, _, _) | :yarn
+}
+
 pub fn run(command: Command, edit project: Project) -> Text {
   spec before = old project
   claim project.pattern == before.pattern
@@ -113,8 +118,15 @@ pub fn run(command: Command, edit project: Project) -> Text {
     }
   }
 
+  // No edit to the pattern quietly drops a change: each one is still for some piece.
+  claim if succeeds and command.looks_ahead() {
+    every made in project.progress.changes {
+      any piece in project.pattern.pieces { made.is_for(piece) }
+    }
+  }
+
   // No shortage goes unmentioned.
-  claim if succeeds and command is :status | :next(_) | :done(_, _) | :change(_, _, _) | :yarn {
+  claim if succeeds and command.looks_ahead() {
     every color in project.pattern.colors {
       if yarn_text.runs_short(project, project.forecasts(), color.symbol) {
         yarn_text.warns_of(result, color)

@@ -77,6 +77,13 @@ fn work_round(pattern: Pattern, plan: Plan, place: Place, changes: [Change]) -> 
 
   claim if succeeds and result is some(next) { round.follows(place.panels, next) }
 
+  // A color that stands in for another can't lose its yarn, or its stitches, to an edit.
+  claim if succeeds and result is some(next) {
+    every charted, yarn in next.place.yarns {
+      pattern.has_color(charted) and pattern.has_color(yarn)
+    }
+  }
+
   next = try round.next_round(plan, place, alterations_of(changes))
   if next.place.yarns.values().first_where(yarn => not pattern.has_color(yarn)) is some(yarn) {
     fail Refusal { message: "a change uses the color '{yarn}', which has left the pattern" }
