@@ -20,8 +20,9 @@
   10,000, as are a panel's stitches and a piece's planned rounds. A weighing is at most 1,000 kg,
   and has up to two decimal places.
 - Colors are saved by symbol and can be renamed. Pieces and charts are saved by name, so renaming
-  one that's been knitted is an edit that moves the place. Renaming a piece that hasn't been begun
-  leaves its changes behind. They're still listed, but no piece gets them on a round that's to come.
+  one that's been knitted is an edit that moves the place.
+- A pattern is refused if it has lost the piece that a change was made on, or a panel or either color
+  that a change needs on a round to come. Undoing the edit or forgetting the change mends it.
 - An edit may recolor a chart's rows that are already knitted. Those rounds keep their saved counts.
   A `knit` line that names a color is known by that color, so giving one of its knitted rounds another
   color, or another symbol, is an edit that moves the place.

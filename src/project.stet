@@ -85,8 +85,9 @@ fn work_round(pattern: Pattern, plan: Plan, place: Place, changes: [Change]) -> 
   }
 
   next = try round.next_round(plan, place, alterations_of(changes))
-  if next.place.yarns.values().first_where(yarn => not pattern.has_color(yarn)) is some(yarn) {
-    fail Refusal { message: "a change uses the color '{yarn}', which has left the pattern" }
+  named = next.place.yarns.values() + next.place.yarns.keys()
+  if named.first_where(color => not pattern.has_color(color)) is some(color) {
+    fail Refusal { message: "a change uses the color '{color}', which has left the pattern" }
   }
 
   next
@@ -182,11 +183,27 @@ pub fn Project.forecast(self, piece: Piece) -> Forecast {
   forecast
 }
 
+// Fails if a change has lost its piece, since the pieces that were like that one would go without.
 pub fn Project.forecasts(self) -> List<Forecast> {
   // Every piece in the pattern is there, whether or not it has been begun.
   claim if succeeds {
     result.size == @pattern.pieces.size
       and every at in 0..result.size { @is_forecast(@pattern.pieces[at], result[at]) }
+  }
+
+  claim if succeeds {
+    every change in @progress.changes {
+      any piece in @pattern.pieces { change.is_for(piece) }
+    }
+  }
+
+  for change in @progress.changes {
+    if not @pattern.pieces.any(piece => change.is_for(piece)) {
+      fail Refusal {
+        message: "change {change.number} was made on {change.piece}, which is no longer in the "
+          + "pattern. Put that name back, or forget the change",
+      }
+    }
   }
 
   @pattern.pieces.map(piece => @forecast(piece))
