@@ -385,6 +385,15 @@ test "weighings that show no use of a color don't thin the rate that it borrows"
   })
 }
 
+test "every ball after --new is a new one" with scenarios {
+  with_sweater(() => {
+    _ = output_of("weigh Moorit 14")
+    _ = output_of("done body --through 2")
+    expect output_of("weigh Moorit 6 --new 7 7").lines()[1]
+      == "Warning: Moorit will be about 3 g short (20 g left, 23 g needed)."
+  })
+}
+
 test "a color that has run out is reported even with no rate" with scenarios {
   with_sweater(() => {
     _ = output_of("weigh Fawn 0")
