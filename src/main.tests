@@ -394,6 +394,31 @@ test "every ball after --new is a new one" with scenarios {
   })
 }
 
+type Weights = List<u8> where 1 <= it.size <= 4
+
+// Each ball that's bought after the first may have a --new of its own.
+test "only the totals of old and new balls matter, however they're listed" (
+  kept: Weights,
+  bought: Weights,
+  repeats_option: [Bool; 4],
+) with scenarios {
+  with_sweater(() => {
+    var command = "weigh Fawn"
+    for grams in kept { command.add(" {grams}") }
+    for at, grams in bought {
+      command.add(if at == 0 or repeats_option[at] { " --new {grams}" } else { " {grams}" })
+    }
+
+    _ = output_of(command)
+    saved = read_file("progress.json")
+    _ = output_of("unweigh Fawn")
+    _ = output_of(
+      "weigh Fawn {kept.sum(grams => Int(grams))} --new {bought.sum(grams => Int(grams))}"
+    )
+    expect read_file("progress.json") == saved
+  })
+}
+
 test "a color that has run out is reported even with no rate" with scenarios {
   with_sweater(() => {
     _ = output_of("weigh Fawn 0")
