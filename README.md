@@ -82,10 +82,11 @@ unraveling, so drop one that you regret with `colorwork forget NUMBER`.
 ## Yarn
 
 Record the rounds that you've knitted, and then list the weight of **every** ball of a color:
-`colorwork weigh Moorit 12.5 4x25`. Put balls that you've just bought after `--new`, as in
-`--new 2x25`. Two weighings with some knitting between them give a rate, and from then on a color
-that's short, or has under a tenth to spare, is shown with every round. `colorwork yarn` shows all
-the colors, and `colorwork unweigh COLOR` takes back a mistyped weighing.
+`colorwork weigh Moorit 12.5 4x25`. Put balls that you've just bought last, after `--new`, as in
+`12.5 --new 25 26`, or `0 --new 2x25` if the old ones are used up. Two weighings with some knitting
+between them give a rate, and from then on a color that's short, or has under a tenth to spare, is
+shown with every round. `colorwork yarn` shows all the colors, and `colorwork unweigh COLOR` takes
+back a mistyped weighing.
 
 ## What's proved, and what's tested
 

@@ -18,7 +18,7 @@ pub type Command =
   | change(piece: Text, words: Words, Scope)  // depart from the pattern, as in: add 5 rounds
   | changes  // list the changes, and which pieces have them
   | forget(change: Int)  // drop a change that isn't knitted, by its number
-  | weigh(color: Text, grams: Words, Purchase)  // record every ball's weight, as in: 12.5 4x25
+  | weigh(color: Text, Weights)  // record every ball's weight, as in: 12.5 4x25
   | unweigh(color: Text)  // take back a color's latest weighing
   | yarn  // say whether each color will last
 
@@ -37,17 +37,31 @@ pub data Scope {
 
 pub Scope is cli.Cli { round as "--round ROUND" }
 
-pub data Purchase {
-  new: List<Text>,  // also count balls that you've added since the last weighing, as in 2x25
-}
+// The words are kept in order, since every ball after `--new` is a new one.
+pub data Weights { words: List<WeightWord> }
+  where words.first() is some(:ball(_)), "list the balls that you had, or 0, before any --new"
 
-pub Purchase is cli.Cli { new as "--new GRAMS" }
+pub type WeightWord =
+  | ball(Text)
+  | new(Text)  // the balls from here on were added since the last weighing, as in 2x25
+
+pub WeightWord is cli.Cli { ball as "GRAMS", new as "--new GRAMS" }
+
+// Returns the balls that were there at the weighing before, and the new ones.
+fn Weights.split(self) -> (List<Text>, List<Text>) {
+  var balls = @words.map(word => match word {
+    :ball(grams) | :new(grams) => copy grams
+  })
+
+  new_balls = balls.split_off(@words.find_where(word => word is :new(_)) else balls.size)
+  (balls, new_balls)
+}
 
 pub fn Command.saves(self) -> Bool {
   match self {
     :status | :next(_) | :changes | :yarn => false
     :done(_, _) | :unravel(_, _) | :change(_, _, _) | :forget(_) => true
-    :weigh(_, _, _) | :unweigh(_) => true
+    :weigh(_, _) | :unweigh(_) => true
   }
 }
 
@@ -153,9 +167,10 @@ pub fn run(command: Command, edit project: Project) -> Text {
       changes.forget(edit project, number)
       "Forgot change {number}.\n"
     }
-    :weigh(name, balls, purchase) => {
+    :weigh(name, weights) => {
       color = project.pattern.color(name)
-      recorded = weighing.record(edit project, color, balls, purchase.new)
+      (balls, new_balls) = weights.split()
+      recorded = weighing.record(edit project, color, balls, new_balls)
       recorded + yarn_text.outlooks(project, [color])
     }
     :unweigh(name) => weighing.remove_latest(edit project.progress, project.pattern.color(name))

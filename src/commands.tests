@@ -481,8 +481,9 @@ fn weigh(edit model: Knitter, edit saved: Text, shade: Shade, scale: Scale) {
   quarters_knitted = yarn_model.quarters_knitted(model.fabrics(), shade)
   model.readings.push(Reading { shade, kept, bought, quarters_knitted })
 
-  purchase = Purchase { new: if bought > 0 { [in_grams(bought)] } else { [] } }
-  printed = attempt(model.sweater, edit saved, :weigh(shade.title, [in_grams(kept)], purchase))
+  new_ball: List<WeightWord> = if bought > 0 { [:new(in_grams(bought))] } else { [] }
+  weights = Weights { words: [WeightWord.ball(in_grams(kept))] + new_ball }
+  printed = attempt(model.sweater, edit saved, :weigh(shade.title, weights))
   expect (printed else "").ends_with(model.verdicts()[Int(shade)])
 }
 

@@ -394,6 +394,14 @@ test "every ball after --new is a new one" with scenarios {
   })
 }
 
+test "a weighing begins with the balls that were there before" with scenarios {
+  with_sweater(() => {
+    result = run_command(each("weigh Fawn", "weigh Fawn --new 25", "weigh Fawn --new 2x25 40"))
+    expect result.exit_code == 2 and result.stderr.contains("list the balls that you had")
+    expect read_file("progress.json") is none
+  })
+}
+
 type Weights = List<u8> where 1 <= it.size <= 4
 
 // Each ball that's bought after the first may have a --new of its own.
