@@ -510,12 +510,36 @@ test "a saved change on round 0 is reported as damage" with scenarios {
   with_sweater(() => {
     _ = output_of("change body note x")
     _ = output_of("done body --through 5")
-    write_file(
-      "progress.json",
-      (read_file("progress.json") else "").replace(`"round":1`, `"round":0`),
-    )
+    alter_progress(`"round":1`, `"round":0`)
     result = run_command("changes")
     expect result.exit_code == 2 and result.stderr.contains("progress.json can't be read")
+  })
+}
+
+const largest_size = "72057594037927936"
+
+fn alter_progress(before: Str, after: Str) {
+  saved = read_file("progress.json") else panic("the file is there")
+  expect saved.contains(before)
+  write_file("progress.json", saved.replace(before, after))
+}
+
+test "weighings that are too large to multiply are refused, and can be taken back" with scenarios {
+  with_sweater(() => {
+    measure_moorit()
+    alter_progress(`"lengths_knitted":320`, `"lengths_knitted":` + largest_size)
+    expect refusal_of("next body")
+      == "the weighings are too large to project Moorit from. Take one back with unweigh"
+    _ = output_of("unweigh Moorit")
+    _ = output_of("next body")
+  })
+}
+
+test "a change is refused if there's no number left for it" with scenarios {
+  with_sweater(() => {
+    _ = output_of("change body note x")
+    alter_progress(`"number":1`, `"number":` + largest_size)
+    expect refusal_of("change body note y") == "no change can be numbered after {largest_size}"
   })
 }
 
