@@ -543,6 +543,30 @@ test "a change is refused if there's no number left for it" with scenarios {
   })
 }
 
+test "no saved number makes a command panic, however large or small" with scenarios {
+  set_time_limit(120s)
+  with_sweater(() => {
+    measure_moorit()
+    _ = output_of("weigh Fawn 20")
+    _ = output_of("change left increase 1 at end in panel 1")
+    _ = output_of("change left note x --round 2")
+    _ = output_of("done left")
+    number = each("0", "10000", "1000000", "4294967295", largest_size, "-9223372036854775808")
+    parts = (read_file("progress.json") else "").split(':').map(part => copy part)
+    for at, part in parts {
+      if not part[0].is_digit() { continue }
+      var damaged = copy parts
+      damaged[at] = number + part[part.skip(0, ascii_set("0123456789."))..]
+      write_file("progress.json", damaged.join(":"))
+      for command in [
+        "changes", "change body note y", "weigh Moorit 1", "unravel body 1", "forget 2",
+      ] {
+        expect run_command(command).exit_code <= 2
+      }
+    }
+  })
+}
+
 table Concurrent | arguments: Str {
   status         | "status"
   done_left      | "done left"
