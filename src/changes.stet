@@ -34,7 +34,9 @@ pub fn record(
 
   wanted = alteration.parse(words, project.pattern, piece.plan)
   check_timing(project, piece, round, wanted)
-  number = (project.progress.changes.map(change => change.number).max() else 0) + 1
+  highest = project.progress.changes.map(change => change.number).max() else 0
+  number = Size.of(highest + 1)
+    else fail Refusal { message: "no change can be numbered after {highest}" }
   change = Change { number, piece: piece.name, round, alteration: wanted, is_copied }
   project.progress.changes.push(change)
   check_knittable(project, change)

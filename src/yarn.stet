@@ -151,6 +151,13 @@ fn needs(forecasts: [Forecast], color: Symbol, rate: Rate) -> List<Need> {
   found
 }
 
+// Whether a projection's numbers would fit in an Int, with room for the margin in `is_tight`.
+pub fn can_project(forecasts: [Forecast], latest: Weighing, rate: Rate) -> Bool {
+  ahead = forecasts.sum(forecast => lengths_in(forecast.ahead, latest.color))
+  most = latest.lengths_knitted + lengths_knitted(forecasts, latest.color) + ahead
+  most.checked_mul(2 * rate.centigrams) is not none
+}
+
 // Projects a color's use from its latest weighing to the end of every piece.
 pub fn project_use(forecasts: [Forecast], latest: Weighing, rate: Rate) -> Projection {
   // No unfinished piece is left out.

@@ -3,6 +3,7 @@ import ./panel { Symbol }
 import ./pattern { Color }
 import ./progress { Grams }
 import ./project { Forecast, Project }
+import ./refusal { Refusal }
 import ./weighing
 import ./yarn { Projection }
 
@@ -56,9 +57,11 @@ pub fn warnings(project: Project) -> Text {
 
 fn outlook(project: Project, forecasts: [Forecast], color: Color) -> Outlook {
   spec is_short = runs_short(project, forecasts, color.symbol)
-  claim if is_short { result.is_warning and warns_of(result.text, color) }
+  claim if succeeds and is_short { result.is_warning and warns_of(result.text, color) }
   claim every forecast in forecasts {
-    if is_short and not forecast.ahead.is_empty() { result.text.contains(forecast.piece) }
+    if succeeds and is_short and not forecast.ahead.is_empty() {
+      result.text.contains(forecast.piece)
+    }
   }
 
   if forecasts.all(forecast => yarn.lengths_in(forecast.ahead, color.symbol) == 0) {
@@ -75,6 +78,12 @@ fn outlook(project: Project, forecasts: [Forecast], color: Color) -> Outlook {
   rate = own_rate
     else yarn.measure_rate(weighings, others)
     else return without_rate(forecasts, color, latest.grams)
+
+  if not yarn.can_project(forecasts, latest, rate) {
+    fail Refusal {
+      message: "the weighings are too large to project {color.name} from. Take one back with unweigh",
+    }
+  }
 
   projection = yarn.project_use(forecasts, latest, rate)
   var text = describe(color, projection)
