@@ -8,6 +8,7 @@ import ./project { Project }
 import ./report
 import ./round_text
 import ./weighing
+import ./yarn
 import ./yarn_text
 
 pub type Command =
@@ -84,6 +85,20 @@ pub fn run(command: Command, edit project: Project) -> Text {
     command.moves(piece) or identical(project.progress.rounds(piece), before.progress.rounds(piece))
   }
 
+  // No change or weighing is lost to a command that's about something else.
+  claim command is :change(_, _, _) | :forget(_)
+    or project.progress.changes == before.progress.changes
+  claim command is :weigh(_, _) | :unweigh(_)
+    or project.progress.weighings == before.progress.weighings
+
+  // A weighing is kept, with how much of its color had been knitted.
+  claim if succeeds and command is :weigh(name, _) {
+    project.progress.weighings.last() is some(made)
+      and project.progress.weighings == before.progress.weighings + [made]
+      and made.color == before.pattern.color(name).symbol
+      and made.lengths_knitted == yarn.lengths_knitted(before.forecasts(), made.color)
+  }
+
   // Only unraveling works on a pattern that no longer leads to the knitter's place.
   claim if succeeds and command is not :unravel(_, _) { before.check_knitted() succeeds }
 
@@ -106,6 +121,8 @@ pub fn run(command: Command, edit project: Project) -> Text {
     rounds = project.progress.rounds(name)
     rounds.size == (options.through else (had + 1))
       and had < rounds.size
+      and identical(rounds[..had], before.progress.rounds(name))
+      and before.are_rounds(piece, had, before.place(piece), rounds[had..])
       and if before.next_round(piece) returns given {
         due = changes_due(before.progress.changes, piece, had + 1)
         given is some(next) and rounds[had].is_record_of(next, due)

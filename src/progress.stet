@@ -107,6 +107,10 @@ fn tally(edit colors: List<ColorCount>, panel: [Stitch]) {
 }
 
 pub fn Change.is_for(self, piece: Piece) -> Bool {
+  // A sleeve's change never reaches the body, and one that's `--only` reaches no other piece.
+  claim if @piece != piece.name and not piece.plan.piece_names.has(@piece) { not result }
+  claim if not @is_copied { result == (@piece == piece.name) }
+
   @piece == piece.name or (@is_copied and piece.plan.piece_names.has(@piece))
 }
 
