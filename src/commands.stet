@@ -161,6 +161,7 @@ pub fn run(command: Command, edit project: Project) -> Text {
     every color in project.pattern.colors {
       if yarn_text.runs_short(project, project.forecasts(), color.symbol) {
         yarn_text.warns_of(result, color)
+          and yarn_text.names_unfinished(result, project.forecasts())
       }
     }
   }

@@ -37,6 +37,9 @@ fn lengths_in_round(round: Knitted, color: Symbol) -> Int {
 }
 
 pub fn lengths_in(rounds: [Knitted], color: Symbol) -> Int {
+  // The claims on shortages measure with this too, so it says itself that no stitch is left out.
+  claim result >= 4 * rounds.sum(round => stitches_in(round.colors, color))
+
   rounds.sum(round => lengths_in_round(round, color))
 }
 

@@ -28,13 +28,23 @@ pub spec fn runs_short(project: Project, forecasts: [Forecast], color: Symbol) -
     }
 }
 
-pub spec fn warns_of(text: [u8], color: Color) -> Bool { text.contains("Warning: {color.name} ") }
+// "Will only just last" is a warning too, but it won't do for a shortage.
+pub spec fn warns_of(text: [u8], color: Color) -> Bool {
+  text.contains("Warning: {color.name} will be about ")
+    or text.contains("Warning: {color.name} has run out")
+}
+
+pub spec fn names_unfinished(text: [u8], forecasts: [Forecast]) -> Bool {
+  every forecast in forecasts { forecast.ahead.is_empty() or text.contains(forecast.piece) }
+}
 
 // Says of each of these colors whether it will last.
 pub fn outlooks(project: Project, colors: [Color]) -> Text {
   claim if succeeds {
     every color in colors {
-      if runs_short(project, project.forecasts(), color.symbol) { warns_of(result, color) }
+      if runs_short(project, project.forecasts(), color.symbol) {
+        warns_of(result, color) and names_unfinished(result, project.forecasts())
+      }
     }
   }
 
@@ -46,7 +56,9 @@ pub fn outlooks(project: Project, colors: [Color]) -> Text {
 pub fn warnings(project: Project) -> Text {
   claim if succeeds {
     every color in project.pattern.colors {
-      if runs_short(project, project.forecasts(), color.symbol) { warns_of(result, color) }
+      if runs_short(project, project.forecasts(), color.symbol) {
+        warns_of(result, color) and names_unfinished(result, project.forecasts())
+      }
     }
   }
 
@@ -58,11 +70,7 @@ pub fn warnings(project: Project) -> Text {
 fn outlook(project: Project, forecasts: [Forecast], color: Color) -> Outlook {
   spec is_short = runs_short(project, forecasts, color.symbol)
   claim if succeeds and is_short { result.is_warning and warns_of(result.text, color) }
-  claim every forecast in forecasts {
-    if succeeds and is_short and not forecast.ahead.is_empty() {
-      result.text.contains(forecast.piece)
-    }
-  }
+  claim if succeeds and is_short { names_unfinished(result.text, forecasts) }
 
   if forecasts.all(forecast => yarn.lengths_in(forecast.ahead, color.symbol) == 0) {
     return Outlook { text: "{color.name}: no more is needed.\n" }
@@ -97,8 +105,7 @@ fn outlook(project: Project, forecasts: [Forecast], color: Color) -> Outlook {
 fn without_rate(forecasts: [Forecast], color: Color, grams: Grams) -> Outlook {
   claim result.is_warning == (grams <= 0)
   claim if result.is_warning {
-    warns_of(result.text, color)
-      and every each in forecasts { each.ahead.is_empty() or result.text.contains(each.piece) }
+    warns_of(result.text, color) and names_unfinished(result.text, forecasts)
   }
 
   if grams > 0 {
