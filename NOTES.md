@@ -6,6 +6,15 @@
 - Should unraveling also undo the deliberate changes in those rounds? Here they stay recorded, since
   most unraveling mends a slip. A change that's no longer wanted is forgotten separately.
 - Is unraveled yarn used again? Here it is. If it's thrown away, the next weighing corrects the stock.
+- Should a change move when rounds are added or skipped before it? Here it keeps its round number,
+  so it can miss its mark. After an earlier `skip 1 round`, a piece ends just before the rounds that
+  were added at its end. After an earlier `add 1 round`, a `skip shaping` may have none to skip.
+- Should a row that's inserted in a chart, below the one in hand, be refused? Here it counts as
+  recoloring and the row's number is kept, so the row that was just knitted is given again.
+- Should splitting `piece a and b` in two keep their shared changes? Here each keeps only those that
+  were made on it, or that it has knitted, and nothing says so.
+- Should a pattern be refused if a weighed color's symbol has left it? Here the color is taken to be
+  dropped. So one that's just given a new symbol is "not weighed yet", and its warnings stop.
 
 ## Rules that must always hold
 1. Each round that I'm given uses exactly the stitches that the round before left on my needles.
@@ -30,12 +39,14 @@
   Unraveling, listing changes and forgetting one still work then, since they're how it's mended.
 - A change is also refused if a piece couldn't be finished after unraveling back past it.
 - A change can't be made on a round that's knitted, or forgotten while any piece has it knitted.
+  A skip that ends a piece is in none of its rounds, so forgetting it reopens the piece.
 - A change's round is the piece's own, as printed, and doesn't move if rounds are added or skipped
   before it. The pattern's shaping does move.
 - Rounds that are added and skipped on the same round cancel out, and added rounds that are still to
   come are the first to be skipped. A chart that's reached by skipping starts at its first row.
 - Every chart keeps to the columns of the cast-on, or of the last even shaping. A centered one has
-  its middle above the middle stitch of that round, and not of the stitches that the panel has now.
+  its middle above the middle stitch of that round, leaving out any shaping at its ends, and not of
+  the stitches that the panel has now.
 - Several decreases at one end of a panel are worked as one, such as k3tog.
 - A float takes a quarter of a stitch's yarn, and each color in a round is carried all the way round.
   Casting on and off aren't counted.

@@ -113,7 +113,8 @@ are carried out. Reading both files, saving the result and accepting a fair comm
   unraveling gives back the same place, counts and next round, and alters no change or weighing. Only
   `done` and `unravel` alter a piece's rounds, and only those of the piece that they name.
 - Checked as each command but `unravel` runs: the pattern still leads through every saved round to
-  your place. It's proved that none of them succeeds otherwise.
+  your place, with each plain round in the color that you knitted. It's proved that none of them
+  succeeds otherwise. A chart's row is known by its number, and what's drawn in it isn't compared.
 - Only tested: the round that `unravel` prints, and that a refused command saves nothing. A crash, a
   power cut or a second command at the same time leaves the old place or the new one.
 
@@ -122,16 +123,20 @@ are carried out. Reading both files, saving the result and accepting a fair comm
   Each round that the second is given then has the place, the count of each color and the changes
   that were recorded for the first. That leaves out the rounds from an `--only` change on, and a piece
   whose knitted rounds have since been overtaken by a change or by an edit to the pattern.
-- Only tested: those cases, and that `piece a and b` makes two pieces alike.
+- Proved: no other piece gets the change, and only `change` and `forget` alter the list of changes.
+- Checked whenever a round is printed: the pattern still has the piece that each change was made on,
+  and both colors of a `use` that's in force.
+- Only tested: the cases that are left out above, and that `piece a and b` makes two pieces alike.
 
 **Yarn**
 - Proved: a projection counts every round that's left of every piece, begun or not. The rate is the
   weight lost over the yarn knitted, between the weighings that NOTES.md says count, and a color with
   none goes by the other colors'. Suppose that a weighed color is still needed, and that at this rate
   the knitting since its weighing and all that's left take more than was weighed, or that there's no
-  rate and it weighed nothing. Then `status`, `next`, `done`, `change` and `yarn` print a warning for
-  it, which names every unfinished piece.
-- Only tested: recording and taking back a weighing, the grams that are printed, "only just last",
+  rate and it weighed nothing. Then `status`, `next`, `done`, `change` and `yarn` warn that it will
+  be short or has run out, and name every unfinished piece.
+- Proved: `weigh` adds one weighing of the color that you name, and only `unweigh` removes one.
+- Only tested: reading the weights, taking back a weighing, the printed grams, "only just last",
   the warnings of `weigh` and `unravel`, and that there's no warning when there's plenty. A projection
   is an estimate, which is as good as your scale and as steady as your tension.
 
