@@ -25,9 +25,20 @@ const sweater = """
     increase 1 at both ends every 3 rounds from round 2, 2 times
   """
 
-fn with_sweater(scene: fn()) {
-  scenarios.run(main, autostart: false, files: [("pattern.txt", sweater)], scene)
+const cuffs = """
+  color . Moorit
+  color x Fawn
+
+  piece left and right
+    cast on 20
+    knit Fawn for 10 rounds
+  """
+
+fn with_pattern(text: Str, scene: fn()) {
+  scenarios.run(main, autostart: false, files: [("pattern.txt", text)], scene)
 }
+
+fn with_sweater(scene: fn()) { with_pattern(sweater, scene) }
 
 // Returns what a command prints, without the last line break. It has to succeed.
 fn output_of(command: Str) -> Text {
@@ -382,6 +393,38 @@ test "weighings that show no use of a color don't thin the rate that it borrows"
     warning = "Warning: Fawn will be about 5.4 g short (15 g left, 20.4 g needed)."
     _ = output_of("done body --through 5")
     expect output_of("weigh Fawn 15").lines()[1] == warning
+  })
+}
+
+test "weighing again corrects a slip, and unweigh brings the slip back" with scenarios {
+  with_pattern(cuffs, () => {
+    _ = output_of("weigh Fawn 50")
+    _ = output_of("done left --through 2")
+    slip = each(49, 4, 400)
+    _ = output_of("weigh Fawn {slip}")
+    mistaken = output_of("yarn")
+    expect output_of("weigh Fawn 40") == """
+      You have 40 g of Fawn in all.
+      This corrects the weighing of {slip} g. A weighing has to list every ball.
+      Warning: Fawn will be about 50 g short (40 g left, 90 g needed).
+        Still to knit: left 40 g, right 50 g
+      """
+    _ = output_of("unweigh Fawn")
+    expect output_of("yarn") == mistaken
+  })
+}
+
+test "the new balls of a corrected weighing are still new" with scenarios {
+  with_pattern(cuffs, () => {
+    _ = output_of("weigh Fawn 50")
+    _ = output_of("done left --through 2")
+    _ = output_of("weigh Fawn 4 --new 2x25")
+    expect output_of("weigh Fawn 44 2x25") == """
+      You have 94 g of Fawn in all.
+      This corrects the weighing of 54 g. A weighing has to list every ball.
+      Fawn: enough (94 g left, 54 g needed).
+        Still to knit: left 24 g, right 30 g
+      """
   })
 }
 
