@@ -479,12 +479,13 @@ fn weigh(edit model: Knitter, edit saved: Text, shade: Shade, scale: Scale) {
 
   bought = if scale is :with_new_ball(_) { 1000 } else { 0 }
   quarters_knitted = yarn_model.quarters_knitted(model.fabrics(), shade)
-  model.readings.push(Reading { shade, kept, bought, quarters_knitted })
+  reading = Reading { shade, kept, bought, quarters_knitted }
+  model.readings.push(reading)
 
   new_ball: List<WeightWord> = if bought > 0 { [:new(in_grams(bought))] } else { [] }
   weights = Weights { words: [WeightWord.ball(in_grams(kept))] + new_ball }
   printed = attempt(model.sweater, edit saved, :weigh(shade.title, weights))
-  expect (printed else "").ends_with(model.verdicts()[Int(shade)])
+  expect printed == yarn_model.receipt(reading, latest) + model.verdicts()[Int(shade)]
 }
 
 // Tries the commands on a pattern that has just been edited. Returns false if the edit is undone.
@@ -566,6 +567,41 @@ test "weighings between sittings agree with the model" (
   }
 
   expect_agreement(Sweater { sleeve: sleeve.mended(), body: body.mended() }, steps)
+}
+
+type Ball = Int where 0 <= it <= 50
+data Entry { kept: Ball, bought: Ball }
+
+fn weigh_command(shade: Shade, kept: Int, bought: Int) -> Command {
+  :weigh(shade.title, Weights { words: [:ball("{kept}"), :new("{bought}")] })
+}
+
+// One knitter gets each weighing right, and the other only after some slips. Shade c is weighed
+// just once, so it borrows its rate.
+test "correcting a weighing gives the same projections as weighing rightly" (
+  sittings: [(Bool, [Entry?; 3], Entry); 5],
+) {
+  stretch = Stretch { motif: :wave, rounds: 1, is_centered: false }
+  design = Design { widths: [7, 9], stretches: [stretch; 3], rhythms: [none, none, none] }
+  sweater = Sweater { sleeve: design, body: design }
+  var careful = "\{}"
+  expect attempt(sweater, edit careful, weigh_command(:c, 50, 0)) is not none
+  var hasty = copy careful
+  for (is_a, slips, last) in sittings {
+    shade: Shade = if is_a { :a } else { :b }
+    var listed_as_new = 0
+    for slip in slips.filter_map(maybe => maybe) {
+      _ = attempt(sweater, edit hasty, weigh_command(shade, slip.kept, slip.bought))
+      listed_as_new += slip.bought
+    }
+
+    _ = attempt(sweater, edit hasty, weigh_command(shade, last.kept + listed_as_new, last.bought))
+    _ = attempt(sweater, edit careful, weigh_command(shade, last.kept, listed_as_new + last.bought))
+    for command in [Command.yarn, :done("body", Done { through: none })] {
+      printed = attempt(sweater, edit careful, command)
+      expect printed is not none and attempt(sweater, edit hasty, command) == printed
+    }
+  }
 }
 
 // Steps that are drawn freely seldom edit a stretch that's already knitted.

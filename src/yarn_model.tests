@@ -22,8 +22,25 @@ pub fn quarters_knitted(fabrics: [Fabric], shade: Shade) -> Int {
   fabrics.sum(fabric => quarters(fabric.knitted, shade))
 }
 
+// Returns what a knitter who never slipped would have entered.
+fn without_slips(entered: [Reading]) -> List<Reading> {
+  var readings = List<Reading>()
+  for now in entered {
+    if readings.find_last_where(reading => reading.shade == now.shade) is some(at)
+        and readings[at].quarters_knitted == now.quarters_knitted {
+      bought = readings[at].bought + now.bought
+      readings[at] = Reading { ..now, kept: now.kept + now.bought - bought, bought }
+    } else {
+      readings.push(now)
+    }
+  }
+
+  readings
+}
+
 // Returns the weight that these shades have lost, and the yarn that was knitted meanwhile.
-fn usage(readings: [Reading], shades: [Shade]) -> (Int, Int)? {
+fn usage(entered: [Reading], shades: [Shade]) -> (Int, Int)? {
+  readings = without_slips(entered)
   var lost = 0, knitted = 0
   for at, now in readings {
     was = readings[..at].last_where(reading => reading.shade == now.shade) else continue
@@ -42,6 +59,22 @@ pub fn in_grams(hundredths: Int) -> Text {
 }
 
 fn tenths_in_grams(tenths: Int) -> Text { "{in_grams(tenths * 10)} g" }
+
+// Returns what `colorwork weigh` should say of this reading, above its verdict.
+pub fn receipt(now: Reading, previous: Reading?) -> Text {
+  total = "You have {in_grams(now.kept + now.bought)} g of {now.shade.title} in all.\n"
+  was = previous else return total
+  had = was.kept + was.bought
+  advice = "A weighing has to list every ball.\n"
+  match ((now.quarters_knitted - was.quarters_knitted).sign(), (now.kept - had).sign()) {
+    (0, -1) | (0, 1) => "{total}This corrects the weighing of {in_grams(had)} g. {advice}"
+    (1, 1) => "{total}That's {in_grams(now.kept - had)} g more than last time, "
+      + "so it doesn't count toward the rate.\n"
+    (-1, -1) => "{total}That's {in_grams(had - now.kept)} g less than last time, "
+      + "with no more of it knitted. {advice}"
+    else => total
+  }
+}
 
 // Returns all that `colorwork yarn` should say of this shade.
 pub fn verdict(shade: Shade, fabrics: [Fabric], readings: [Reading]) -> Text {
