@@ -23,6 +23,7 @@
 4. My second sleeve gets the changes that I made to the first, on the same rounds.
 5. A shortage warning counts every unfinished piece, including those that I haven't begun.
 6. My place is never lost or quietly moved, by a crash, a refused command or an edit to the pattern.
+7. Correcting a weighing gives the same projections as weighing rightly the first time.
 
 ## Other rules
 - So that a mistyped number can't fill the memory, a count in a pattern or a change is at most
@@ -50,6 +51,6 @@
 - Several decreases at one end of a panel are worked as one, such as k3tog.
 - A float takes a quarter of a stitch's yarn, and each color in a round is carried all the way round.
   Casting on and off aren't counted.
-- Two weighings count toward a rate only if more of the color was knitted and its weight didn't rise.
-  A color with no rate of its own goes by the other colors' weighings alone.
+- Once they're corrected, two weighings count toward a rate only if more of the color was knitted and
+  its weight didn't rise. A color with no rate of its own goes by the other colors' weighings alone.
 - Yarn that's needed is rounded up to a tenth of a gram for each piece, and what's left is rounded down.

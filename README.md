@@ -85,8 +85,12 @@ Record the rounds that you've knitted, and then list the weight of **every** bal
 `colorwork weigh Moorit 12.5 4x25`. Put balls that you've just bought last, after `--new`, as in
 `12.5 --new 25 26`, or `0 --new 2x25` if the old ones are used up. Two weighings with some knitting
 between them give a rate, and from then on a color that's short, or has under a tenth to spare, is
-shown with every round. `colorwork yarn` shows all the colors, and `colorwork unweigh COLOR` takes
-back a mistyped weighing.
+shown with every round. `colorwork yarn` shows all the colors.
+
+To correct a weighing, up or down, weigh again with just as much of that color knitted. However many
+come in a row, every rate goes by the last total, and the `--new` balls of them all still count as
+new. So yarn that you give away counts as used, and balls that you list after `--new` twice count
+twice. `colorwork unweigh COLOR` takes back only the latest weighing, so the one before stands again.
 
 ## What's proved, and what's tested
 

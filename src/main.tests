@@ -364,7 +364,9 @@ test "weighings project whether each color will last" with scenarios {
 
 test "a shortage is shown with each round, and counts pieces that aren't begun" with scenarios {
   with_sweater(() => {
-    measure_moorit()
+    _ = output_of("weigh Moorit 28")
+    _ = output_of("done body --through 2")
+    _ = output_of("weigh Moorit 27")
 
     // This is plenty for the body and one sleeve.
     expect output_of("weigh Moorit 20").contains("A weighing has to list every ball.")
@@ -475,7 +477,17 @@ test "a color that has run out is reported even with no rate" with scenarios {
     _ = output_of("weigh Fawn 0")
     expect output_of("status")
       .ends_with("Warning: Fawn has run out.\n  Still to knit: body, left, right")
-    expect output_of("weigh Fawn 25").contains("That's 25 g more than last time")
+    expect output_of("weigh Fawn 25").contains("This corrects the weighing of 0 g.")
+  })
+}
+
+test "a weighing that goes against the knitting since the last one says so" with scenarios {
+  with_pattern(cuffs, () => {
+    _ = output_of("weigh Fawn 25")
+    _ = output_of("done left --through 2")
+    expect output_of("weigh Fawn 50").contains("That's 25 g more than last time")
+    _ = output_of("unravel left 1")
+    expect output_of("weigh Fawn 40").contains("That's 10 g less than last time")
   })
 }
 

@@ -43,8 +43,17 @@ pub data Weighing {
   lengths_knitted: Size,  // How much of the color was in the pieces, as src/yarn.stet measures it.
 }
 
-// This is negative if there's more yarn than there was.
-pub fn Weighing.used_since(self, earlier: Weighing) -> Grams { earlier.grams + @new_grams - @grams }
+// What's left of the balls that were there at the weighing before.
+pub fn Weighing.old_grams(self) -> Grams {
+  claim result.units + @new_grams.units == @grams.units
+
+  @grams - @new_grams
+}
+
+// `previous` is the same color's weighing before this one.
+pub fn Weighing.corrects(self, previous: Weighing) -> Bool {
+  @lengths_knitted == previous.lengths_knitted
+}
 
 pub spec fn Knitted.is_record_of(self, round: Round, changes: [Change]) -> Bool {
   identical(@place, round.place)

@@ -6,6 +6,8 @@ import ./project { Project }
 import ./refusal { Refusal }
 import ./yarn
 
+const reminder = "A weighing has to list every ball."
+
 pub fn latest(progress: Progress, color: Symbol) -> Weighing? {
   progress.weighings.last_where(weighing => weighing.color == color)
 }
@@ -25,15 +27,18 @@ pub fn record(edit project: Project, color: Color, balls: [Text], new_balls: [Te
 
   var text = "You have {describe(weighing.grams)} of {color.name} in all.\n"
   if earlier is some(before) {
-    used = weighing.used_since(before)
+    used = before.grams - weighing.old_grams()
     knitted = weighing.lengths_knitted - before.lengths_knitted
-    if used < 0 and knitted >= 0 {
+    if used != 0 and weighing.corrects(before) {
+      text.add("This corrects the weighing of {describe(before.grams)}. {reminder}\n")
+    } else if used < 0 and knitted > 0 {
       text.add(
         "That's {describe(-used)} more than last time, so it doesn't count toward the rate.\n"
       )
-    } else if used > 0 and knitted <= 0 {
-      text.add("That's {describe(used)} less than last time, with no more of it knitted. ")
-      text.add("A weighing has to list every ball.\n")
+    } else if used > 0 and knitted < 0 {
+      text.add(
+        "That's {describe(used)} less than last time, with no more of it knitted. {reminder}\n"
+      )
     }
   }
 

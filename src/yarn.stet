@@ -47,30 +47,6 @@ pub fn lengths_knitted(forecasts: [Forecast], color: Symbol) -> Int {
   forecasts.sum(forecast => lengths_in(forecast.knitted, color))
 }
 
-// Whether one of a color's weighings counts toward its rate. Since the one before, more of the
-// color has to have been knitted, and its weight mustn't have risen.
-pub spec fn shows_use(own: [Weighing], at: Int) -> Bool {
-  0 < at < own.size
-    and own[at].lengths_knitted > own[at - 1].lengths_knitted
-    and own[at].grams.units - own[at].new_grams.units <= own[at - 1].grams.units
-}
-
-pub spec fn centigrams_used(own: [Weighing], end: Int) -> Int {
-  range_list(1, end).sum(at => if shows_use(own, at) {
-    own[at - 1].grams.units - (own[at].grams.units - own[at].new_grams.units)
-  } else {
-    0
-  })
-}
-
-pub spec fn lengths_used(own: [Weighing], end: Int) -> Int {
-  range_list(1, end).sum(at => if shows_use(own, at) {
-    own[at].lengths_knitted - own[at - 1].lengths_knitted
-  } else {
-    0
-  })
-}
-
 pub spec fn weighings_of(weighings: [Weighing], color: Symbol) -> [Weighing] {
   weighings.filter(weighing => weighing.color == color)
 }
@@ -79,15 +55,36 @@ pub spec data Use { centigrams: Int, lengths: Int }
 
 pub spec fn Use.is_rate(self) -> Bool { @centigrams > 0 and @lengths > 0 }
 
+// The use that one color's weighings show, if they're followed by one at `lengths_knitted` whose
+// old balls come to `kept` centigrams.
+pub spec fn use_until(own: [Weighing], kept: Int, lengths_knitted: Int) -> Use {
+  previous = own.last() else return Use { centigrams: 0, lengths: 0 }
+  earlier = own[..own.size - 1]
+  knitted = lengths_knitted - previous.lengths_knitted
+
+  // All that's left of a corrected weighing is that its new balls were new.
+  if knitted == 0 {
+    return use_until(earlier, kept - previous.new_grams.units, lengths_knitted)
+  }
+
+  shown = use_until(earlier, previous.old_grams().units, previous.lengths_knitted)
+  if knitted < 0 or kept > previous.grams.units { return shown }
+  Use {
+    centigrams: shown.centigrams + previous.grams.units - kept,
+    lengths: shown.lengths + knitted,
+  }
+}
+
+pub spec fn use_in(own: [Weighing]) -> Use {
+  latest = own.last() else return Use { centigrams: 0, lengths: 0 }
+  use_until(own[..own.size - 1], latest.old_grams().units, latest.lengths_knitted)
+}
+
 // All the use of these colors that the weighings show.
 pub spec fn use_of(weighings: [Weighing], colors: [Symbol]) -> Use {
   Use {
-    centigrams: colors.sum(
-      color => centigrams_used(weighings_of(weighings, color), weighings_of(weighings, color).size)
-    ),
-    lengths: colors.sum(
-      color => lengths_used(weighings_of(weighings, color), weighings_of(weighings, color).size)
-    ),
+    centigrams: colors.sum(color => use_in(weighings_of(weighings, color)).centigrams),
+    lengths: colors.sum(color => use_in(weighings_of(weighings, color)).lengths),
   }
 }
 
@@ -104,24 +101,39 @@ pub fn measure_rate(weighings: [Weighing], colors: [Symbol]) -> Rate? {
     invariant centigrams == use_of(weighings, colors[..done]).centigrams
     invariant lengths == use_of(weighings, colors[..done]).lengths
 
-    own = weighings.filter(weighing => weighing.color == color)
-    for at in 1..own.size {
-      invariant centigrams
-        == use_of(weighings, colors[..done]).centigrams + centigrams_used(own, at)
-      invariant lengths == use_of(weighings, colors[..done]).lengths + lengths_used(own, at)
-
-      used = own[at].used_since(own[at - 1]).units
-      knitted = own[at].lengths_knitted - own[at - 1].lengths_knitted
-
-      // Yarn that came or went without knitting says nothing about the rate.
-      if knitted > 0 and used >= 0 {
-        centigrams += used
-        lengths += knitted
-      }
-    }
+    (lost, knitted) = measure_use(weighings.filter(weighing => weighing.color == color))
+    centigrams += lost
+    lengths += knitted
   }
 
   if centigrams > 0 and lengths > 0 { Rate { centigrams, lengths } } else { none }
+}
+
+// Returns the centigrams and the lengths that one color's weighings show to have been used.
+fn measure_use(own: [Weighing]) -> (Int, Int) {
+  claim result.0 == use_in(own).centigrams and result.1 == use_in(own).lengths
+
+  // This goes back in time, so that a correction is met before what it corrects.
+  latest = own.last() else return (0, 0)
+  var centigrams = 0, lengths = 0, kept = latest.old_grams()
+  for at in reverse 1..own.size {
+    previous = own[at - 1]
+    if own[at].corrects(previous) {
+      kept -= previous.new_grams
+      continue
+    }
+
+    // Unraveling, and yarn that turns up, say nothing about the rate.
+    knitted = own[at].lengths_knitted - previous.lengths_knitted
+    if knitted > 0 and kept <= previous.grams {
+      centigrams += (previous.grams - kept).units
+      lengths += knitted
+    }
+
+    kept = previous.old_grams()
+  }
+
+  (centigrams, lengths)
 }
 
 // Returns the weight in tenths of a gram, rounded up.

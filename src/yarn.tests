@@ -34,12 +34,24 @@ test "a rate needs two weighings, with knitting and a loss between them" {
   expect rate_of([weighed(25, 0), weighed(25, 100), weighed(24, 300)]) == (100, 300)
 }
 
-test "new balls, a swatch and unraveling don't skew the rate" {
+test "new balls and unraveling don't skew the rate" {
   start = [weighed(25, 0), weighed(20, 1000)]
   expect rate_of(start + [weighed(40, 2000, new_grams: 25)]) == (1000, 2000)
   expect rate_of(start + [weighed(40, 2000), weighed(35, 3000)]) == (1000, 2000)
-  expect rate_of(start + [weighed(12, 1000), weighed(7, 2000)]) == (1000, 2000)
   expect rate_of(start + [weighed(24, 200), weighed(19, 1200)]) == (1000, 2000)
+}
+
+test "a rate goes by the last of the weighings in a row, and the new balls of them all" {
+  start = [weighed(25, 0), weighed(20, 1000)]
+  expect rate_of(start + [weighed(12, 1000), weighed(7, 2000)]) == (1800, 2000)
+  expect rate_of(start + [weighed(90, 1000), weighed(22, 1000)]) == (300, 1000)
+  expect rate_of(start + [weighed(26, 1000)]) is none
+  expect rate_of([weighed(2, 0)] + start) == (500, 1000)
+
+  bought = weighed(45, 1000, new_grams: 25)
+  expect rate_of(start + [bought]) == (500, 1000)
+  expect rate_of(start + [bought, weighed(44, 1000)]) == (600, 1000)
+  expect rate_of(start + [bought, bought]) == (3000, 1000)
 }
 
 test "a color's rate leaves out the other colors' weighings" {
