@@ -34,6 +34,8 @@ const cuffs = """
     knit Fawn for 10 rounds
   """
 
+const shaped_cuffs = cuffs + "\nincrease 1 at both ends on round 6"
+
 fn with_pattern(text: Str, scene: fn()) {
   scenarios.run(main, autostart: false, files: [("pattern.txt", text)], scene)
 }
@@ -331,6 +333,37 @@ test "a change can't outlive the color that it replaces" with scenarios {
     write_file("pattern.txt", sweater.replace("x", "*"))
     expect refusal_of("next right")
       == "right, round 1: a change uses the color 'x', which has left the pattern"
+  })
+}
+
+test "pieces that are split keep the changes that they shared, and share no more" with scenarios {
+  with_pattern(shaped_cuffs, () => {
+    expect output_of("change left add 2 rounds --round 3") == """
+      Change 1 on left, round 3: add 2 rounds
+        left will have it, for 12 rounds in all, ending with 22 stitches.
+        right will have it, for 12 rounds in all, ending with 22 stitches.
+      left, round 1 of 12: plain
+        First cast on 20, and join.
+        k20 Fawn
+        (20 stitches)
+      """
+    right = """
+      piece right
+        cast on 20
+        knit Fawn for 8 rounds
+        knit Moorit for 2 rounds
+        increase 1 at both ends on round 6
+      """
+    write_file("pattern.txt", "{shaped_cuffs.replace(" and right", "")}\n{right}")
+    expect output_of("change right add 1 round --round 12") == """
+      Change 2 on right, round 12: add 1 round
+        right will have it, for 13 rounds in all, ending with 22 stitches.
+      right, round 1 of 13: plain
+        First cast on 20, and join.
+        k20 Fawn
+        (20 stitches)
+      """
+    expect output_of("next left").starts_with("left, round 1 of 12")
   })
 }
 
