@@ -138,6 +138,14 @@ pub fn run(command: Command, edit project: Project) -> Text {
       and made.is_copied == not scope.only
   }
 
+  // Each of those pieces keeps it, whatever a later edit makes of that piece.
+  claim if succeeds and command is :change(name, _, scope) {
+    alike = before.pattern.piece(name).plan.piece_names
+    project.progress.changes.last() is some(made) and every edited: Piece {
+      if edited.name == name or (not scope.only and alike.has(edited.name)) { made.is_for(edited) }
+    }
+  }
+
   // A piece falls out of date only by a change that's copied to a round that it has knitted.
   claim every name: Text {
     if succeeds and before.pattern.piece(name) returns piece and before.is_up_to_date(piece) {

@@ -34,12 +34,17 @@ data Taper { count: Small, is_decrease: Bool, spot: Spot, is_second_panel_only: 
 data Rhythm { taper: Taper, first: Small, interval: Small, times: Small }
 data Design { widths: [Width; 2], stretches: [Stretch; 3], rhythms: [Rhythm?; 3] }
 
-// Charts that are redrawn have c wherever they had a.
-data Sweater { sleeve: Design, body: Design, is_redrawn: Bool = false }
+// Charts that are redrawn have c wherever they had a. `right` is there if the sleeves are split.
+data Sweater { sleeve: Design, body: Design, right: Design? = none, is_redrawn: Bool = false }
 
 type Tweak = taper(Taper) | add(Small) | skip(Small) | skip_shaping | recolor(Bool)
 
-type Revision = width(Width) | stretch(Third, Stretch) | rhythm(Third, Rhythm?) | redraw
+type Revision =
+  | width(Width)
+  | stretch(Third, Stretch)
+  | rhythm(Third, Rhythm?)
+  | redraw
+  | split_or_join
 
 // What the knitter does if an edit to the pattern would move their place.
 type Remedy = undo | unravel
@@ -95,7 +100,13 @@ fn Sweater.text(self) -> Text {
     for row in drawn { text += row.map(char => "{char}").join(" ") + "\n" }
   }
 
-  "{text}piece left and right\n{@sleeve.text()}piece body\n{@body.text()}"
+  if @right is some(right) {
+    text += "piece left\n{@sleeve.text()}piece right\n{right.text()}"
+  } else {
+    text += "piece left and right\n{@sleeve.text()}"
+  }
+
+  "{text}piece body\n{@body.text()}"
 }
 
 fn Sweater.ground(self) -> Str {
@@ -103,17 +114,31 @@ fn Sweater.ground(self) -> Str {
 }
 
 fn Sweater.revise(edit self, part: Part, revision: Revision) {
-  edit design = if part is :body { @body } else { @sleeve }
+  var design = @design(part)
   match revision {
     :width(width) => design.widths[1] = width
     :stretch(at, stretch) => design.stretches[at] = stretch
     :rhythm(at, rhythm) => design.rhythms[at] = rhythm
     :redraw => @is_redrawn = not @is_redrawn
+    :split_or_join => {
+      @right = if @right is none { @sleeve } else { none }
+      return
+    }
+  }
+
+  match part {
+    :body => @body = design
+    :right if @right is not none => @right = design
+    :left | :right => @sleeve = design
   }
 }
 
 fn Sweater.design(self, part: Part) -> Design {
-  if part is :body { @body } else { @sleeve }
+  match part {
+    :left => @sleeve
+    :right => @right else @sleeve
+    :body => @body
+  }
 }
 
 fn Design.text(self) -> Text {
@@ -301,7 +326,7 @@ fn expect_round(printed: Str, worked: Worked) {
   }
 }
 
-data Meant { number: Int, part: Part, round: Int, tweak: Tweak, only: Bool }
+data Meant { number: Int, part: Part, round: Int, tweak: Tweak, only: Bool, were_split: Bool }
 data Made { changes: List<Meant>, worked: Worked }
 
 // The changes that the knitter means to make, and what they did on the rounds that are knitted.
@@ -315,7 +340,11 @@ data Knitter {
 fn Knitter.done(self, part: Part) -> Int { @knitted[Int(part)].size }
 
 fn Knitter.meant_for(self, part: Part) -> List<Meant> {
-  @meant.filter(each => each.part == part or not (each.only or each.part is :body or part is :body))
+  @meant.filter(each => {
+    is_apart =
+      each.part is :body or part is :body or (each.were_split and @sweater.right is not none)
+    each.part == part or not (each.only or is_apart)
+  })
 }
 
 fn Knitter.tweaks(self, part: Part) -> Map<Int, List<Tweak>> {
@@ -427,6 +456,7 @@ fn take_step(edit model: Knitter, edit saved: Text, step: Step) {
         round,
         tweak,
         only,
+        were_split: model.sweater.right is not none,
       })
 
       command = Command.change(part.name, [tweak.words()], Scope { round, only })
@@ -616,6 +646,24 @@ test "an edit to a knitted stretch agrees with the model" {
     :knit(:body, 4),
     :revise(:body, :stretch(0, edited), :unravel),
   ])
+}
+
+// Steps that are drawn freely seldom split the sleeves between two changes.
+test "changes before and after a split agree with the model" (
+  sleeve: Design,
+  tweaks: [(Bool, Small, Tweak, Bool); 4],
+  revision: Revision,
+  later: [Step; 3],
+) {
+  set_time_limit(120s)
+  var steps = tweaks.map(((is_left, ahead, tweak, only)) => {
+    Step.change(if is_left { :left } else { :right }, ahead, tweak, only)
+  })
+
+  steps.insert(2, :revise(:right, :split_or_join, :undo))
+  steps.insert(3, :revise(:right, revision, :undo))
+  steps.extend(later)
+  expect_agreement(Sweater { sleeve: sleeve.mended(), body: sleeve.mended() }, steps)
 }
 
 test "every piece can be followed from the cast-on to the end" (sleeve: Design, body: Design) {
