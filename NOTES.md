@@ -11,8 +11,6 @@
   were added at its end. After an earlier `add 1 round`, a `skip shaping` may have none to skip.
 - Should a row that's inserted in a chart, below the one in hand, be refused? Here it counts as
   recoloring and the row's number is kept, so the row that was just knitted is given again.
-- Should splitting `piece a and b` in two keep their shared changes? Here each keeps only those that
-  were made on it, or that it has knitted, and nothing says so.
 - Should a pattern be refused if a weighed color's symbol has left it? Here the color is taken to be
   dropped. So one that's just given a new symbol is "not weighed yet", and its warnings stop.
 
@@ -24,6 +22,7 @@
 5. A shortage warning counts every unfinished piece, including those that I haven't begun.
 6. My place is never lost or quietly moved, by a crash, a refused command or an edit to the pattern.
 7. Correcting a weighing gives the same projections as weighing rightly the first time.
+8. Splitting like pieces takes no recorded change from either.
 
 ## Other rules
 - So that a mistyped number can't fill the memory, a count in a pattern or a change is at most
@@ -38,6 +37,8 @@
   color, or another symbol, is an edit that moves the place.
 - A pattern or a change is refused if any round still to come can't be knitted, in any piece.
   Unraveling, listing changes and forgetting one still work then, since they're how it's mended.
+- A piece that's made like another, or joined to it again, shares all of that one's changes that
+  aren't `--only`, for as long as they're alike.
 - A change is also refused if a piece couldn't be finished after unraveling back past it.
 - A change can't be made on a round that's knitted, or forgotten while any piece has it knitted.
   A skip that ends a piece is in none of its rounds, so forgetting it reopens the piece.

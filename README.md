@@ -65,7 +65,9 @@ can't be read or saved, and 3 if the command was carried out but its output was 
 ## Changes
 
 `colorwork change PIECE …` departs from the pattern on the next round, or on `--round N`. Pieces that
-are alike get it on the same round, whichever you knit first, unless you add `--only`.
+are alike get it on the same round, whichever you knit first, unless you add `--only`. A change
+stays with each piece that it was recorded for, by name, even if you later give each its own `piece`
+block. Changes that you make after that go to their own piece alone.
 
 | Words | What happens |
 |-|-|

@@ -37,7 +37,8 @@ pub fn record(
   highest = project.progress.changes.map(change => change.number).max() else 0
   number = Size.of(highest + 1)
     else fail Refusal { message: "no change can be numbered after {highest}" }
-  change = Change { number, piece: piece.name, round, alteration: wanted, is_copied }
+  copied_to = piece.plan.piece_names.filter(name => is_copied and name != piece.name)
+  change = Change { number, piece: piece.name, round, alteration: wanted, is_copied, copied_to }
   project.progress.changes.push(change)
   check_knittable(project, change)
   change
@@ -152,15 +153,15 @@ pub fn list(project: Project) -> Text {
 
 // Says what the change is, and how it stands in each piece that it's for.
 pub fn describe(project: Project, change: Change) -> Text {
-  pieces = pieces_for(project, change)
-  panel_count = pieces.first()?.plan.cast_on.size else 1
+  made_on = project.pattern.find_piece(change.piece)
+  panel_count = made_on?.plan.cast_on.size else 1
   words = alteration.describe(change.alteration, project.pattern, panel_count)
   var text = "Change {change.number} on {change.piece}, round {change.round}: {words}\n"
-  for piece in pieces {
+  if made_on is none { return "{text}  The pattern no longer has that piece.\n" }
+  for piece in pieces_for(project, change) {
     text.add("  {piece.name} {standing(project, piece, change)}.\n")
   }
 
-  if pieces.is_empty() { text.add("  The pattern no longer has that piece.\n") }
   text
 }
 

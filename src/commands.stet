@@ -129,13 +129,14 @@ pub fn run(command: Command, edit project: Project) -> Text {
       }
   }
 
-  // A change is recorded for like pieces too, unless it's `--only`.
+  // A change is recorded for like pieces too, unless it's `--only`, and for no others.
   claim if succeeds and command is :change(name, _, scope) {
     project.progress.changes.last() is some(made)
       and project.progress.changes == before.progress.changes + [made]
       and made.piece == name
       and made.round == (scope.round else (before.progress.rounds(name).size + 1))
       and made.is_copied == not scope.only
+      and every other in made.copied_to { before.pattern.piece(name).plan.piece_names.has(other) }
   }
 
   // Each of those pieces keeps it, whatever a later edit makes of that piece.
@@ -157,10 +158,11 @@ pub fn run(command: Command, edit project: Project) -> Text {
     }
   }
 
-  // No edit to the pattern quietly drops a change: each one is still for some piece.
+  // No edit to the pattern quietly drops a change: each one still has the piece that it was made
+  // on.
   claim if succeeds and command.looks_ahead() {
     every made in project.progress.changes {
-      any piece in project.pattern.pieces { made.is_for(piece) }
+      any piece in project.pattern.pieces { piece.name == made.piece }
     }
   }
 

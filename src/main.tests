@@ -367,6 +367,34 @@ test "pieces that are split keep the changes that they shared, and share no more
   })
 }
 
+// Two changes, as they were saved before a change named the pieces that it's copied to.
+const older_progress = `{"pieces":{},"changes":[`
+  + `{"number":1,"piece":"left","round":11,"alteration":{"add_rounds":3},"is_copied":true},`
+  + `{"number":2,"piece":"left","round":6,"alteration":"skip_shaping","is_copied":true}`
+  + `],"weighings":[]}`
+
+test "a change in an older file still goes to like pieces" with scenarios {
+  with_pattern(shaped_cuffs, () => {
+    write_file("progress.json", older_progress)
+    expect output_of("done right --through 13")
+      == "right is finished: 13 rounds, ending with 20 stitches."
+  })
+}
+
+test "a piece that's made like another shares that one's changes" with scenarios {
+  with_pattern(cuffs, () => {
+    _ = output_of("change left add 2 rounds")
+    write_file(
+      "pattern.txt",
+      each(
+        cuffs.replace("right", "spare"),
+        cuffs.replace("left", "spare") + "\npiece left\ncast on 20\nknit Fawn",
+      ),
+    )
+    expect output_of("next spare").starts_with("spare, round 1 of 12")
+  })
+}
+
 // The body's first two rounds are 80 plain stitches, so this makes a stitch weigh 0.1 g.
 fn measure_moorit() {
   _ = output_of("weigh Moorit 25 2x25")

@@ -53,8 +53,12 @@ pub fn Pattern.color(self, word: Str) -> Color {
   }
 }
 
+pub fn Pattern.find_piece(self, name: Str) -> Piece? {
+  @pieces.first_where(piece => piece.name == name)
+}
+
 pub fn Pattern.piece(self, name: Str) -> Piece {
-  @pieces.first_where(piece => piece.name == name) else {
+  @find_piece(name) else {
     names = @pieces.map(piece => piece.name).join(", ")
     fail Refusal { message: "there's no piece '{name}'. The pattern has {names}" }
   }

@@ -29,7 +29,8 @@ pub data Change {
   piece: Text,
   round: Size,
   alteration: Alteration,
-  is_copied: Bool,  // Whether the pieces that are like this one get it too.
+  is_copied: Bool,             // Whether the pieces that are like this one get it too.
+  copied_to: List<Text> = [],  // Those pieces when it was made. Older files don't have this.
 }
 
 pub type Grams = Decimal(2)
@@ -115,12 +116,21 @@ fn tally(edit colors: List<ColorCount>, panel: [Stitch]) {
   }
 }
 
+fn Change.was_recorded_for(self, name: Text) -> Bool {
+  @piece == name or (@is_copied and @copied_to.has(name))
+}
+
+// A change stays with the pieces that it was recorded for, and any that are now like them share it.
 pub fn Change.is_for(self, piece: Piece) -> Bool {
   // A sleeve's change never reaches the body, and one that's `--only` reaches no other piece.
-  claim if @piece != piece.name and not piece.plan.piece_names.has(@piece) { not result }
+  claim if result {
+    any name in [@piece] + @copied_to { name == piece.name or piece.plan.piece_names.has(name) }
+  }
+
   claim if not @is_copied { result == (@piece == piece.name) }
 
-  @piece == piece.name or (@is_copied and piece.plan.piece_names.has(@piece))
+  @was_recorded_for(piece.name)
+    or (@is_copied and piece.plan.piece_names.any(name => @was_recorded_for(name)))
 }
 
 pub spec fn changes_due(changes: [Change], piece: Piece, round: Int) -> [Change] {

@@ -183,7 +183,8 @@ pub fn Project.forecast(self, piece: Piece) -> Forecast {
   forecast
 }
 
-// Fails if a change has lost its piece, since the pieces that were like that one would go without.
+// Fails if a change has lost the piece that it was made on, which may go without it under a new
+// name.
 pub fn Project.forecasts(self) -> List<Forecast> {
   // Every piece in the pattern is there, whether or not it has been begun.
   claim if succeeds {
@@ -193,12 +194,12 @@ pub fn Project.forecasts(self) -> List<Forecast> {
 
   claim if succeeds {
     every change in @progress.changes {
-      any piece in @pattern.pieces { change.is_for(piece) }
+      any piece in @pattern.pieces { piece.name == change.piece }
     }
   }
 
   for change in @progress.changes {
-    if not @pattern.pieces.any(piece => change.is_for(piece)) {
+    if @pattern.find_piece(change.piece) is none {
       fail Refusal {
         message: "change {change.number} was made on {change.piece}, which is no longer in the "
           + "pattern. Put that name back, or forget the change",
