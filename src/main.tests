@@ -552,6 +552,55 @@ test "a weighing that goes against the knitting since the last one says so" with
   })
 }
 
+const checked_hat = """
+  color . Moorit
+  color x Fawn
+  chart check
+    x .
+  piece hat
+    cast on 20
+    knit Moorit for 2 rounds
+    knit check for 8 rounds
+  """
+
+fn lost_symbol(symbol: Str) -> Text {
+  "the color '{symbol}' was weighed, but has left the pattern. "
+    + "Put that symbol back, and then unweigh the color if it's to be dropped"
+}
+
+test "a new symbol can't silence a shortage" with scenarios {
+  with_pattern(checked_hat, () => {
+    for command in ["weigh Moorit 50", "weigh Fawn 5", "done hat --through 2", "weigh Moorit 46"] {
+      _ = output_of(command)
+    }
+
+    expect output_of("change hat note a").contains("Warning: Fawn will be about")
+    write_file("pattern.txt", checked_hat.replace("x", "f"))
+    for command in ["status", "next hat", "done hat", "change hat note b", "weigh f 5", "yarn"] {
+      expect refusal_of(command) == lost_symbol("x")
+    }
+
+    expect output_of("changes").contains("hat will have it")
+    expect output_of("forget 1") == "Forgot change 1."
+    expect output_of("unravel hat 1") == "Unraveled hat to round 1.\nTo go on: {lost_symbol("x")}."
+    _ = output_of("unweigh Moorit")
+
+    write_file("pattern.txt", checked_hat)
+    _ = output_of("unweigh Fawn")
+    write_file("pattern.txt", checked_hat.replace("x", "f"))
+    _ = output_of("status")
+  })
+}
+
+test "a lost symbol is named even if it was knitted plain" with scenarios {
+  with_pattern(cuffs, () => {
+    _ = output_of("weigh Fawn 50")
+    _ = output_of("done left")
+    write_file("pattern.txt", cuffs.replace("x", "f"))
+    expect refusal_of("status") == lost_symbol("x")
+  })
+}
+
 test "only real weights are recorded" with scenarios {
   with_sweater(() => {
     word = each("-3", "1.234", "ten", "0x25", "2x", "1000001", "1e99")
