@@ -166,6 +166,13 @@ pub fn run(command: Command, edit project: Project) -> Text {
     }
   }
 
+  // Nor does one drop a weighing, so the next claim covers every color that has been weighed.
+  claim if succeeds and (command.looks_ahead() or command is :weigh(_, _)) {
+    every made in project.progress.weighings {
+      any color in project.pattern.colors { color.symbol == made.color }
+    }
+  }
+
   // No shortage goes unmentioned.
   claim if succeeds and command.looks_ahead() {
     every color in project.pattern.colors {
