@@ -11,8 +11,6 @@
   were added at its end. After an earlier `add 1 round`, a `skip shaping` may have none to skip.
 - Should a row that's inserted in a chart, below the one in hand, be refused? Here it counts as
   recoloring and the row's number is kept, so the row that was just knitted is given again.
-- Should a pattern be refused if a weighed color's symbol has left it? Here the color is taken to be
-  dropped. So one that's just given a new symbol is "not weighed yet", and its warnings stop.
 
 ## Rules that must always hold
 1. Each round that I'm given uses exactly the stitches that the round before left on my needles.

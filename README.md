@@ -94,6 +94,10 @@ come in a row, every rate goes by the last total, and the `--new` balls of them 
 new. So yarn that you give away counts as used, and balls that you list after `--new` twice count
 twice. `colorwork unweigh COLOR` takes back only the latest weighing, so the one before stands again.
 
+While a weighed color's symbol is missing from the pattern, `status`, `next`, `done`, `change`,
+`weigh` and `yarn` are refused, and `unravel` prints no round. Put the symbol back. If the color is to
+be dropped or given another symbol, `unweigh` it until it has no weighing left.
+
 ## What's proved, and what's tested
 
 The proofs start from the pattern and the progress as they were read, and are about commands that

@@ -66,6 +66,13 @@ pub fn Command.saves(self) -> Bool {
   }
 }
 
+fn Command.needs_weighings(self) -> Bool {
+  match self {
+    :status | :next(_) | :done(_, _) | :change(_, _, _) | :weigh(_, _) | :yarn => true
+    :unravel(_, _) | :changes | :forget(_) | :unweigh(_) => false
+  }
+}
+
 pub spec fn Command.moves(self, piece: Str) -> Bool {
   self is :done(name, _) | :unravel(name, _) and name == piece
 }
@@ -183,6 +190,7 @@ pub fn run(command: Command, edit project: Project) -> Text {
     }
   }
 
+  if command.needs_weighings() { project.check_weighed() }
   if command is not :unravel(_, _) { project.check_knitted() }
   match command {
     :status => report.status(project.forecasts()) + yarn_text.warnings(project)
@@ -234,6 +242,7 @@ fn unravel(edit project: Project, name: Str, round: Int) -> Text {
 
   // The unraveling stands even if some other problem hides the next round.
   next = {
+    project.check_weighed()
     project.check_knitted()
     next_round(project, project.pattern.piece(name))
   } catch refusal {

@@ -290,6 +290,16 @@ pub fn unraveling_undoes_knitting(project: Project, piece: Piece, last: Int) -> 
   )
 }
 
+// Refuses a pattern that has lost a weighed color's symbol, since its warnings would stop.
+pub fn Project.check_weighed(self) {
+  lost =
+    @progress.weighings.first_where(weighing => not @pattern.has_color(weighing.color)) else return
+  fail Refusal {
+    message: "the color '{lost.color}' was weighed, but has left the pattern. "
+      + "Put that symbol back, and then unweigh the color if it's to be dropped",
+  }
+}
+
 // Refuses a pattern that has been edited so that it doesn't lead to where the knitter is. A chart's
 // knitted rows may differ in color, so that a misprint can be mended for the repeats to come.
 pub fn Project.check_knitted(self) {
