@@ -56,6 +56,7 @@ type Step =
   | knit(Part, Small)
   | unravel(Part, Small)
   | change(Part, Small, Tweak, Bool)
+  | change_near_end(Part, Small, Tweak, Bool)
   | forget(Small)
   | revise(Part, Revision, Remedy)
   | weigh(Shade, Scale)
@@ -376,6 +377,67 @@ fn Knitter.first_moved(self, part: Part) -> Int? {
   none
 }
 
+// Whether a piece that lacks this round would come to it if nothing were skipped there.
+fn Knitter.is_cut_off(self, part: Part, round: Int) -> Bool {
+  var tweaks = @tweaks(part), worked = List<Worked>()
+  tweaks.get_or_insert(round, []).retain(tweak => tweak is not :skip(_))
+  is_finished = @sweater.design(part).knit_into(edit worked, tweaks)
+  not is_finished or worked.size >= round
+}
+
+// Returns how `changes` should begin to say where this change stands in the piece.
+fn Knitter.standing(self, part: Part, meant: Meant) -> Text {
+  rounds = @rounds(part) else panic("the sweater can be finished")
+  worked = rounds.get(meant.round - 1) else {
+    is_end = meant.tweak is :skip(_) and @is_cut_off(part, meant.round)
+    return "ends {if is_end { "there" } else { "before that round" }}, with {rounds.size} round"
+  }
+
+  if meant.tweak is :skip_shaping and not worked.has_planned_shaping { return "has no shaping" }
+  made =
+    @knitted[Int(part)].get(meant.round - 1) else return "will have it, for {rounds.size} round"
+  if made.changes.has(meant) { "has it" } else { "was knitted without it" }
+}
+
+fn Knitter.misses(self, part: Part, meant: Meant) -> Bool {
+  if not @meant_for(part).has(meant) { return false }
+  standing = @standing(part, meant)
+  standing.starts_with("ends before") or standing == "has no shaping"
+}
+
+fn expect_beginnings(lines: [Str], beginnings: [Text]) {
+  expect lines.size == beginnings.size
+  for at, line in lines { expect line.starts_with(beginnings[at]) }
+}
+
+fn expect_new_misses(printed: Str, before: Knitter, after: Knitter) {
+  var warnings = List<Text>()
+  for meant in before.meant {
+    for part in Part.all {
+      if after.misses(part, meant) and not before.misses(part, meant) {
+        warnings.push(
+          "Warning: change {meant.number} now misses {part.name} (round {meant.round}: "
+        )
+      }
+    }
+  }
+
+  expect_beginnings(printed.lines().filter(line => line.contains("misses")), warnings)
+}
+
+fn expect_list_of_changes(printed: Str, model: Knitter) {
+  var lines = List<Text>()
+  for meant in model.meant {
+    lines.push("Change {meant.number} on {meant.part.name}, round {meant.round}: ")
+    for part in Part.all.filter(each => model.meant_for(each).has(meant)) {
+      lines.push("  {part.name} {model.standing(part, meant)}")
+    }
+  }
+
+  if lines.is_empty() { lines.push("No changes") }
+  expect_beginnings(printed.lines(), lines)
+}
+
 fn Knitter.fabrics(self) -> List<Fabric> {
   Part.all.map(part => {
     rounds = @rounds(part) else panic("the sweater can be finished")
@@ -446,9 +508,15 @@ fn take_step(edit model: Knitter, edit saved: Text, step: Step) {
       model.knitted[Int(part)].truncate(round)
       expect text.cut('\n').1 == attempt(model.sweater, edit saved, :next(part.name))
     }
-    :change(part, ahead, tweak, only) => {
-      round = model.done(part) + ahead
+    :change(part, distance, tweak, only) | :change_near_end(part, distance, tweak, only) => {
       rounds = model.rounds(part) else []
+      done = model.done(part)
+      round = if step is :change(_, _, _, _) {
+        done + distance
+      } else {
+        max(rounds.size + 2 - distance, done + 1)
+      }
+
       var changed = copy model
       changed.meant.push(Meant {
         number: (model.meant.last()?.number else 0) + 1,
@@ -460,7 +528,7 @@ fn take_step(edit model: Knitter, edit saved: Text, step: Step) {
       })
 
       command = Command.change(part.name, [tweak.words()], Scope { round, only })
-      is_accepted = attempt(model.sweater, edit saved, command) is not none
+      printed = attempt(model.sweater, edit saved, command)
       is_in_time = match tweak {
         :add(_) => round <= rounds.size + 1
         :skip(count) => round + count <= rounds.size + 1
@@ -468,8 +536,9 @@ fn take_step(edit model: Knitter, edit saved: Text, step: Step) {
         :taper(_) | :recolor(_) => round <= rounds.size
       }
 
-      expect is_accepted == (is_in_time and changed.survives_unraveling())
-      if is_accepted { model = changed }
+      expect (printed is not none) == (is_in_time and changed.survives_unraveling())
+      expect_new_misses(printed else return, model, changed)
+      model = changed
     }
     :forget(unwanted) => {
       var changed = copy model
@@ -477,10 +546,11 @@ fn take_step(edit model: Knitter, edit saved: Text, step: Step) {
       is_knitted = model.knitted.any(
         rounds => rounds.any(made => made.changes.any(each => each.number == unwanted))
       )
-      is_accepted = attempt(model.sweater, edit saved, :forget(unwanted)) is not none
-      expect is_accepted
+      printed = attempt(model.sweater, edit saved, :forget(unwanted))
+      expect (printed is not none)
         == (changed.meant != model.meant and not is_knitted and changed.survives_unraveling())
-      if is_accepted { model = changed }
+      expect_new_misses(printed else return, model, changed)
+      model = changed
     }
     :weigh(shade, scale) => weigh(edit model, edit saved, shade, scale)
     :unweigh(shade) => {
@@ -539,6 +609,7 @@ fn expect_reports(model: Knitter, edit saved: Text) {
   can_finish = model.can_finish()
   if can_finish {
     expect attempt(model.sweater, edit saved, :yarn) == model.verdicts().join("")
+    expect_list_of_changes(attempt(model.sweater, edit saved, :changes) else "", model)
   }
 
   warnings = if can_finish { model.warnings() } else { "" }
@@ -664,6 +735,31 @@ test "changes before and after a split agree with the model" (
   steps.insert(3, :revise(:right, revision, :undo))
   steps.extend(later)
   expect_agreement(Sweater { sleeve: sleeve.mended(), body: sleeve.mended() }, steps)
+}
+
+// Steps that are drawn freely seldom move one change's round out from under it.
+test "changes that make others miss agree with the model" (
+  last_changes: [(Small, Tweak); 3],
+  shifts: [(Bool, Small, Bool, Step); 3],
+  unwanted: Small,
+) {
+  set_time_limit(120s)
+  var steps: List<Step> = [:change(:left, 4, :skip_shaping, false)]
+  for (distance, tweak) in last_changes {
+    steps.push(:change_near_end(:left, distance, tweak, false))
+  }
+
+  for (is_added, count, only, other_step) in shifts {
+    steps.push(:change(:right, 1, if is_added { :add(count) } else { :skip(count) }, only))
+    steps.push(other_step)
+  }
+
+  steps.push(:forget(unwanted))
+  stretch = Stretch { motif: :solid, rounds: 1, is_centered: false }
+  taper = Taper { count: 1, is_decrease: false, spot: :end, is_second_panel_only: false }
+  rhythm = Rhythm { taper, first: 2, interval: 2, times: 3 }
+  design = Design { widths: [5, 6], stretches: [stretch; 3], rhythms: [rhythm, none, none] }
+  expect_agreement(Sweater { sleeve: design, body: design }, steps)
 }
 
 test "every piece can be followed from the cast-on to the end" (sleeve: Design, body: Design) {
