@@ -6,9 +6,6 @@
 - Should unraveling also undo the deliberate changes in those rounds? Here they stay recorded, since
   most unraveling mends a slip. A change that's no longer wanted is forgotten separately.
 - Is unraveled yarn used again? Here it is. If it's thrown away, the next weighing corrects the stock.
-- Should a change move when rounds are added or skipped before it? Here it keeps its round number,
-  so it can miss its mark. After an earlier `skip 1 round`, a piece ends just before the rounds that
-  were added at its end. After an earlier `add 1 round`, a `skip shaping` may have none to skip.
 - Should a row that's inserted in a chart, below the one in hand, be refused? Here it counts as
   recoloring and the row's number is kept, so the row that was just knitted is given again.
 
@@ -21,6 +18,7 @@
 6. My place is never lost or quietly moved, by a crash, a refused command or an edit to the pattern.
 7. Correcting a weighing gives the same projections as weighing rightly the first time.
 8. Splitting like pieces takes no recorded change from either.
+9. No `change` or `forget` makes another change miss without telling me.
 
 ## Other rules
 - So that a mistyped number can't fill the memory, a count in a pattern or a change is at most
@@ -42,6 +40,9 @@
   A skip that ends a piece is in none of its rounds, so forgetting it reopens the piece.
 - A change's round is the piece's own, as printed, and doesn't move if rounds are added or skipped
   before it. The pattern's shaping does move.
+- A new change that misses a like piece says so in its own lines, and gets no warning as well.
+- Skips on one round count as one, which hasn't missed while it takes off any round at all.
+- A `skip shaping` is listed as having none to skip even where the round was knitted without it.
 - Rounds that are added and skipped on the same round cancel out, and added rounds that are still to
   come are the first to be skipped. A chart that's reached by skipping starts at its first row.
 - Every chart keeps to the columns of the cast-on, or of the last even shaping. A centered one has

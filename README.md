@@ -81,6 +81,13 @@ block. Changes that you make after that go to their own piece alone.
 `colorwork changes` lists them, and says if a piece was knitted without one. They outlast
 unraveling, so drop one that you regret with `colorwork forget NUMBER`.
 
+A change keeps its round number if rounds are added or skipped before it. It *misses* a piece that
+ends before that round, or that has nothing there for a `skip shaping` to skip, and `changes` says so.
+A skip that takes off a piece's last rounds hasn't missed. A `change` or `forget` that makes another
+change miss is carried out, with a line for each piece:
+
+    Warning: change 1 now misses left-sleeve (round 95: add 9 rounds).
+
 ## Yarn
 
 Record the rounds that you've knitted, and then list the weight of **every** ball of a color:

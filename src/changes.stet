@@ -1,10 +1,12 @@
 // Records, forgets and describes deliberate changes.
 import ./alteration { Alteration }
 import ./counts
-import ./pattern { Piece }
+import ./misses
+import ./pattern { Pattern, Piece }
 import ./progress { Change, changes_due }
 import ./project { Project }
 import ./refusal { Refusal }
+import ./round { has_shaping }
 
 // The project is left half changed if this fails, so it mustn't be saved then.
 pub fn record(
@@ -60,9 +62,7 @@ fn check_timing(project: Project, piece: Piece, round: Int, wanted: Alteration) 
   if wanted is :skip_shaping {
     index = round - forecast.knitted.size - 1
     before = if index == 0 { project.place(piece) } else { forecast.ahead[index - 1].place }
-    pattern_round = forecast.ahead[index].place.pattern_round
-    is_due = piece.plan.shaping.any(planned => planned.schedule.is_due(pattern_round))
-    if pattern_round == before.pattern_round or not is_due {
+    if not has_shaping(piece.plan, before.position(), forecast.ahead[index].place.position()) {
       fail Refusal { message: "{piece.name} has no shaping to skip on round {round}" }
     }
   }
@@ -153,11 +153,11 @@ pub fn list(project: Project) -> Text {
 
 // Says what the change is, and how it stands in each piece that it's for.
 pub fn describe(project: Project, change: Change) -> Text {
-  made_on = project.pattern.find_piece(change.piece)
-  panel_count = made_on?.plan.cast_on.size else 1
-  words = alteration.describe(change.alteration, project.pattern, panel_count)
-  var text = "Change {change.number} on {change.piece}, round {change.round}: {words}\n"
-  if made_on is none { return "{text}  The pattern no longer has that piece.\n" }
+  var text = "Change {change.number} on {change.piece}, {summary(project.pattern, change)}\n"
+  if project.pattern.find_piece(change.piece) is none {
+    return "{text}  The pattern no longer has that piece.\n"
+  }
+
   for piece in pieces_for(project, change) {
     text.add("  {piece.name} {standing(project, piece, change)}.\n")
   }
@@ -165,7 +165,14 @@ pub fn describe(project: Project, change: Change) -> Text {
   text
 }
 
+fn summary(pattern: Pattern, change: Change) -> Text {
+  panel_count = pattern.find_piece(change.piece)?.plan.cast_on.size else 1
+  "round {change.round}: {alteration.describe(change.alteration, pattern, panel_count)}"
+}
+
 fn standing(project: Project, piece: Piece, change: Change) -> Text {
+  fit = misses.fit(project, piece, change)
+  if fit is :nothing_to_skip { return "has no shaping to skip on that round" }
   if project.progress.rounds(piece.name).get(change.round - 1) is some(knitted) {
     if knitted.changes.has(change.number) { return "has it" }
     return "was knitted without it. To match, unravel {piece.name} to round {change.round - 1}"
@@ -174,7 +181,19 @@ fn standing(project: Project, piece: Piece, change: Change) -> Text {
   // The list is how the knitter finds a change to forget, so it's shown even if one is broken.
   forecast = project.forecast(piece) catch refusal { return "can't be finished: {refusal.message}" }
   rounds = counts.rounds(forecast.total_rounds())
-  if forecast.total_rounds() < change.round { return "ends before that round, with {rounds}" }
+  if fit is :too_late { return "ends before that round, with {rounds}" }
+  if fit is :ends_piece { return "ends there, with {rounds}" }
   last = forecast.ahead[forecast.ahead.size - 1].place
   "will have it, for {rounds} in all, ending with {counts.stitches(last.stitches())}"
+}
+
+// Returns a line for each piece that a change now misses, and didn't before.
+pub fn warnings(before: Project, after: Project) -> Text {
+  misses.find_new(before, after)
+    .map(miss => warning(after.pattern, miss.change, miss.piece))
+    .join("")
+}
+
+pub fn warning(pattern: Pattern, change: Change, piece: Str) -> Text {
+  "Warning: change {change.number} now misses {piece} ({summary(pattern, change)}).\n"
 }

@@ -203,12 +203,15 @@ pub fn run(command: Command, edit project: Project) -> Text {
     :unravel(name, round) => unravel(edit project, name, round)
     :change(name, words, scope) => {
       piece = project.pattern.piece(name)
-      change(edit project, piece, words.join(" "), scope) + next_round(project, piece)
+      earlier = copy project
+      recorded = change(edit project, piece, words.join(" "), scope)
+      recorded + changes.warnings(earlier, project) + next_round(project, piece)
     }
     :changes => changes.list(project)
     :forget(number) => {
+      earlier = copy project
       changes.forget(edit project, number)
-      "Forgot change {number}.\n"
+      "Forgot change {number}.\n" + changes.warnings(earlier, project)
     }
     :weigh(name, weights) => {
       color = project.pattern.color(name)

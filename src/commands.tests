@@ -386,8 +386,7 @@ fn Knitter.is_cut_off(self, part: Part, round: Int) -> Bool {
 }
 
 // Returns how `changes` should begin to say where this change stands in the piece.
-fn Knitter.standing(self, part: Part, meant: Meant) -> Text {
-  rounds = @rounds(part) else panic("the sweater can be finished")
+fn Knitter.standing(self, part: Part, rounds: [Worked], meant: Meant) -> Text {
   worked = rounds.get(meant.round - 1) else {
     is_end = meant.tweak is :skip(_) and @is_cut_off(part, meant.round)
     return "ends {if is_end { "there" } else { "before that round" }}, with {rounds.size} round"
@@ -399,9 +398,20 @@ fn Knitter.standing(self, part: Part, meant: Meant) -> Text {
   if made.changes.has(meant) { "has it" } else { "was knitted without it" }
 }
 
-fn Knitter.misses(self, part: Part, meant: Meant) -> Bool {
-  if not @meant_for(part).has(meant) { return false }
-  standing = @standing(part, meant)
+// The keys are a change's number and a piece that it's for.
+fn Knitter.standings(self) -> Map<(Int, Part), Text> {
+  var standings = Map<(Int, Part), Text>()
+  for part in Part.all {
+    rounds = @rounds(part) else panic("the sweater can be finished")
+    for meant in @meant_for(part) {
+      standings[(meant.number, part)] = @standing(part, rounds, meant)
+    }
+  }
+
+  standings
+}
+
+fn is_miss(standing: Str) -> Bool {
   standing.starts_with("ends before") or standing == "has no shaping"
 }
 
@@ -411,10 +421,12 @@ fn expect_beginnings(lines: [Str], beginnings: [Text]) {
 }
 
 fn expect_new_misses(printed: Str, before: Knitter, after: Knitter) {
+  (was, now) = (before.standings(), after.standings())
   var warnings = List<Text>()
   for meant in before.meant {
     for part in Part.all {
-      if after.misses(part, meant) and not before.misses(part, meant) {
+      key = (meant.number, part)
+      if is_miss(now.get(key) else "") and not is_miss(was.get(key) else "") {
         warnings.push(
           "Warning: change {meant.number} now misses {part.name} (round {meant.round}: "
         )
@@ -426,11 +438,13 @@ fn expect_new_misses(printed: Str, before: Knitter, after: Knitter) {
 }
 
 fn expect_list_of_changes(printed: Str, model: Knitter) {
+  standings = model.standings()
   var lines = List<Text>()
   for meant in model.meant {
     lines.push("Change {meant.number} on {meant.part.name}, round {meant.round}: ")
-    for part in Part.all.filter(each => model.meant_for(each).has(meant)) {
-      lines.push("  {part.name} {model.standing(part, meant)}")
+    for part in Part.all {
+      standing = standings.get((meant.number, part)) else continue
+      lines.push("  {part.name} {standing}")
     }
   }
 

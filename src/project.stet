@@ -5,7 +5,7 @@ import ./alteration { Alteration }
 import ./pattern { Pattern, Piece, Plan }
 import ./progress { Change, Knitted, Progress, changes_due, is_tally_of }
 import ./refusal { Refusal }
-import ./round { Place, Round }
+import ./round { Place, Position, Round }
 
 pub data Project { pattern: Pattern, progress: Progress }
 
@@ -208,6 +208,18 @@ pub fn Project.forecasts(self) -> List<Forecast> {
   }
 
   @pattern.pieces.map(piece => @forecast(piece))
+}
+
+// Returns the piece's position at its cast-on, and then after each round, knitted or to come.
+pub fn Project.positions(self, piece: Piece) -> List<Position> {
+  var positions =
+    [Position {}] + @progress.rounds(piece.name).map(knitted => knitted.place.position())
+  loop {
+    due = @progress.changes_on(piece, positions.size)
+    next = positions[positions.size - 1].next(alterations_of(due))
+    if next.is_past_end(piece.plan) { return positions }
+    positions.push(next)
+  }
 }
 
 // Returns the stitches that the piece will have when it's finished.

@@ -31,6 +31,32 @@ pub fn cast_on(plan: Plan) -> Place {
 
 pub fn Place.stitches(self) -> Int { @panels.sum(panel => panel.stitches) }
 
+// How far a place is through its plan. This can be worked out even for rounds that can't be
+// knitted.
+pub data Position { pattern_round: Int = 0, extra_rounds: Int = 0 }
+
+pub fn Place.position(self) -> Position {
+  Position { pattern_round: @pattern_round, extra_rounds: @extra_rounds }
+}
+
+// An extra round carries on with the band in hand, while the rest of the plan waits.
+pub fn Position.next(self, alterations: [Alteration]) -> Position {
+  extra_rounds = @extra_rounds + alterations.sum(alteration => alteration.rounds_added())
+  if extra_rounds > 0 {
+    Position { ..self, extra_rounds: extra_rounds - 1 }
+  } else {
+    Position { pattern_round: @pattern_round + 1 - extra_rounds }
+  }
+}
+
+pub fn Position.is_past_end(self, plan: Plan) -> Bool { @pattern_round > plan.rounds() }
+
+// Whether the plan shapes the round that leads from one position to the next.
+pub fn has_shaping(plan: Plan, from: Position, to: Position) -> Bool {
+  to.pattern_round > from.pattern_round
+    and plan.shaping.any(planned => planned.schedule.is_due(to.pattern_round))
+}
+
 // Returns the round after `from`, with the alterations that start on it, or none if the piece is
 // finished.
 pub fn next_round(plan: Plan, from: Place, alterations: [Alteration] = []) -> Round? {
@@ -64,10 +90,8 @@ pub fn next_round(plan: Plan, from: Place, alterations: [Alteration] = []) -> Ro
     }
   }
 
-  // An extra round carries on with the band in hand, while the rest of the plan waits.
-  extra_rounds = from.extra_rounds + alterations.sum(alteration => alteration.rounds_added())
-  is_extra = extra_rounds > 0
-  pattern_round = if is_extra { from.pattern_round } else { from.pattern_round + 1 - extra_rounds }
+  Position { pattern_round, extra_rounds } = from.position().next(alterations)
+  is_extra = pattern_round == from.pattern_round
   (band_index, band_start) = try find_band(plan, pattern_round)
   band = plan.bands[band_index]
   is_new_band = band_start > max(from.pattern_round, 1)
@@ -101,7 +125,7 @@ pub fn next_round(plan: Plan, from: Place, alterations: [Alteration] = []) -> Ro
     is_centered: band.is_centered,
   }
 
-  place = Place { pattern_round, extra_rounds: max(extra_rounds - 1, 0), chart_row, yarns, panels }
+  place = Place { pattern_round, extra_rounds, chart_row, yarns, panels }
   Round { stitches, place }
 }
 
