@@ -117,6 +117,12 @@ fn measure_use(own: [Weighing]) -> (Int, Int) {
   latest = own.last() else return (0, 0)
   var centigrams = 0, lengths = 0, kept = latest.old_grams()
   for at in reverse 1..own.size {
+    invariant {
+      rest = use_until(own[..at - 1], kept.units, own[at - 1].lengths_knitted)
+      use_in(own)
+        == Use { centigrams: centigrams + rest.centigrams, lengths: lengths + rest.lengths }
+    }
+
     previous = own[at - 1]
     if own[at].corrects(previous) {
       kept -= previous.new_grams
