@@ -2,6 +2,8 @@
 //
 // Yarn is measured in lengths. One length is a float behind one stitch, and a knitted stitch takes
 // four. Weighings then say what a length weighs, so no gauge is needed.
+part corrections
+
 import ./panel { Symbol }
 import ./progress { Knitted, Weighing, stitches_in }
 import ./project { Forecast }
