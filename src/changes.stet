@@ -1,7 +1,7 @@
 // Records, forgets and describes deliberate changes.
 import ./alteration { Alteration }
 import ./counts
-import ./misses
+import ./misses { Miss }
 import ./pattern { Pattern, Piece }
 import ./progress { Change, changes_due }
 import ./project { Project }
@@ -187,13 +187,26 @@ fn standing(project: Project, piece: Piece, change: Change) -> Text {
   "will have it, for {rounds} in all, ending with {counts.stitches(last.stitches())}"
 }
 
-// Returns a line for each piece that a change now misses, and didn't before.
-pub fn warnings(before: Project, after: Project) -> Text {
-  misses.find_new(before, after)
-    .map(miss => warning(after.pattern, miss.change, miss.piece))
-    .join("")
+pub spec fn warns_of(text: [u8], change: Change, piece: Piece) -> Bool {
+  text.contains("Warning: change {change.number} now misses {piece.name} (")
 }
 
-pub fn warning(pattern: Pattern, change: Change, piece: Str) -> Text {
-  "Warning: change {change.number} now misses {piece} ({summary(pattern, change)}).\n"
+// Returns a line for each piece that a change now misses, and didn't before.
+pub fn warnings(before: Project, after: Project) -> Text {
+  claim every change in before.progress.changes {
+    every piece in after.pattern.pieces {
+      if misses.is_missed(after, piece, change) and not misses.is_missed(before, piece, change) {
+        warns_of(result, change, piece)
+      }
+    }
+  }
+
+  misses.find_new(before, after).map(miss => warning(after.pattern, miss)).join("")
+}
+
+fn warning(pattern: Pattern, miss: Miss) -> Text {
+  claim warns_of(result, miss.change, miss.piece)
+
+  Miss { change, piece } = miss
+  "Warning: change {change.number} now misses {piece.name} ({summary(pattern, change)}).\n"
 }

@@ -2,6 +2,7 @@
 import cli
 import ./changes
 import ./counts
+import ./misses
 import ./pattern { Piece }
 import ./progress { changes_due }
 import ./project { Project }
@@ -151,6 +152,17 @@ pub fn run(command: Command, edit project: Project) -> Text {
     alike = before.pattern.piece(name).plan.piece_names
     project.progress.changes.last() is some(made) and every edited: Piece {
       if edited.name == name or (not scope.only and alike.has(edited.name)) { made.is_for(edited) }
+    }
+  }
+
+  // No `change` or `forget` makes another change miss without saying so.
+  claim if succeeds and command is :change(_, _, _) | :forget(_) {
+    every made in before.progress.changes {
+      every piece in project.pattern.pieces {
+        if misses.is_missed(project, piece, made) and not misses.is_missed(before, piece, made) {
+          changes.warns_of(result, made, piece)
+        }
+      }
     }
   }
 

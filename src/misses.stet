@@ -11,7 +11,7 @@ pub table Fit     | is_miss: Bool {
   nothing_to_skip | true
 }
 
-pub data Miss { change: Change, piece: Text }
+pub data Miss { change: Change, piece: Piece }
 
 // Says how a change falls on a piece that it's for.
 pub fn fit(project: Project, piece: Piece, change: Change) -> Fit {
@@ -32,14 +32,43 @@ fn fit_among(project: Project, piece: Piece, positions: [Position], change: Chan
   if change.alteration is :skip_rounds(_) and would_go_on { :ends_piece } else { :too_late }
 }
 
+// Only claims call this. It's an ordinary function so that they can suppose that it returns.
+pub fn is_missed(project: Project, piece: Piece, change: Change) -> Bool {
+  project.pattern.pieces.has(piece)
+    and project.progress.changes.has(change)
+    and change.is_for(piece)
+    and fit(project, piece, change).is_miss
+}
+
 // Returns the misses by change number, and then in the pattern's order of pieces.
 fn find_all(project: Project) -> List<Miss> {
+  claim every miss: Miss {
+    result.has(miss) == is_missed(project, miss.piece, miss.change)
+  }
+
   var found = List<Miss>()
-  for piece in project.pattern.pieces {
+  for done, piece in project.pattern.pieces {
+    invariant every miss: Miss {
+      if project.pattern.pieces[..done].has(miss.piece)
+          and is_missed(project, miss.piece, miss.change) {
+        found.has(miss)
+      }
+    }
+
+    invariant every miss in found { is_missed(project, miss.piece, miss.change) }
+
     positions = project.positions(piece)
-    for change in project.progress.changes {
+    spec had = found
+    for at, change in project.progress.changes {
+      invariant every miss in had { found.has(miss) }
+      invariant every seen in project.progress.changes[..at] {
+        if is_missed(project, piece, seen) { found.has(Miss { change: seen, piece }) }
+      }
+
+      invariant every miss in found { is_missed(project, miss.piece, miss.change) }
+
       if change.is_for(piece) and fit_among(project, piece, positions, change).is_miss {
-        found.push(Miss { change, piece: piece.name })
+        found.push(Miss { change, piece })
       }
     }
   }
@@ -49,6 +78,13 @@ fn find_all(project: Project) -> List<Miss> {
 
 // Returns where the changes that were there before have since come to miss.
 pub fn find_new(before: Project, after: Project) -> List<Miss> {
+  claim every change in before.progress.changes {
+    every piece in after.pattern.pieces {
+      result.has(Miss { change, piece })
+        == (is_missed(after, piece, change) and not is_missed(before, piece, change))
+    }
+  }
+
   known = find_all(before)
   find_all(after).filter(miss => before.progress.changes.has(miss.change) and not known.has(miss))
 }
