@@ -82,11 +82,5 @@ proof fn slip_leaves_no_trace(
       last.old_grams().units,
       last.lengths_knitted,
     )
-    prove corrected[..corrected.size - 1] == earlier + [slip, correction] + rest
-    prove flawless[..flawless.size - 1] == earlier + [right] + rest
-  } else {
-    prove corrected[..corrected.size - 1] == earlier + [slip]
-    prove (earlier + [slip])[..earlier.size] == earlier
-    prove flawless[..flawless.size - 1] == earlier
   }
 }

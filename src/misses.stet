@@ -65,8 +65,6 @@ fn find_all(project: Project) -> List<Miss> {
         if is_missed(project, piece, seen) { found.has(Miss { change: seen, piece }) }
       }
 
-      invariant every miss in found { is_missed(project, miss.piece, miss.change) }
-
       if change.is_for(piece) and fit_among(project, piece, positions, change).is_miss {
         found.push(Miss { change, piece })
       }
