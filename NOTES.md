@@ -1,13 +1,12 @@
 # Notes
 
 ## Open questions
-- SPEC.md gives no format for charts or shaping, so README.md defines one. It covers knitting in
-  the round. A yoke is a piece of its own, and nothing ties its stitch count to the pieces it joins.
-- Should unraveling also undo the deliberate changes in those rounds? Here they stay recorded, since
-  most unraveling mends a slip. A change that's no longer wanted is forgotten separately.
-- Is unraveled yarn used again? Here it is. If it's thrown away, the next weighing corrects the stock.
-- Should a row that's inserted in a chart, below the one in hand, be refused? Here it counts as
-  recoloring and the row's number is kept, so the row that was just knitted is given again.
+- Should inserting a chart row be allowed once the chart has repeated? Here it's refused then, under
+  rule 6, since the pattern would give the rounds of the later repeats other row numbers.
+- Should a pattern be refused if it has lost a piece that a change was copied to? Here that piece is
+  taken to be dropped. A piece that's renamed or added after a change has it only while it's like one
+  that the change was recorded for, so a sleeve that's both renamed and split loses it without a word.
+- Should `unravel` or an edit warn when it makes a change miss? Here only `changes` shows it.
 
 ## Rules that must always hold
 1. Each round that I'm given uses exactly the stitches that the round before left on my needles.
@@ -21,6 +20,8 @@
 9. No `change` or `forget` makes another change miss without telling me.
 
 ## Other rules
+- A pattern covers knitting in the round. A yoke is a piece of its own, and nothing ties its stitch
+  count to the pieces that it joins.
 - So that a mistyped number can't fill the memory, a count in a pattern or a change is at most
   10,000, as are a panel's stitches and a piece's planned rounds. A weighing is at most 1,000 kg,
   and has up to two decimal places.
@@ -49,6 +50,7 @@
   its middle above the middle stitch of that round, leaving out any shaping at its ends, and not of
   the stitches that the panel has now.
 - Several decreases at one end of a panel are worked as one, such as k3tog.
+- Unraveled yarn is used again. If it's thrown away, the next weighing puts the stock right.
 - A float takes a quarter of a stitch's yarn, and each color in a round is carried all the way round.
   Casting on and off aren't counted.
 - Once they're corrected, two weighings count toward a rate only if more of the color was knitted and

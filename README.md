@@ -60,7 +60,10 @@ can't be read or saved, and 3 if the command was carried out but its output was 
   cast-on, whatever charts they fall in, and instructions on the same round add up.
 - Shaping `evenly` moves every stitch, so it's only allowed where a `knit` line begins, on a plain
   round, or on a chart's first row if that's all one color.
-- You can edit the pattern as you go. An edit that would move your place is refused.
+- You can edit the pattern as you go. An edit that would move your place is refused. Inserting a chart
+  row is allowed and keeps your row number, so if it goes below your place, you're given the row that
+  you just knitted again. It's refused only if a knitted round would come to have another row number,
+  as it would once you've knitted into the chart's second repeat.
 
 ## Changes
 

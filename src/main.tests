@@ -155,6 +155,20 @@ test "the pattern can be edited where that doesn't move the knitter's place" wit
   })
 }
 
+test "inserting a chart row keeps the row number, unless the chart has repeated" with scenarios {
+  with_sweater(() => {
+    taller = sweater.replace(". x x x", ". x x x\nx x x x")
+    _ = output_of("done left --through 2")
+    write_file("pattern.txt", taller)
+    expect output_of("next left").starts_with("left, round 3 of 8: cross row 3")
+
+    write_file("pattern.txt", sweater)
+    _ = output_of("done left --through 4")
+    write_file("pattern.txt", taller)
+    expect refusal_of("next left").starts_with("pattern.txt no longer matches round 4 of left")
+  })
+}
+
 test "an edit that would move the place is refused until it's unraveled" with scenarios {
   with_sweater(() => {
     _ = output_of("done left --through 6")
