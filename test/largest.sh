@@ -18,3 +18,5 @@ END
 "$PROGRAM" done blanket --through 9999 | grep -qF '(9800 stitches, from 9802)'
 "$PROGRAM" weigh Fawn 1 | grep -qF 'Warning: Fawn will be about'
 "$PROGRAM" unravel blanket 5000 | grep -qF 'round 5001 of 10000: seeds row 1'
+"$PROGRAM" change blanket add 1 round --round 10001 > /dev/null
+"$PROGRAM" change blanket skip 1 round | grep -qF 'Warning: change 1 now misses blanket'
