@@ -143,10 +143,16 @@ are carried out. Reading both files, saving the result and accepting a fair comm
   Each round that the second is given then has the place, the count of each color and the changes
   that were recorded for the first. That leaves out the rounds from an `--only` change on, and a piece
   whose knitted rounds have since been overtaken by a change or by an edit to the pattern.
-- Proved: no other piece gets the change, and only `change` and `forget` alter the list of changes.
+- Proved: a new change stays with each of those pieces by name, however the pattern is edited. No
+  other piece gets it, unless it's made like one of them. Only `change` and `forget` alter the list of
+  changes.
+- Proved: `change` and `forget` print a warning for each piece that another change is found to miss,
+  and wasn't before. Finding whether a change misses is only tested, and so are the order of the
+  warnings and the list that `changes` prints.
 - Checked whenever a round is printed: the pattern still has the piece that each change was made on,
   and both colors of a `use` that's in force.
 - Only tested: the cases that are left out above, and that `piece a and b` makes two pieces alike.
+  Changes in an older progress.json name one piece, and reach others only while they're alike.
 
 **Yarn**
 - Proved: a projection counts every round that's left of every piece, begun or not. The rate is the
@@ -155,10 +161,14 @@ are carried out. Reading both files, saving the result and accepting a fair comm
   the knitting since its weighing and all that's left take more than was weighed, or that there's no
   rate and it weighed nothing. Then `status`, `next`, `done`, `change` and `yarn` warn that it will
   be short or has run out, and name every unfinished piece.
+- Proved: those commands and `weigh` never succeed while a weighed symbol is missing from the pattern.
+- Proved: a slip and its correction give the same rates, own or borrowed, as one weighing with the
+  last total and the new balls of both. That the printed projections then match is only tested.
 - Proved: `weigh` adds one weighing of the color that you name, and only `unweigh` removes one.
 - Only tested: reading the weights, taking back a weighing, the printed grams, "only just last",
   the warnings of `weigh` and `unravel`, and that there's no warning when there's plenty. A projection
   is an estimate, which is as good as your scale and as steady as your tension.
 
-The rounds and the yarn reports are also compared with a separate model of a body and two sleeves,
-through drawn runs of knitting, unraveling, changes, `forget`, weighings and edits to the pattern.
+The rounds, the misses and the yarn reports are also compared with a separate model of a body and two
+sleeves, through drawn runs of knitting, unraveling, changes, `forget`, weighings, splits and other
+edits to the pattern.
