@@ -1,12 +1,11 @@
 # Notes
 
 ## Open questions
-- Should inserting a chart row be allowed once the chart has repeated? Here it's refused then, under
-  rule 6, since the pattern would give the rounds of the later repeats other row numbers.
-- Should a pattern be refused if it has lost a piece that a change was copied to? Here that piece is
-  taken to be dropped. A piece that's renamed or added after a change has it only while it's like one
-  that the change was recorded for, so a sleeve that's both renamed and split loses it without a word.
-- Should `unravel` or an edit warn when it makes a change miss? Here only `changes` shows it.
+- Should a source ever be unraveled under a joined piece that's begun? The ticket refuses it if the
+  source is left unfinished, but a skip or a shortened pattern can end the source just there. Here
+  that's allowed if the joined piece's round 1 still fits, and otherwise refused, under rule 6.
+- Should there be a warning when a join cuts off a chart other than its first `knit` line's, or when a
+  change skips the whole of that line? The ticket speaks only of that line, so here there's none.
 
 ## Rules that must always hold
 1. Each round that I'm given uses exactly the stitches that the round before left on my needles.
@@ -18,10 +17,17 @@
 7. Correcting a weighing gives the same projections as weighing rightly the first time.
 8. Splitting like pieces takes no recorded change from either.
 9. No `change` or `forget` makes another change miss without telling me.
+10. Each stitch of a joined panel is either worked in round 1 or held, exactly once.
+11. Joining never shifts a motif: unless it's shaped `evenly`, a stitch stays in the column that it
+    had in its source.
+12. No piece has a round knitted while one of its sources is unfinished.
 
 ## Other rules
-- A pattern covers knitting in the round. A yoke is a piece of its own, and nothing ties its stitch
-  count to the pieces that it joins.
+- A pattern covers knitting in the round.
+- Whether a join holds a whole panel goes by the source with its changes, so it counts as a round to
+  come that can't be knitted.
+- A joined piece whose rounds are all skipped is still unfinished while it's waiting.
+- Turning a begun piece's `cast on` into a `join` moves the place, unless its columns stay the same.
 - So that a mistyped number can't fill the memory, a count in a pattern or a change is at most
   10,000, as are a panel's stitches and a piece's planned rounds. A weighing is at most 1,000 kg,
   and has up to two decimal places.
@@ -29,6 +35,8 @@
   one that's been knitted is an edit that moves the place.
 - A pattern is refused if it has lost the piece that a change was made on, or a panel or either color
   that a change needs on a round to come. Undoing the edit or forgetting the change mends it.
+- A lost piece that a change was only copied to is taken to be dropped. A piece that's renamed or added
+  after a change has it only while it's like one that the change was recorded for.
 - An edit may recolor a chart's rows that are already knitted. Those rounds keep their saved counts.
   A `knit` line that names a color is known by that color, so giving one of its knitted rounds another
   color, or another symbol, is an edit that moves the place.
@@ -36,12 +44,14 @@
   Unraveling, listing changes and forgetting one still work then, since they're how it's mended.
 - A piece that's made like another, or joined to it again, shares all of that one's changes that
   aren't `--only`, for as long as they're alike.
-- A change is also refused if a piece couldn't be finished after unraveling back past it.
+- A change is also refused if a piece couldn't be finished after unraveling back past it, or if a
+  piece that's joined from that one then couldn't. That's tried for one piece at a time.
 - A change can't be made on a round that's knitted, or forgotten while any piece has it knitted.
   A skip that ends a piece is in none of its rounds, so forgetting it reopens the piece.
 - A change's round is the piece's own, as printed, and doesn't move if rounds are added or skipped
   before it. The pattern's shaping does move.
 - A new change that misses a like piece says so in its own lines, and gets no warning as well.
+- If `unravel` or an edit makes a change miss, only `changes` shows it.
 - Skips on one round count as one, which hasn't missed while it takes off any round at all.
 - A `skip shaping` is listed as having none to skip even where the round was knitted without it.
 - Rounds that are added and skipped on the same round cancel out, and added rounds that are still to
