@@ -40,7 +40,7 @@ pub fn parse(text: Str, pattern: Pattern, plan: Plan) -> Alteration {
 }
 
 fn read_alteration(edit phrase: Phrase, pattern: Pattern, plan: Plan) -> Alteration {
-  if read_shaping(edit phrase, plan.cast_on.size) is some(shaping) { return :shape(shaping) }
+  if read_shaping(edit phrase, plan.panel_count()) is some(shaping) { return :shape(shaping) }
   if phrase.accept("skip shaping") { return :skip_shaping }
   if phrase.accept("add") { return :add_rounds(phrase.rounds()) }
   if phrase.accept("skip") { return :skip_rounds(phrase.rounds()) }

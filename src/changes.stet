@@ -166,7 +166,7 @@ pub fn describe(project: Project, change: Change) -> Text {
 }
 
 fn summary(pattern: Pattern, change: Change) -> Text {
-  panel_count = pattern.find_piece(change.piece)?.plan.cast_on.size else 1
+  panel_count = pattern.find_piece(change.piece)?.plan.panel_count() else 1
   "round {change.round}: {alteration.describe(change.alteration, pattern, panel_count)}"
 }
 

@@ -35,10 +35,11 @@ proof fn like_pieces_keep_step(project: Project, a: Piece, b: Piece, done: Int) 
   require project.is_up_to_date(a), project.is_up_to_date(b)
   require shares_changes(project.progress.changes, a, b, done)
   decreases done
-  claim identical(
-    place_after(round.cast_on(a.plan), project.progress.rounds(a.name), done),
-    place_after(round.cast_on(b.plan), project.progress.rounds(b.name), done),
-  )
+  claim a.plan.beginning is :cast_on(counts)
+    and identical(
+      place_after(round.cast_on(counts), project.progress.rounds(a.name), done),
+      place_after(round.cast_on(counts), project.progress.rounds(b.name), done),
+    )
 
   if done > 0 {
     like_pieces_keep_step(project, a, b, done - 1)

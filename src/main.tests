@@ -752,6 +752,73 @@ test "a long round is wrapped, and decreases side by side are counted" with scen
   })
 }
 
+const yoked = """
+  color . Moorit
+  color x Fawn
+  chart tree
+    . . . .
+    . x . .
+    x x x .
+    . x . x
+  piece body
+    cast on 11 + 11
+    knit tree centered for 5 rounds
+    decrease 1 at start in panel 2 on round 3
+  piece left and right
+    cast on 7
+    knit tree centered for 5 rounds
+    increase 1 at both ends on round 2
+  piece yoke
+    join body panel 1 holding 2 + left holding 1 and 2 + body panel 2 + right holding 3 + 3
+    knit tree centered for 4 rounds
+    decrease 1 at both ends in each panel on round 2
+  """
+
+const collared = yoked + "\npiece collar\njoin yoke panel 2 holding 0 and 1\nknit Fawn for 2 rounds"
+
+fn finish_sources() {
+  for piece in ["body", "left", "right"] { _ = output_of("done {piece} --through 5") }
+}
+
+test "a join takes its sources' stitches as they really end, but not their yarns" with scenarios {
+  with_pattern(collared, () => {
+    _ = output_of("change left increase 2 at end")
+    _ = output_of("change yoke use Moorit for Fawn")
+    finish_sources()
+    _ = output_of("done yoke --through 4")
+    expect output_of("next collar") == """
+      collar, round 1 of 2: plain
+        First join these, with a marker between:
+          5 from yoke panel 2, holding its first 0 and last 1
+        k5 Fawn
+        (5 stitches)
+      """
+  })
+}
+
+test "a join can't hold a whole panel, as that will really end" with scenarios {
+  with_pattern(yoked, () => {
+    _ = output_of("change right increase 1 at end")
+    write_file(
+      "pattern.txt",
+      yoked.replace("holding 3", "holding 4 and 5").replace("in each panel", "in panel 1"),
+    )
+    _ = output_of("status")
+    write_file("pattern.txt", yoked.replace("holding 3", "holding 5"))
+    expect refusal_of(each("status", "next body", "done left", "yarn"))
+      == "yoke would hold the whole of right, which ends with 10 stitches"
+  })
+}
+
+test "an edit can't move the stitches that are held once the join is knitted" with scenarios {
+  with_pattern(yoked, () => {
+    finish_sources()
+    _ = output_of("done yoke")
+    write_file("pattern.txt", yoked.replace("1 and 2", "2 and 1"))
+    expect refusal_of("next yoke").starts_with("pattern.txt no longer matches round 1 of yoke")
+  })
+}
+
 // Changes one byte of a file, or cuts the file off there.
 fn damage(path: Str, position: u16, new_byte: u8?) {
   var contents = (read_file(path) else panic("the file is there")).into_bytes()

@@ -1,6 +1,6 @@
 // What a pattern says to knit.
 import unicode
-import ./panel { Count, Symbol }
+import ./panel { Count, Symbol, max_count }
 import ./refusal { Refusal }
 import ./shaping { Scheduled }
 
@@ -16,10 +16,20 @@ pub data Chart { name: Text, rows: List<List<Symbol>> }
 // A stretch of rounds that follow one chart.
 pub data Band { chart: Chart, rounds: Count, is_centered: Bool }
 
+pub type Held = Int where 0 <= it <= max_count
+
+// A panel that's taken from the end of another piece, less the stitches that are held at its ends.
+pub data Taken { source: Text, panel: Count, held_first: Held, held_last: Held }
+
+pub type Term = cast_on(Count) | taken(Taken)
+
+// There's a count or a term for each panel.
+pub type Beginning = cast_on(List<Count>) | join(List<Term>)
+
 // The instructions for one piece, or for several that are alike, such as two sleeves.
 pub data Plan {
   piece_names: List<Text>,
-  cast_on: List<Count> = [],  // The stitches in each panel.
+  beginning: Beginning = :cast_on([]),
   bands: List<Band> = [],
   shaping: List<Scheduled> = [],
 }
@@ -30,7 +40,39 @@ pub spec fn Piece.is_like(self, other: Piece) -> Bool {
   @plan == other.plan and @plan.piece_names.has(@name) and @plan.piece_names.has(other.name)
 }
 
+// `panel_count` is the source's.
+pub fn Taken.describe(self, panel_count: Int) -> Text {
+  if panel_count > 1 { "{@source} panel {@panel}" } else { @source }
+}
+
 pub fn Plan.rounds(self) -> Int { @bands.sum(band => band.rounds) }
+
+pub fn Plan.panel_count(self) -> Size {
+  match @beginning {
+    :cast_on(counts) => counts.size
+    :join(terms) => terms.size
+  }
+}
+
+pub fn Plan.is_joined(self) -> Bool { @beginning is :join(_) }
+
+// Returns the source of each panel that has one.
+pub fn Plan.source_names(self) -> List<Text> {
+  :join(terms) = @beginning else return []
+  terms.filter_map(term => if term is :taken(taken) { copy taken.source } else { none })
+}
+
+// Returns the piece's sources, and theirs in turn, in the pattern's order. A source is always above
+// the piece that joins it.
+pub fn Pattern.leading_to(self, piece: Piece) -> List<Piece> {
+  if not piece.plan.is_joined() { return [] }
+  var names = Set.of(piece.plan.source_names())
+  for above in reverse @pieces {
+    if names.has(above.name) { names.extend(above.plan.source_names()) }
+  }
+
+  @pieces.filter(above => names.has(above.name))
+}
 
 pub fn Color.is_called(self, word: Str) -> Bool {
   word == "{@symbol}" or unicode.equals_no_case(word, @name)

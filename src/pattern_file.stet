@@ -1,7 +1,7 @@
 // Reads a pattern from its text. README.md describes the format.
 import unicode
 import ./panel { Count, Symbol, max_count }
-import ./pattern { Band, Chart, Color, Pattern, Piece, Plan }
+import ./pattern { Band, Chart, Color, Held, Pattern, Piece, Plan, Taken, Term }
 import ./phrase { Phrase }
 import ./refusal { Refusal }
 import ./shaping { Scheduled, read_schedule, read_shaping }
@@ -13,7 +13,11 @@ type Line { number: Int, text: Text }
 // A `color`, `chart` or `piece` line, and the lines up to the next one.
 type Section { heading: Line, body: List<Line> = [] }
 
-type Reader { pattern: Pattern = Pattern {}, charts: List<Chart> = [] }
+type Reader {
+  pattern: Pattern = Pattern {},
+  charts: List<Chart> = [],
+  joined_panels: Set<(Text, Count)> = Set(),
+}
 
 pub fn parse(text: Str) -> Pattern {
   var reader = Reader {}
@@ -147,12 +151,19 @@ fn Reader.read_pieces(edit self, edit heading: Phrase, body: [Line]) {
   }
 }
 
-fn Reader.read_instruction(self, edit plan: Plan, take phrase: Phrase) {
-  if plan.cast_on.is_empty() {
+fn Reader.read_instruction(edit self, edit plan: Plan, take phrase: Phrase) {
+  if plan.panel_count() == 0 and phrase.accept("join") {
+    if plan.piece_names.size > 1 {
+      fail Refusal { message: "pieces that are alike can't begin with a join" }
+    }
+
+    plan.beginning = :join(@read_terms(edit phrase))
+  } else if plan.panel_count() == 0 {
     phrase.demand("cast on")
-    plan.cast_on.push(phrase.count("a number of stitches"))
-    while phrase.accept("+") { plan.cast_on.push(phrase.count("a number of stitches")) }
-  } else if read_shaping(edit phrase, plan.cast_on.size) is some(shaping) {
+    var counts: List<Count> = [phrase.count("a number of stitches")]
+    while phrase.accept("+") { counts.push(phrase.count("a number of stitches")) }
+    plan.beginning = :cast_on(counts)
+  } else if read_shaping(edit phrase, plan.panel_count()) is some(shaping) {
     plan.shaping.push(Scheduled { shaping, schedule: read_schedule(edit phrase) })
   } else {
     if not phrase.accept("knit") { fail phrase.unexpected("'knit', 'increase' or 'decrease'") }
@@ -163,6 +174,60 @@ fn Reader.read_instruction(self, edit plan: Plan, take phrase: Phrase) {
   }
 
   phrase.finish()
+}
+
+fn Reader.read_terms(edit self, edit phrase: Phrase) -> List<Term> {
+  var terms: List<Term> = [@read_term(edit phrase)]
+  while phrase.accept("+") { terms.push(@read_term(edit phrase)) }
+  if terms.all(term => term is :cast_on(_)) {
+    fail Refusal { message: "a join has to take a panel from a piece above" }
+  }
+
+  terms
+}
+
+fn Reader.read_term(edit self, edit phrase: Phrase) -> Term {
+  // A number with more after it is a piece's name, as in "2 panel 1".
+  is_number = phrase.peek() is some(word) and word.bytes.all(byte => byte.is_digit())
+  if is_number and (phrase.peek(1) else "+") == "+" {
+    return :cast_on(phrase.count("a number of stitches"))
+  }
+
+  name = phrase.word("a piece or a number of stitches")
+  source = @pattern.find_piece(name) else fail Refusal { message: "no piece above is '{name}'" }
+  panel = read_panel_of(edit phrase, source)
+  if @joined_panels.has((name, panel)) {
+    fail Refusal { message: "panel {panel} of {name} is already joined" }
+  }
+
+  @joined_panels.add((name, panel))
+  is_holding = phrase.accept("holding")
+  held_first = if is_holding { read_held(edit phrase) } else { 0 }
+  held_last = if is_holding and phrase.accept("and") { read_held(edit phrase) } else { held_first }
+  :taken(Taken { source: name, panel, held_first, held_last })
+}
+
+fn read_panel_of(edit phrase: Phrase, source: Piece) -> Count {
+  panel_count = source.plan.panel_count()
+  if not phrase.accept("panel") {
+    if panel_count == 1 { return 1 }
+    fail phrase.unexpected("one of {source.name}'s panels, as in '{source.name} panel 1'")
+  }
+
+  number = phrase.count("a panel's number")
+  if number > panel_count {
+    fail Refusal { message: "{source.name} has no panel {number}" }
+  }
+
+  number
+}
+
+fn read_held(edit phrase: Phrase) -> Held {
+  wanted = "a number of stitches to hold, from 0 to {max_count}"
+  number = phrase.peek()?.parse_digits(10) else fail phrase.unexpected(wanted)
+  held = Held.of(number) else fail phrase.unexpected(wanted)
+  _ = phrase.word(wanted)
+  held
 }
 
 fn Reader.read_band(self, edit phrase: Phrase) -> Band {

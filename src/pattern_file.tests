@@ -23,7 +23,7 @@ test "pieces that are alike share a plan" {
   pattern = parse("\u{feff}{colors}{text}".replace("\n", "\r\n"))
   expect pattern.pieces.map(piece => piece.name) == ["left", "right"]
   plan = pattern.piece("right").plan
-  expect plan.cast_on == [30, 31] and plan.rounds() == 13
+  expect plan.beginning == :cast_on([30, 31]) and plan.rounds() == 13
   expect plan.bands[0].is_centered and plan.bands[0].chart.rows == [['x']]
 }
 
@@ -61,4 +61,44 @@ test "shaping has to end by the piece's last round" {
   expect mistake_in(piece + "knit x for 10 rounds") == "none"
   expect mistake_in(piece + "knit x for 9 rounds")
     == "3: this piece ends on round 9, but is shaped on round 10"
+}
+
+// These take up lines 3 to 8.
+const sources = "piece body\ncast on 9 + 9\nknit x\npiece left and 2\ncast on 7\nknit x\n"
+
+fn mistake_in_join(terms: Str) -> Text { mistake_in("{sources}piece yoke\njoin {terms}\nknit x") }
+
+test "each term of a join makes a panel" {
+  terms = "body panel 2 holding 3 + left holding 0 and 2 + 2 + 2 panel 1"
+  plan = parse("{colors}{sources}piece yoke\nJoin {terms}\nknit x").piece("yoke").plan
+  expect plan.beginning == :join([
+    :taken(Taken { source: "body", panel: 2, held_first: 3, held_last: 3 }),
+    :taken(Taken { source: "left", panel: 1, held_first: 0, held_last: 2 }),
+    :cast_on(2),
+    :taken(Taken { source: "2", panel: 1, held_first: 0, held_last: 0 }),
+  ])
+}
+
+test "a join takes panels that are above it" {
+  expect mistake_in_join("") == "10: expected a piece or a number of stitches"
+  expect mistake_in_join("8 + 8") == "10: a join has to take a panel from a piece above"
+  expect mistake_in_join("yoke") == "10: no piece above is 'yoke'"
+  expect mistake_in("piece yoke\njoin left\nknit x\n{sources}") == "4: no piece above is 'left'"
+  expect mistake_in_join("body") == "10: expected one of body's panels, as in 'body panel 1'"
+  expect mistake_in_join("body panel 3") == "10: body has no panel 3"
+}
+
+test "a panel can't be joined twice" {
+  expect mistake_in_join("left + left panel 1") == "10: panel 1 of left is already joined"
+  expect mistake_in_join("left\nknit x\npiece cuff\njoin left holding 1")
+    == "13: panel 1 of left is already joined"
+  expect mistake_in("{sources}piece a and b\njoin left\nknit x")
+    == "10: pieces that are alike can't begin with a join"
+}
+
+test "a join's numbers have to be in range" {
+  expect mistake_in_join("left + 0").starts_with("10: expected a number of stitches, from 1")
+  count = each("-1", "10001", "99999999999999999999", "ten")
+  expect mistake_in_join("left holding {each("", "1 and")} {count}")
+    == "10: expected a number of stitches to hold, from 0 to 10000, but found '{count}'"
 }

@@ -12,6 +12,9 @@ pub fn Phrase.new(text: Str) -> Phrase {
 
 pub fn Phrase.is_done(self) -> Bool { @at == @words.size }
 
+// Returns the next word, or one further ahead, without moving past it.
+pub fn Phrase.peek(self, ahead: Size = 0) -> Str? { @words.get(@at + ahead) }
+
 // Moves past `wanted`, which may be several words, if that's what comes next.
 pub fn Phrase.accept(edit self, wanted: Str) -> Bool {
   var end = @at

@@ -2,6 +2,7 @@
 part like_pieces
 
 import ./alteration { Alteration }
+import ./join { Ends }
 import ./pattern { Pattern, Piece, Plan }
 import ./progress { Change, Knitted, Progress, changes_due, is_tally_of }
 import ./refusal { Refusal }
@@ -27,17 +28,31 @@ pub fn Project.rounds_done(self, piece: Piece) -> Size { @progress.rounds(piece.
 
 pub fn Project.place(self, piece: Piece) -> Place {
   spec rounds = @progress.rounds(piece.name)
-  claim if rounds.is_empty() {
-    result.panels.map(panel => panel.stitches) == piece.plan.cast_on
-  } else {
-    identical(result, rounds[rounds.size - 1].place)
+  claim if rounds.is_empty() and piece.plan.beginning is :cast_on(counts) {
+    succeeds and result.panels.map(panel => panel.stitches) == counts
   }
 
-  if @progress.rounds(piece.name).last() is some(last) {
-    last.place
-  } else {
-    round.cast_on(piece.plan)
+  claim if not rounds.is_empty() {
+    succeeds and identical(result, rounds[rounds.size - 1].place)
   }
+
+  if @progress.rounds(piece.name).last() is some(last) { last.place } else { @first_place(piece) }
+}
+
+pub fn Project.first_place(self, piece: Piece) -> Place {
+  join.first_place(piece, @ends_before(piece))
+}
+
+// Returns where each piece that leads to this one will end. Going down the pattern works each of
+// them out once, however many joins lead from it.
+pub fn Project.ends_before(self, piece: Piece) -> Ends {
+  var ends: Ends = Map()
+  for above in @pattern.leading_to(piece) {
+    from = @progress.rounds(above.name).last()?.place else join.first_place(above, ends)
+    ends[above.name] = @rounds_ahead(above, from).last()?.place else from
+  }
+
+  ends
 }
 
 // Returns none if the piece is finished.
@@ -126,9 +141,11 @@ pub spec fn place_after(from: Place, rounds: [Knitted], count: Int) -> Place {
 }
 
 // Whether the piece's saved rounds are those that today's pattern and changes give. That's so at
-// the cast-on, and `commands.run` claims that it stays so.
+// the cast-on, and `commands.run` claims that it stays so. It's for comparing like pieces, which
+// are always cast on.
 pub spec fn Project.is_up_to_date(self, piece: Piece) -> Bool {
-  @are_rounds(piece, 0, round.cast_on(piece.plan), @progress.rounds(piece.name))
+  piece.plan.beginning is :cast_on(counts)
+    and @are_rounds(piece, 0, round.cast_on(counts), @progress.rounds(piece.name))
 }
 
 // Whether the change is for a round of this piece that's knitted.
@@ -142,12 +159,17 @@ fn alterations_of(changes: [Change]) -> List<Alteration> {
 
 // Whether the forecast has the piece's saved rounds, and then every round until it's finished.
 pub spec fn Project.is_forecast(self, piece: Piece, forecast: Forecast) -> Bool {
-  end = place_after(@place(piece), forecast.ahead, forecast.ahead.size)
-  due = changes_due(@progress.changes, piece, forecast.knitted.size + forecast.ahead.size + 1)
   forecast.piece == piece.name
     and identical(forecast.knitted, @progress.rounds(piece.name))
-    and @are_rounds(piece, @rounds_done(piece), @place(piece), forecast.ahead)
-    and work_round(@pattern, piece.plan, end, due) returns none
+    and @place(piece) returns start
+    and @are_last_rounds(piece, start, forecast.ahead)
+}
+
+// Whether these rounds take the piece from `start` to its end.
+pub spec fn Project.are_last_rounds(self, piece: Piece, start: Place, ahead: [Knitted]) -> Bool {
+  due = changes_due(@progress.changes, piece, @rounds_done(piece) + ahead.size + 1)
+  @are_rounds(piece, @rounds_done(piece), start, ahead)
+    and work_round(@pattern, piece.plan, place_after(start, ahead, ahead.size), due) returns none
 }
 
 // Fails if any round that's left can't be knitted, so the knitter hears of it long before then.
@@ -159,28 +181,28 @@ pub fn Project.forecast(self, piece: Piece) -> Forecast {
     change.round <= @rounds_done(piece) or not change.is_for(piece)
   }
 
-  spec start = @place(piece)
-  claim if succeeds and is_unchanged and round.is_within(piece.plan, start) {
-    result.ahead.size == round.rounds_left(piece.plan, start)
+  claim if succeeds and is_unchanged and round.is_within(piece.plan, @place(piece)) {
+    result.ahead.size == round.rounds_left(piece.plan, @place(piece))
   }
 
-  var forecast = Forecast { piece: piece.name, knitted: @progress.rounds(piece.name), ahead: [] }
-  var place = @place(piece)
-  while @round_from(piece, forecast.total_rounds() + 1, place) is some(next) {
-    invariant identical(place, place_after(@place(piece), forecast.ahead, forecast.ahead.size))
-    invariant @are_rounds(piece, @rounds_done(piece), @place(piece), forecast.ahead)
-    invariant if round.is_within(piece.plan, start) { round.is_within(piece.plan, place) }
-    invariant if is_unchanged {
-      forecast.ahead.size + round.rounds_left(piece.plan, place)
-        == round.rounds_left(piece.plan, start)
-    }
+  ahead = @rounds_ahead(piece, @place(piece))
+  Forecast { piece: piece.name, knitted: @progress.rounds(piece.name), ahead }
+}
 
-    changes = @progress.changes_on(piece, forecast.total_rounds() + 1)
-    forecast.ahead.push(Knitted.of(next, changes))
+// Returns the rounds that will finish the piece, which now stands at `start`.
+fn Project.rounds_ahead(self, piece: Piece, start: Place) -> List<Knitted> {
+  done = @rounds_done(piece)
+  var ahead = List<Knitted>(), place = copy start
+  while @round_from(piece, done + ahead.size + 1, place) is some(next) {
+    invariant identical(place, place_after(start, ahead, ahead.size))
+    invariant @are_rounds(piece, done, start, ahead)
+
+    changes = @progress.changes_on(piece, done + ahead.size + 1)
+    ahead.push(Knitted.of(next, changes))
     place = next.place
   }
 
-  forecast
+  ahead
 }
 
 // Fails if a change has lost the piece that it was made on, which may go without it under a new
@@ -318,7 +340,8 @@ pub fn Project.check_knitted(self) {
   claim if succeeds {
     every name, rounds in @progress.pieces {
       @pattern.piece(name) returns piece
-        and @leads_through(piece.plan, round.cast_on(piece.plan), rounds)
+        and @first_place(piece) returns start
+        and @leads_through(piece.plan, start, rounds)
     }
   }
 
@@ -330,10 +353,10 @@ pub fn Project.check_knitted(self) {
 
 fn Project.check_rounds(self, piece: Piece, rounds: [Knitted]) {
   claim if succeeds {
-    @leads_through(piece.plan, round.cast_on(piece.plan), rounds)
+    @first_place(piece) returns first and @leads_through(piece.plan, first, rounds)
   }
 
-  var place = round.cast_on(piece.plan)
+  var place = @first_place(piece) catch _ { fail mismatch(piece.name, 1) }
   spec start = place
   for index, knitted in rounds {
     invariant place == place_after(start, rounds, index)

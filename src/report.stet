@@ -2,9 +2,9 @@
 import unicode
 import ./alteration
 import ./counts
-import ./pattern { Piece }
+import ./pattern { Pattern, Piece, Plan, Term }
 import ./project { Forecast, Project }
-import ./round { Round }
+import ./round { Place, Round }
 import ./round_text
 
 // Returns the piece's next round, or says that it's finished.
@@ -31,22 +31,44 @@ pub fn next_round(project: Project, piece: Piece) -> Text {
 // Returns the lines above a round's stitches.
 fn heading(project: Project, piece: Piece, round: Round) -> Text {
   done = project.rounds_done(piece)
-  place = project.place(piece)
   row = round.place.chart_row else panic("a round that's worked has a chart row")
   total = project.forecast(piece).total_rounds()
   var text = "{piece.name}, round {done + 1} of {total}: {round_text.describe_row(row)}\n"
   if done == 0 {
-    panels = place.panels.map(panel => "{panel.stitches}").join(", place marker, cast on ")
-    text.add("  First cast on {panels}, and join.\n")
+    text.add(beginning(project.pattern, piece.plan, project.place(piece)))
   }
 
   for change in project.progress.changes_on(piece, done + 1) {
     source = if change.piece == piece.name { "" } else { ", copied from {change.piece}" }
-    words = alteration.describe(change.alteration, project.pattern, piece.plan.cast_on.size)
+    words = alteration.describe(change.alteration, project.pattern, piece.plan.panel_count())
     text.add("  Change {change.number}{source}: {words}\n")
   }
 
   text
+}
+
+fn beginning(pattern: Pattern, plan: Plan, first: Place) -> Text {
+  match plan.beginning {
+    :cast_on(panels) => {
+      stitches = panels.map(count => "{count}").join(", place marker, cast on ")
+      "  First cast on {stitches}, and join.\n"
+    }
+    :join(terms) => {
+      var text = "  First join these, with a marker between:\n"
+      for at, term in terms {
+        text.add("    {first.panels[at].stitches} {origin(pattern, term)}\n")
+      }
+
+      text
+    }
+  }
+}
+
+fn origin(pattern: Pattern, term: Term) -> Text {
+  :taken(taken) = term else return "cast on"
+  source = "from {taken.describe(pattern.piece(taken.source).plan.panel_count())}"
+  if taken.held_first == 0 and taken.held_last == 0 { return source }
+  "{source}, holding its first {taken.held_first} and last {taken.held_last}"
 }
 
 fn count_line(before: Int, after: Int) -> Text {

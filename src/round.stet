@@ -1,6 +1,6 @@
 // Works out a piece's next round from the place where the last one left it.
 import ./alteration { Alteration }
-import ./panel { Panel, Row, Shape, Stitch, Symbol, is_stacked }
+import ./panel { Count, Panel, Row, Shape, Stitch, Symbol, is_stacked }
 import ./pattern { Plan }
 import ./refusal { Refusal }
 import ./shaping { Shaping }
@@ -25,8 +25,8 @@ pub data Round {
   place: Place,                  // Where this round leaves the piece.
 }
 
-pub fn cast_on(plan: Plan) -> Place {
-  Place { panels: plan.cast_on.map(stitches => Panel.new(stitches)) }
+pub fn cast_on(counts: [Count]) -> Place {
+  Place { panels: counts.map(stitches => Panel.new(stitches)) }
 }
 
 pub fn Place.stitches(self) -> Int { @panels.sum(panel => panel.stitches) }

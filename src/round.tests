@@ -18,7 +18,8 @@ const charts = """
 fn knit(instructions: Str, changes: [(Int, Str)] = []) -> List<Text> {
   pattern = pattern_file.parse(charts + instructions)
   plan = pattern.pieces[0].plan
-  var place = cast_on(plan), rounds = List<Text>()
+  :cast_on(counts) = plan.beginning else panic("the sample is cast on")
+  var place = cast_on(counts), rounds = List<Text>()
   loop {
     due = changes.filter(change => change.0 == rounds.size + 1)
     alterations = due.map(change => alteration.parse(change.1, pattern, plan))
