@@ -205,7 +205,8 @@ pub fn run(command: Command, edit project: Project) -> Text {
   if command.needs_weighings() { project.check_weighed() }
   if command is not :unravel(_, _) { project.check_knitted() }
   match command {
-    :status => report.status(project.forecasts()) + yarn_text.warnings(project)
+    :status =>
+      report.status(project.forecasts()) + report.cut_offs(project) + yarn_text.warnings(project)
     :next(name) => next_round(project, project.pattern.piece(name))
     :done(name, options) => {
       piece = project.pattern.piece(name)
@@ -217,7 +218,8 @@ pub fn run(command: Command, edit project: Project) -> Text {
       piece = project.pattern.piece(name)
       earlier = copy project
       recorded = change(edit project, piece, words.join(" "), scope)
-      recorded + changes.warnings(earlier, project) + next_round(project, piece)
+      next = report.next_round(project, piece) + report.cut_offs(project)
+      recorded + changes.warnings(earlier, project) + next + yarn_text.warnings(project)
     }
     :changes => changes.list(project)
     :forget(number) => {

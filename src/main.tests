@@ -819,6 +819,79 @@ test "an edit can't move the stitches that are held once the join is knitted" wi
   })
 }
 
+test "joined stitches keep their columns, and their chart carries on" with scenarios {
+  with_pattern(yoked, () => {
+    _ = output_of("change left increase 1 at start --round 4")
+    finish_sources()
+    expect output_of("next yoke") == """
+      yoke, round 1 of 4: tree row 2
+        First join these, with a marker between:
+          7 from body panel 1, holding its first 2 and last 2
+          7 from left, holding its first 1 and last 2
+          10 from body panel 2
+          4 from right, holding its first 3 and last 3
+          3 cast on
+        k1 Fawn, k1 Moorit, k3 Fawn, k1 Moorit, k1 Fawn
+        slip marker
+        k2 Fawn, k1 Moorit, k3 Fawn, k1 Moorit
+        slip marker
+        k2 Fawn, k1 Moorit, k3 Fawn, k1 Moorit, k3 Fawn
+        slip marker
+        k1 Moorit, k3 Fawn
+        slip marker
+        k3 Fawn
+        (31 stitches)
+      """
+    expect output_of("done yoke") == """
+      yoke, round 2 of 4: tree row 3
+        k2tog Moorit, k1 Moorit, k1 Fawn, k1 Moorit, k2tog Moorit
+        slip marker
+        k2tog Moorit, k2 Moorit, k1 Fawn, k2tog Moorit
+        slip marker
+        k2tog Moorit, k2 Moorit, k1 Fawn, k3 Moorit, k2tog Fawn
+        slip marker
+        k2tog Moorit, k2tog Fawn
+        slip marker
+        k3tog Fawn
+        (21 stitches, from 31)
+      """
+  })
+}
+
+test "a chart that carries on can't be shaped evenly" with scenarios {
+  with_pattern(yoked + "\nincrease 2 evenly in panel 1 on round 1", () => {
+    expect refusal_of("status").starts_with("yoke, round 1: shaping evenly would break the motifs")
+  })
+}
+
+test "a motif that will be cut off is warned of until the join is knitted" with scenarios {
+  with_pattern(yoked.replace("centered for 4", "for 4"), () => {
+    _ = output_of("weigh Fawn 0")
+    expect output_of(each("status", "change body note x")).ends_with("""
+      Warning: yoke will cut off body's tree after row 1.
+      Warning: yoke will cut off left's tree after row 1.
+      Warning: yoke will cut off right's tree after row 1.
+      Warning: Fawn has run out.
+        Still to knit: body, left, right, yoke
+      """)
+    finish_sources()
+    printed = output_of("next yoke")
+    expect printed.starts_with("yoke, round 1 of 4: tree row 1") and not printed.contains("cut off")
+    _ = output_of("done yoke")
+    expect not output_of("status").contains("cut off")
+  })
+}
+
+test "there's no warning if the chart carries on, is complete or isn't the first" with scenarios {
+  text = each(
+    copy yoked,
+    yoked.replace("for 5", "for 8"),
+    yoked.replace("tree centered for 4", "Fawn for 4"),
+    yoked.replace("tree centered for 5", "Fawn for 5").replace("tree", "plain"),
+  )
+  with_pattern(text, () => { expect not output_of("status").contains("Warning") })
+}
+
 // Changes one byte of a file, or cuts the file off there.
 fn damage(path: Str, position: u16, new_byte: u8?) {
   var contents = (read_file(path) else panic("the file is there")).into_bytes()

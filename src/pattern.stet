@@ -62,6 +62,13 @@ pub fn Plan.source_names(self) -> List<Text> {
   terms.filter_map(term => if term is :taken(taken) { copy taken.source } else { none })
 }
 
+// Returns the piece's sources, once each and in the pattern's order.
+pub fn Pattern.sources(self, piece: Piece) -> List<Piece> {
+  if not piece.plan.is_joined() { return [] }
+  names = piece.plan.source_names()
+  @pieces.filter(above => names.has(above.name))
+}
+
 // Returns the piece's sources, and theirs in turn, in the pattern's order. A source is always above
 // the piece that joins it.
 pub fn Pattern.leading_to(self, piece: Piece) -> List<Piece> {

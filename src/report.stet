@@ -2,6 +2,7 @@
 import unicode
 import ./alteration
 import ./counts
+import ./join
 import ./pattern { Pattern, Piece, Plan, Term }
 import ./project { Forecast, Project }
 import ./round { Place, Round }
@@ -95,4 +96,21 @@ pub fn status(forecasts: [Forecast]) -> Text {
   }
 
   unicode.format_table(rows, [:left, :right, :right, :left])
+}
+
+// Returns a line for each motif that a join will cut off, while there's still time to prevent it.
+pub fn cut_offs(project: Project) -> Text {
+  var text = ""
+  for piece in project.pattern.pieces {
+    if project.rounds_done(piece) > 0 { continue }
+    ends = project.ends_before(piece)
+    for source in project.pattern.sources(piece) {
+      row = join.cut_off_row(piece.plan, ends, source.name) else continue
+      text.add(
+        "Warning: {piece.name} will cut off {source.name}'s {row.chart} after row {row.number}.\n"
+      )
+    }
+  }
+
+  text
 }
