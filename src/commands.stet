@@ -118,7 +118,8 @@ pub fn run(command: Command, edit project: Project) -> Text {
 
   // The round that's printed is the next one, and that's the one that `done` records.
   claim if succeeds and command is :next(name) | :done(name, _) | :change(name, _, _) {
-    if project.next_round(project.pattern.piece(name)) is some(next) {
+    piece = project.pattern.piece(name)
+    if not project.is_waiting(piece) and project.next_round(piece) is some(next) {
       result.contains(round_text.instructions(next, project.pattern))
     }
   }
@@ -205,8 +206,7 @@ pub fn run(command: Command, edit project: Project) -> Text {
   if command.needs_weighings() { project.check_weighed() }
   if command is not :unravel(_, _) { project.check_knitted() }
   match command {
-    :status =>
-      report.status(project.forecasts()) + report.cut_offs(project) + yarn_text.warnings(project)
+    :status => report.status(project) + report.cut_offs(project) + yarn_text.warnings(project)
     :next(name) => next_round(project, project.pattern.piece(name))
     :done(name, options) => {
       piece = project.pattern.piece(name)

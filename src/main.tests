@@ -892,6 +892,51 @@ test "there's no warning if the chart carries on, is complete or isn't the first
   with_pattern(text, () => { expect not output_of("status").contains("Warning") })
 }
 
+test "a joined piece waits for its sources, and its yarn is counted meanwhile" with scenarios {
+  with_pattern(yoked, () => {
+    expect refusal_of("done yoke") == "yoke is waiting for body, left, right"
+    _ = output_of("change left increase 1 at start --round 4")
+    for command in ["weigh Fawn 10", "done left --through 5", "weigh Fawn 8"] {
+      _ = output_of(command)
+    }
+
+    waiting = """
+      yoke is waiting for body, right.
+      Warning: Fawn will be about 3.4 g short (8 g left, 11.4 g needed).
+        Still to knit: body 4.9 g, right 2 g, yoke 4.5 g
+      """
+    expect output_of("next yoke") == waiting
+    expect output_of("change yoke note x").ends_with("ending with 21 stitches.\n{waiting}")
+  })
+}
+
+test "status shows a waiting piece, and each source that ends partway" with scenarios {
+  with_pattern(yoked, () => {
+    _ = output_of("done body --through 5")
+    _ = output_of("change left add 1 round --round 4")
+    _ = output_of("change right add 2 rounds --round 5 --only")
+    expect output_of("status") == """
+      Piece  Rounds done  Stitches now  Next
+      body        5 of 5            21  finished
+      left        0 of 6             -  tree row 1
+      right       0 of 8             -  tree row 1
+      yoke        0 of 4             -  waiting
+      Warning: yoke will cut off body's tree after row 1.
+      Warning: yoke will cut off left's tree after row 2.
+      """
+  })
+}
+
+test "skipping all of a waiting piece doesn't finish it" with scenarios {
+  with_pattern(collared, () => {
+    expect output_of("change yoke skip 4 rounds")
+      .ends_with("yoke is waiting for body, left, right.")
+    expect refusal_of("done collar") == "collar is waiting for yoke"
+    finish_sources()
+    expect output_of("done collar").ends_with("(5 stitches)")
+  })
+}
+
 // Changes one byte of a file, or cuts the file off there.
 fn damage(path: Str, position: u16, new_byte: u8?) {
   var contents = (read_file(path) else panic("the file is there")).into_bytes()

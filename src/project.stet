@@ -1,5 +1,5 @@
 // A pattern, and the knitter's progress through it.
-part like_pieces
+part like_pieces, order
 
 import ./alteration { Alteration }
 import ./join { Ends }
@@ -274,6 +274,7 @@ pub fn Project.knit_through(edit self, piece: Piece, last: Int) {
     given is some(next) and @progress.rounds(piece.name)[had].is_record_of(next, changes)
   }
 
+  if @why_waiting(piece) is some(message) { fail Refusal { message } }
   forecast = @forecast(piece)
   done = forecast.knitted.size
   forecast.check_ahead(last)

@@ -4,16 +4,17 @@ import ./alteration
 import ./counts
 import ./join
 import ./pattern { Pattern, Piece, Plan, Term }
-import ./project { Forecast, Project }
+import ./project { Project }
 import ./round { Place, Round }
 import ./round_text
 
-// Returns the piece's next round, or says that it's finished.
+// Returns the piece's next round, or says that it's waiting or finished.
 pub fn next_round(project: Project, piece: Piece) -> Text {
-  claim if succeeds and project.next_round(piece) is some(next) {
+  claim if succeeds and not project.is_waiting(piece) and project.next_round(piece) is some(next) {
     result.contains(round_text.instructions(next, project.pattern))
   }
 
+  if project.why_waiting(piece) is some(reason) { return "{reason}.\n" }
   done = project.rounds_done(piece)
   place = project.place(piece)
   stitches = counts.stitches(place.stitches())
@@ -77,10 +78,12 @@ fn count_line(before: Int, after: Int) -> Text {
   if after == before { "  ({stitches})\n" } else { "  ({stitches}, from {before})\n" }
 }
 
-pub fn status(forecasts: [Forecast]) -> Text {
+pub fn status(project: Project) -> Text {
   var rows: List<List<Text>> = [["Piece", "Rounds done", "Stitches now", "Next"]]
-  for forecast in forecasts {
-    next = if forecast.ahead.first()?.place.chart_row is some(row) {
+  for at, forecast in project.forecasts() {
+    next = if project.is_waiting(project.pattern.pieces[at]) {
+      "waiting"
+    } else if forecast.ahead.first()?.place.chart_row is some(row) {
       round_text.describe_row(row)
     } else {
       "finished"
