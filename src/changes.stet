@@ -42,6 +42,7 @@ pub fn record(
   copied_to = piece.plan.piece_names.filter(name => is_copied and name != piece.name)
   change = Change { number, piece: piece.name, round, alteration: wanted, is_copied, copied_to }
   project.progress.changes.push(change)
+  project.check_order()
   check_knittable(project, change)
   change
 }
@@ -122,6 +123,7 @@ pub fn forget(edit project: Project, number: Int) {
     forgetting_alters_no_round(was, project, at, piece)
   }
 
+  project.check_order()
   if was_knittable { check_knittable(project, change) }
 }
 

@@ -256,6 +256,7 @@ fn change(edit project: Project, piece: Piece, words: Str, scope: Scope) -> Text
 
 fn unravel(edit project: Project, name: Str, round: Int) -> Text {
   project.unravel(name, round)
+  project.check_unraveled(name)
 
   // The unraveling stands even if some other problem hides the next round.
   next = {

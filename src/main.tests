@@ -934,6 +934,61 @@ test "skipping all of a waiting piece doesn't finish it" with scenarios {
     expect refusal_of("done collar") == "collar is waiting for yoke"
     finish_sources()
     expect output_of("done collar").ends_with("(5 stitches)")
+    expect refusal_of(each("unravel body 4", "forget 1")).contains("Unravel collar to round 0")
+  })
+}
+
+const undo_join = "but yoke is begun. Unravel yoke to round 0 first, which undoes the join"
+
+test "no command reopens a source until the join is undone" with scenarios {
+  with_pattern(yoked.replace("left and right", "left and right and spare"), () => {
+    _ = output_of("change left skip 1 round --round 5")
+    for command in ["body --through 5", "left --through 4", "right --through 4", "yoke"] {
+      _ = output_of("done {command}")
+    }
+
+    (reopening, sources) = each(
+      ("unravel left 3", "left"),
+      ("change body add 1 round", "body"),
+      ("change spare add 1 round --round 5", "left, right"),
+      ("forget 1", "left, right"),
+    )
+    expect refusal_of(reopening) == "that would leave {sources} unfinished, {undo_join}"
+    _ = output_of("unravel yoke 0")
+    _ = output_of(reopening)
+    expect output_of("next yoke") == "yoke is waiting for {sources}."
+  })
+}
+
+test "an edit that reopens a source is refused until the join is undone" with scenarios {
+  with_pattern(yoked, () => {
+    finish_sources()
+    _ = output_of("done yoke --through 2")
+    write_file("pattern.txt", yoked.replace("for 5", "for 9"))
+    why = "the edit to pattern.txt would leave body, left, right unfinished, {undo_join}"
+    expect refusal_of(each("status", "done left", "done yoke", "changes", "weigh x 5")) == why
+    expect output_of("unravel yoke 1").ends_with("To go on: {why}.")
+    expect output_of("unravel yoke 0").ends_with("yoke is waiting for body, left, right.")
+  })
+}
+
+test "a source can be unraveled to a new end only if the join still fits" with scenarios {
+  with_pattern(yoked.replace("5 rounds\n  decrease", "9 rounds\n  decrease"), () => {
+    finish_sources()
+    _ = output_of("done body --through 9")
+    printed = output_of("done yoke")
+    write_file("pattern.txt", yoked.replace("5 rounds\n  decrease", "6 rounds\n  decrease"))
+    expect refusal_of("unravel body 6") == "that would alter how body ends, {undo_join}"
+    write_file("pattern.txt", yoked)
+    _ = output_of("unravel body 5")
+    expect output_of("next yoke") == printed
+  })
+}
+
+test "a join isn't begun while its source is being unraveled" with scenarios {
+  with_pattern(yoked, () => {
+    finish_sources()
+    check_concurrent("done yoke", each("unravel left 3", "change body add 1 round"))
   })
 }
 

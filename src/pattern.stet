@@ -81,6 +81,19 @@ pub fn Pattern.leading_to(self, piece: Piece) -> List<Piece> {
   @pieces.filter(above => names.has(above.name))
 }
 
+// Returns the pieces that are joined from these, and from those in turn, in the pattern's order.
+pub fn Pattern.joined_from(self, sources: [Text]) -> List<Piece> {
+  var names = Set.of(sources), joined = List<Piece>()
+  for piece in @pieces {
+    if piece.plan.source_names().any(name => names.has(name)) {
+      names.add(piece.name)
+      joined.push(piece)
+    }
+  }
+
+  joined
+}
+
 pub fn Color.is_called(self, word: Str) -> Bool {
   word == "{@symbol}" or unicode.equals_no_case(word, @name)
 }

@@ -346,6 +346,7 @@ pub fn Project.check_knitted(self) {
     }
   }
 
+  @check_order("the edit to pattern.txt")
   for name, rounds in @progress.pieces {
     piece = @pattern.piece(name) catch _ { fail mismatch(name, 1) }
     @check_rounds(piece, rounds)
