@@ -73,10 +73,12 @@ fn pieces_for(project: Project, change: Change) -> List<Piece> {
   project.pattern.pieces.filter(piece => change.is_for(piece))
 }
 
-// The pieces that a change is for have to stay knittable, however far they're later unraveled. That
-// only alters what's ahead of a piece if it goes back past a change that it was knitted without.
+// The pieces that a change is for have to stay knittable, however far they're later unraveled, and
+// so do those that are joined from them. Unraveling only alters what's ahead of a piece if it goes
+// back past a change that it was knitted without.
 fn check_knittable(project: Project, change: Change) {
-  for piece in pieces_for(project, change) {
+  pieces = pieces_for(project, change)
+  for piece in pieces {
     _ = project.forecast(piece)
     for other in project.progress.changes {
       knitted = project.progress.rounds(piece.name).get(other.round - 1) else continue
@@ -84,8 +86,16 @@ fn check_knittable(project: Project, change: Change) {
         var unraveled = copy project
         unraveled.unravel(piece.name, other.round - 1)
         _ = unraveled.forecast(piece)
+        for joined in project.pattern.joined_from([piece.name]) {
+          unraveled.progress.unravel(joined.name, 0)
+          _ = unraveled.forecast(joined)
+        }
       }
     }
+  }
+
+  for joined in project.pattern.joined_from(pieces.map(piece => piece.name)) {
+    _ = project.forecast(joined)
   }
 }
 

@@ -244,14 +244,23 @@ fn next_round(project: Project, piece: Piece) -> Text {
 
 fn change(edit project: Project, piece: Piece, words: Str, scope: Scope) -> Text {
   round = scope.round else (project.rounds_done(piece) + 1)
-  before = project.final_stitches(piece)
+  joined =
+    project.pattern.pieces.filter(other => other.plan.is_joined() and other.name != piece.name)
+  watched = [piece] + joined
+  before = watched.map(each => project.final_stitches(each))
   recorded = changes.record(edit project, piece, round, words, not scope.only)
-  text = changes.describe(project, recorded)
+  var text = changes.describe(project, recorded)
 
   // Skipped rounds take their shaping with them, which is easy to overlook.
-  after = project.final_stitches(piece)
-  if after == before { return text }
-  "{text}  This takes {piece.name}'s last round from {before} to {counts.stitches(after)}.\n"
+  for at, each in watched {
+    after = project.final_stitches(each)
+    if after == before[at] { continue }
+    text.add(
+      "  This takes {each.name}'s last round from {before[at]} to {counts.stitches(after)}.\n"
+    )
+  }
+
+  text
 }
 
 fn unravel(edit project: Project, name: Str, round: Int) -> Text {

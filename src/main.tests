@@ -992,6 +992,50 @@ test "a join isn't begun while its source is being unraveled" with scenarios {
   })
 }
 
+test "a change says how it alters each joined piece's last round" with scenarios {
+  with_pattern(yoked, () => {
+    expect output_of("change left increase 1 at start --round 4") == """
+      Change 1 on left, round 4: increase 1 at start
+        left will have it, for 5 rounds in all, ending with 10 stitches.
+        right will have it, for 5 rounds in all, ending with 10 stitches.
+        This takes left's last round from 9 to 10 stitches.
+        This takes yoke's last round from 19 to 21 stitches.
+      left, round 1 of 5: tree row 1
+        First cast on 7, and join.
+        3 times: k1 Moorit, k1 Fawn
+        k1 Moorit
+        (7 stitches)
+      """
+    write_file("pattern.txt", collared)
+    printed = output_of("change yoke increase 1 at end in panel 2")
+    expect printed.lines().filter(line => line.contains("This takes")) == [
+      "  This takes yoke's last round from 21 to 22 stitches.",
+      "  This takes collar's last round from 4 to 5 stitches.",
+    ]
+    expect not output_of("change body increase 1 at end in panel 1").contains("collar")
+  })
+}
+
+test "a change to a source is refused if a joined piece then couldn't be knitted" with scenarios {
+  with_pattern(collared, () => {
+    _ = output_of("change left increase 1 at start --round 4")
+    expect refusal_of("change right decrease 2 at end --round 5 --only")
+      == "yoke, round 2: the shaping would leave no stitches in panel 4"
+    _ = output_of("change left decrease 3 at end --only")
+    expect refusal_of(each("change left decrease 1 at end --only", "forget 1"))
+      == "collar would hold the whole of yoke panel 2, which ends with 1 stitch"
+  })
+}
+
+test "a change is refused if the join would fail once a sleeve was unraveled" with scenarios {
+  with_pattern(yoked, () => {
+    _ = output_of("done right --through 5")
+    expect refusal_of("change left decrease 3 at end")
+      == "yoke would hold the whole of right, which ends with 6 stitches"
+    _ = output_of("change left decrease 3 at end --only")
+  })
+}
+
 // Changes one byte of a file, or cuts the file off there.
 fn damage(path: Str, position: u16, new_byte: u8?) {
   var contents = (read_file(path) else panic("the file is there")).into_bytes()
