@@ -44,7 +44,7 @@ piece left-sleeve and right-sleeve
 # The body and sleeves, less the stitches that are held for the underarms. Each panel ends at a
 # raglan line.
 piece yoke
-  cast on 81 + 63 + 81 + 63
+  join body panel 1 holding 5 + left-sleeve holding 5 + body panel 2 holding 5 + right-sleeve holding 5
   knit oxo centered for 45 rounds
   knit Moorit
   knit rib for 8 rounds
