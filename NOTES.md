@@ -45,7 +45,8 @@
 - A piece that's made like another, or joined to it again, shares all of that one's changes that
   aren't `--only`, for as long as they're alike.
 - A change is also refused if a piece couldn't be finished after unraveling back past it, or if a
-  piece that's joined from that one then couldn't. That's tried for one piece at a time.
+  piece that's joined from that one then couldn't. That's tried for each piece that the change is for,
+  one at a time. So unraveling a source can leave a joined piece to be mended, and then says so.
 - A change can't be made on a round that's knitted, or forgotten while any piece has it knitted.
   A skip that ends a piece is in none of its rounds, so forgetting it reopens the piece.
 - A change's round is the piece's own, as printed, and doesn't move if rounds are added or skipped

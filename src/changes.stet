@@ -43,7 +43,7 @@ pub fn record(
   change = Change { number, piece: piece.name, round, alteration: wanted, is_copied, copied_to }
   project.progress.changes.push(change)
   project.check_order()
-  check_knittable(project, change)
+  for trial in Trial.all { check_knittable(project, change, trial) }
   change
 }
 
@@ -74,29 +74,57 @@ fn pieces_for(project: Project, change: Change) -> List<Piece> {
 }
 
 // The pieces that a change is for have to stay knittable, however far they're later unraveled, and
-// so do those that are joined from them. Unraveling only alters what's ahead of a piece if it goes
-// back past a change that it was knitted without.
-fn check_knittable(project: Project, change: Change) {
+// so do those that are joined from them. These are tried apart, since a joined piece may have been
+// fitted to a sleeve as it was knitted.
+type Trial = own | joined | joined_once_unraveled
+
+fn check_knittable(project: Project, change: Change, trial: Trial) {
   pieces = pieces_for(project, change)
-  for piece in pieces {
-    _ = project.forecast(piece)
-    for other in project.progress.changes {
-      knitted = project.progress.rounds(piece.name).get(other.round - 1) else continue
-      if other.is_for(piece) and not knitted.changes.has(other.number) {
-        var unraveled = copy project
-        unraveled.unravel(piece.name, other.round - 1)
-        _ = unraveled.forecast(piece)
-        for joined in project.pattern.joined_from([piece.name]) {
-          unraveled.progress.unravel(joined.name, 0)
-          _ = unraveled.forecast(joined)
-        }
+  match trial {
+    :own => for piece in pieces {
+      _ = project.forecast(piece)
+      for round in rounds_lacking_changes(project, piece) {
+        _ = unraveled(copy project, piece, round - 1).forecast(piece)
+      }
+    }
+    :joined => check_joined(project, pieces.map(piece => piece.name))
+    :joined_once_unraveled => for piece in pieces {
+      for round in rounds_lacking_changes(project, piece) {
+        check_joined(unraveled(copy project, piece, round - 1), [piece.name])
       }
     }
   }
+}
 
-  for joined in project.pattern.joined_from(pieces.map(piece => piece.name)) {
-    _ = project.forecast(joined)
+fn is_knittable(project: Project, change: Change, trial: Trial) -> Bool {
+  check_knittable(project, change, trial) catch _ { return false }
+  true
+}
+
+fn check_joined(project: Project, sources: [Text]) {
+  for joined in project.pattern.joined_from(sources) { _ = project.forecast(joined) }
+}
+
+// Unraveling only alters what's ahead of a piece if it goes back past one of these rounds.
+fn rounds_lacking_changes(project: Project, piece: Piece) -> List<Size> {
+  project.progress.changes.filter_map(change => {
+    knitted = try project.progress.rounds(piece.name).get(change.round - 1)
+    if change.is_for(piece) and not knitted.changes.has(change.number) {
+      change.round
+    } else {
+      none
+    }
+  })
+}
+
+// Any joins that lead from the piece are undone too.
+fn unraveled(take project: Project, piece: Piece, last: Int) -> Project {
+  for joined in project.pattern.joined_from([piece.name]) {
+    project.progress.unravel(joined.name, 0)
   }
+
+  project.unravel(piece.name, last)
+  project
 }
 
 // The project is left half changed if this fails, so it mustn't be saved then.
@@ -119,13 +147,7 @@ pub fn forget(edit project: Project, number: Int) {
 
   // Where an edit to the pattern has broken several changes, they can be forgotten one by one.
   change = project.progress.changes[at]
-  was_knittable = {
-    check_knittable(project, change)
-    true
-  } catch _ {
-    false
-  }
-
+  passed = Trial.all.filter(trial => is_knittable(project, change, trial))
   _ = project.progress.changes.remove(at)
   prove every piece: Piece {
     if was.is_up_to_date(piece) { project.is_up_to_date(piece) }
@@ -134,7 +156,7 @@ pub fn forget(edit project: Project, number: Int) {
   }
 
   project.check_order()
-  if was_knittable { check_knittable(project, change) }
+  for trial in passed { check_knittable(project, change, trial) }
 }
 
 proof fn forgetting_alters_no_round(before: Project, after: Project, at: Size, piece: Piece) {

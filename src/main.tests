@@ -1036,6 +1036,26 @@ test "a change is refused if the join would fail once a sleeve was unraveled" wi
   })
 }
 
+test "forget guards a join that fits the sleeves only as they were knitted" with scenarios {
+  with_pattern(yoked, () => {
+    _ = output_of("done right --through 5")
+    for words in [
+      "yoke increase 2 at end in panel 4",
+      "left increase 1 at end",
+      "left decrease 2 at start",
+      "yoke decrease 2 at end in panel 4",
+      "yoke decrease 2 at end in panel 2",
+    ] {
+      _ = output_of("change {words}")
+    }
+
+    expect refusal_of("forget 2") == "yoke, round 2: the shaping would leave no stitches in panel 2"
+    expect output_of("unravel right 0").contains("To go on: yoke, round 2")
+    _ = output_of("forget 4")
+    _ = output_of("status")
+  })
+}
+
 // Changes one byte of a file, or cuts the file off there.
 fn damage(path: Str, position: u16, new_byte: u8?) {
   var contents = (read_file(path) else panic("the file is there")).into_bytes()
