@@ -8,6 +8,7 @@ import ./yarn_model { Fabric, Reading, Shade, in_grams }
 type Small = Int where 1 <= it <= 4
 type Third = Int where 0 <= it <= 2
 type Loss = Int where -100 <= it <= 600  // In hundredths of a gram.
+type Spare = Int where 0 <= it <= 3
 type Width = Int where 5 <= it <= 30
 
 // The rows are in knitting order. A stripe has no chart, and is knitted by naming its color.
@@ -27,15 +28,28 @@ table Spot | words: Str {
   evenly   | "evenly"
 }
 
-type Part = left | right | body
+type Part = left | right | body | yoke
 
 data Stretch { motif: Motif, rounds: Small, is_centered: Bool }
 data Taper { count: Small, is_decrease: Bool, spot: Spot, is_second_panel_only: Bool }
 data Rhythm { taper: Taper, first: Small, interval: Small, times: Small }
 data Design { widths: [Width; 2], stretches: [Stretch; 3], rhythms: [Rhythm?; 3] }
 
+data Hold { first: Spare, last: Spare }
+
+// It joins the first of these panels and any of the others, and then casts on its second width.
+data Yoke { design: Design, first: Hold, others: [Hold?; 3] }
+
+const joinable: [(Part, Int); 4] = [(:right, 1), (:body, 1), (:left, 0), (:body, 0)]
+
 // Charts that are redrawn have c wherever they had a. `right` is there if the sleeves are split.
-data Sweater { sleeve: Design, body: Design, right: Design? = none, is_redrawn: Bool = false }
+data Sweater {
+  sleeve: Design,
+  body: Design,
+  right: Design? = none,
+  yoke: Yoke? = none,
+  is_redrawn: Bool = false,
+}
 
 type Tweak = taper(Taper) | add(Small) | skip(Small) | skip_shaping | recolor(Bool)
 
@@ -54,6 +68,7 @@ type Scale = lighter(Loss) | with_new_ball(Loss) | unchanged | empty
 
 type Step =
   | knit(Part, Small)
+  | finish(Part)
   | unravel(Part, Small)
   | change(Part, Small, Tweak, Bool)
   | change_near_end(Part, Small, Tweak, Bool)
@@ -64,6 +79,8 @@ type Step =
 
 data Planned { stretch: Int, tapers: List<Taper> }
 data Needle { columns: List<Int>, middle: Int }
+
+data Start { needles: List<Needle>, rows_done: Int = 0 }
 
 data Footing { motif: Motif, row: Int, is_centered: Bool, needles: List<Needle> = [] }
 
@@ -107,7 +124,31 @@ fn Sweater.text(self) -> Text {
     text += "piece left and right\n{@sleeve.text()}"
   }
 
-  "{text}piece body\n{@body.text()}"
+  text += "piece body\n{@body.text()}"
+  yoke = @yoke else return text
+  terms = @taken().map(((part, panel, hold)) => {
+    "{part.name} panel {panel + 1} holding {hold.first} and {hold.last}"
+  })
+
+  "{text}piece yoke\njoin {terms.join(" + ")} + {yoke.design.widths[1]}\n{yoke.design.instructions()}"
+}
+
+fn Sweater.parts(self) -> List<Part> {
+  Part.all.filter(part => part is not :yoke or @yoke is not none)
+}
+
+fn Sweater.taken(self) -> List<(Part, Int, Hold)> {
+  yoke = @yoke else return []
+  var taken: List<(Part, Int, Hold)> = [(joinable[0].0, joinable[0].1, yoke.first)]
+  for at, maybe in yoke.others {
+    if maybe is some(hold) { taken.push((joinable[at + 1].0, joinable[at + 1].1, hold)) }
+  }
+
+  taken
+}
+
+fn Sweater.sources(self) -> List<Part> {
+  Part.all.filter(part => @taken().any(term => term.0 == part))
 }
 
 fn Sweater.ground(self) -> Str {
@@ -129,6 +170,7 @@ fn Sweater.revise(edit self, part: Part, revision: Revision) {
 
   match part {
     :body => @body = design
+    :yoke => @yoke = @yoke.map(yoke => Yoke { ..yoke, design })
     :right if @right is not none => @right = design
     :left | :right => @sleeve = design
   }
@@ -139,11 +181,14 @@ fn Sweater.design(self, part: Part) -> Design {
     :left => @sleeve
     :right => @right else @sleeve
     :body => @body
+    :yoke => @yoke?.design else panic("the sweater has a yoke")
   }
 }
 
-fn Design.text(self) -> Text {
-  var text = "cast on {@widths[0]} + {@widths[1]}\n"
+fn Design.text(self) -> Text { "cast on {@widths[0]} + {@widths[1]}\n{@instructions()}" }
+
+fn Design.instructions(self) -> Text {
+  var text = ""
   for stretch in @stretches {
     centered = if stretch.is_centered { "centered" } else { "" }
     text += "knit {stretch.motif.name} {centered} for {stretch.length()} rounds\n"
@@ -202,16 +247,23 @@ fn Needle.reshaped(self, evenly: Int, start: Int, end: Int) -> Needle? {
   needle
 }
 
+fn Design.cast_on(self) -> Start { Start { needles: @widths.map(width => fresh_needle(width)) } }
+
 // Knits a whole piece, with these tweaks on each round. Returns none if it can't be knitted.
-fn Design.knit(self, tweaks: Map<Int, List<Tweak>>) -> List<Worked>? {
+fn Design.knit(self, from: Start, tweaks: Map<Int, List<Tweak>>) -> List<Worked>? {
   var worked = List<Worked>()
-  if @knit_into(edit worked, tweaks) { worked } else { none }
+  if @knit_into(edit worked, from, tweaks) { worked } else { none }
 }
 
 // Knits as far as it can, and returns whether that's to the end.
-fn Design.knit_into(self, edit worked: List<Worked>, tweaks: Map<Int, List<Tweak>>) -> Bool {
-  var to_come = @planned(), needles = @widths.map(width => fresh_needle(width))
-  var in_hand = 0, rounds_in_hand = 0, is_recolored = false
+fn Design.knit_into(
+  self,
+  edit worked: List<Worked>,
+  from: Start,
+  tweaks: Map<Int, List<Tweak>>,
+) -> Bool {
+  var to_come = @planned(), needles = copy from.needles
+  var in_hand = 0, rounds_in_hand = from.rows_done, is_recolored = false
   loop {
     here = copy (tweaks.get(worked.size + 1) else [])
     longer = here.sum(tweak => match tweak {
@@ -244,7 +296,7 @@ fn Design.knit_into(self, edit worked: List<Worked>, tweaks: Map<Int, List<Tweak
     }
 
     var round = Worked { footing, has_planned_shaping: not planned.tapers.is_empty() }
-    for panel in 0..2 {
+    for panel in 0..needles.size {
       evenly = added(tapers, panel, [:evenly])
       if evenly != 0 and rounds_in_hand > 0 and not ["a", "b", "aaaa"].has(row) { return false }
       before = needles[panel]
@@ -278,6 +330,7 @@ fn follow(printed: Str) -> List<List<(Text, Int)>> {
       continue
     }
 
+    if line.contains(" from ") or line.ends_with(" cast on") { continue }
     if line == "slip marker" {
       panels.push([])
       continue
@@ -334,7 +387,7 @@ data Made { changes: List<Meant>, worked: Worked }
 data Knitter {
   sweater: Sweater,
   meant: List<Meant> = [],
-  knitted: [List<Made>; 3] = [[], [], []],
+  knitted: [List<Made>; 4] = [[], [], [], []],
   readings: List<Reading> = [],
 }
 
@@ -342,8 +395,8 @@ fn Knitter.done(self, part: Part) -> Int { @knitted[Int(part)].size }
 
 fn Knitter.meant_for(self, part: Part) -> List<Meant> {
   @meant.filter(each => {
-    is_apart =
-      each.part is :body or part is :body or (each.were_split and @sweater.right is not none)
+    are_sleeves = each.part is :left | :right and part is :left | :right
+    is_apart = not are_sleeves or (each.were_split and @sweater.right is not none)
     each.part == part or not (each.only or is_apart)
   })
 }
@@ -358,8 +411,55 @@ fn Knitter.tweaks(self, part: Part) -> Map<Int, List<Tweak>> {
   tweaks
 }
 
+// A piece whose rounds are all skipped ends as it was cast on, and in no motif.
+fn Knitter.end(self, part: Part) -> Footing? {
+  if (try @rounds(part)).last() is some(last) { return last.footing }
+  Footing { motif: :a, row: 0, is_centered: false, needles: (try @start(part)).needles }
+}
+
+fn Footing.is_partway(self, motif: Motif) -> Bool {
+  @motif == motif and @row + 1 < motif.rows.words().count()
+}
+
+fn Knitter.start(self, part: Part) -> Start? {
+  design = @sweater.design(part)
+  if part is not :yoke { return design.cast_on() }
+  stretch = design.stretches[0]
+  var needles = List<Needle>(), rows_done = Set<Int>()
+  for (source, panel, hold) in @sweater.taken() {
+    end = try @end(source)
+    needles.push(try end.needles[panel].reshaped(0, -hold.first, -hold.last))
+    can_go_on = end.is_partway(stretch.motif) and end.is_centered == stretch.is_centered
+    rows_done.add(if can_go_on { end.row + 1 } else { 0 })
+  }
+
+  needles.push(fresh_needle(design.widths[1]))
+  Start { needles, rows_done: if rows_done.keys() is [only] { only } else { 0 } }
+}
+
+// Returns the sources that keep this piece waiting.
+fn Knitter.awaited(self, part: Part) -> List<Part> {
+  if part is not :yoke { return [] }
+  @sweater.sources().filter(source => (@rounds(source)?.size else return true) > @done(source))
+}
+
+fn Knitter.is_in_order(self) -> Bool { @done(:yoke) == 0 or @awaited(:yoke).is_empty() }
+
+fn Knitter.cut_offs(self) -> Text {
+  yoke = @sweater.yoke else return ""
+  if @done(:yoke) > 0 or @start(:yoke)?.rows_done != 0 { return "" }
+  var text = ""
+  for source in @sweater.sources() {
+    if @end(source) is some(end) and end.is_partway(yoke.design.stretches[0].motif) {
+      text += "Warning: yoke will cut off {source.name}'s {end.motif.name} after row {end.row + 1}.\n"
+    }
+  }
+
+  text
+}
+
 fn Knitter.rounds(self, part: Part) -> List<Worked>? {
-  rounds = try @sweater.design(part).knit(@tweaks(part))
+  rounds = try @sweater.design(part).knit(try @start(part), @tweaks(part))
   rounds.map(round => {
     ground = if round.footing.motif.is_stripe { "a" } else { @sweater.ground() }
     Worked { ..round, colors: round.colors.map(panel => panel.replace("a", ground)) }
@@ -368,8 +468,15 @@ fn Knitter.rounds(self, part: Part) -> List<Worked>? {
 
 // Returns the first knitted round that the pattern would now put somewhere else.
 fn Knitter.first_moved(self, part: Part) -> Int? {
+  if @done(part) == 0 { return none }
+  if part is :yoke {
+    if not @is_in_order() or @sweater.sources().any(source => @first_moved(source) is not none) {
+      return 1
+    }
+  }
+
   var worked = List<Worked>()
-  _ = @sweater.design(part).knit_into(edit worked, @tweaks(part))
+  _ = @sweater.design(part).knit_into(edit worked, @start(part) else return 1, @tweaks(part))
   for index, made in @knitted[Int(part)] {
     if worked.get(index)?.footing != made.worked.footing { return index + 1 }
   }
@@ -381,7 +488,8 @@ fn Knitter.first_moved(self, part: Part) -> Int? {
 fn Knitter.is_cut_off(self, part: Part, round: Int) -> Bool {
   var tweaks = @tweaks(part), worked = List<Worked>()
   tweaks.get_or_insert(round, []).retain(tweak => tweak is not :skip(_))
-  is_finished = @sweater.design(part).knit_into(edit worked, tweaks)
+  start = @start(part) else panic("the sweater can be finished")
+  is_finished = @sweater.design(part).knit_into(edit worked, start, tweaks)
   not is_finished or worked.size >= round
 }
 
@@ -401,7 +509,7 @@ fn Knitter.standing(self, part: Part, rounds: [Worked], meant: Meant) -> Text {
 // The keys are a change's number and a piece that it's for.
 fn Knitter.standings(self) -> Map<(Int, Part), Text> {
   var standings = Map<(Int, Part), Text>()
-  for part in Part.all {
+  for part in @sweater.parts() {
     rounds = @rounds(part) else panic("the sweater can be finished")
     for meant in @meant_for(part) {
       standings[(meant.number, part)] = @standing(part, rounds, meant)
@@ -453,7 +561,7 @@ fn expect_list_of_changes(printed: Str, model: Knitter) {
 }
 
 fn Knitter.fabrics(self) -> List<Fabric> {
-  Part.all.map(part => {
+  @sweater.parts().map(part => {
     rounds = @rounds(part) else panic("the sweater can be finished")
     Fabric {
       name: part.name,
@@ -474,10 +582,10 @@ fn Knitter.warnings(self) -> Text {
 
 fn warnings_in(printed: Str) -> Str { printed[printed.find_bytes("Warning") else printed.size..] }
 
-fn Knitter.can_finish(self) -> Bool { Part.all.all(part => @rounds(part) is not none) }
+fn Knitter.can_finish(self) -> Bool { @sweater.parts().all(part => @rounds(part) is not none) }
 
 fn Knitter.survives_unraveling(self) -> Bool {
-  Part.all.all(part => {
+  @sweater.parts().all(part => {
     var unraveled = copy self
     while unraveled.rounds(part) is not none {
       if unraveled.knitted[Int(part)].pop() is none { return true }
@@ -485,6 +593,46 @@ fn Knitter.survives_unraveling(self) -> Bool {
 
     false
   })
+}
+
+fn Knitter.parts_with(self, change: Int) -> List<Part> {
+  Part.all.filter(part => @meant_for(part).any(meant => meant.number == change))
+}
+
+// Whether the yoke could be knitted afresh, however far any one of these were unraveled.
+fn Knitter.yoke_survives_unraveling(self, parts: [Part]) -> Bool {
+  @sweater.sources().filter(source => parts.has(source)).all(source => {
+    var unraveled = copy self
+    unraveled.knitted[Int(Part.yoke)].clear()
+    while unraveled.rounds(:yoke) is not none {
+      if unraveled.knitted[Int(source)].pop() is none { return true }
+    }
+
+    false
+  })
+}
+
+fn Knitter.final_stitches(self, part: Part) -> Int {
+  end = @end(part) else panic("the sweater can be finished")
+  end.needles.sum(needle => needle.columns.size)
+}
+
+fn expect_new_ends(printed: Str, named: Part, before: Knitter, after: Knitter) {
+  var lines = List<Text>()
+  for part in after.sweater.parts().filter(part => part == named or part is :yoke) {
+    (was, now) = (before.final_stitches(part), after.final_stitches(part))
+    if was != now {
+      lines.push("  This takes {part.name}'s last round from {was} to {now} stitch")
+    }
+  }
+
+  expect_beginnings(printed.lines().filter(line => line.contains("This takes")), lines)
+}
+
+fn expect_cut_offs(printed: Str, model: Knitter) {
+  cut_offs = model.cut_offs()
+  expect printed.ends_with(cut_offs + model.warnings())
+  expect printed.count("cut off") == cut_offs.count("cut off")
 }
 
 // Runs a command as main does, keeping what it saves only if it succeeds.
@@ -501,11 +649,13 @@ fn attempt(sweater: Sweater, edit saved: Text, command: Command) -> Text? {
 
 fn take_step(edit model: Knitter, edit saved: Text, step: Step) {
   match step {
-    :knit(part, count) => {
+    :knit(part, _) | :finish(part) => {
       done = model.done(part)
       rounds = model.rounds(part) else []
+      count = if step is :knit(_, few) { Int(few) } else { max(rounds.size - done, 1) }
       printed = attempt(model.sweater, edit saved, :done(part.name, Done { through: done + count }))
-      expect (printed is not none) == (done + count <= rounds.size)
+      expect (printed is not none)
+        == (done + count <= rounds.size and model.awaited(part).is_empty())
       if printed is none { return }
       for round in done + 1..=done + count {
         made = model.meant_for(part).filter(meant => meant.round == round)
@@ -517,10 +667,16 @@ fn take_step(edit model: Knitter, edit saved: Text, step: Step) {
     :unravel(part, count) => {
       round = model.done(part) - count
       printed = attempt(model.sweater, edit saved, :unravel(part.name, round))
-      expect (printed is not none) == (round >= 0)
+      var changed = copy model
+      changed.knitted[Int(part)].truncate(max(round, 0))
+      expect (printed is not none) == (round >= 0 and changed.first_moved(:yoke) is none)
       text = printed else return
-      model.knitted[Int(part)].truncate(round)
-      expect text.cut('\n').1 == attempt(model.sweater, edit saved, :next(part.name))
+      model = changed
+      if model.can_finish() {
+        expect text.cut('\n').1 == attempt(model.sweater, edit saved, :next(part.name))
+      } else {
+        expect model.sweater.sources().has(part) and text.contains("\nTo go on: yoke")
+      }
     }
     :change(part, distance, tweak, only) | :change_near_end(part, distance, tweak, only) => {
       rounds = model.rounds(part) else []
@@ -550,8 +706,13 @@ fn take_step(edit model: Knitter, edit saved: Text, step: Step) {
         :taper(_) | :recolor(_) => round <= rounds.size
       }
 
-      expect (printed is not none) == (is_in_time and changed.survives_unraveling())
-      expect_new_misses(printed else return, model, changed)
+      reached = changed.parts_with(changed.meant[model.meant.size].number)
+      keeps_yoke = changed.is_in_order() and changed.yoke_survives_unraveling(reached)
+      expect (printed is not none) == (is_in_time and keeps_yoke and changed.survives_unraveling())
+      text = printed else return
+      expect_new_misses(text, model, changed)
+      expect_new_ends(text, part, model, changed)
+      expect_cut_offs(text, changed)
       model = changed
     }
     :forget(unwanted) => {
@@ -561,8 +722,14 @@ fn take_step(edit model: Knitter, edit saved: Text, step: Step) {
         rounds => rounds.any(made => made.changes.any(each => each.number == unwanted))
       )
       printed = attempt(model.sweater, edit saved, :forget(unwanted))
+      keeps_yoke = changed.is_in_order()
+        and (changed.yoke_survives_unraveling(model.parts_with(unwanted))
+          or not model.yoke_survives_unraveling(model.parts_with(unwanted)))
       expect (printed is not none)
-        == (changed.meant != model.meant and not is_knitted and changed.survives_unraveling())
+        == (changed.meant != model.meant
+          and not is_knitted
+          and keeps_yoke
+          and changed.survives_unraveling())
       expect_new_misses(printed else return, model, changed)
       model = changed
     }
@@ -604,7 +771,7 @@ fn weigh(edit model: Knitter, edit saved: Text, shade: Shade, scale: Scale) {
 
 // Tries the commands on a pattern that has just been edited. Returns false if the edit is undone.
 fn keeps_revision(edit model: Knitter, edit saved: Text, remedy: Remedy) -> Bool {
-  for part in Part.all {
+  for part in reverse Part.all {
     moved = model.first_moved(part) else continue
     for command in [Command.status, :changes, :done(part.name, Done { through: none })] {
       expect attempt(model.sweater, edit saved, command) is none
@@ -624,17 +791,25 @@ fn expect_reports(model: Knitter, edit saved: Text) {
   if can_finish {
     expect attempt(model.sweater, edit saved, :yarn) == model.verdicts().join("")
     expect_list_of_changes(attempt(model.sweater, edit saved, :changes) else "", model)
+    if model.sweater.yoke is not none {
+      status = attempt(model.sweater, edit saved, :status) else ""
+      expect status.contains("waiting") == not model.awaited(:yoke).is_empty()
+      expect_cut_offs(status, model)
+    }
   }
 
   warnings = if can_finish { model.warnings() } else { "" }
-  for part in Part.all {
+  for part in model.sweater.parts() {
     printed = attempt(model.sweater, edit saved, :next(part.name))
     expect (printed is not none) == can_finish
     rounds = model.rounds(part) else continue
     text = printed else continue
     expect warnings_in(text) == warnings
     done = model.done(part)
-    if done == rounds.size {
+    awaited = model.awaited(part).map(source => source.name).join(", ")
+    if not awaited.is_empty() {
+      expect text == "{part.name} is waiting for {awaited}.\n{warnings}"
+    } else if done == rounds.size {
       expect text.starts_with("{part.name} is finished")
     } else {
       expect text.starts_with("{part.name}, round {done + 1} of {rounds.size}:")
@@ -645,7 +820,24 @@ fn expect_reports(model: Knitter, edit saved: Text) {
 
 // Many drawn designs can't be knitted, and one such piece stops the whole sweater.
 fn Design.mended(self) -> Design {
-  if @knit(Map()) is none { Design { ..self, rhythms: [none, none, none] } } else { self }
+  if @knit(@cast_on(), Map()) is none {
+    Design { ..self, rhythms: [none, none, none] }
+  } else {
+    self
+  }
+}
+
+// In a sweater with no yoke, the steps that were drawn for it go to the body.
+fn Step.without_yoke(self) -> Step {
+  match self {
+    :knit(:yoke, count) => :knit(:body, count)
+    :finish(:yoke) => :finish(:body)
+    :unravel(:yoke, count) => :unravel(:body, count)
+    :change(:yoke, ahead, tweak, only) => :change(:body, ahead, tweak, only)
+    :change_near_end(:yoke, back, tweak, only) => :change_near_end(:body, back, tweak, only)
+    :revise(:yoke, revision, remedy) => :revise(:body, revision, remedy)
+    else => self
+  }
 }
 
 fn expect_agreement(sweater: Sweater, steps: [Step]) {
@@ -653,9 +845,15 @@ fn expect_agreement(sweater: Sweater, steps: [Step]) {
   expect_reports(model, edit saved)
   if not model.can_finish() { return }
   for step in steps {
-    take_step(edit model, edit saved, step)
-    expect model.can_finish()  // No command leads to a dead end.
+    take_step(edit model, edit saved, if sweater.yoke is none { step.without_yoke() } else { step })
     expect_reports(model, edit saved)
+
+    // No command leads to a dead end, unless the yoke was fitted to a sleeve that's now unraveled.
+    if not model.can_finish() {
+      expect step is :unravel(:left | :right, _)
+      expect model.sweater.parts().filter(part => model.rounds(part) is none) == [:yoke]
+      return
+    }
   }
 }
 
@@ -776,13 +974,62 @@ test "changes that make others miss agree with the model" (
   expect_agreement(Sweater { sleeve: design, body: design }, steps)
 }
 
-test "every piece can be followed from the cast-on to the end" (sleeve: Design, body: Design) {
+// Leaves out the yoke's shaping and its held stitches if it can't be knitted with them.
+fn Sweater.with_yoke(self, yoke: Yoke) -> Sweater {
+  sweater = Sweater { ..self, yoke }
+  model = Knitter { sweater }
+  if model.can_finish() { return sweater }
+  nothing = Hold { first: 0, last: 0 }
+  design = Design { ..yoke.design, rhythms: [none, none, none] }
+  Sweater { ..self, yoke: Yoke { design, first: nothing, others: [nothing, nothing, nothing] } }
+}
+
+// Designs that are drawn freely seldom end in the chart that the yoke begins with, and steps that
+// are drawn freely seldom reach the yoke.
+test "a yoke agrees with the model, before and after it's joined" (
+  designs: [Design; 2],
+  yoke: Yoke,
+  is_peerie: Bool,
+  changes: [(Part, Small, Tweak, Bool); 5],
+  other_steps: [Step; 5],
+  later: [Step; 4],
+) {
   set_time_limit(120s)
-  sweater = Sweater { sleeve: sleeve.mended(), body: body.mended() }
+  var sleeve = designs[0], body = designs[1], top = yoke
+  if is_peerie { top.design.stretches[0].motif = :peerie }
+  sleeve.stretches[2] = top.design.stretches[0]
+  body.stretches[2] = top.design.stretches[0]
+
+  var steps = List<Step>()
+  for at, step in [
+    Step.finish(:right),
+    :finish(:left),
+    :finish(:body),
+    :knit(:yoke, 1),
+    :knit(:yoke, 1),
+  ] {
+    (part, back, tweak, only) = changes[at]
+    steps.push(:change_near_end(part, back, tweak, only))
+    steps.push(other_steps[at])
+    steps.push(step)
+  }
+
+  steps.extend(later)
+  expect_agreement(Sweater { sleeve: sleeve.mended(), body: body.mended() }.with_yoke(top), steps)
+}
+
+test "every piece can be followed from the cast-on to the end" (
+  sleeve: Design,
+  body: Design,
+  yoke: Yoke?,
+) {
+  set_time_limit(120s)
+  var sweater = Sweater { sleeve: sleeve.mended(), body: body.mended() }
+  if yoke is some(drawn) { sweater = sweater.with_yoke(drawn) }
   var saved = "\{}"
-  for part in Part.all {
+  for part in sweater.parts() {
     var printed = attempt(sweater, edit saved, :next(part.name))
-    for worked in sweater.design(part).knit(Map()) else panic("a mended design can be knitted") {
+    for worked in Knitter { sweater }.rounds(part) else panic("a mended design can be knitted") {
       expect_round(printed else "", worked)
       printed = attempt(sweater, edit saved, :done(part.name, Done { through: none }))
     }
