@@ -25,6 +25,10 @@ pub fn record(
       and result.round == round
       and round > before.rounds_done(piece)
       and result.is_copied == is_copied
+      and every name: Text {
+        result.copied_to.has(name)
+          == (is_copied and name != piece.name and piece.plan.piece_names.has(name))
+      }
       and every other in before.progress.changes { other.number != result.number }
   }
 

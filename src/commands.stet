@@ -243,20 +243,43 @@ fn next_round(project: Project, piece: Piece) -> Text {
 }
 
 fn change(edit project: Project, piece: Piece, words: Str, scope: Scope) -> Text {
+  spec was = old project
+  claim project.pattern == was.pattern and identical(project.progress.pieces, was.progress.pieces)
+  claim if succeeds {
+    project.progress.changes.last() is some(made)
+      and project.progress.changes == was.progress.changes + [made]
+      and made.piece == piece.name
+      and made.round == (scope.round else (was.rounds_done(piece) + 1))
+      and made.round > was.rounds_done(piece)
+      and made.is_copied == not scope.only
+      and every name in made.copied_to { piece.plan.piece_names.has(name) }
+      and every name in piece.plan.piece_names {
+        scope.only or name == piece.name or made.copied_to.has(name)
+      }
+      and every other: Piece {
+        if was.is_up_to_date(other) and not project.has_passed(other, made) {
+          project.is_up_to_date(other)
+        }
+      }
+  }
+
   round = scope.round else (project.rounds_done(piece) + 1)
   joined =
     project.pattern.pieces.filter(other => other.plan.is_joined() and other.name != piece.name)
   watched = [piece] + joined
   before = watched.map(each => project.final_stitches(each))
   recorded = changes.record(edit project, piece, round, words, not scope.only)
-  var text = changes.describe(project, recorded)
+  changes.describe(project, recorded) + new_final_counts(project, watched, before)
+}
 
-  // Skipped rounds take their shaping with them, which is easy to overlook.
-  for at, each in watched {
-    after = project.final_stitches(each)
+// Skipped rounds take their shaping with them, which is easy to overlook.
+fn new_final_counts(project: Project, pieces: [Piece], before: [Int]) -> Text {
+  var text = ""
+  for at, piece in pieces {
+    after = project.final_stitches(piece)
     if after == before[at] { continue }
     text.add(
-      "  This takes {each.name}'s last round from {before[at]} to {counts.stitches(after)}.\n"
+      "  This takes {piece.name}'s last round from {before[at]} to {counts.stitches(after)}.\n"
     )
   }
 

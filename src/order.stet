@@ -44,7 +44,7 @@ pub fn Project.check_unraveled(self, name: Str) {
 
     // A skip or an edit can end the source just where it's unraveled to, but with other stitches.
     first = @progress.rounds(joined.name).first() else continue
-    @check_rounds(joined, [first]) catch _ {
+    @check_rounds(joined, @first_place(joined), [first]) catch _ {
       fail under_join(joined, "that would alter how {name} ends")
     }
   }

@@ -1,5 +1,5 @@
 // A pattern, and the knitter's progress through it.
-part like_pieces, order
+part like_pieces, order, same_ends
 
 import ./alteration { Alteration }
 import ./join { Ends }
@@ -46,12 +46,24 @@ pub fn Project.first_place(self, piece: Piece) -> Place {
 // Returns where each piece that leads to this one will end. Going down the pattern works each of
 // them out once, however many joins lead from it.
 pub fn Project.ends_before(self, piece: Piece) -> Ends {
-  var ends: Ends = Map()
-  for above in @pattern.leading_to(piece) {
-    from = @progress.rounds(above.name).last()?.place else join.first_place(above, ends)
-    ends[above.name] = @rounds_ahead(above, from).last()?.place else from
+  claim if succeeds {
+    @ends_of(@pattern.leading_to(piece)) is some(found) and identical(result, found)
   }
 
+  leading = @pattern.leading_to(piece)
+  var ends: Ends = Map()
+  for at, above in leading {
+    invariant @ends_of(leading[..at]) is some(found) and identical(ends, found)
+
+    ends = @with_end(ends, above)
+  }
+
+  ends
+}
+
+fn Project.with_end(self, take ends: Ends, piece: Piece) -> Ends {
+  from = @progress.rounds(piece.name).last()?.place else join.first_place(piece, ends)
+  ends[piece.name] = @rounds_ahead(piece, from).last()?.place else from
   ends
 }
 
@@ -77,6 +89,12 @@ fn Project.round_from(self, piece: Piece, number: Int, place: Place) -> Round? {
       place,
       changes_due(@progress.changes, piece, number),
     ) returns next and identical(result, next)
+  }
+
+  claim if succeeds and result is some(next) { round.is_within(piece.plan, next.place) }
+  claim if succeeds and @is_unchanged(piece) and number > @rounds_done(piece) {
+    left = round.rounds_left(piece.plan, place)
+    if result is some(next) { round.rounds_left(piece.plan, next.place) == left - 1 }
   }
 
   work_round(@pattern, piece.plan, place, @progress.changes_on(piece, number)) catch refusal {
@@ -172,16 +190,18 @@ pub spec fn Project.are_last_rounds(self, piece: Piece, start: Place, ahead: [Kn
     and work_round(@pattern, piece.plan, place_after(start, ahead, ahead.size), due) returns none
 }
 
+pub spec fn Project.is_unchanged(self, piece: Piece) -> Bool {
+  every change in @progress.changes {
+    change.round <= @rounds_done(piece) or not change.is_for(piece)
+  }
+}
+
 // Fails if any round that's left can't be knitted, so the knitter hears of it long before then.
 pub fn Project.forecast(self, piece: Piece) -> Forecast {
   claim if succeeds { @is_forecast(piece, result) }
 
   // With no changes to come, that's every round that the pattern has left.
-  spec is_unchanged = every change in @progress.changes {
-    change.round <= @rounds_done(piece) or not change.is_for(piece)
-  }
-
-  claim if succeeds and is_unchanged and round.is_within(piece.plan, @place(piece)) {
+  claim if succeeds and @is_unchanged(piece) and round.is_within(piece.plan, @place(piece)) {
     result.ahead.size == round.rounds_left(piece.plan, @place(piece))
   }
 
@@ -191,11 +211,20 @@ pub fn Project.forecast(self, piece: Piece) -> Forecast {
 
 // Returns the rounds that will finish the piece, which now stands at `start`.
 fn Project.rounds_ahead(self, piece: Piece, start: Place) -> List<Knitted> {
+  claim if succeeds { @are_last_rounds(piece, start, result) }
+  claim if succeeds and @is_unchanged(piece) and round.is_within(piece.plan, start) {
+    result.size == round.rounds_left(piece.plan, start)
+  }
+
   done = @rounds_done(piece)
   var ahead = List<Knitted>(), place = copy start
   while @round_from(piece, done + ahead.size + 1, place) is some(next) {
     invariant identical(place, place_after(start, ahead, ahead.size))
     invariant @are_rounds(piece, done, start, ahead)
+    invariant if round.is_within(piece.plan, start) { round.is_within(piece.plan, place) }
+    invariant if @is_unchanged(piece) {
+      ahead.size + round.rounds_left(piece.plan, place) == round.rounds_left(piece.plan, start)
+    }
 
     changes = @progress.changes_on(piece, done + ahead.size + 1)
     ahead.push(Knitted.of(next, changes))
@@ -315,10 +344,13 @@ pub fn unraveling_undoes_knitting(project: Project, piece: Piece, last: Int) -> 
   var later = copy project
   later.knit_through(piece, last) catch _ { return proof_only(true) }
   later.unravel(piece.name, project.rounds_done(piece)) catch _ { return proof_only(false) }
+  proof same_ends(project, later, project.pattern.leading_to(piece))
   proof_only(
     identical(later.progress.rounds(piece.name), project.progress.rounds(piece.name))
       and later.progress.differs_only_in(project.progress, piece.name)
-      and identical(later.place(piece), project.place(piece))
+      and if project.place(piece) returns place and later.place(piece) returns back {
+        identical(back, place)
+      }
       and if project.next_round(piece) returns given and later.next_round(piece) returns again {
         identical(again, given)
       }
@@ -341,25 +373,23 @@ pub fn Project.check_knitted(self) {
   claim if succeeds {
     every name, rounds in @progress.pieces {
       @pattern.piece(name) returns piece
-        and @first_place(piece) returns start
-        and @leads_through(piece.plan, start, rounds)
+        and @first_place(piece) returns first
+        and @leads_through(piece.plan, first, rounds)
     }
   }
 
   @check_order("the edit to pattern.txt")
   for name, rounds in @progress.pieces {
     piece = @pattern.piece(name) catch _ { fail mismatch(name, 1) }
-    @check_rounds(piece, rounds)
+    start = @first_place(piece) catch _ { fail mismatch(name, 1) }
+    @check_rounds(piece, start, rounds)
   }
 }
 
-fn Project.check_rounds(self, piece: Piece, rounds: [Knitted]) {
-  claim if succeeds {
-    @first_place(piece) returns first and @leads_through(piece.plan, first, rounds)
-  }
+fn Project.check_rounds(self, piece: Piece, start: Place, rounds: [Knitted]) {
+  claim if succeeds { @leads_through(piece.plan, start, rounds) }
 
-  var place = @first_place(piece) catch _ { fail mismatch(piece.name, 1) }
-  spec start = place
+  var place = copy start
   for index, knitted in rounds {
     invariant place == place_after(start, rounds, index)
     invariant identical(place, place_after(start, rounds, index))

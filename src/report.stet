@@ -79,6 +79,8 @@ fn count_line(before: Int, after: Int) -> Text {
 }
 
 pub fn status(project: Project) -> Text {
+  claim if succeeds { project.forecasts() succeeds }
+
   var rows: List<List<Text>> = [["Piece", "Rounds done", "Stitches now", "Next"]]
   for at, forecast in project.forecasts() {
     next = if project.is_waiting(project.pattern.pieces[at]) {
