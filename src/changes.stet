@@ -38,6 +38,8 @@ pub fn record(
     }
   }
 
+  claim if succeeds { project.is_in_order() }
+
   wanted = alteration.parse(words, project.pattern, piece.plan)
   check_timing(project, piece, round, wanted)
   highest = project.progress.changes.map(change => change.number).max() else 0
@@ -138,6 +140,8 @@ pub fn forget(edit project: Project, number: Int) {
   claim every piece: Piece {
     if was.is_up_to_date(piece) { project.is_up_to_date(piece) }
   }
+
+  claim if succeeds { project.is_in_order() }
 
   at = project.progress.changes.find_where(change => change.number == number)
     else fail Refusal { message: "there's no change {number}" }

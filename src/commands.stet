@@ -193,6 +193,12 @@ pub fn run(command: Command, edit project: Project) -> Text {
     }
   }
 
+  // No piece has a round knitted while one of its sources is unfinished. After an edit that breaks
+  // this, only unraveling works.
+  claim if succeeds and project.pattern.has_distinct_names() {
+    project.is_in_order() or (command is :unravel(_, _) and not before.is_in_order())
+  }
+
   // No shortage goes unmentioned.
   claim if succeeds and command.looks_ahead() {
     every color in project.pattern.colors {
@@ -262,6 +268,8 @@ fn change(edit project: Project, piece: Piece, words: Str, scope: Scope) -> Text
         }
       }
   }
+
+  claim if succeeds { project.is_in_order() }
 
   round = scope.round else (project.rounds_done(piece) + 1)
   joined =

@@ -1,15 +1,31 @@
 // Works out where a piece begins, from the places where its sources end.
 import ./counts
 import ./panel { Count, Panel }
-import ./pattern { Piece, Plan, Term }
+import ./pattern { Piece, Plan, Taken, Term }
 import ./refusal { Refusal }
 import ./round { ChartRow, Place }
 
 // Where pieces will stand once they're finished, by name.
 pub type Ends = Map<Text, Place>
 
+// Whether `joined` is all of the source's panel but its held stitches, in the same columns.
+pub spec fn is_taken_from(end: Place, taken: Taken, joined: Panel) -> Bool {
+  whole = end.panels.get(taken.panel - 1) else return false
+  taken.held_first + joined.stitches + taken.held_last == whole.stitches
+    and joined.first_column == whole.first_column + taken.held_first
+    and joined.middle_column == whole.middle_column
+}
+
 // Returns the place before the piece's round 1. `ends` has to have each of its sources.
 pub fn first_place(piece: Piece, ends: Ends) -> Place {
+  claim if succeeds and piece.plan.beginning is :join(terms) {
+    result.panels.size == terms.size and every at, term in terms {
+      if term is :taken(taken) {
+        ends.get(taken.source) is some(end) and is_taken_from(end, taken, result.panels[at])
+      }
+    }
+  }
+
   match piece.plan.beginning {
     :cast_on(stitches) => round.cast_on(stitches)
     :join(terms) => Place {

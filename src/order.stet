@@ -1,8 +1,34 @@
 // A joined piece is knitted only while all of its sources are finished.
 part of project
 
+// Whether the piece has knitted all of its plan's rounds, with those that are added or skipped.
+pub spec fn Project.is_at_end(self, piece: Piece) -> Bool {
+  rounds = @progress.rounds(piece.name)
+  left = round.rounds_before(piece.plan, piece.plan.bands.size)
+    - (rounds.last()?.place.pattern_round else 0)
+  due = changes_due(@progress.changes, piece, rounds.size + 1).map(change => change.alteration)
+  added =
+    (rounds.last()?.place.extra_rounds else 0) + due.sum(alteration => alteration.rounds_added())
+  left < 0 or left + added <= 0
+}
+
+pub spec fn Project.are_sources_at_end(self, piece: Piece) -> Bool {
+  every source in @pattern.pieces {
+    if piece.plan.takes_from(source.name) { @is_at_end(source) }
+  }
+}
+
+// No piece has a round knitted while one of its sources has a round left.
+pub spec fn Project.is_in_order(self) -> Bool {
+  every piece in @pattern.pieces {
+    @progress.rounds(piece.name).is_empty() or @are_sources_at_end(piece)
+  }
+}
+
 // This can be told even if the next round can't be knitted.
-pub fn Project.has_rounds_left(self, piece: Piece) -> Bool {
+fn Project.has_rounds_left(self, piece: Piece) -> Bool {
+  claim result == not @is_at_end(piece)
+
   position = @progress.rounds(piece.name).last()?.place.position() else Position {}
   due = @progress.changes_on(piece, @rounds_done(piece) + 1)
   not position.next(alterations_of(due)).is_past_end(piece.plan)
@@ -19,7 +45,12 @@ fn Project.awaited(self, piece: Piece) -> List<Text> {
   @pattern.sources(piece).filter(source => not @is_finished(source)).map(source => source.name)
 }
 
-pub fn Project.is_waiting(self, piece: Piece) -> Bool { not @awaited(piece).is_empty() }
+pub fn Project.is_waiting(self, piece: Piece) -> Bool {
+  claim result or @are_sources_at_end(piece)
+  claim if result { piece.plan.is_joined() }
+
+  not @awaited(piece).is_empty()
+}
 
 pub fn Project.why_waiting(self, piece: Piece) -> Text? {
   if not @is_waiting(piece) { return none }
@@ -28,6 +59,8 @@ pub fn Project.why_waiting(self, piece: Piece) -> Text? {
 
 // Refuses a command or an edit that has left a source of a begun piece unfinished.
 pub fn Project.check_order(self, cause: Str = "that") {
+  claim if succeeds { @is_in_order() }
+
   for piece in @pattern.pieces { @check_sources(piece, cause) }
 }
 
@@ -39,6 +72,14 @@ fn Project.check_sources(self, piece: Piece, cause: Str) {
 
 // Unraveling is how a bad edit is mended, so this looks only at the joins that lead from the piece.
 pub fn Project.check_unraveled(self, name: Str) {
+  claim if succeeds {
+    every piece in @pattern.pieces {
+      if piece.plan.takes_from(name) {
+        @progress.rounds(piece.name).is_empty() or @are_sources_at_end(piece)
+      }
+    }
+  }
+
   for joined in @pattern.joined_from([name]) {
     @check_sources(joined, "that")
 

@@ -56,14 +56,23 @@ pub fn Plan.panel_count(self) -> Size {
 
 pub fn Plan.is_joined(self) -> Bool { @beginning is :join(_) }
 
+pub spec fn Plan.takes_from(self, source: Str) -> Bool {
+  @beginning is :join(terms)
+    and any term in terms { term is :taken(taken) and taken.source == source }
+}
+
 // Returns the source of each panel that has one.
 pub fn Plan.source_names(self) -> List<Text> {
+  claim every name: Text { result.has(name) == @takes_from(name) }
+
   :join(terms) = @beginning else return []
   terms.filter_map(term => if term is :taken(taken) { copy taken.source } else { none })
 }
 
 // Returns the piece's sources, once each and in the pattern's order.
 pub fn Pattern.sources(self, piece: Piece) -> List<Piece> {
+  claim every source in @pieces { result.has(source) == piece.plan.takes_from(source.name) }
+
   if not piece.plan.is_joined() { return [] }
   names = piece.plan.source_names()
   @pieces.filter(above => names.has(above.name))
@@ -83,8 +92,21 @@ pub fn Pattern.leading_to(self, piece: Piece) -> List<Piece> {
 
 // Returns the pieces that are joined from these, and from those in turn, in the pattern's order.
 pub fn Pattern.joined_from(self, sources: [Text]) -> List<Piece> {
+  claim every piece in @pieces {
+    every name in sources {
+      if piece.plan.takes_from(name) { result.has(piece) }
+    }
+  }
+
   var names = Set.of(sources), joined = List<Piece>()
-  for piece in @pieces {
+  for at, piece in @pieces {
+    invariant every name in sources { names.has(name) }
+    invariant every seen in @pieces[..at] {
+      every name in sources {
+        if seen.plan.takes_from(name) { joined.has(seen) }
+      }
+    }
+
     if piece.plan.source_names().any(name => names.has(name)) {
       names.add(piece.name)
       joined.push(piece)
@@ -112,6 +134,13 @@ pub fn Pattern.color(self, word: Str) -> Color {
   @colors.first_where(color => color.is_called(word)) else {
     names = @colors.map(color => color.name).join(", ")
     fail Refusal { message: "there's no color '{word}'. The pattern has {names}" }
+  }
+}
+
+// A pattern that's read from a file is always like this.
+pub spec fn Pattern.has_distinct_names(self) -> Bool {
+  every a in @pieces {
+    every b in @pieces { a.name != b.name or a == b }
   }
 }
 

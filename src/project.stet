@@ -1,9 +1,10 @@
 // A pattern, and the knitter's progress through it.
-part like_pieces, order, same_ends
+part joined_round, like_pieces, order, same_ends
 
 import ./alteration { Alteration }
 import ./join { Ends }
-import ./pattern { Pattern, Piece, Plan }
+import ./panel { is_stacked }
+import ./pattern { Pattern, Piece, Plan, Taken }
 import ./progress { Change, Knitted, Progress, changes_due, is_tally_of }
 import ./refusal { Refusal }
 import ./round { Place, Position, Round }
@@ -50,10 +51,13 @@ pub fn Project.ends_before(self, piece: Piece) -> Ends {
     @ends_of(@pattern.leading_to(piece)) is some(found) and identical(result, found)
   }
 
+  claim if succeeds { @has_saved_ends(result) }
+
   leading = @pattern.leading_to(piece)
   var ends: Ends = Map()
   for at, above in leading {
     invariant @ends_of(leading[..at]) is some(found) and identical(ends, found)
+    invariant @has_saved_ends(ends)
 
     ends = @with_end(ends, above)
   }
@@ -62,6 +66,10 @@ pub fn Project.ends_before(self, piece: Piece) -> Ends {
 }
 
 fn Project.with_end(self, take ends: Ends, piece: Piece) -> Ends {
+  claim if succeeds and @pattern.pieces.has(piece) and @has_saved_ends(old ends) {
+    @has_saved_ends(result)
+  }
+
   from = @progress.rounds(piece.name).last()?.place else join.first_place(piece, ends)
   ends[piece.name] = @rounds_ahead(piece, from).last()?.place else from
   ends
@@ -75,7 +83,8 @@ pub fn Project.next_round(self, piece: Piece) -> Round? {
   claim if succeeds {
     due = changes_due(@progress.changes, piece, @progress.rounds(piece.name).size + 1)
     alterations = due.map(change => change.alteration)
-    identical(result, round.next_round(piece.plan, @place(piece), alterations))
+    round.next_round(piece.plan, @place(piece), alterations) returns _
+      and identical(result, round.next_round(piece.plan, @place(piece), alterations))
   }
 
   @round_from(piece, @rounds_done(piece) + 1, @place(piece))
@@ -105,7 +114,9 @@ fn Project.round_from(self, piece: Piece, number: Int, place: Place) -> Round? {
 // Every round that's printed, forecast or recorded comes from here.
 fn work_round(pattern: Pattern, plan: Plan, place: Place, changes: [Change]) -> Round? {
   claim if succeeds {
-    identical(result, round.next_round(plan, place, changes.map(change => change.alteration)))
+    alterations = changes.map(change => change.alteration)
+    round.next_round(plan, place, alterations) returns _
+      and identical(result, round.next_round(plan, place, alterations))
   }
 
   claim if succeeds and result is some(next) { round.follows(place.panels, next) }
@@ -199,6 +210,7 @@ pub spec fn Project.is_unchanged(self, piece: Piece) -> Bool {
 // Fails if any round that's left can't be knitted, so the knitter hears of it long before then.
 pub fn Project.forecast(self, piece: Piece) -> Forecast {
   claim if succeeds { @is_forecast(piece, result) }
+  claim if succeeds and @is_at_end(piece) { result.ahead.is_empty() }
 
   // With no changes to come, that's every round that the pattern has left.
   claim if succeeds and @is_unchanged(piece) and round.is_within(piece.plan, @place(piece)) {
@@ -209,9 +221,14 @@ pub fn Project.forecast(self, piece: Piece) -> Forecast {
   Forecast { piece: piece.name, knitted: @progress.rounds(piece.name), ahead }
 }
 
+spec fn Project.is_position_of(self, piece: Piece, place: Place) -> Bool {
+  place.position() == (@progress.rounds(piece.name).last()?.place.position() else Position {})
+}
+
 // Returns the rounds that will finish the piece, which now stands at `start`.
 fn Project.rounds_ahead(self, piece: Piece, start: Place) -> List<Knitted> {
   claim if succeeds { @are_last_rounds(piece, start, result) }
+  claim if succeeds and @is_at_end(piece) and @is_position_of(piece, start) { result.is_empty() }
   claim if succeeds and @is_unchanged(piece) and round.is_within(piece.plan, start) {
     result.size == round.rounds_left(piece.plan, start)
   }
@@ -296,6 +313,9 @@ pub fn Project.knit_through(edit self, piece: Piece, last: Int) {
   }
 
   claim if before.is_up_to_date(piece) { @is_up_to_date(piece) }
+  claim if before.is_in_order() and @pattern.has_distinct_names() and @pattern.pieces.has(piece) {
+    @is_in_order()
+  }
 
   // The first new one is the round that the knitter was given.
   claim if succeeds and before.next_round(piece) returns given {
@@ -370,6 +390,7 @@ pub fn Project.check_weighed(self) {
 // Refuses a pattern that has been edited so that it doesn't lead to where the knitter is. A chart's
 // knitted rows may differ in color, so that a misprint can be mended for the repeats to come.
 pub fn Project.check_knitted(self) {
+  claim if succeeds { @is_in_order() }
   claim if succeeds {
     every name, rounds in @progress.pieces {
       @pattern.piece(name) returns piece
