@@ -104,10 +104,7 @@ fn tally(edit colors: List<ColorCount>, panel: [Stitch]) {
       == stitches_in(old colors, color) + panel.count(stitch => stitch.color == color)
   }
 
-  for index, stitch in panel {
-    invariant colors.sum(count => count.stitches)
-      == (old colors).sum(count => count.stitches) + index
-
+  for stitch in panel {
     if colors.find_where(count => count.color == stitch.color) is some(at) {
       colors[at].stitches += 1
     } else {
