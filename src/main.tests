@@ -1078,6 +1078,18 @@ test "a damaged file never makes a command panic" (is_pattern: Bool, position: u
   })
 }
 
+test "a damaged file never makes a join panic" (is_pattern: Bool, position: u16, new_byte: u8?)
+    with scenarios {
+  with_pattern(collared, () => {
+    finish_sources()
+    _ = output_of("done yoke")
+    damage(if is_pattern { "pattern.txt" } else { "progress.json" }, position, new_byte)
+    for command in ["status", "unravel body 4", "change collar note x", "unravel yoke 0"] {
+      expect run_command(command).exit_code <= 2
+    }
+  })
+}
+
 test "damaged progress is reported and left alone" with scenarios {
   with_sweater(() => {
     write_file("progress.json", `{"pieces":`)
