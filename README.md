@@ -1,7 +1,8 @@
 # Colorwork Place Keeper
 
 `colorwork` keeps your place through repeating color charts and shaping, prints each round as runs
-of colors, copies your changes from one sleeve to the other, and warns if a color will run short.
+of colors, copies your changes from one sleeve to the other, joins the pieces into a yoke, and warns
+if a color will run short.
 
 Build it with `stet release -o out/colorwork`, and put out/ on your PATH. A project is a folder with
 a pattern.txt. Run the command there, or name the folder with `-C`. Your place is kept beside the
@@ -64,6 +65,32 @@ can't be read or saved, and 3 if the command was carried out but its output was 
   row is allowed and keeps your row number, so if it goes below your place, you're given the row that
   you just knitted again. It's refused only if a knitted round would come to have another row number,
   as it would once you've knitted into the chart's second repeat.
+
+## Joins
+
+A piece may begin with `join` in place of `cast on`:
+
+    piece yoke
+      join body panel 1 holding 5 + left holding 4 and 5 + 8
+      knit cross centered for 30 rounds
+
+Each term makes one panel. A number casts on new stitches. Any other term takes a panel from a piece
+above, its *source*, as that will really end, with your changes. `holding 4 and 5` leaves out its first
+4 and last 5 stitches. Either may be 0, and `holding 5` means 5 and 5. `panel` is optional if the source
+has only one. A join needs a source, which may be joined itself. It can't take a panel that's already
+taken, hold a whole panel, or be for pieces that are alike.
+
+- Joined stitches keep their chart columns and their panel's middle. A source's `use` doesn't carry over.
+- The first `knit` line starts at row 1, unless every source ends partway through that chart, on the
+  same row, centered or not as that line is. Then it carries on from the next row, which can't be
+  shaped `evenly`. Otherwise, until the piece is begun, `status` and `change` warn of each source that
+  ends partway through it: `Warning: yoke will cut off left's cross after row 2.`
+- The piece is *waiting* until every source is finished, and `done` is refused. Meanwhile it takes
+  changes, and counts in the projections at the size that it will have.
+- A change to a source is refused if a joined piece then couldn't be knitted. If it alters the stitches
+  that one ends with, it says so.
+- Once the piece is begun, an `unravel`, `change`, `forget` or edit that would leave a source unfinished
+  is refused. Unravel the joined piece to round 0 first, which undoes the join.
 
 ## Changes
 
@@ -128,6 +155,17 @@ are carried out. Reading both files, saving the result and accepting a fair comm
   column. Columns can only move where a `knit` line begins, or on a first row that's all one color.
 - Only tested: which column is the middle one after a cast-on or an even shaping.
 
+**Joins**
+- Proved: the stitches that round 1 uses in a joined panel, and those that are held, come to exactly
+  those of the source's last knitted round. Unless the panel is shaped `evenly` there, it keeps its
+  middle, and a new stitch in a joined stitch's column is worked into that stitch.
+- Checked as each command runs: no begun piece has a source with a round left. It's proved that no
+  command succeeds otherwise, but for an `unravel` after an edit has already broken that rule.
+- Only tested: that no two pieces have one name and no panel is taken twice, a source whose rounds are
+  all skipped, the size of a piece that's still waiting, which row a join starts on, the warnings of a
+  motif that's cut off, what's printed of the join or the wait, and what a change to a source is
+  refused for or prints.
+
 **Your place**
 - Proved: unraveling keeps exactly the rounds up to the one that you name. Knitting on and then
   unraveling gives back the same place, counts and next round, and alters no change or weighing. Only
@@ -169,6 +207,6 @@ are carried out. Reading both files, saving the result and accepting a fair comm
   the warnings of `weigh` and `unravel`, and that there's no warning when there's plenty. A projection
   is an estimate, which is as good as your scale and as steady as your tension.
 
-The rounds, the misses and the yarn reports are also compared with a separate model of a body and two
-sleeves, through drawn runs of knitting, unraveling, changes, `forget`, weighings, splits and other
-edits to the pattern.
+The rounds, the misses and the yarn reports are also compared with a separate model of a body, two
+sleeves and a yoke, through drawn runs of knitting, unraveling, changes, `forget`, weighings, splits and
+other edits to the pattern.

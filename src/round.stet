@@ -8,7 +8,7 @@ import ./shaping { Shaping }
 // Where a piece stands between rounds.
 pub data Place {
   pattern_round: Size = 0,  // The last of the plan's rounds that was worked.
-  chart_row: ChartRow? = none,  // The row that was worked last. It's none at the cast-on.
+  chart_row: ChartRow? = none,  // The row that was worked last, or that a join carries on from.
   extra_rounds: Size = 0,  // Added rounds that are still to come before the plan goes on.
   yarns: Map<Symbol, Symbol> = Map(),  // What's being knitted in place of a charted color.
   panels: List<Panel>,
