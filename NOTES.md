@@ -26,7 +26,8 @@
 - A pattern covers knitting in the round.
 - Whether a join holds a whole panel goes by the source with its changes, so it counts as a round to
   come that can't be knitted.
-- A joined piece whose rounds are all skipped is still unfinished while it's waiting.
+- A joined piece whose rounds are all skipped needs no yarn, but as a source it's unfinished while
+  it's waiting.
 - Turning a begun piece's `cast on` into a `join` moves the place, unless its columns stay the same.
 - So that a mistyped number can't fill the memory, a count in a pattern or a change is at most
   10,000, as are a panel's stitches and a piece's planned rounds. A weighing is at most 1,000 kg,
