@@ -1,11 +1,12 @@
 # Notes
 
 ## Open questions
-- Should a source ever be unraveled under a joined piece that's begun? The ticket refuses it if the
-  source is left unfinished, but a skip or a shortened pattern can end the source just there. Here
-  that's allowed if the joined piece's round 1 still fits, and otherwise refused, under rule 6.
-- Should there be a warning when a join cuts off a chart other than its first `knit` line's, or when a
-  change skips the whole of that line? The ticket speaks only of that line, so here there's none.
+- Should a late change to a source also recount a joined piece that's begun? The ticket recounts only
+  the piece that's named, which would break rules 6 and 10. Here the change is refused unless the
+  joined piece's round 1 still fits.
+- Should a late change recount the weighings that were made after its round? The ticket doesn't name
+  them. Here it does, since otherwise the yarn that's left would move with no knitting, and weighing
+  again wouldn't correct a slip, against rule 7.
 
 ## Rules that must always hold
 1. Each round that I'm given uses exactly the stitches that the round before left on my needles.
@@ -21,6 +22,9 @@
 11. Joining never shifts a motif: unless it's shaped `evenly`, a stitch stays in the column that it
     had in its source.
 12. No piece has a round knitted while one of its sources is unfinished.
+13. A change that's recorded late leaves its piece with the same rounds and counts as if I'd recorded
+    it just before knitting that round.
+14. No change alters how many rounds any piece has done.
 
 ## Other rules
 - A pattern covers knitting in the round.
@@ -28,6 +32,10 @@
   come that can't be knitted.
 - A joined piece whose rounds are all skipped needs no yarn, but as a source it's unfinished while
   it's waiting.
+- A skip or a shortened pattern can end a source just where it's unraveled to. Under a joined piece
+  that's begun, that's allowed only if the joined piece's round 1 still fits.
+- There's no warning when a join cuts off a chart other than its first `knit` line's, or when a change
+  skips the whole of that line.
 - Turning a begun piece's `cast on` into a `join` moves the place, unless its columns stay the same.
 - So that a mistyped number can't fill the memory, a count in a pattern or a change is at most
   10,000, as are a panel's stitches and a piece's planned rounds. A weighing is at most 1,000 kg,
@@ -38,7 +46,8 @@
   that a change needs on a round to come. Undoing the edit or forgetting the change mends it.
 - A lost piece that a change was only copied to is taken to be dropped. A piece that's renamed or added
   after a change has it only while it's like one that the change was recorded for.
-- An edit may recolor a chart's rows that are already knitted. Those rounds keep their saved counts.
+- An edit may recolor a chart's rows that are already knitted. Those rounds keep their saved counts,
+  until a late change to their shaping counts them afresh, from the chart as it's drawn then.
   A `knit` line that names a color is known by that color, so giving one of its knitted rounds another
   color, or another symbol, is an edit that moves the place.
 - A pattern or a change is refused if any round still to come can't be knitted, in any piece.
@@ -48,7 +57,10 @@
 - A change is also refused if a piece couldn't be finished after unraveling back past it, or if a
   piece that's joined from that one then couldn't. That's tried for each piece that the change is for,
   one at a time. So unraveling a source can leave a joined piece to be mended, and then says so.
-- A change can't be made on a round that's knitted, or forgotten while any piece has it knitted.
+- Only `increase`, `decrease`, `skip shaping` and `note` can be recorded late, on a round that's knitted.
+  A late note alters no count. The others are refused if a round that they recount was knitted with a
+  `use` whose color has left the pattern.
+- A change can't be forgotten while any piece has it knitted, even if it was recorded late.
   A skip that ends a piece is in none of its rounds, so forgetting it reopens the piece.
 - A change's round is the piece's own, as printed, and doesn't move if rounds are added or skipped
   before it. The pattern's shaping does move.
@@ -67,4 +79,7 @@
   Casting on and off aren't counted.
 - Once they're corrected, two weighings count toward a rate only if more of the color was knitted and
   its weight didn't rise. A color with no rate of its own goes by the other colors' weighings alone.
+- A late change recounts a weighing by the rounds that were done when it was made. They're known by
+  number, even if they've since been unraveled and knitted again. An older weighing doesn't list them,
+  so all the knitting since is taken to be in the piece that's changed.
 - Yarn that's needed is rounded up to a tenth of a gram for each piece, and what's left is rounded down.
