@@ -26,6 +26,14 @@ pub fn Alteration.rounds_added(self) -> Int {
   }
 }
 
+// Whether this can be recorded on a round that's already knitted.
+pub fn Alteration.can_be_late(self) -> Bool {
+  match self {
+    :shape(_) | :skip_shaping | :note(_) => true
+    :add_rounds(_) | :skip_rounds(_) | :recolor(_) => false
+  }
+}
+
 pub fn parse(text: Str, pattern: Pattern, plan: Plan) -> Alteration {
   var phrase = Phrase(text)
   if phrase.accept("note") {

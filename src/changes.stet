@@ -48,6 +48,7 @@ pub fn record(
   copied_to = piece.plan.piece_names.filter(name => is_copied and name != piece.name)
   change = Change { number, piece: piece.name, round, alteration: wanted, is_copied, copied_to }
   project.progress.changes.push(change)
+  if round <= project.rounds_done(piece) { project.add_late(piece, change) }
   project.check_order()
   for trial in Trial.all { check_knittable(project, change, trial) }
   change
@@ -57,7 +58,8 @@ pub fn record(
 fn check_timing(project: Project, piece: Piece, round: Int, wanted: Alteration) {
   forecast = project.forecast(piece)
   if wanted is :add_rounds(_) and round == forecast.total_rounds() + 1 { return }
-  forecast.check_ahead(round)
+  is_late = wanted.can_be_late() and 1 <= round <= forecast.knitted.size
+  if not is_late { forecast.check_ahead(round) }
 
   rounds_left = forecast.total_rounds() - round + 1
   if wanted is :skip_rounds(count) and count > rounds_left {
@@ -67,9 +69,8 @@ fn check_timing(project: Project, piece: Piece, round: Int, wanted: Alteration) 
   }
 
   if wanted is :skip_shaping {
-    index = round - forecast.knitted.size - 1
-    before = if index == 0 { project.place(piece) } else { forecast.ahead[index - 1].place }
-    if not has_shaping(piece.plan, before.position(), forecast.ahead[index].place.position()) {
+    positions = project.positions(piece)
+    if not has_shaping(piece.plan, positions[round - 1], positions[round]) {
       fail Refusal { message: "{piece.name} has no shaping to skip on round {round}" }
     }
   }

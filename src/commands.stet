@@ -33,7 +33,7 @@ pub data Done {
 pub Done is cli.Cli { through as "--through ROUND" }
 
 pub data Scope {
-  round: Int?,  // make the change on this round, and not the next
+  round: Int?,  // make the change on this round, which may be knitted, and not the next
   only: Bool,   // don't copy the change to the pieces that are like this one
 }
 

@@ -278,7 +278,7 @@ test "a change is refused if it can't be knitted, or leaves a round that can't" 
       == "body, round 4: the shaping would leave no stitches in panel 2"
     expect refusal_of("change body skip shaping") == "body has no shaping to skip on round 3"
     expect refusal_of("change body skip 4 rounds") == "body has only 3 rounds left from round 3"
-    expect refusal_of("change body note x --round {each(2, 6)}")
+    expect refusal_of("change body {each("add 1 round --round 2", "note x --round 6")}")
       == "body has rounds 3 to 5 left to knit"
     _ = output_of("change right decrease 10 at end --only")
     expect refusal_of("change left decrease 10 at start")
@@ -1053,6 +1053,160 @@ test "forget guards a join that fits the sleeves only as they were knitted" with
     expect output_of("unravel right 0").contains("To go on: yoke, round 2")
     _ = output_of("forget 4")
     _ = output_of("status")
+  })
+}
+
+const trees = """
+  color . Moorit
+  color x Fawn
+  chart tree
+    . x . .
+    x x x .
+    . x . x
+  piece left and right
+    cast on 9
+    knit tree centered for 8 rounds
+    increase 1 at both ends every 3 rounds from round 2, 3 times
+  """
+
+const crown = """
+  piece hat
+    cast on 11
+    knit tree centered for 6 rounds
+    decrease 1 at both ends every round from round 2, 4 times
+  """
+
+fn run_all(commands: [Str]) {
+  for command in commands { _ = output_of(command) }
+}
+
+test "a change can be recorded on a round that's knitted, and is then like any other"
+    with scenarios {
+  with_pattern(trees, () => {
+    _ = output_of("done left --through 6")
+    expect output_of("change left skip shaping --round 5") == """
+      Change 1 on left, round 5: skip shaping
+        left has it.
+        right will have it, for 8 rounds in all, ending with 13 stitches.
+        This takes left's last round from 15 to 13 stitches.
+      left, round 7 of 8: tree row 1
+        5 times: k1 Moorit, k1 Fawn
+        k1 Moorit
+        (11 stitches)
+      """
+    expect refusal_of("forget 1") == "change 1 is knitted into left. Unravel left to round 4 first"
+    expect output_of("unravel left 4") == """
+      Unraveled left to round 4.
+      left, round 5 of 8: tree row 2
+        Change 1: skip shaping
+        k3 Fawn, k1 Moorit, k3 Fawn, k1 Moorit, k3 Fawn
+        (11 stitches)
+      """
+    expect output_of("forget 1") == "Forgot change 1."
+  })
+}
+
+test "a late change leaves a like piece as it was knitted, and brings no other change with it"
+    with scenarios {
+  with_pattern(trees, () => {
+    run_all(["done left --through 8", "done right --through 6"])
+    expect output_of("change left decrease 1 at start --round 3") == """
+      Change 1 on left, round 3: decrease 1 at start
+        left has it.
+        right was knitted without it. To match, unravel right to round 2.
+        This takes left's last round from 15 to 14 stitches.
+      left is finished: 8 rounds, ending with 14 stitches.
+      """
+    expect output_of("change right increase 2 at end --round 2 --only") == """
+      Change 2 on right, round 2: increase 2 at end
+        right has it.
+        This takes right's last round from 15 to 17 stitches.
+      right, round 7 of 8: tree row 1
+        7 times: k1 Fawn, k1 Moorit
+        k1 Fawn
+        (15 stitches)
+      """
+  })
+}
+
+test "a late change saves the same as one that's made in time" with scenarios {
+  with_pattern(trees, () => {
+    (words, round) = each(
+      ("increase 3 evenly", 1),
+      ("skip shaping", 2),
+      ("decrease 2 at start", 4),
+      ("note smaller needles", 3),
+      ("increase 1 at both ends", 7),
+    )
+    change = "change left {words} --round {round}"
+    knit = "done left --through {each(7, 9)}"
+    run_all(["change left add 1 round --round 4", "change left use Fawn for Moorit --round 6"])
+    start = read_file("progress.json") else panic("the file is there")
+    run_all([change, knit])
+    in_time = read_file("progress.json")
+    write_file("progress.json", start)
+    run_all([knit, change])
+    expect read_file("progress.json") == in_time
+  })
+}
+
+test "a late change has its yarn counted afresh" with scenarios {
+  with_pattern(trees, () => {
+    run_all(["weigh Fawn 20", "done left --through 2", "weigh Fawn 16", "done left --through 6"])
+    expect output_of("change left increase 4 at end --round 4 --only") == """
+      Change 1 on left, round 4: increase 4 at end
+        left has it.
+        This takes left's last round from 15 to 19 stitches.
+      left, round 7 of 8: tree row 1
+        8 times: k1 Fawn, k1 Moorit
+        k1 Fawn
+        (17 stitches)
+      Warning: Fawn will be about 16.1 g short (7 g left, 23.1 g needed).
+        Still to knit: left 6.8 g, right 16.3 g
+      """
+  })
+}
+
+test "a late note keeps the counts of a chart that has been redrawn" with scenarios {
+  with_pattern(trees, () => {
+    run_all(["weigh Fawn 20", "done left --through 2", "weigh Fawn 16", "done left --through 6"])
+    write_file("pattern.txt", trees.replace(". x . .", "x x x x"))
+    printed = output_of("yarn")
+    _ = output_of("change left note tight --round 3")
+    expect output_of("yarn") == printed
+  })
+}
+
+test "a late change is refused if it doesn't fit its round, or leaves one that can't be worked"
+    with scenarios {
+  with_pattern("{trees}\n{crown}", () => {
+    _ = output_of("done hat --through {each(3, 6)}")
+    expect refusal_of("change hat decrease 3 at start --round 3")
+      == "hat, round 5: the shaping would leave no stitches"
+    expect refusal_of("change hat decrease 9 at end --round 2")
+      == "hat, round 2: the shaping would leave no stitches"
+    expect refusal_of("change hat increase 2 evenly --round 2")
+      .starts_with("hat, round 2: shaping evenly would break the motifs")
+    expect refusal_of("change hat skip shaping --round 1")
+      == "hat has no shaping to skip on round 1"
+    expect refusal_of("change hat skip shaping --round 6")
+      == "hat has no shaping to skip on round 6"
+  })
+}
+
+test "rounds and yarns can't be changed late" with scenarios {
+  with_pattern("{trees}\n{crown}", () => {
+    change = each(
+      "add 2 rounds --round 3",
+      "skip 1 round --round 3",
+      "use Fawn for Moorit --round 3",
+      "note x --round 0",
+      "skip shaping --round=-1",
+    )
+    _ = output_of("done hat --through 3")
+    expect refusal_of("change hat {change}") == "hat has rounds 4 to 6 left to knit"
+    _ = output_of("done hat --through 6")
+    expect refusal_of("change hat {change}") == "hat is finished"
   })
 }
 

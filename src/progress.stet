@@ -141,6 +141,11 @@ pub fn Progress.changes_on(self, piece: Piece, round: Int) -> List<Change> {
   @changes.filter(change => change.round == round and change.is_for(piece))
 }
 
+// Returns the changes that a round was knitted with.
+pub fn Progress.changes_in(self, knitted: Knitted) -> List<Change> {
+  @changes.filter(change => knitted.changes.has(change.number))
+}
+
 // Of two pieces that are alike, each gets every change that's made on either, in the same order
 // and on the same round, unless it was meant for one alone.
 pub proof fn like_pieces_get_the_same_changes(progress: Progress, a: Piece, b: Piece, round: Int) {

@@ -1,5 +1,5 @@
 // A pattern, and the knitter's progress through it.
-part joined_round, like_pieces, order, same_ends
+part joined_round, late, like_pieces, order, same_ends
 
 import ./alteration { Alteration }
 import ./join { Ends }
@@ -106,7 +106,11 @@ fn Project.round_from(self, piece: Piece, number: Int, place: Place) -> Round? {
     if result is some(next) { round.rounds_left(piece.plan, next.place) == left - 1 }
   }
 
-  work_round(@pattern, piece.plan, place, @progress.changes_on(piece, number)) catch refusal {
+  @round_with(piece, number, place, @progress.changes_on(piece, number))
+}
+
+fn Project.round_with(self, piece: Piece, number: Int, place: Place, changes: [Change]) -> Round? {
+  work_round(@pattern, piece.plan, place, changes) catch refusal {
     fail Refusal { message: "{piece.name}, round {number}: {refusal.message}" }
   }
 }
@@ -416,7 +420,7 @@ fn Project.check_rounds(self, piece: Piece, start: Place, rounds: [Knitted]) {
     invariant identical(place, place_after(start, rounds, index))
     invariant @leads_through(piece.plan, start, rounds[..index])
 
-    made = @progress.changes.filter(change => knitted.changes.has(change.number))
+    made = @progress.changes_in(knitted)
     replayed = round.next_round(piece.plan, place, alterations_of(made)) catch _ {
       fail mismatch(piece.name, index + 1)
     }
