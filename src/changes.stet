@@ -48,9 +48,11 @@ pub fn record(
   copied_to = piece.plan.piece_names.filter(name => is_copied and name != piece.name)
   change = Change { number, piece: piece.name, round, alteration: wanted, is_copied, copied_to }
   project.progress.changes.push(change)
-  if round <= project.rounds_done(piece) { project.add_late(piece, change) }
+  is_late = round <= project.rounds_done(piece)
+  if is_late { project.add_late(piece, change) }
   project.check_order()
   for trial in Trial.all { check_knittable(project, change, trial) }
+  if is_late { project.check_joins_from(piece.name) }
   change
 }
 

@@ -296,7 +296,7 @@ fn new_final_counts(project: Project, pieces: [Piece], before: [Int]) -> Text {
 
 fn unravel(edit project: Project, name: Str, round: Int) -> Text {
   project.unravel(name, round)
-  project.check_unraveled(name)
+  project.check_joins_from(name)
 
   // The unraveling stands even if some other problem hides the next round.
   next = {

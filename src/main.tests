@@ -988,7 +988,8 @@ test "a source can be unraveled to a new end only if the join still fits" with s
 test "a join isn't begun while its source is being unraveled" with scenarios {
   with_pattern(yoked, () => {
     finish_sources()
-    check_concurrent("done yoke", each("unravel left 3", "change body add 1 round"))
+    late_change = "change left increase 1 at end --round 3"
+    check_concurrent("done yoke", each("unravel left 3", "change body add 1 round", late_change))
   })
 }
 
@@ -1207,6 +1208,32 @@ test "rounds and yarns can't be changed late" with scenarios {
     expect refusal_of("change hat {change}") == "hat has rounds 4 to 6 left to knit"
     _ = output_of("done hat --through 6")
     expect refusal_of("change hat {change}") == "hat is finished"
+  })
+}
+
+test "a late change can't alter the stitches that a begun join was knitted into" with scenarios {
+  with_pattern(yoked, () => {
+    finish_sources()
+    _ = output_of("done yoke")
+    change = "change left increase 1 at start --round 4 --only"
+    expect refusal_of(change) == "that would alter how left ends, {undo_join}"
+    _ = output_of("unravel yoke 0")
+    expect output_of(change).contains("This takes yoke's last round from 19 to 20 stitches.")
+    expect output_of("next yoke").contains("7 from left, holding its first 1 and last 2")
+    expect refusal_of("change right skip shaping --round 2")
+      == "yoke, round 2: the shaping would leave no stitches in panel 4"
+  })
+}
+
+test "a late change that leaves a begun join as it was is recorded" with scenarios {
+  with_pattern(collared, () => {
+    finish_sources()
+    _ = output_of("done yoke --through 4")
+    printed = output_of("done collar")
+    run_all(["change left note x --round 4", "change yoke increase 1 at end in panel 1 --round 1"])
+    expect output_of("next collar") == printed
+    expect refusal_of("change yoke skip shaping --round 2")
+      .starts_with("that would alter how yoke ends, but collar is begun")
   })
 }
 

@@ -70,8 +70,9 @@ fn Project.check_sources(self, piece: Piece, cause: Str) {
   }
 }
 
+// Refuses an unraveling or a late change that has moved this piece's end from under a begun join.
 // Unraveling is how a bad edit is mended, so this looks only at the joins that lead from the piece.
-pub fn Project.check_unraveled(self, name: Str) {
+pub fn Project.check_joins_from(self, name: Str) {
   claim if succeeds {
     every piece in @pattern.pieces {
       if piece.plan.takes_from(name) {
@@ -83,7 +84,8 @@ pub fn Project.check_unraveled(self, name: Str) {
   for joined in @pattern.joined_from([name]) {
     @check_sources(joined, "that")
 
-    // A skip or an edit can end the source just where it's unraveled to, but with other stitches.
+    // The source may still be finished, but with other stitches. A late change can do that, and so
+    // can a skip or an edit that ends the source just where it's unraveled to.
     first = @progress.rounds(joined.name).first() else continue
     @check_rounds(joined, @first_place(joined), [first]) catch _ {
       fail under_join(joined, "that would alter how {name} ends")
