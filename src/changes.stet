@@ -7,6 +7,7 @@ import ./progress { Change, changes_due }
 import ./project { Project }
 import ./refusal { Refusal }
 import ./round { has_shaping }
+import ./weighing
 
 // The project is left half changed if this fails, so it mustn't be saved then.
 pub fn record(
@@ -49,7 +50,12 @@ pub fn record(
   change = Change { number, piece: piece.name, round, alteration: wanted, is_copied, copied_to }
   project.progress.changes.push(change)
   is_late = round <= project.rounds_done(piece)
-  if is_late { project.add_late(piece, change) }
+  if is_late {
+    earlier = copy project.progress
+    project.add_late(piece, change)
+    weighing.recount(edit project.progress, earlier, piece.name)
+  }
+
   project.check_order()
   for trial in Trial.all { check_knittable(project, change, trial) }
   if is_late { project.check_joins_from(piece.name) }

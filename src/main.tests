@@ -1168,6 +1168,98 @@ test "a late change has its yarn counted afresh" with scenarios {
   })
 }
 
+// Returns what `yarn` prints after these commands, on a project that's not begun.
+fn yarn_after(commands: [Str]) -> Text {
+  write_file("progress.json", "\{}")
+  run_all(commands)
+  output_of("yarn")
+}
+
+test "weighings project the same after a late change as after one that's made in time"
+    with scenarios {
+  with_pattern(trees, () => {
+    change = "change left {each("increase 9 at end", "decrease 5 at start")} --round 3 --only"
+    sittings: List<Str> = [
+      "weigh Fawn 30",
+      "done left --through 2",
+      "weigh Fawn 27",
+      "done left --through 5",
+      "weigh Fawn 21",
+      "weigh Moorit 9",
+      "done right --through 4",
+      "done left",
+      "weigh Fawn 15",
+      "done right",
+    ]
+
+    late = each(4..=sittings.size)
+    expect yarn_after(sittings[..late] + [change[..]] + sittings[late..])
+      == yarn_after([change[..]] + sittings)
+  })
+}
+
+test "a slip can still be corrected after a late change" with scenarios {
+  with_pattern(cuffs, () => {
+    run_all(["weigh Fawn 50", "done left --through 2", "weigh Fawn 4"])
+    _ = output_of("change left increase 10 at end --round 2 --only")
+    expect output_of("weigh Fawn 40") == """
+      You have 40 g of Fawn in all.
+      This corrects the weighing of 4 g. A weighing has to list every ball.
+      Warning: Fawn will be about 48 g short (40 g left, 88 g needed).
+        Still to knit: left 48 g, right 40 g
+      """
+  })
+}
+
+// Saves 50 g at the cast-on and then this weighing, as they were before they listed the rounds
+// done.
+fn weigh_as_older(grams: Int, lengths: Int) {
+  first = `{"color":"x","grams":50,"new_grams":0,"lengths_knitted":0}`
+  second = first.replace(":50", ":{grams}").replace(`knitted":0`, `knitted":` + "{lengths}")
+  alter_progress(`"weighings":[]`, `"weighings":` + "[{first},{second}]")
+}
+
+test "an older weighing is recounted as if only the changed piece had been knitted since"
+    with scenarios {
+  with_pattern(cuffs, () => {
+    change = "change left increase 10 at end --round 2 --only"
+    weighed_after = each(1..=4)
+    in_time = yarn_after([
+      change,
+      "weigh Fawn 50",
+      "done right",
+      "done left --through {weighed_after}",
+      "weigh Fawn 40",
+      "done left --through 5",
+    ])
+
+    _ = yarn_after(["done right", "done left --through {weighed_after}"])
+    weigh_as_older(40, 80 + 80 * weighed_after)
+    knit = "done left --through 5"
+    run_all(if each(true, false) { [change, knit] } else { [knit, change] })
+    expect output_of("yarn") == in_time
+  })
+}
+
+test "an older slip stays corrected through a late change" with scenarios {
+  with_pattern(cuffs, () => {
+    _ = output_of("done left --through 2")
+    weigh_as_older(4, 160)
+    run_all(["weigh Fawn 40", "done right", "change left increase 10 at end --round 2 --only"])
+    expect output_of("yarn").contains("(36 g left, 84 g needed)")
+  })
+}
+
+test "a late change leaves a weighing of smaller rounds that were unraveled" with scenarios {
+  with_pattern(cuffs, () => {
+    run_all(["weigh Fawn 50", "done left --through 2", "weigh Fawn 40", "unravel left 0"])
+    printed = output_of("yarn")
+    run_all(["change left increase 90 at end --only", "done left --through 2"])
+    run_all(["change left decrease 90 at end --round 1 --only", "unravel left 0"])
+    expect output_of("yarn") == printed
+  })
+}
+
 test "a late note keeps the counts of a chart that has been redrawn" with scenarios {
   with_pattern(trees, () => {
     run_all(["weigh Fawn 20", "done left --through 2", "weigh Fawn 16", "done left --through 6"])
@@ -1304,6 +1396,8 @@ test "weighings that are too large to multiply are refused, and can be taken bac
     alter_progress(`"lengths_knitted":320`, `"lengths_knitted":` + largest_size)
     expect refusal_of("next body")
       == "the weighings are too large to project Moorit from. Take one back with unweigh"
+    expect refusal_of("change body increase 1 at end in panel 1 --round 1")
+      == "the weighings are too large to recount. Take one back with unweigh"
     _ = output_of("unweigh Moorit")
     _ = output_of("next body")
   })
@@ -1333,7 +1427,12 @@ test "no saved number makes a command panic, however large or small" with scenar
       damaged[at] = number + part[part.skip(0, ascii_set("0123456789."))..]
       write_file("progress.json", damaged.join(":"))
       for command in [
-        "changes", "change body note y", "weigh Moorit 1", "unravel body 1", "forget 2",
+        "changes",
+        "change body note y",
+        "change body increase 1 at end in panel 1 --round 2",
+        "weigh Moorit 1",
+        "unravel body 1",
+        "forget 2",
       ] {
         expect run_command(command).exit_code <= 2
       }

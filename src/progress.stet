@@ -42,7 +42,12 @@ pub data Weighing {
   grams: Weight,
   new_grams: Weight = 0,  // How much of that wasn't there at the weighing before.
   lengths_knitted: Size,  // How much of the color was in the pieces, as src/yarn.stet measures it.
+
+  // How far each piece had got, so that a late change can recount. Older files don't have this.
+  rounds_done: List<RoundCount>? = none,
 }
+
+pub data RoundCount { piece: Text, rounds: Size }
 
 // What's left of the balls that were there at the weighing before.
 pub fn Weighing.old_grams(self) -> Grams {

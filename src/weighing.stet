@@ -1,7 +1,7 @@
-// Records weighings, and takes back a mistaken one.
+// Records weighings, recounts them after a late change, and takes back a mistaken one.
 import ./panel { Count, Symbol }
 import ./pattern { Color }
-import ./progress { Grams, Progress, Weighing, Weight }
+import ./progress { Grams, Progress, RoundCount, Weighing, Weight }
 import ./project { Project }
 import ./refusal { Refusal }
 import ./yarn
@@ -20,6 +20,9 @@ pub fn record(edit project: Project, color: Color, balls: [Text], new_balls: [Te
     grams: total_weight(balls + new_balls),
     new_grams: total_weight(new_balls),
     lengths_knitted: yarn.lengths_knitted(project.forecasts(), color.symbol),
+    rounds_done: project.pattern.pieces.map(piece => {
+      RoundCount { piece: piece.name, rounds: project.rounds_done(piece) }
+    }),
   }
 
   earlier = latest(project.progress, color.symbol)
@@ -43,6 +46,53 @@ pub fn record(edit project: Project, color: Color, balls: [Text], new_balls: [Te
   }
 
   text
+}
+
+// A late change has recounted this piece's rounds since `before`. Its yarn was really used when
+// they were knitted, so each weighing that was made after some of them is recounted too.
+pub fn recount(edit progress: Progress, before: Progress, piece: Str) {
+  progress.weighings = before.weighings.map(weighing => {
+    count = rounds_weighed(before, weighing, piece)
+    elsewhere =
+      weighing.lengths_knitted - yarn.lengths_in(before.rounds(piece)[..count], weighing.color)
+
+    // What was weighed was smaller, so it has been unraveled and these are other rounds.
+    if elsewhere < 0 { return weighing }
+    recounted = yarn.lengths_in(progress.rounds(piece)[..count], weighing.color)
+    lengths_knitted = Size.of(elsewhere + recounted) else fail Refusal {
+      message: "the weighings are too large to recount. Take one back with unweigh",
+    }
+
+    Weighing { ..weighing, lengths_knitted }
+  })
+}
+
+// Returns how many of the piece's rounds were already knitted at this weighing.
+fn rounds_weighed(progress: Progress, weighing: Weighing, piece: Str) -> Size {
+  rounds = progress.rounds(piece)
+  if listed_rounds(progress, weighing) is some(listed) {
+    return min(listed.first_where(each => each.piece == piece)?.rounds else 0, rounds.size)
+  }
+
+  // An older weighing doesn't say, so all the knitting since is taken to be in this piece.
+  var since = -weighing.lengths_knitted, count = rounds.size
+  for _, knitted in progress.pieces { since += yarn.lengths_in(knitted, weighing.color) }
+  while since > 0 and count > 0 {
+    since -= yarn.lengths_in(rounds[count - 1..count], weighing.color)
+    count -= 1
+  }
+
+  count
+}
+
+// An older weighing that has since been corrected goes by its correction's list.
+fn listed_rounds(progress: Progress, weighing: Weighing) -> [RoundCount]? {
+  if weighing.rounds_done is some(listed) { return listed }
+  correction = try progress.weighings.last_where(other => {
+    other.color == weighing.color and other.corrects(weighing)
+  })
+
+  if correction.rounds_done is some(listed) { listed } else { none }
 }
 
 pub fn remove_latest(edit progress: Progress, color: Color) -> Text {
