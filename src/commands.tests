@@ -51,7 +51,7 @@ data Sweater {
   is_redrawn: Bool = false,
 }
 
-type Tweak = taper(Taper) | add(Small) | skip(Small) | skip_shaping | recolor(Bool)
+type Tweak = taper(Taper) | add(Small) | skip(Small) | skip_shaping | recolor(Bool) | note
 
 type Revision =
   | width(Width)
@@ -72,6 +72,7 @@ type Step =
   | unravel(Part, Small)
   | change(Part, Small, Tweak, Bool)
   | change_near_end(Part, Small, Tweak, Bool)
+  | change_late(Part, u8, Tweak, Bool)
   | forget(Small)
   | revise(Part, Revision, Remedy)
   | weigh(Shade, Scale)
@@ -106,6 +107,7 @@ fn Tweak.words(self) -> Text {
     :skip(count) => "skip {count} rounds"
     :skip_shaping => "skip shaping"
     :recolor(is_on) => if is_on { "use c for b" } else { "use b for b" }
+    :note => "note tight"
   }
 }
 
@@ -678,42 +680,15 @@ fn take_step(edit model: Knitter, edit saved: Text, step: Step) {
         expect model.sweater.sources().has(part) and text.contains("\nTo go on: yoke")
       }
     }
-    :change(part, distance, tweak, only) | :change_near_end(part, distance, tweak, only) => {
-      rounds = model.rounds(part) else []
-      done = model.done(part)
-      round = if step is :change(_, _, _, _) {
-        done + distance
-      } else {
-        max(rounds.size + 2 - distance, done + 1)
-      }
-
-      var changed = copy model
-      changed.meant.push(Meant {
-        number: (model.meant.last()?.number else 0) + 1,
-        part,
-        round,
-        tweak,
-        only,
-        were_split: model.sweater.right is not none,
-      })
-
-      command = Command.change(part.name, [tweak.words()], Scope { round, only })
-      printed = attempt(model.sweater, edit saved, command)
-      is_in_time = match tweak {
-        :add(_) => round <= rounds.size + 1
-        :skip(count) => round + count <= rounds.size + 1
-        :skip_shaping => rounds.get(round - 1)?.has_planned_shaping else false
-        :taper(_) | :recolor(_) => round <= rounds.size
-      }
-
-      reached = changed.parts_with(changed.meant[model.meant.size].number)
-      keeps_yoke = changed.is_in_order() and changed.yoke_survives_unraveling(reached)
-      expect (printed is not none) == (is_in_time and keeps_yoke and changed.survives_unraveling())
-      text = printed else return
-      expect_new_misses(text, model, changed)
-      expect_new_ends(text, part, model, changed)
-      expect_cut_offs(text, changed)
-      model = changed
+    :change(part, ahead, tweak, only) =>
+      make_change(edit model, edit saved, part, model.done(part) + ahead, tweak, only)
+    :change_near_end(part, back, tweak, only) => {
+      round = max((model.rounds(part)?.size else 0) + 2 - back, model.done(part) + 1)
+      make_change(edit model, edit saved, part, round, tweak, only)
+    }
+    :change_late(part, pick, tweak, only) => {
+      round = Int(pick) % max(model.done(part), 1) + 1
+      make_change(edit model, edit saved, part, round, tweak, only)
     }
     :forget(unwanted) => {
       var changed = copy model
@@ -748,6 +723,60 @@ fn take_step(edit model: Knitter, edit saved: Text, step: Step) {
   }
 }
 
+// The knitter really knitted this change's round with it. The rest keep the changes that they had.
+fn Knitter.remember(edit self, meant: Meant) {
+  @knitted[Int(meant.part)][meant.round - 1].changes.push(meant)
+  if meant.tweak is :note { return }
+  rounds = @rounds(meant.part) else return
+  for at in meant.round - 1..@done(meant.part) { @knitted[Int(meant.part)][at].worked = rounds[at] }
+}
+
+fn make_change(
+  edit model: Knitter,
+  edit saved: Text,
+  part: Part,
+  round: Int,
+  tweak: Tweak,
+  only: Bool,
+) {
+  rounds = model.rounds(part) else []
+  is_late = round <= model.done(part)
+  meant = Meant {
+    number: (model.meant.last()?.number else 0) + 1,
+    part,
+    round,
+    tweak,
+    only,
+    were_split: model.sweater.right is not none,
+  }
+
+  command = Command.change(part.name, [tweak.words()], Scope { round, only })
+  printed = attempt(model.sweater, edit saved, command)
+  is_in_time = match tweak {
+    :add(_) => not is_late and round <= rounds.size + 1
+    :skip(count) => not is_late and round + count <= rounds.size + 1
+    :recolor(_) => not is_late and round <= rounds.size
+    :skip_shaping => rounds.get(round - 1)?.has_planned_shaping else false
+    :taper(_) | :note => round <= rounds.size
+  }
+
+  var changed = copy model
+  changed.meant.push(meant)
+  if is_late and is_in_time { changed.remember(meant) }
+  keeps_yoke = changed.first_moved(:yoke) is none
+    and changed.yoke_survives_unraveling(changed.parts_with(meant.number))
+  expect (printed is not none) == (is_in_time and keeps_yoke and changed.survives_unraveling())
+  text = printed else return
+
+  (was, now) = (model.fabrics()[Int(part)], changed.fabrics()[Int(part)])
+  changed.readings = model.readings.map(reading => reading.recounted(was, now))
+  expect text.contains("  {part.name} has it.") == is_late
+  expect_new_misses(text, model, changed)
+  expect_new_ends(text, part, model, changed)
+  expect_cut_offs(text, changed)
+  model = changed
+}
+
 // Each shade starts as one ball of 10 g.
 fn weigh(edit model: Knitter, edit saved: Text, shade: Shade, scale: Scale) {
   latest = model.readings.last_where(reading => reading.shade == shade)
@@ -760,7 +789,8 @@ fn weigh(edit model: Knitter, edit saved: Text, shade: Shade, scale: Scale) {
 
   bought = if scale is :with_new_ball(_) { 1000 } else { 0 }
   quarters_knitted = yarn_model.quarters_knitted(model.fabrics(), shade)
-  reading = Reading { shade, kept, bought, quarters_knitted }
+  rounds_done = Map.of(Part.all, part => (copy part.name, model.done(part)))
+  reading = Reading { shade, kept, bought, quarters_knitted, rounds_done }
   model.readings.push(reading)
 
   new_ball: List<WeightWord> = if bought > 0 { [:new(in_grams(bought))] } else { [] }
@@ -835,6 +865,7 @@ fn Step.without_yoke(self) -> Step {
     :unravel(:yoke, count) => :unravel(:body, count)
     :change(:yoke, ahead, tweak, only) => :change(:body, ahead, tweak, only)
     :change_near_end(:yoke, back, tweak, only) => :change_near_end(:body, back, tweak, only)
+    :change_late(:yoke, pick, tweak, only) => :change_late(:body, pick, tweak, only)
     :revise(:yoke, revision, remedy) => :revise(:body, revision, remedy)
     else => self
   }
@@ -1016,6 +1047,35 @@ test "a yoke agrees with the model, before and after it's joined" (
 
   steps.extend(later)
   expect_agreement(Sweater { sleeve: sleeve.mended(), body: body.mended() }.with_yoke(top), steps)
+}
+
+// Steps that are drawn freely seldom change a knitted round that has been weighed or joined.
+test "late changes agree with the model" (
+  designs: [Design; 2],
+  yoke: Yoke,
+  changes: [(Bool, u8, Tweak, Bool); 6],
+  losses: [Loss; 3],
+  other_steps: [Step; 3],
+) {
+  set_time_limit(120s)
+  sittings: [(Part, List<Step>); 3] = [
+    (:left, [:knit(:left, 4), :knit(:right, 2)]),
+    (:left, [:finish(:left), :finish(:right)]),
+    (:yoke, [:finish(:body), :knit(:yoke, 3)]),
+  ]
+
+  var steps: List<Step> = [:weigh(:a, :unchanged)]
+  for at, (in_hand, knitting) in sittings {
+    steps.extend(knitting)
+    steps.push(:weigh(:a, :lighter(losses[at])))
+    steps.push(other_steps[at])
+    for (is_in_hand, pick, tweak, only) in changes[at * 2..at * 2 + 2] {
+      steps.push(:change_late(if is_in_hand { in_hand } else { :right }, pick, tweak, only))
+    }
+  }
+
+  sweater = Sweater { sleeve: designs[0].mended(), body: designs[1].mended() }
+  expect_agreement(sweater.with_yoke(yoke), steps)
 }
 
 test "every piece can be followed from the cast-on to the end" (

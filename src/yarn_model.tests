@@ -7,7 +7,13 @@ pub table Shade | title: Str {
 }
 
 // Weights are in hundredths of a gram, and yarn is in quarters of what a stitch takes.
-pub data Reading { shade: Shade, kept: Int, bought: Int, quarters_knitted: Int }
+pub data Reading {
+  shade: Shade,
+  kept: Int,
+  bought: Int,
+  quarters_knitted: Int,
+  rounds_done: Map<Text, Int>,
+}
 
 // A round is written as a letter for each stitch.
 pub data Fabric { name: Text, knitted: List<Text>, to_come: List<Text> }
@@ -20,6 +26,15 @@ fn quarters(rounds: [Text], shade: Shade) -> Int {
 
 pub fn quarters_knitted(fabrics: [Fabric], shade: Shade) -> Int {
   fabrics.sum(fabric => quarters(fabric.knitted, shade))
+}
+
+// Returns the reading as it stands once a fabric turns out to have been knitted another way.
+pub fn Reading.recounted(self, was: Fabric, now: Fabric) -> Reading {
+  done = @rounds_done[was.name]
+  thought = quarters(was.knitted.first_items(done), @shade)
+  if thought > @quarters_knitted { return self }
+  really = quarters(now.knitted.first_items(done), @shade)
+  Reading { ..self, quarters_knitted: @quarters_knitted - thought + really }
 }
 
 // Returns what a knitter who never slipped would have entered.
