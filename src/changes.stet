@@ -3,11 +3,31 @@ import ./alteration { Alteration }
 import ./counts
 import ./misses { Miss }
 import ./pattern { Pattern, Piece }
-import ./progress { Change, changes_due }
-import ./project { Project }
+import ./progress { Change, Progress, changes_due }
+import ./project { Project, recounting_keeps_up_to_date }
 import ./refusal { Refusal }
 import ./round { has_shaping }
 import ./weighing
+
+// Whether a change on this round of this piece has left alone all that it should.
+pub spec fn keeps_rest(before: Progress, after: Progress, piece: Str, round: Int) -> Bool {
+  done = before.rounds(piece).size
+  after.rounds(piece).size == done
+    and after.keeps_weights(before)
+    and every other: Text {
+      other == piece or identical(after.rounds(other), before.rounds(other))
+    }
+    and if round > done {
+      identical(after.pieces, before.pieces) and after.weighings == before.weighings
+    }
+}
+
+// Whether the change is one that may be late, and the piece's knitted rounds now have it.
+pub spec fn is_put_in(before: Project, after: Project, piece: Piece, change: Change) -> Bool {
+  was = before.progress.rounds(piece.name)
+  change.alteration is :shape(_) | :skip_shaping | :note(_)
+    and after.is_recount(piece, change, was, after.progress.rounds(piece.name))
+}
 
 // The project is left half changed if this fails, so it mustn't be saved then.
 pub fn record(
@@ -19,12 +39,12 @@ pub fn record(
 ) -> Change {
   spec before = old project
   claim project.pattern == before.pattern
-    and identical(project.progress.pieces, before.progress.pieces)
+    and keeps_rest(before.progress, project.progress, piece.name, round)
   claim if succeeds {
     project.progress.changes == before.progress.changes + [result]
       and result.piece == piece.name
       and result.round == round
-      and round > before.rounds_done(piece)
+      and (round > before.rounds_done(piece) or is_put_in(before, project, piece, result))
       and result.is_copied == is_copied
       and every name: Text {
         result.copied_to.has(name)
@@ -37,6 +57,10 @@ pub fn record(
     if succeeds and before.is_up_to_date(other) and not project.has_passed(other, result) {
       project.is_up_to_date(other)
     }
+  }
+
+  claim if succeeds and before.is_up_to_date(piece) and before.can_stay_up_to_date(result) {
+    project.is_up_to_date(piece)
   }
 
   claim if succeeds { project.is_in_order() }
@@ -54,6 +78,11 @@ pub fn record(
     earlier = copy project.progress
     project.add_late(piece, change)
     weighing.recount(edit project.progress, earlier, piece.name)
+    prove if before.is_up_to_date(piece) and before.can_stay_up_to_date(change) {
+      project.is_up_to_date(piece)
+    } by {
+      recounting_keeps_up_to_date(before, project, piece, change)
+    }
   }
 
   project.check_order()

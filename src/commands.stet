@@ -78,6 +78,18 @@ pub spec fn Command.moves(self, piece: Str) -> Bool {
   self is :done(name, _) | :unravel(name, _) and name == piece
 }
 
+// Whether the command is a change on a round that this piece has knitted.
+pub spec fn Command.is_late_for(self, piece: Str, before: Project) -> Bool {
+  self is :change(name, _, scope)
+    and name == piece
+    and scope.round is some(round)
+    and round <= before.progress.rounds(piece).size
+}
+
+pub spec fn Command.is_late(self, before: Project) -> Bool {
+  self is :change(name, _, _) and @is_late_for(name, before)
+}
+
 // Whether the command is there to tell the knitter what's to come.
 pub spec fn Command.looks_ahead(self) -> Bool {
   self is :status | :next(_) | :done(_, _) | :change(_, _, _) | :yarn
@@ -90,7 +102,15 @@ pub fn run(command: Command, edit project: Project) -> Text {
   // Whatever a command alters is saved, and it moves no place but the one that it was asked to.
   claim if not command.saves() { identical(project, before) }
   claim every piece: Text {
-    command.moves(piece) or identical(project.progress.rounds(piece), before.progress.rounds(piece))
+    command.moves(piece)
+      or command.is_late_for(piece, before)
+      or identical(project.progress.rounds(piece), before.progress.rounds(piece))
+  }
+
+  // Not even a late change alters how many rounds a piece has done.
+  claim every piece: Text {
+    command.moves(piece)
+      or project.progress.rounds(piece).size == before.progress.rounds(piece).size
   }
 
   // No change or weighing is lost to a command that's about something else.
@@ -98,6 +118,7 @@ pub fn run(command: Command, edit project: Project) -> Text {
     or project.progress.changes == before.progress.changes
   claim command is :weigh(_, _) | :unweigh(_)
     or project.progress.weighings == before.progress.weighings
+    or (command.is_late(before) and project.progress.keeps_weights(before.progress))
 
   // A weighing is kept, with how much of its color had been knitted.
   claim if succeeds and command is :weigh(name, _) {
@@ -148,6 +169,12 @@ pub fn run(command: Command, edit project: Project) -> Text {
       and every other in made.copied_to { before.pattern.piece(name).plan.piece_names.has(other) }
   }
 
+  // A late one is put into its round, and the piece is counted afresh from there.
+  claim if succeeds and command is :change(name, _, _) and command.is_late(before) {
+    project.progress.changes.last() is some(made)
+      and changes.is_put_in(before, project, before.pattern.piece(name), made)
+  }
+
   // Each of those pieces keeps it, whatever a later edit makes of that piece.
   claim if succeeds and command is :change(name, _, scope) {
     alike = before.pattern.piece(name).plan.piece_names
@@ -167,13 +194,14 @@ pub fn run(command: Command, edit project: Project) -> Text {
     }
   }
 
-  // A piece falls out of date only by a change that's copied to a round that it has knitted.
+  // A piece falls out of date only by a change that's copied to a round that it has knitted, or by
+  // a late one that src/in_time.stet leaves out.
   claim every name: Text {
     if succeeds and before.pattern.piece(name) returns piece and before.is_up_to_date(piece) {
       project.is_up_to_date(piece)
         or (command is :change(_, _, _)
           and project.progress.changes.last() is some(made)
-          and made.piece != name
+          and (made.piece != name or not before.can_stay_up_to_date(made))
           and project.has_passed(piece, made))
     }
   }
@@ -250,13 +278,19 @@ fn next_round(project: Project, piece: Piece) -> Text {
 
 fn change(edit project: Project, piece: Piece, words: Str, scope: Scope) -> Text {
   spec was = old project
-  claim project.pattern == was.pattern and identical(project.progress.pieces, was.progress.pieces)
+  claim project.pattern == was.pattern
+    and changes.keeps_rest(
+      was.progress,
+      project.progress,
+      piece.name,
+      scope.round else (was.rounds_done(piece) + 1),
+    )
   claim if succeeds {
     project.progress.changes.last() is some(made)
       and project.progress.changes == was.progress.changes + [made]
       and made.piece == piece.name
       and made.round == (scope.round else (was.rounds_done(piece) + 1))
-      and made.round > was.rounds_done(piece)
+      and (made.round > was.rounds_done(piece) or changes.is_put_in(was, project, piece, made))
       and made.is_copied == not scope.only
       and every name in made.copied_to { piece.plan.piece_names.has(name) }
       and every name in piece.plan.piece_names {
@@ -267,6 +301,10 @@ fn change(edit project: Project, piece: Piece, words: Str, scope: Scope) -> Text
           project.is_up_to_date(other)
         }
       }
+  }
+
+  claim if succeeds and was.is_up_to_date(piece) and project.progress.changes.last() is some(made) {
+    project.is_up_to_date(piece) or not was.can_stay_up_to_date(made)
   }
 
   claim if succeeds { project.is_in_order() }

@@ -1,9 +1,64 @@
 // A change that's recorded late, on a round that's already knitted.
 part of project
 
+// Whether `now` is the piece's rounds `was`, once this change has been put into them.
+pub spec fn Project.is_recount(
+  self,
+  piece: Piece,
+  change: Change,
+  was: [Knitted],
+  now: [Knitted],
+) -> Bool {
+  kept = change.round - 1
+  0 <= kept < was.size
+    and now.size == was.size
+    and identical(now[..kept], was[..kept])
+    and every at in kept..now.size {
+      numbers = if at == kept { was[at].changes + [change.number] } else { was[at].changes }
+      if change.alteration is :note(_) {
+        now[at].changes == numbers
+          and identical(now[at].place, was[at].place)
+          and now[at].colors == was[at].colors
+      } else {
+        @is_worked_with(piece, now, at, @progress.changes.filter(each => numbers.has(each.number)))
+      }
+    }
+}
+
+// Whether the round at `at` is what the pattern and just these changes make of the one before it.
+// This doesn't say where a joined piece's round 1 starts.
+pub spec fn Project.is_worked_with(
+  self,
+  piece: Piece,
+  rounds: [Knitted],
+  at: Int,
+  changes: [Change],
+) -> Bool {
+  require 0 <= at < rounds.size
+
+  from = if at > 0 {
+    rounds[at - 1].place
+  } else if piece.plan.beginning is :cast_on(counts) {
+    round.cast_on(counts)
+  } else {
+    return rounds[at].changes == changes.map(change => change.number)
+  }
+
+  work_round(@pattern, piece.plan, from, changes) returns some(next)
+    and round.follows(from.panels, next)
+    and rounds[at].is_record_of(next, changes)
+}
+
 // Puts a recorded change into the round that was really knitted with it.
 pub fn Project.add_late(edit self, piece: Piece, change: Change) {
   require 1 <= change.round <= @rounds_done(piece)
+
+  spec before = old self
+  claim if fails { identical(self, before) }
+  claim @pattern == before.pattern and @progress.differs_only_in(before.progress, piece.name)
+  claim if succeeds {
+    @is_recount(piece, change, before.progress.rounds(piece.name), @progress.rounds(piece.name))
+  }
 
   var rounds = copy @progress.rounds(piece.name)
   rounds[change.round - 1].changes.push(change.number)
@@ -15,8 +70,22 @@ pub fn Project.add_late(edit self, piece: Piece, change: Change) {
 
 // Returns the first `kept` rounds, and then the rest worked afresh, each with the changes it names.
 fn Project.recounted(self, piece: Piece, rounds: [Knitted], kept: Size) -> List<Knitted> {
+  require kept <= rounds.size
+  claim if succeeds {
+    result.size == rounds.size
+      and identical(result[..kept], rounds[..kept])
+      and every at in kept..rounds.size {
+        @is_worked_with(piece, result, at, @progress.changes_in(rounds[at]))
+      }
+  }
+
   var fresh = copy rounds[..kept]
   for at in kept..rounds.size {
+    invariant fresh.size == at and identical(fresh[..kept], rounds[..kept])
+    invariant every seen in kept..at {
+      @is_worked_with(piece, fresh, seen, @progress.changes_in(rounds[seen]))
+    }
+
     from = fresh.last()?.place else @first_place(piece)
     made = @progress.changes_in(rounds[at])
     next = @round_with(piece, at + 1, from, made) else panic("shaping adds or skips no round")

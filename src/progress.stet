@@ -146,6 +146,13 @@ pub fn Progress.changes_on(self, piece: Piece, round: Int) -> List<Change> {
   @changes.filter(change => change.round == round and change.is_for(piece))
 }
 
+// Only a file that has been edited by hand isn't like this.
+pub spec fn Progress.has_distinct_numbers(self) -> Bool {
+  every a in @changes {
+    every b in @changes { a.number != b.number or a == b }
+  }
+}
+
 // Returns the changes that a round was knitted with.
 pub fn Progress.changes_in(self, knitted: Knitted) -> List<Change> {
   @changes.filter(change => knitted.changes.has(change.number))
@@ -174,6 +181,13 @@ pub fn Progress.rounds(self, piece: Str) -> [Knitted] {
 pub spec fn Progress.differs_only_in(self, before: Progress, piece: Str) -> Bool {
   @changes == before.changes and @weighings == before.weighings and every other: Text {
     other == piece or identical(@rounds(other), before.rounds(other))
+  }
+}
+
+// Whether every weighing is still there, with what the scale showed.
+pub spec fn Progress.keeps_weights(self, before: Progress) -> Bool {
+  @weighings.size == before.weighings.size and every at, was in before.weighings {
+    @weighings[at] == Weighing { ..was, lengths_knitted: @weighings[at].lengths_knitted }
   }
 }
 

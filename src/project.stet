@@ -1,11 +1,11 @@
 // A pattern, and the knitter's progress through it.
-part joined_round, late, like_pieces, order, same_ends
+part in_time, joined_round, late, like_pieces, order, same_ends
 
 import ./alteration { Alteration }
 import ./join { Ends }
-import ./panel { is_stacked }
+import ./panel { Symbol, is_stacked }
 import ./pattern { Pattern, Piece, Plan, Taken }
-import ./progress { Change, Knitted, Progress, changes_due, is_tally_of }
+import ./progress { Change, Knitted, Progress, changes_due, is_tally_of, stitches_in }
 import ./refusal { Refusal }
 import ./round { Place, Position, Round }
 

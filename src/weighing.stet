@@ -51,6 +51,9 @@ pub fn record(edit project: Project, color: Color, balls: [Text], new_balls: [Te
 // A late change has recounted this piece's rounds since `before`. Its yarn was really used when
 // they were knitted, so each weighing that was made after some of them is recounted too.
 pub fn recount(edit progress: Progress, before: Progress, piece: Str) {
+  claim identical(progress, Progress { ..old progress, weighings: progress.weighings })
+  claim if succeeds { progress.keeps_weights(before) } else { identical(progress, old progress) }
+
   progress.weighings = before.weighings.map(weighing => {
     count = rounds_weighed(before, weighing, piece)
     elsewhere =
