@@ -49,10 +49,7 @@ pub proof fn recounting_keeps_up_to_date(
     after.is_round(piece, at + 1, place_after(round.cast_on(counts), now, at), now[at])
   } by {
     from = place_after(round.cast_on(counts), was, at)
-    had = changes_due(before.progress.changes, piece, at + 1)
-    due = changes_due(after.progress.changes, piece, at + 1)
     prove before.is_round(piece, at + 1, from, was[at])
-    prove due == if at + 1 == change.round { had + [change] } else { had }
     if at + 1 >= change.round {
       numbers = if at + 1 == change.round {
         was[at].changes + [change.number]
@@ -60,7 +57,6 @@ pub proof fn recounting_keeps_up_to_date(
         was[at].changes
       }
 
-      prove numbers == due.map(each => each.number)
       numbers_find_changes(after.progress, piece, at + 1, numbers)
     }
   }
@@ -73,7 +69,6 @@ proof fn numbers_find_changes(progress: Progress, piece: Piece, number: Int, num
 
   claim progress.changes.filter(each => numbers.has(each.number)) == due
 
-  prove every each in progress.changes { numbers.has(each.number) == due.has(each) }
   filter_same(
     progress.changes,
     each => numbers.has(each.number),
