@@ -1357,7 +1357,14 @@ test "a damaged file never makes a join panic" (is_pattern: Bool, position: u16,
     finish_sources()
     _ = output_of("done yoke")
     damage(if is_pattern { "pattern.txt" } else { "progress.json" }, position, new_byte)
-    for command in ["status", "unravel body 4", "change collar note x", "unravel yoke 0"] {
+    late_change = "change left skip shaping --round 2"
+    for command in [
+      "status",
+      late_change,
+      "unravel body 4",
+      "change collar note x",
+      "unravel yoke 0",
+    ] {
       expect run_command(command).exit_code <= 2
     }
   })
@@ -1460,8 +1467,13 @@ test "whatever fails, the place is the old one or the new one" with scenarios {
   set_time_limit(120s)
   with_sweater(() => {
     _ = output_of("done body")
-    command =
-      each("done left --through 3", "unravel body 0", "change left add 1 round", "weigh x 25")
+    command = each(
+      "done left --through 3",
+      "unravel body 0",
+      "change left add 1 round",
+      "change body increase 1 at end in each panel --round 1",
+      "weigh x 25",
+    )
     check_all_or_nothing(command, reads: ["status", "changes", "yarn"])
   })
 }
