@@ -80,6 +80,7 @@
 - Once they're corrected, two weighings count toward a rate only if more of the color was knitted and
   its weight didn't rise. A color with no rate of its own goes by the other colors' weighings alone.
 - A late change recounts a weighing by the rounds that were done when it was made. They're known by
-  number, even if they've since been unraveled and knitted again. An older weighing doesn't list them,
-  so all the knitting since is taken to be in the piece that's changed.
+  number, even if they've since been unraveled and knitted again, unless they now hold more yarn than
+  had been knitted in all. Those that are still unraveled keep their counts. An older weighing doesn't
+  list its rounds, so all the knitting since is taken to be in the piece that's changed.
 - Yarn that's needed is rounded up to a tenth of a gram for each piece, and what's left is rounded down.

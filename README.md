@@ -90,7 +90,8 @@ taken, hold a whole panel, or be for pieces that are alike.
 - A change to a source is refused if a joined piece then couldn't be knitted. If it alters the stitches
   that one ends with, it says so.
 - Once the piece is begun, an `unravel`, `change`, `forget` or edit that would leave a source unfinished
-  is refused. Unravel the joined piece to round 0 first, which undoes the join.
+  is refused, and so is a late change to a source if the piece's round 1 would no longer fit. Unravel
+  the joined piece to round 0 first, which undoes the join.
 
 ## Changes
 
@@ -108,7 +109,17 @@ block. Changes that you make after that go to their own piece alone.
 | `use Madder for Fawn` | One color stands in for another, until `use Fawn for Fawn`. |
 | `note smaller needles` | The note is shown with the round. |
 
-`colorwork changes` lists them, and says if a piece was knitted without one. They outlast
+`increase`, `decrease`, `skip shaping` and `note` can be recorded *late*, on a round that's knitted,
+even in a finished piece. It means that you really knitted that round that way:
+
+    $ colorwork change left-sleeve skip shaping --round 20   # you left out that increase
+
+The piece keeps its number of rounds done, and its stitches and yarn are counted afresh from there, in
+any weighings since as well. Those rounds keep the other changes that they were knitted with, and gain
+no others. A like piece that has knitted that round is left as it is. It's refused if the shaping
+doesn't fit that round, if there's none to skip, or if a later round then couldn't be worked.
+
+`colorwork changes` lists your changes, and says if a piece was knitted without one. They outlast
 unraveling, so drop one that you regret with `colorwork forget NUMBER`.
 
 A change keeps its round number if rounds are added or skipped before it. It *misses* a piece that
@@ -169,18 +180,33 @@ are carried out. Reading both files, saving the result and accepting a fair comm
 **Your place**
 - Proved: unraveling keeps exactly the rounds up to the one that you name. Knitting on and then
   unraveling gives back the same place, counts and next round, and alters no change or weighing. Only
-  `done` and `unravel` alter a piece's rounds, and only those of the piece that they name.
+  `done`, `unravel` and a late change alter a piece's rounds, and only those of the piece that they name.
 - Checked as each command but `unravel` runs: the pattern still leads through every saved round to
   your place, with each plain round in the color that you knitted. It's proved that none of them
   succeeds otherwise. A chart's row is known by its number, and what's drawn in it isn't compared.
 - Only tested: the round that `unravel` prints, and that a refused command saves nothing. A crash, a
   power cut or a second command at the same time leaves the old place or the new one.
 
+**Late changes**
+- Proved: no change alters how many rounds any piece has done, and only shaping or a note can be late.
+  The rounds before a late change stay as they were. Its own round gains it, and that round and the
+  later ones otherwise have just the changes that they had.
+- Proved: a late note alters no round's place or counts. After late shaping, each round from there is
+  what the pattern and those changes make of the round before. What a joined piece's round 1 is made
+  from is only tested.
+- Proved: late shaping gives each round the same place, counts and changes as if it had been recorded
+  in time. That leaves out a joined piece, one that has a late note or whose knitted rounds have been
+  overtaken by a change or an edit, and a progress.json that has two changes of one number.
+- Proved: a late change loses no weighing, and alters none of their weights.
+- Only tested: that a late note or a joined piece's late change is the same as one in time, recounting
+  the weighings, and what a late change is refused for, as it may be under a begun join.
+
 **The second sleeve**
 - Proved: a change is recorded for pieces that are alike, on the same round, unless it's `--only`.
   Each round that the second is given then has the place, the count of each color and the changes
   that were recorded for the first. That leaves out the rounds from an `--only` change on, and a piece
-  whose knitted rounds have since been overtaken by a change or by an edit to the pattern.
+  that has a late note, or whose knitted rounds have since been overtaken by a change that they lack or
+  by an edit to the pattern. After a late change, it supposes that no two changes have one number.
 - Proved: a new change stays with each of those pieces by name, however the pattern is edited. No
   other piece gets it, unless it's made like one of them. Only `change` and `forget` alter the list of
   changes.
@@ -208,5 +234,5 @@ are carried out. Reading both files, saving the result and accepting a fair comm
   is an estimate, which is as good as your scale and as steady as your tension.
 
 The rounds, the misses and the yarn reports are also compared with a separate model of a body, two
-sleeves and a yoke, through drawn runs of knitting, unraveling, changes, `forget`, weighings, splits and
-other edits to the pattern.
+sleeves and a yoke, through drawn runs of knitting, unraveling, changes in time and late,
+`forget`, weighings, splits and other edits to the pattern.
