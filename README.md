@@ -149,7 +149,13 @@ be dropped or given another symbol, `unweigh` it until it has no weighing left.
 ## What's proved, and what's tested
 
 The proofs start from the pattern and the progress as they were read, and are about commands that
-are carried out. Reading both files, saving the result and accepting a fair command are only tested.
+are carried out. Reading both files and a change's words, saving the result and accepting a fair
+command are only tested.
+
+Two proofs below are only for a piece that's *up to date*: its knitted rounds are just what today's
+pattern and changes would give. That leaves out a piece that was knitted without one of its changes,
+or whose knitted chart rows have been redrawn. They also leave out a joined piece, a piece with a late
+note, and a late change in a progress.json that's been edited to give two changes the same number.
 
 **Stitches**
 - Proved: in each panel, the round that `next`, `done` or `change` prints uses exactly the stitches
@@ -167,9 +173,9 @@ are carried out. Reading both files, saving the result and accepting a fair comm
 - Only tested: which column is the middle one after a cast-on or an even shaping.
 
 **Joins**
-- Proved: the stitches that round 1 uses in a joined panel, and those that are held, come to exactly
-  those of the source's last knitted round. Unless the panel is shaped `evenly` there, it keeps its
-  middle, and a new stitch in a joined stitch's column is worked into that stitch.
+- Proved: when you're given round 1, the stitches that it uses in a joined panel and those that are
+  held come to exactly those of the source's last knitted round. Unless the panel is shaped `evenly`
+  there, it keeps its middle, and a new stitch in a joined stitch's column is worked into that stitch.
 - Checked as each command runs: no begun piece has a source with a round left. It's proved that no
   command succeeds otherwise, but for an `unravel` after an edit has already broken that rule.
 - Only tested: that no two pieces have one name and no panel is taken twice, a source whose rounds are
@@ -194,19 +200,20 @@ are carried out. Reading both files, saving the result and accepting a fair comm
 - Proved: a late note alters no round's place or counts. After late shaping, each round from there is
   what the pattern and those changes make of the round before. What a joined piece's round 1 is made
   from is only tested.
-- Proved: late shaping gives each round the same place, counts and changes as if it had been recorded
-  in time. That leaves out a joined piece, one that has a late note or whose knitted rounds have been
-  overtaken by a change or an edit, and a progress.json that has two changes of one number.
-- Proved: a late change loses no weighing, and alters none of their weights.
-- Only tested: that a late note or a joined piece's late change is the same as one in time, recounting
-  the weighings, and what a late change is refused for, as it may be under a begun join.
+- Proved: in a piece that's up to date, late shaping gives each round the same place, counts and
+  changes as if it had been recorded in time.
+- Proved: a late change keeps every weighing and its grams. But it recounts how much had been knitted
+  at each, which sets the rate, and that recount isn't proved.
+- Only tested: that recount, that a late note or a joined piece's late change is the same as one in
+  time, and when a late change is refused, as for the source of a begun piece.
+- Known to go wrong: late shaping can hide a shortage or invent one, if you've redrawn the piece's
+  knitted chart rows, or if you unravel rounds that a weighing counted. See REVIEWS.md.
 
 **The second sleeve**
 - Proved: a change is recorded for pieces that are alike, on the same round, unless it's `--only`.
-  Each round that the second is given then has the place, the count of each color and the changes
-  that were recorded for the first. That leaves out the rounds from an `--only` change on, and a piece
-  that has a late note, or whose knitted rounds have since been overtaken by a change that they lack or
-  by an edit to the pattern. After a late change, it supposes that no two changes have one number.
+  While both are up to date, each round that the second is given has the place, the count of each
+  color and the changes that were recorded for the first. That leaves out the rounds from an `--only`
+  change on.
 - Proved: a new change stays with each of those pieces by name, however the pattern is edited. No
   other piece gets it, unless it's made like one of them. Only `change` and `forget` alter the list of
   changes.
@@ -215,16 +222,20 @@ are carried out. Reading both files, saving the result and accepting a fair comm
   warnings and the list that `changes` prints.
 - Checked whenever a round is printed: the pattern still has the piece that each change was made on,
   and both colors of a `use` that's in force.
-- Only tested: the cases that are left out above, and that `piece a and b` makes two pieces alike.
-  Changes in an older progress.json name one piece, and reach others only while they're alike.
+- Only tested: what the second piece is given in the cases that are left out, and that `piece a and b`
+  makes two pieces alike. Changes in an older progress.json name one piece, and reach others only
+  while they're alike.
 
 **Yarn**
-- Proved: a projection counts every round that's left of every piece, begun or not. The rate is the
-  weight lost over the yarn knitted, between the weighings that NOTES.md says count, and a color with
-  none goes by the other colors'. Suppose that a weighed color is still needed, and that at this rate
-  the knitting since its weighing and all that's left take more than was weighed, or that there's no
-  rate and it weighed nothing. Then `status`, `next`, `done`, `change` and `yarn` warn that it will
-  be short or has run out, and name every unfinished piece.
+- These proofs trust each weighing's record of how much had been knitted. That's proved right when you
+  weigh, but not after late shaping (see above).
+- Proved: a projection counts every round that's left of every piece, begun or not.
+- Proved: a color's rate is the weight lost over the yarn knitted, between the weighings that NOTES.md
+  says count. A color with no rate of its own goes by the other colors'.
+- Proved: `status`, `next`, `done`, `change` and `yarn` warn of each weighed color that's still needed
+  and is short, and name every unfinished piece. A color is short if, at that rate, the knitting from
+  its latest weighing to the end takes more than was weighed. With no rate at all, it's short only if
+  it weighed nothing.
 - Proved: those commands and `weigh` never succeed while a weighed symbol is missing from the pattern.
 - Proved: a slip and its correction give the same rates, own or borrowed, as one weighing with the
   last total and the new balls of both. That the printed projections then match is only tested.
