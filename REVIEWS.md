@@ -119,3 +119,78 @@ These follow a ticket, README.md or NOTES.md, but could hurt a knitter. I saw ea
 
 One more is in none of those pages: if progress.json is a link whose target is missing, `status` shows a
 project that's not begun. If the target's folder is there, `done` starts again from round 1.
+
+## 2027-01-07, a second look, at 9a96107
+
+The code is as it was above, so those five bugs stand. I looked elsewhere: at edits to symbols, charts
+and like pieces, skips that meet, odd symbols, encodings and options, links, another program's
+progress.json, one saved by the build at 1ea2753, lost output, and commands that are killed as they run.
+Commands took under a second with 400 pieces, a chart 10,000 wide, or a progress.json of 100 MB.
+
+I also wrote a separate model, and ran 70 random steps on each of 600 patterns with joins of joins. The
+steps were `done`, `unravel`, `forget`, `weigh` and every kind of change. It agreed on the colors and the
+stitches used in 13,682 printed rounds, and on the grams in 41,881 projections. It made no edits, took
+back all weighings after a late change, and didn't judge why an `unravel`, `forget` or change other than
+a note was refused. It nets skips against added rounds as NOTES.md does, so it shares bug 7.
+
+### Bugs
+Each starts in a fresh copy of example/, and neither needs a late change.
+
+**6. After a color is given a new symbol, unraveling hides a shortage.**
+
+    done body --through 60
+    # Change Fawn's symbol from x to f, in its color line and in the charts.
+    weigh Fawn 110
+    unravel body 40
+    done body --through 70
+    weigh Fawn 100
+
+- Right: "about 21.3 g short (100 g left, 121.3 g needed)", as without the edit. The knitting and the
+  weights are the same, unraveled yarn is used again (NOTES.md), and README.md lets a color with no
+  weighing have another symbol.
+- Got: "Fawn: enough (100 g left, 42.8 g needed)", and no warning from `status`.
+- Rule 7 fails too. Knit back only to round 60, and `weigh Fawn 109` should correct the 110 g. It says
+  "enough (109 g left, 7.3 g needed)".
+
+**7. A piece that a skip has ended can lose rounds that are then added to it.** This is minor, since
+the output shows the total.
+
+    change body skip 9 rounds --round 77    # the last repeat
+    change body skip 4 rounds --round 5     # a shorter rib
+    done body --through 76                  # body is finished
+    change body add 3 rounds
+
+- Right: 79 rounds, with round 77 printed. The body has 76, and README.md says that the chart in hand
+  goes on for longer. Only five rounds were left for the first skip to take off.
+- Got: exit code 0 and a recorded change, but "body ends before that round, with 76 rounds", and `done`
+  is refused. `add 9 rounds` in its place says "will have it", and adds five.
+- One skip is enough. After round 76, `skip 9 rounds`, and edit the body's 63 rounds of oxo to 54 to
+  match. Then `add 5 rounds` adds none.
+- NOTES.md says that rounds added and skipped on one round cancel out. I count this as a bug because
+  here they're canceled by skipped rounds that the piece doesn't have.
+
+### For the owner to decide
+I saw each of these, and none is in the list above.
+
+- **Swapping two colors' symbols swaps their weighings,** without a word. Weigh 200 g of Fawn and 2 g of
+  Madder, knit left-sleeve to round 24, and weigh 197 g and 1 g. Madder is 4.3 g short. Swap x and o
+  throughout, and it's "Madder: enough (197 g left, 5.9 g needed)". Colors are saved by symbol.
+- **Deleting a chart row below your place passes over a row.** Knit the body to round 26, and delete oxo's
+  row 2. You're given the old row 6, and never row 5, with no warning. The owner allowed inserting a
+  row, and README.md describes only that.
+- **Throwing away unraveled yarn spoils the rate.** Knit the body to round 30, weigh 200 g of Fawn,
+  unravel to 14, knit to 33 with fresh yarn and weigh 190 g: "1295.3 g short". NOTES.md says only that
+  the next weighing puts the stock right.
+- **A weighing that "doesn't count toward the rate" counts toward the next one.** Weigh 200 g of Fawn, a
+  mistyped 1790 g at the body's round 30, and 155 g at round 60: "7688.3 g short". The message suggests
+  that the slip can be left.
+- **Making two pieces alike again doubles a change that each had.** Split the sleeves, give each
+  `add 9 rounds --round 30`, and put them back in one block. Both go from 103 rounds to 112, unannounced.
+- **Shaping that's written into the pattern after a skip can vanish.** After
+  `change body skip 9 rounds --round 32`, add an increase `on round 38`. It's never given, since the
+  pattern's round 38 is skipped, though a round 38 is printed.
+- **Adding rounds after a skip to the end may not give the chart in hand.** After the yoke's round 45,
+  `skip 9 rounds` and `add 3 rounds` give rib, and not oxo, without the neck's decreases.
+- **A pattern.txt that links to a file outside the project is refused** when you run the command in that
+  project, as two sweaters from one pattern might. So is saving through such a progress.json. Nothing is
+  lost, but the message tells the knitter to edit package.stet.
