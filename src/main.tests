@@ -1329,6 +1329,24 @@ test "a late change that leaves a begun join as it was is recorded" with scenari
   })
 }
 
+const example: Str = embed "../example/pattern.txt"
+
+test "a late change that's forgotten no longer counts in the yarn" with scenarios {
+  with_pattern(example, () => {
+    slip: Str = "change body increase 40 evenly in each panel --round 15"
+    run_all(["weigh Fawn 160", "done body --through 60"])
+    run_all(
+      each(
+        ["weigh Fawn 110", slip, "yarn"],
+        ["weigh Fawn 11", "weigh Fawn 110", slip],
+        ["weigh Fawn 11", slip, "weigh Fawn 110"],
+      )
+    )
+    run_all(["unravel body 14", "forget 1", "done body --through 60"])
+    expect output_of("yarn").contains("Fawn will be about 12 g short (110 g left, 122 g needed)")
+  })
+}
+
 // Changes one byte of a file, or cuts the file off there.
 fn damage(path: Str, position: u16, new_byte: u8?) {
   var contents = (read_file(path) else panic("the file is there")).into_bytes()
