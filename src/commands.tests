@@ -1078,6 +1078,78 @@ test "late changes agree with the model" (
   expect_agreement(sweater.with_yoke(yoke), steps)
 }
 
+// Any round of this sweater can take an increase at its ends.
+fn unshaped_sweater() -> Sweater {
+  first = Stretch { motif: :peerie, rounds: 1, is_centered: true }
+  stretches = [first, Stretch { ..first, motif: :wave }, Stretch { ..first, motif: :b }]
+  design = Design { widths: [7, 9], stretches, rhythms: [none, none, none] }
+  Sweater { sleeve: design, body: design }
+}
+
+// Runs a command that has to succeed, on the unshaped sweater.
+fn carry_out(edit saved: Text, command: Command) {
+  expect attempt(unshaped_sweater(), edit saved, command) is not none
+}
+
+fn rounds_done(saved: Str, sleeve: Sleeve) -> Int {
+  json.decode_saved<Progress>(saved).rounds(sleeve.name).size
+}
+
+type Sleeve = left | right
+
+// Some rounds are knitted and a shade is weighed. Then all but one of them may be unraveled.
+data Sitting { sleeve: Sleeve, rounds: Small, shade: Shade, grams: Ball, unraveled: Spare }
+
+fn Sitting.commands(self, done: Int) -> List<Command> {
+  var commands: List<Command> = [
+    :done(@sleeve.name, Done { through: done + @rounds }),
+    weigh_command(@shade, @grams, 0),
+  ]
+
+  if 0 < @unraveled < @rounds {
+    commands.push(:unravel(@sleeve.name, done + @rounds - @unraveled))
+  }
+
+  commands
+}
+
+fn increase(sleeve: Sleeve, count: Small, round: Int, only: Bool = false) -> Command {
+  :change(sleeve.name, ["increase {count} at end in each panel"], Scope { round, only })
+}
+
+// One knitter records a late change by mistake, and the other never does. Both record the same
+// true ones before it, and correct the same weighings after it.
+test "recording a late change, unraveling and forgetting it leaves no trace" (
+  sittings: [(Sitting, u8?); 4],
+  pick: u8,
+  count: Small,
+  corrections: [Shade?; 3],
+) {
+  var careful = "\{}"
+  for (sitting, true_change) in sittings {
+    for command in sitting.commands(rounds_done(careful, sitting.sleeve)) {
+      carry_out(edit careful, command)
+    }
+
+    at = Int(true_change else continue) % rounds_done(careful, sitting.sleeve)
+    carry_out(edit careful, increase(sitting.sleeve, 1, at + 1, only: true))
+  }
+
+  for shade in Shade.all { carry_out(edit careful, weigh_command(shade, 9, 0)) }
+  sleeve = sittings[0].0.sleeve
+  round = Int(pick) % rounds_done(careful, sleeve) + 1
+  var hasty = copy careful
+  carry_out(edit hasty, increase(sleeve, count, round))
+  later = corrections.filter_map(shade => weigh_command(try shade, 8, 0))
+  for command in later + [Command.unravel(sleeve.name, round - 1)] {
+    carry_out(edit careful, command)
+    carry_out(edit hasty, command)
+  }
+
+  carry_out(edit hasty, :forget(sittings.count(sitting => sitting.1 is not none) + 1))
+  expect hasty == careful
+}
+
 test "every piece can be followed from the cast-on to the end" (
   sleeve: Design,
   body: Design,
