@@ -1,12 +1,7 @@
 # Notes
 
 ## Open questions
-- Should a late change to a source also recount a joined piece that's begun? The ticket recounts only
-  the piece that's named, which would break rules 6 and 10. Here the change is refused unless the
-  joined piece's round 1 still fits.
-- Should a late change recount the weighings that were made after its round? The ticket doesn't name
-  them. Here it does, since otherwise the yarn that's left would move with no knitting, and weighing
-  again wouldn't correct a slip, against rule 7.
+None.
 
 ## Rules that must always hold
 1. Each round that I'm given uses exactly the stitches that the round before left on my needles.
@@ -25,6 +20,7 @@
 13. A change that's recorded late leaves its piece with the same rounds and counts as if I'd recorded
     it just before knitting that round.
 14. No change alters how many rounds any piece has done.
+15. Recording a new late change, unraveling and forgetting it leaves every weighing as it was.
 
 ## Other rules
 - A pattern covers knitting in the round.
@@ -83,4 +79,6 @@
   number, even if they've since been unraveled and knitted again, unless they now hold more yarn than
   had been knitted in all. Those that are still unraveled keep their counts. An older weighing doesn't
   list its rounds, so all the knitting since is taken to be in the piece that's changed.
+- A `forget` is refused if it would leave a weighing with less than nothing knitted, because another
+  late change took off yarn that this one added. That one has to be forgotten first.
 - Yarn that's needed is rounded up to a tenth of a gram for each piece, and what's left is rounded down.

@@ -142,6 +142,11 @@ come in a row, every rate goes by the last total, and the `--new` balls of them 
 new. So yarn that you give away counts as used, and balls that you list after `--new` twice count
 twice. `colorwork unweigh COLOR` takes back only the latest weighing, so the one before stands again.
 
+Late shaping *recounts* how much had been knitted at each weighing that was made after its round.
+- `forget` takes off each weighing just what that change added to it, and a correction of such a
+  weighing stays one. Any other weighing that you made after recording the change keeps its count, so
+  `unweigh` it if the change was a slip. A recount that an older `colorwork` saved isn't undone.
+
 While a weighed color's symbol is missing from the pattern, `status`, `next`, `done`, `change`,
 `weigh` and `yarn` are refused, and `unravel` prints no round. Put the symbol back. If the color is to
 be dropped or given another symbol, `unweigh` it until it has no weighing left.

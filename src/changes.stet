@@ -77,7 +77,7 @@ pub fn record(
   if is_late {
     earlier = copy project.progress
     project.add_late(piece, change)
-    weighing.recount(edit project.progress, earlier, piece.name)
+    weighing.recount(edit project.progress, earlier, piece.name, change)
     prove if before.is_up_to_date(piece) and before.can_stay_up_to_date(change) {
       project.is_up_to_date(piece)
     } by {
@@ -175,6 +175,7 @@ fn unraveled(take project: Project, piece: Piece, last: Int) -> Project {
 pub fn forget(edit project: Project, number: Int) {
   spec was = old project
   claim project.pattern == was.pattern and identical(project.progress.pieces, was.progress.pieces)
+  claim project.progress.keeps_weights(was.progress)
   claim every piece: Piece {
     if was.is_up_to_date(piece) { project.is_up_to_date(piece) }
   }
@@ -194,6 +195,7 @@ pub fn forget(edit project: Project, number: Int) {
   // Where an edit to the pattern has broken several changes, they can be forgotten one by one.
   change = project.progress.changes[at]
   passed = Trial.all.filter(trial => is_knittable(project, change, trial))
+  weighing.undo_recount(edit project.progress, change.number)
   _ = project.progress.changes.remove(at)
   prove every piece: Piece {
     if was.is_up_to_date(piece) { project.is_up_to_date(piece) }

@@ -118,7 +118,8 @@ pub fn run(command: Command, edit project: Project) -> Text {
     or project.progress.changes == before.progress.changes
   claim command is :weigh(_, _) | :unweigh(_)
     or project.progress.weighings == before.progress.weighings
-    or (command.is_late(before) and project.progress.keeps_weights(before.progress))
+    or ((command.is_late(before) or command is :forget(_))
+      and project.progress.keeps_weights(before.progress))
 
   // A weighing is kept, with how much of its color had been knitted.
   claim if succeeds and command is :weigh(name, _) {

@@ -693,6 +693,7 @@ fn take_step(edit model: Knitter, edit saved: Text, step: Step) {
     :forget(unwanted) => {
       var changed = copy model
       changed.meant.retain(meant => meant.number != unwanted)
+      changed.readings = yarn_model.without_change(model.readings, unwanted)
       is_knitted = model.knitted.any(
         rounds => rounds.any(made => made.changes.any(each => each.number == unwanted))
       )
@@ -703,6 +704,7 @@ fn take_step(edit model: Knitter, edit saved: Text, step: Step) {
       expect (printed is not none)
         == (changed.meant != model.meant
           and not is_knitted
+          and changed.readings.all(reading => reading.quarters_knitted >= 0)
           and keeps_yoke
           and changed.survives_unraveling())
       expect_new_misses(printed else return, model, changed)
@@ -769,7 +771,7 @@ fn make_change(
   text = printed else return
 
   (was, now) = (model.fabrics()[Int(part)], changed.fabrics()[Int(part)])
-  changed.readings = model.readings.map(reading => reading.recounted(was, now))
+  changed.readings = model.readings.map(reading => reading.recounted(meant.number, was, now))
   expect text.contains("  {part.name} has it.") == is_late
   expect_new_misses(text, model, changed)
   expect_new_ends(text, part, model, changed)

@@ -1347,6 +1347,36 @@ test "a late change that's forgotten no longer counts in the yarn" with scenario
   })
 }
 
+test "forgetting a late change leaves other changes' recounts, and a later weighing's count"
+    with scenarios {
+  with_pattern(cuffs, () => {
+    run_all(["weigh Fawn 50", "done left --through 2", "weigh Fawn 40"])
+    run_all(["change left increase 5 at end --round 2", "done left", "weigh Fawn 30"])
+    run_all(["change left increase 10 at end --round 1", "unravel left 1", "forget 1", "done left"])
+
+    // That's 20 g for 100 stitches, and then 10 g for the 60 that are on the needles.
+    expect output_of("yarn").contains("(38 g left, 108 g needed)")
+    _ = output_of("unweigh Fawn")
+    expect output_of("yarn").contains("(40 g left, 90 g needed)")
+  })
+}
+
+test "forgetting can't leave a weighing with less than nothing knitted" with scenarios {
+  with_pattern(cuffs, () => {
+    run_all(["weigh Fawn 50", "done left --through 2", "weigh Fawn 40"])
+    printed = output_of("yarn")
+    for words in ["increase 90 at end", "decrease 90 at end"] {
+      _ = output_of("change left {words} --round 1")
+    }
+
+    run_all(["unravel left 0", "change left increase 80 at end"])
+    expect refusal_of("forget 1")
+      == "another late change took off yarn that change 1 added to a weighing. Forget that one first"
+    run_all(["forget 2", "forget 1", "forget 3", "done left --through 2"])
+    expect output_of("yarn") == printed
+  })
+}
+
 // Changes one byte of a file, or cuts the file off there.
 fn damage(path: Str, position: u16, new_byte: u8?) {
   var contents = (read_file(path) else panic("the file is there")).into_bytes()

@@ -45,9 +45,17 @@ pub data Weighing {
 
   // How far each piece had got, so that a late change can recount. Older files don't have this.
   rounds_done: List<RoundCount>? = none,
+
+  // There's one for each late change since, even if it added nothing. Older files don't have these.
+  recounts: List<Recount> = [],
 }
 
 pub data RoundCount { piece: Text, rounds: Size }
+
+// What a late change added to a weighing's `lengths_knitted`, which forgetting it takes off again.
+pub data Recount { change: Size, added: SizeDifference }
+
+pub type SizeDifference = Int where -(1 << 56) <= it <= 1 << 56
 
 // What's left of the balls that were there at the weighing before.
 pub fn Weighing.old_grams(self) -> Grams {
@@ -187,7 +195,8 @@ pub spec fn Progress.differs_only_in(self, before: Progress, piece: Str) -> Bool
 // Whether every weighing is still there, with what the scale showed.
 pub spec fn Progress.keeps_weights(self, before: Progress) -> Bool {
   @weighings.size == before.weighings.size and every at, was in before.weighings {
-    @weighings[at] == Weighing { ..was, lengths_knitted: @weighings[at].lengths_knitted }
+    now = @weighings[at]
+    now == Weighing { ..was, lengths_knitted: now.lengths_knitted, recounts: now.recounts }
   }
 }
 

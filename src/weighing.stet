@@ -1,7 +1,7 @@
 // Records weighings, recounts them after a late change, and takes back a mistaken one.
 import ./panel { Count, Symbol }
 import ./pattern { Color }
-import ./progress { Grams, Progress, RoundCount, Weighing, Weight }
+import ./progress { Change, Grams, Progress, Recount, RoundCount, SizeDifference, Weighing, Weight }
 import ./project { Project }
 import ./refusal { Refusal }
 import ./yarn
@@ -50,24 +50,66 @@ pub fn record(edit project: Project, color: Color, balls: [Text], new_balls: [Te
 
 // A late change has recounted this piece's rounds since `before`. Its yarn was really used when
 // they were knitted, so each weighing that was made after some of them is recounted too.
-pub fn recount(edit progress: Progress, before: Progress, piece: Str) {
+pub fn recount(edit progress: Progress, before: Progress, piece: Str, change: Change) {
   claim identical(progress, Progress { ..old progress, weighings: progress.weighings })
   claim if succeeds { progress.keeps_weights(before) } else { identical(progress, old progress) }
 
-  progress.weighings = before.weighings.map(weighing => {
-    count = rounds_weighed(before, weighing, piece)
-    elsewhere =
-      weighing.lengths_knitted - yarn.lengths_in(before.rounds(piece)[..count], weighing.color)
+  progress.weighings = List.filled_by(before.weighings.size, at => {
+    weighing = before.weighings[at]
+    missed = lengths_missed(weighing, before, progress, piece)
+    lengths_knitted = Size.of(weighing.lengths_knitted + missed) else fail too_large()
+    added = SizeDifference.of(missed) else fail too_large()
+    recounts = weighing.recounts + [Recount { change: change.number, added }]
+    Weighing { ..weighing, lengths_knitted, recounts }
+  })
+}
 
-    // What was weighed was smaller, so it has been unraveled and these are other rounds.
-    if elsewhere < 0 { return weighing }
-    recounted = yarn.lengths_in(progress.rounds(piece)[..count], weighing.color)
-    lengths_knitted = Size.of(elsewhere + recounted) else fail Refusal {
-      message: "the weighings are too large to recount. Take one back with unweigh",
+// Takes off each weighing what this change added to it.
+pub fn undo_recount(edit progress: Progress, number: Size) {
+  claim identical(progress, Progress { ..old progress, weighings: progress.weighings })
+  claim progress.keeps_weights(old progress)
+
+  progress.weighings = List.filled_by(progress.weighings.size, at => {
+    weighing = progress.weighings[at]
+    lengths = weighing.lengths_knitted - lengths_added(progress.weighings, at, number)
+    if lengths < 0 {
+      fail Refusal {
+        message: "another late change took off yarn that change {number} added to a weighing. "
+          + "Forget that one first",
+      }
     }
 
-    Weighing { ..weighing, lengths_knitted }
+    lengths_knitted = Size.of(lengths) else fail too_large()
+    recounts = weighing.recounts.filter(each => each.change != number)
+    Weighing { ..weighing, lengths_knitted, recounts }
   })
+}
+
+fn too_large() -> Refusal {
+  Refusal { message: "the weighings are too large to recount. Take one back with unweigh" }
+}
+
+// Returns what a change has added to the weighing at `at`. One that was made after the change goes
+// by the weighing that it corrects, so that it stays a correction.
+fn lengths_added(weighings: [Weighing], at: Size, number: Size) -> SizeDifference {
+  weighing = weighings[at]
+  for earlier in reverse weighings[..at + 1] {
+    if earlier.color != weighing.color { continue }
+    if not weighing.corrects(earlier) { break }
+    if earlier.recounts.first_where(each => each.change == number) is some(own) { return own.added }
+  }
+
+  0
+}
+
+// Returns how much more had been knitted at this weighing, now that the piece has been recounted.
+fn lengths_missed(weighing: Weighing, before: Progress, after: Progress, piece: Str) -> Int {
+  count = rounds_weighed(before, weighing, piece)
+  counted = yarn.lengths_in(before.rounds(piece)[..count], weighing.color)
+
+  // What was weighed was smaller, so it has been unraveled and these are other rounds.
+  if counted > weighing.lengths_knitted { return 0 }
+  yarn.lengths_in(after.rounds(piece)[..count], weighing.color) - counted
 }
 
 // Returns how many of the piece's rounds were already knitted at this weighing.

@@ -13,6 +13,7 @@ pub data Reading {
   bought: Int,
   quarters_knitted: Int,
   rounds_done: Map<Text, Int>,
+  gains: Map<Int, Int> = Map(),  // By the number of each late change since.
 }
 
 // A round is written as a letter for each stitch.
@@ -29,12 +30,42 @@ pub fn quarters_knitted(fabrics: [Fabric], shade: Shade) -> Int {
 }
 
 // Returns the reading as it stands once a fabric turns out to have been knitted another way.
-pub fn Reading.recounted(self, was: Fabric, now: Fabric) -> Reading {
+pub fn Reading.recounted(self, change: Int, was: Fabric, now: Fabric) -> Reading {
   done = @rounds_done[was.name]
   thought = quarters(was.knitted.first_items(done), @shade)
-  if thought > @quarters_knitted { return self }
   really = quarters(now.knitted.first_items(done), @shade)
-  Reading { ..self, quarters_knitted: @quarters_knitted - thought + really }
+  gain = if thought > @quarters_knitted { 0 } else { really - thought }
+  var reading = copy self
+  reading.quarters_knitted += gain
+  reading.gains.get_or_insert(change, 0) += gain
+  reading
+}
+
+// Gives each correction that was made after this change the gain of the reading that it corrects.
+fn with_shared_gains(entered: [Reading], change: Int) -> List<Reading> {
+  var readings = List<Reading>()
+  for each in entered {
+    var now = copy each
+    if readings.last_where(reading => reading.shade == now.shade) is some(was)
+        and was.quarters_knitted == now.quarters_knitted
+        and not now.gains.has(change) {
+      now.gains[change] = was.gains.get(change) else 0
+    }
+
+    readings.push(now)
+  }
+
+  readings
+}
+
+// Returns the readings as they stand once a change is forgotten.
+pub fn without_change(entered: [Reading], change: Int) -> List<Reading> {
+  var readings = with_shared_gains(entered, change)
+  for edit reading in readings {
+    reading.quarters_knitted -= reading.gains.swap_remove(change) else 0
+  }
+
+  readings
 }
 
 // Returns what a knitter who never slipped would have entered.
