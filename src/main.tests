@@ -1377,6 +1377,90 @@ test "forgetting can't leave a weighing with less than nothing knitted" with sce
   })
 }
 
+test "a late change leaves a weighing of rounds that have since been knitted again" with scenarios {
+  with_pattern(example, () => {
+    (change, knit) =
+      ("change body increase 24 evenly in each panel --round 15", "done body --through 60")
+    run_all(["weigh Fawn 185", knit, "weigh Fawn 135", "unravel body 14"])
+    run_all(each([change, knit], [knit, change]))
+    expect output_of("yarn").contains("about 14.9 g short (126.3 g left, 141.2 g needed)")
+  })
+}
+
+// Saves six rounds of the left tree, with Fawn weighed before and after, as they were saved before
+// a recount could be undone.
+fn knit_trees_as_older() {
+  var rounds = List<Text>()
+  for at, (fawn, moorit) in [(5, 4), (9, 2), (3, 8), (5, 6), (9, 4), (3, 10)] {
+    rounds.push("""
+      \{"place":\{"pattern_round":{at + 1},"extra_rounds":0,"yarns":[],
+      "chart_row":\{"chart":"tree","number":{at % 3 + 1},"width":4,"is_centered":true},
+      "panels":[\{"stitches":{fawn + moorit},"first_column":{-(at + 2) / 3},"middle_column":4}]},
+      "colors":[\{"color":"x","stitches":{fawn}},\{"color":".","stitches":{moorit}}],"changes":[]}
+      """)
+  }
+
+  weighings = [(28, 0, 0), (18, 170, 6)].map(((grams, lengths, done)) => """
+    \{"color":"x","grams":{grams},"new_grams":0,"lengths_knitted":{lengths},
+    "rounds_done":[\{"piece":"left","rounds":{done}},\{"piece":"right","rounds":0}]}
+    """)
+  write_file(
+    "progress.json",
+    """
+      \{"pieces":\{"left":[{rounds.join(",")}]},"changes":[],"weighings":[{weighings.join(",")}]}
+      """,
+  )
+}
+
+test "an older file's weighing is recounted, restored, and then left alone" with scenarios {
+  with_pattern(trees, () => {
+    knit_trees_as_older()
+    expect output_of("change left increase 8 at end --round 3") == """
+      Change 1 on left, round 3: increase 8 at end
+        left has it.
+        right will have it, for 8 rounds in all, ending with 23 stitches.
+        This takes left's last round from 15 to 23 stitches.
+      left, round 7 of 8: tree row 1
+        10 times: k1 Fawn, k1 Moorit
+        k1 Fawn
+        (21 stitches)
+      Warning: Fawn will be about 2.6 g short (18 g left, 20.6 g needed).
+        Still to knit: left 5.3 g, right 15.3 g
+      """
+    expect output_of("unravel left 2") == """
+      Unraveled left to round 2.
+      left, round 3 of 8: tree row 3
+        Change 1: increase 8 at end
+        k1 Moorit, k1 Fawn, k3 Moorit, k1 Fawn, k3 Moorit, k1 Fawn, k1 Moorit,
+        M2 Moorit, M1 Fawn, M3 Moorit, M1 Fawn, M1 Moorit
+        (19 stitches, from 11)
+      Warning: Fawn will be about 2.7 g short (25.4 g left, 28.1 g needed).
+        Still to knit: left 12.8 g, right 15.3 g
+      """
+    expect output_of("forget 1") == "Forgot change 1."
+    expect output_of("done left --through 6") == """
+      left, round 7 of 8: tree row 1
+        6 times: k1 Fawn, k1 Moorit
+        k1 Fawn
+        (13 stitches)
+      Warning: Fawn will be about 1.8 g short (18 g left, 19.8 g needed).
+        Still to knit: left 4.9 g, right 14.9 g
+      """
+    expect output_of("change left increase 4 at end --round 3") == """
+      Change 1 on left, round 3: increase 4 at end
+        left has it.
+        right will have it, for 8 rounds in all, ending with 19 stitches.
+        This takes left's last round from 15 to 19 stitches.
+      left, round 7 of 8: tree row 1
+        8 times: k1 Fawn, k1 Moorit
+        k1 Fawn
+        (17 stitches)
+      Warning: Fawn will be about 8.8 g short (15.8 g left, 24.6 g needed).
+        Still to knit: left 6.2 g, right 18.4 g
+      """
+  })
+}
+
 // Changes one byte of a file, or cuts the file off there.
 fn damage(path: Str, position: u16, new_byte: u8?) {
   var contents = (read_file(path) else panic("the file is there")).into_bytes()
