@@ -1152,6 +1152,31 @@ test "recording a late change, unraveling and forgetting it leaves no trace" (
   expect hasty == careful
 }
 
+fn weighed_lengths(saved: Str) -> List<Size> {
+  json.decode_saved<Progress>(saved).weighings.map(each => each.lengths_knitted)
+}
+
+test "a late change never alters a weighing from before its round was last knitted" (
+  sittings: [Sitting; 4],
+  pick: u8,
+  count: Small,
+) {
+  sleeve = sittings[0].sleeve
+  var saved = "\{}", earlier_weighings = List<Int>()  // There's a count for each knitted round.
+  for weighings, sitting in sittings {
+    for command in sitting.commands(rounds_done(saved, sitting.sleeve)) {
+      carry_out(edit saved, command)
+    }
+
+    earlier_weighings.grow_to(rounds_done(saved, sleeve), weighings)
+  }
+
+  at = Int(pick) % earlier_weighings.size
+  before = weighed_lengths(saved)
+  carry_out(edit saved, increase(sleeve, count, at + 1))
+  expect weighed_lengths(saved)[..earlier_weighings[at]] == before[..earlier_weighings[at]]
+}
+
 test "every piece can be followed from the cast-on to the end" (
   sleeve: Design,
   body: Design,
