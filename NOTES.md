@@ -21,6 +21,7 @@ None.
     it just before knitting that round.
 14. No change alters how many rounds any piece has done.
 15. Recording a new late change, unraveling and forgetting it leaves every weighing as it was.
+16. A late change never alters a weighing from before its round was last knitted.
 
 ## Other rules
 - A pattern covers knitting in the round.
@@ -75,10 +76,9 @@ None.
   Casting on and off aren't counted.
 - Once they're corrected, two weighings count toward a rate only if more of the color was knitted and
   its weight didn't rise. A color with no rate of its own goes by the other colors' weighings alone.
-- A late change recounts a weighing by the rounds that were done when it was made. They're known by
-  number, even if they've since been unraveled and knitted again, unless they now hold more yarn than
-  had been knitted in all. Those that are still unraveled keep their counts. An older weighing doesn't
-  list its rounds, so all the knitting since is taken to be in the piece that's changed.
+- A weighing isn't recounted if the rounds that it had now hold more yarn than it counted in all. An
+  older weighing doesn't list its rounds, so all the knitting since is taken to be in the piece that's
+  changed.
 - A `forget` is refused if it would leave a weighing with less than nothing knitted, because another
   late change took off yarn that this one added. That one has to be forgotten first.
 - Yarn that's needed is rounded up to a tenth of a gram for each piece, and what's left is rounded down.

@@ -143,6 +143,12 @@ new. So yarn that you give away counts as used, and balls that you list after `-
 twice. `colorwork unweigh COLOR` takes back only the latest weighing, so the one before stands again.
 
 Late shaping *recounts* how much had been knitted at each weighing that was made after its round.
+- It leaves a weighing alone if that round has been unraveled since. Every `unravel` is taken as real,
+  even a slip that you put right with `done`, but a round that an older `colorwork` recorded again isn't
+  known to have been unraveled.
+- If only later rounds were unraveled, those that you've knitted again are recounted as they are now.
+  The rest keep their old counts, which can skew the rate, or keep the next weighing from being a
+  correction. To avoid that, knit back to where you weighed before you record the change.
 - `forget` takes off each weighing just what that change added to it, and a correction of such a
   weighing stays one. Any other weighing that you made after recording the change keeps its count, so
   `unweigh` it if the change was a slip. A recount that an older `colorwork` saved isn't undone.

@@ -22,11 +22,13 @@ pub spec fn keeps_rest(before: Progress, after: Progress, piece: Str, round: Int
     }
 }
 
-// Whether the change is one that may be late, and the piece's knitted rounds now have it.
+// Whether the change is one that may be late, and the piece's knitted rounds now have it, but no
+// weighing from before its round does.
 pub spec fn is_put_in(before: Project, after: Project, piece: Piece, change: Change) -> Bool {
   was = before.progress.rounds(piece.name)
   change.alteration is :shape(_) | :skip_shaping | :note(_)
     and after.is_recount(piece, change, was, after.progress.rounds(piece.name))
+    and after.progress.keeps_earlier_counts(before.progress, was[change.round - 1])
 }
 
 // The project is left half changed if this fails, so it mustn't be saved then.

@@ -129,6 +129,18 @@ pub fn run(command: Command, edit project: Project) -> Text {
       and made.lengths_knitted == yarn.lengths_knitted(before.forecasts(), made.color)
   }
 
+  // A weighing precedes the rounds that are knitted after it, and no others.
+  claim if succeeds and command is :done(name, _) {
+    had = before.progress.rounds(name).size
+    project.progress.was_weighed_before(project.progress.rounds(name)[had..])
+  }
+
+  claim if succeeds and command is :weigh(_, _) {
+    project.progress.weighings.last() is some(made) and every _, rounds in before.progress.pieces {
+      every round in rounds { not made.precedes(round) }
+    }
+  }
+
   // Only unraveling works on a pattern that no longer leads to the knitter's place.
   claim if succeeds and command is not :unravel(_, _) { before.check_knitted() succeeds }
 

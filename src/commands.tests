@@ -395,6 +395,14 @@ data Knitter {
 
 fn Knitter.done(self, part: Part) -> Int { @knitted[Int(part)].size }
 
+fn Knitter.unravel(edit self, part: Part, last: Int) {
+  for round in last + 1..=@done(part) {
+    for edit reading in @readings { reading.unraveled.push((part.name, round)) }
+  }
+
+  @knitted[Int(part)].truncate(last)
+}
+
 fn Knitter.meant_for(self, part: Part) -> List<Meant> {
   @meant.filter(each => {
     are_sleeves = each.part is :left | :right and part is :left | :right
@@ -670,7 +678,7 @@ fn take_step(edit model: Knitter, edit saved: Text, step: Step) {
       round = model.done(part) - count
       printed = attempt(model.sweater, edit saved, :unravel(part.name, round))
       var changed = copy model
-      changed.knitted[Int(part)].truncate(max(round, 0))
+      changed.unravel(part, max(round, 0))
       expect (printed is not none) == (round >= 0 and changed.first_moved(:yoke) is none)
       text = printed else return
       model = changed
@@ -771,7 +779,7 @@ fn make_change(
   text = printed else return
 
   (was, now) = (model.fabrics()[Int(part)], changed.fabrics()[Int(part)])
-  changed.readings = model.readings.map(reading => reading.recounted(meant.number, was, now))
+  changed.readings = model.readings.map(reading => reading.recounted(meant.number, round, was, now))
   expect text.contains("  {part.name} has it.") == is_late
   expect_new_misses(text, model, changed)
   expect_new_ends(text, part, model, changed)
@@ -811,7 +819,7 @@ fn keeps_revision(edit model: Knitter, edit saved: Text, remedy: Remedy) -> Bool
 
     if remedy is :undo { return false }
     expect attempt(model.sweater, edit saved, :unravel(part.name, moved - 1)) is not none
-    model.knitted[Int(part)].truncate(moved - 1)
+    model.unravel(part, moved - 1)
   }
 
   expect_reports(model, edit saved)
@@ -1175,6 +1183,31 @@ test "a late change never alters a weighing from before its round was last knitt
   before = weighed_lengths(saved)
   carry_out(edit saved, increase(sleeve, count, at + 1))
   expect weighed_lengths(saved)[..earlier_weighings[at]] == before[..earlier_weighings[at]]
+}
+
+// Steps that are drawn freely seldom unravel a round that has been weighed, or forget a late
+// change.
+test "recounts agree with the model, through unraveling and forgetting" (
+  sittings: [(Bool, Shade, Loss, Small?, u8, Small, Bool); 6],
+) {
+  set_time_limit(120s)
+  var steps = Shade.all.map(shade => Step.weigh(shade, :unchanged))
+  for (is_left, shade, loss, unraveled, pick, unwanted, only) in sittings {
+    part: Part = if is_left { :left } else { :right }
+    taper = Taper { count: 2, is_decrease: false, spot: :end, is_second_panel_only: false }
+    weighing = Step.weigh(shade, :lighter(loss))
+    steps.extend([
+      :knit(part, 3),
+      weighing,
+      :change_late(part, pick, :taper(taper), only),
+      weighing,
+    ])
+    if unraveled is some(count) { steps.extend([:unravel(part, count), :forget(unwanted)]) }
+  }
+
+  for part in [Part.left, :right] { steps.grow_by(18, :unravel(part, 1)) }
+  steps.extend([:forget(2), :forget(1), :forget(3)])
+  expect_agreement(unshaped_sweater(), steps)
 }
 
 test "every piece can be followed from the cast-on to the end" (

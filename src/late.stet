@@ -13,6 +13,7 @@ pub spec fn Project.is_recount(
   0 <= kept < was.size
     and now.size == was.size
     and identical(now[..kept], was[..kept])
+    and every at in kept..now.size { now[at].stamp == was[at].stamp }
     and every at in kept..now.size {
       numbers = if at == kept { was[at].changes + [change.number] } else { was[at].changes }
       if change.alteration is :note(_) {
@@ -76,6 +77,7 @@ fn Project.recounted(self, piece: Piece, rounds: [Knitted], kept: Size) -> List<
       and identical(result[..kept], rounds[..kept])
       and every at in kept..rounds.size {
         @is_worked_with(piece, result, at, @progress.changes_in(rounds[at]))
+          and result[at].stamp == rounds[at].stamp
       }
   }
 
@@ -84,12 +86,13 @@ fn Project.recounted(self, piece: Piece, rounds: [Knitted], kept: Size) -> List<
     invariant fresh.size == at and identical(fresh[..kept], rounds[..kept])
     invariant every seen in kept..at {
       @is_worked_with(piece, fresh, seen, @progress.changes_in(rounds[seen]))
+        and fresh[seen].stamp == rounds[seen].stamp
     }
 
     from = fresh.last()?.place else @first_place(piece)
     made = @progress.changes_in(rounds[at])
     next = @round_with(piece, at + 1, from, made) else panic("shaping adds or skips no round")
-    fresh.push(Knitted.of(next, made))
+    fresh.push(Knitted { ..Knitted.of(next, made), stamp: rounds[at].stamp })
   }
 
   fresh

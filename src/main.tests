@@ -1461,6 +1461,32 @@ test "an older file's weighing is recounted, restored, and then left alone" with
   })
 }
 
+test "a weighing is recounted if only rounds after the late change's were knitted again"
+    with scenarios {
+  with_pattern(cuffs, () => {
+    change = "change left increase 10 at end --round 2"
+    sittings: List<Str> = [
+      "weigh Fawn 50",
+      "done left --through 4",
+      "done right",
+      "weigh Fawn 40",
+      "unravel left 2",
+      "unravel right 0",
+      "done left --through 5",
+    ]
+    expect yarn_after(sittings + [change]) == yarn_after([change] + sittings)
+  })
+}
+
+test "a weighing isn't recounted by rounds that now hold more than it counted in all"
+    with scenarios {
+  with_pattern(cuffs, () => {
+    run_all(["weigh Fawn 50", "done left --through 2", "weigh Fawn 40", "unravel left 1"])
+    run_all(["change left increase 90 at end --only", "done left"])
+    expect output_of("change left decrease 9 at end --round 1 --only").ends_with("right 50 g")
+  })
+}
+
 // Changes one byte of a file, or cuts the file off there.
 fn damage(path: Str, position: u16, new_byte: u8?) {
   var contents = (read_file(path) else panic("the file is there")).into_bytes()

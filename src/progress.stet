@@ -3,6 +3,7 @@ import json { Json }
 import ./alteration { Alteration }
 import ./panel { Stitch, Symbol }
 import ./pattern { Piece }
+import ./refusal { Refusal }
 import ./round { Place, Round }
 
 pub data Progress {
@@ -19,7 +20,12 @@ pub data Knitted {
   place: Place,
   colors: List<ColorCount>,
   changes: List<Size> = [],  // The numbers of the changes that were made on it.
+  stamp: Stamp = 0,
 }
+
+// Stamps say which came first, a round or a weighing. A round's is above those of the weighings
+// before it, and no others. Older files have none, so no weighing in them precedes a round in them.
+pub type Stamp = Size
 
 pub data ColorCount { color: Symbol, stitches: u32 }
 
@@ -42,6 +48,7 @@ pub data Weighing {
   grams: Weight,
   new_grams: Weight = 0,  // How much of that wasn't there at the weighing before.
   lengths_knitted: Size,  // How much of the color was in the pieces, as src/yarn.stet measures it.
+  stamp: Stamp = 0,
 
   // How far each piece had got, so that a late change can recount. Older files don't have this.
   rounds_done: List<RoundCount>? = none,
@@ -67,6 +74,34 @@ pub fn Weighing.old_grams(self) -> Grams {
 // `previous` is the same color's weighing before this one.
 pub fn Weighing.corrects(self, previous: Weighing) -> Bool {
   @lengths_knitted == previous.lengths_knitted
+}
+
+// Whether this was weighed before the round was last knitted.
+pub fn Weighing.precedes(self, round: Knitted) -> Bool { @stamp < round.stamp }
+
+// Returns the stamp for a round that's knitted now.
+pub fn Progress.round_stamp(self) -> Stamp {
+  claim if succeeds {
+    every weighing in @weighings { weighing.stamp < result }
+  }
+
+  highest = @weighings.map(weighing => weighing.stamp).max() else return 0
+  Size.of(highest + 1)
+    else fail Refusal { message: "no round can follow the weighings. Take one back with unweigh" }
+}
+
+// Returns the stamp for a weighing that's made now.
+pub fn Progress.weighing_stamp(self) -> Stamp {
+  claim every _, rounds in @pieces {
+    every round in rounds { round.stamp <= result }
+  }
+
+  var highest: Stamp = 0
+  for _, rounds in @pieces {
+    highest = max(highest, rounds.map(round => round.stamp).max() else 0)
+  }
+
+  highest
 }
 
 pub spec fn Knitted.is_record_of(self, round: Round, changes: [Change]) -> Bool {
@@ -197,6 +232,19 @@ pub spec fn Progress.keeps_weights(self, before: Progress) -> Bool {
   @weighings.size == before.weighings.size and every at, was in before.weighings {
     now = @weighings[at]
     now == Weighing { ..was, lengths_knitted: now.lengths_knitted, recounts: now.recounts }
+  }
+}
+
+pub spec fn Progress.was_weighed_before(self, rounds: [Knitted]) -> Bool {
+  every weighing in @weighings {
+    every round in rounds { weighing.precedes(round) }
+  }
+}
+
+// Whether each weighing from before this round was knitted still has its count.
+pub spec fn Progress.keeps_earlier_counts(self, before: Progress, round: Knitted) -> Bool {
+  @weighings.size == before.weighings.size and every at, was in before.weighings {
+    if was.precedes(round) { @weighings[at].lengths_knitted == was.lengths_knitted }
   }
 }
 

@@ -316,6 +316,10 @@ pub fn Project.knit_through(edit self, piece: Piece, last: Int) {
       and before.are_rounds(piece, had, before.place(piece), rounds[had..])
   }
 
+  claim if succeeds {
+    @progress.was_weighed_before(@progress.rounds(piece.name)[had..])
+  }
+
   claim if before.is_up_to_date(piece) { @is_up_to_date(piece) }
   claim if before.is_in_order() and @pattern.has_distinct_names() and @pattern.pieces.has(piece) {
     @is_in_order()
@@ -331,8 +335,10 @@ pub fn Project.knit_through(edit self, piece: Piece, last: Int) {
   forecast = @forecast(piece)
   done = forecast.knitted.size
   forecast.check_ahead(last)
-  for at, knitted in forecast.ahead[..last - done] {
-    invariant identical(@progress.rounds(piece.name), forecast.knitted + forecast.ahead[..at])
+  stamp = @progress.round_stamp()
+  stamped = forecast.ahead[..last - done].map(knitted => Knitted { ..knitted, stamp })
+  for at, knitted in stamped {
+    invariant identical(@progress.rounds(piece.name), forecast.knitted + stamped[..at])
 
     @progress.knit(piece.name, knitted)
   }

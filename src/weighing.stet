@@ -20,6 +20,7 @@ pub fn record(edit project: Project, color: Color, balls: [Text], new_balls: [Te
     grams: total_weight(balls + new_balls),
     new_grams: total_weight(new_balls),
     lengths_knitted: yarn.lengths_knitted(project.forecasts(), color.symbol),
+    stamp: project.progress.weighing_stamp(),
     rounds_done: project.pattern.pieces.map(piece => {
       RoundCount { piece: piece.name, rounds: project.rounds_done(piece) }
     }),
@@ -49,14 +50,26 @@ pub fn record(edit project: Project, color: Color, balls: [Text], new_balls: [Te
 }
 
 // A late change has recounted this piece's rounds since `before`. Its yarn was really used when
-// they were knitted, so each weighing that was made after some of them is recounted too.
+// they were knitted, so each weighing since the change's own round was last knitted is recounted
+// too.
 pub fn recount(edit progress: Progress, before: Progress, piece: Str, change: Change) {
+  require 1 <= change.round <= before.rounds(piece).size
+
   claim identical(progress, Progress { ..old progress, weighings: progress.weighings })
   claim if succeeds { progress.keeps_weights(before) } else { identical(progress, old progress) }
+  claim if succeeds {
+    progress.keeps_earlier_counts(before, before.rounds(piece)[change.round - 1])
+  }
 
+  round = before.rounds(piece)[change.round - 1]
   progress.weighings = List.filled_by(before.weighings.size, at => {
     weighing = before.weighings[at]
-    missed = lengths_missed(weighing, before, progress, piece)
+    missed = if weighing.precedes(round) {
+      0
+    } else {
+      lengths_missed(weighing, before, progress, piece)
+    }
+
     lengths_knitted = Size.of(weighing.lengths_knitted + missed) else fail too_large()
     added = SizeDifference.of(missed) else fail too_large()
     recounts = weighing.recounts + [Recount { change: change.number, added }]

@@ -13,7 +13,8 @@ pub data Reading {
   bought: Int,
   quarters_knitted: Int,
   rounds_done: Map<Text, Int>,
-  gains: Map<Int, Int> = Map(),  // By the number of each late change since.
+  unraveled: List<(Text, Int)> = [],  // Each round that has been unraveled since, with its fabric.
+  gains: Map<Int, Int> = Map(),       // By the number of each late change since.
 }
 
 // A round is written as a letter for each stitch.
@@ -30,11 +31,12 @@ pub fn quarters_knitted(fabrics: [Fabric], shade: Shade) -> Int {
 }
 
 // Returns the reading as it stands once a fabric turns out to have been knitted another way.
-pub fn Reading.recounted(self, change: Int, was: Fabric, now: Fabric) -> Reading {
+pub fn Reading.recounted(self, change: Int, round: Int, was: Fabric, now: Fabric) -> Reading {
   done = @rounds_done[was.name]
   thought = quarters(was.knitted.first_items(done), @shade)
   really = quarters(now.knitted.first_items(done), @shade)
-  gain = if thought > @quarters_knitted { 0 } else { really - thought }
+  is_left_alone = @unraveled.has((was.name, round)) or thought > @quarters_knitted
+  gain = if is_left_alone { 0 } else { really - thought }
   var reading = copy self
   reading.quarters_knitted += gain
   reading.gains.get_or_insert(change, 0) += gain
