@@ -1487,6 +1487,44 @@ test "a weighing isn't recounted by rounds that now hold more than it counted in
   })
 }
 
+test "the same slip on both sleeves is one change" with scenarios {
+  with_pattern(example, () => {
+    for words in ["done SLEEVE --through 40", "change SLEEVE increase 1 at end --round 27"] {
+      for sleeve in ["left-sleeve", "right-sleeve"] {
+        _ = output_of(words.replace("SLEEVE", sleeve))
+      }
+    }
+
+    expect output_of("changes") == """
+      Change 1 on left-sleeve, round 27: increase 1 at end
+        left-sleeve has it.
+        right-sleeve has it.
+      """
+    printed = output_of("status")
+    expect printed.count(" 56 ") == 2
+    run_all(["unravel right-sleeve 26", "done right-sleeve --through 40"])
+    expect output_of("status") == printed
+  })
+}
+
+test "a piece gets the change that it was knitted without, however that's worded" with scenarios {
+  with_pattern(trees, () => {
+    run_all(["done left --through 6", "done right --through 6"])
+    _ = output_of("change left increase 2 at end --round 3")
+    words = each("increase 2 at end", "increase 2 at end --only", "increase 2 at end in each panel")
+    expect output_of("change right {words} --round 3") == """
+      Change 1 on left, round 3: increase 2 at end
+        left has it.
+        right has it.
+        This takes right's last round from 15 to 17 stitches.
+      right, round 7 of 8: tree row 1
+        7 times: k1 Fawn, k1 Moorit
+        k1 Fawn
+        (15 stitches)
+      """
+  })
+}
+
 // Changes one byte of a file, or cuts the file off there.
 fn damage(path: Str, position: u16, new_byte: u8?) {
   var contents = (read_file(path) else panic("the file is there")).into_bytes()
