@@ -1210,6 +1210,33 @@ test "recounts agree with the model, through unraveling and forgetting" (
   expect_agreement(unshaped_sweater(), steps)
 }
 
+// One knitter records each change once, in time. The other records it late on both sleeves, in
+// either order. The changes may be the same as each other.
+test "recording a shared change late on each like piece gives it to each once" (
+  slips: [(Small, Small?); 3],
+  first: Sleeve,
+  is_second_only: Bool,
+) {
+  second: Sleeve = if first is :left { :right } else { :left }
+  var on_first = List<Command>(), on_second = List<Command>()
+  for (round, count) in slips {
+    words = if count is some(more) { "increase {more} at start in panel 2" } else { "note tight" }
+    on_first.push(:change(first.name, [words], Scope { round, only: false }))
+    on_second.push(:change(second.name, [words], Scope { round, only: is_second_only }))
+  }
+
+  knitting = [weigh_command(:a, 50, 0)]
+    + Sleeve.all.map(sleeve => Command.done(sleeve.name, Done { through: 8 }))
+    + [weigh_command(:a, 40, 0)]
+  var in_time = "\{}", late = "\{}"
+  for command in on_first + knitting { carry_out(edit in_time, command) }
+  for command in knitting + on_first + on_second.reversed() { carry_out(edit late, command) }
+  for command in [Command.changes, :status, :yarn, :next(second.name)] {
+    expect attempt(unshaped_sweater(), edit late, command)
+      == attempt(unshaped_sweater(), edit in_time, command)
+  }
+}
+
 test "every piece can be followed from the cast-on to the end" (
   sleeve: Design,
   body: Design,
