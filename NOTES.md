@@ -22,6 +22,7 @@ None.
 14. No change alters how many rounds any piece has done.
 15. Recording a new late change, unraveling and forgetting it leaves every weighing as it was.
 16. A late change never alters a weighing from before its round was last knitted.
+17. Recording a shared change late on each like piece gives it to each once.
 
 ## Other rules
 - A pattern covers knitting in the round.
@@ -57,6 +58,8 @@ None.
 - Only `increase`, `decrease`, `skip shaping` and `note` can be recorded late, on a round that's knitted.
   A late note alters no count. The others are refused if a round that they recount was knitted with a
   `use` whose color has left the pattern.
+- When a late change is matched with one that its piece was knitted without, shaping `in each panel` is
+  the same as shaping that names no panel, even if only one of the two pieces has several.
 - A change can't be forgotten while any piece has it knitted, even if it was recorded late.
   A skip that ends a piece is in none of its rounds, so forgetting it reopens the piece.
 - A change's round is the piece's own, as printed, and doesn't move if rounds are added or skipped

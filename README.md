@@ -119,6 +119,11 @@ any weighings since as well. Those rounds keep the other changes that they were 
 no others. A like piece that has knitted that round is left as it is. It's refused if the shaping
 doesn't fit that round, if there's none to skip, or if a later round then couldn't be worked.
 
+If you made the same slip on both sleeves, record it on each. A late change with the same round and words,
+as `changes` prints them, as one that the piece "was knitted without" is no new change, even with
+`--only`. The piece gets that one, or the earliest of several. Other words for the same stitches make a
+new change, and so does typing a change again on a piece that has it, or after an `--only` on the other.
+
 `colorwork changes` lists your changes, and says if a piece was knitted without one. They outlast
 unraveling, so drop one that you regret with `colorwork forget NUMBER`.
 

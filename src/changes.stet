@@ -31,7 +31,30 @@ pub spec fn is_put_in(before: Project, after: Project, piece: Piece, change: Cha
     and after.progress.keeps_earlier_counts(before.progress, was[change.round - 1])
 }
 
-// The project is left half changed if this fails, so it mustn't be saved then.
+pub spec fn has_new(before: Project, after: Project) -> Bool {
+  after.progress.changes.size > before.progress.changes.size
+}
+
+// Whether the piece wasn't knitted without just such a change already.
+pub spec fn doubles_none(before: Project, piece: Piece, made: Change) -> Bool {
+  every other in before.progress.changes {
+    if before.progress.was_knitted_without(piece, other) {
+      other.round != made.round or other.alteration != made.alteration
+    }
+  }
+}
+
+// Whether no change is new, and the piece has been given one that this round was knitted without.
+pub spec fn is_caught_up(before: Project, after: Project, piece: Piece, round: Int) -> Bool {
+  after.progress.changes == before.progress.changes and any change in before.progress.changes {
+    change.round == round
+      and before.progress.was_knitted_without(piece, change)
+      and is_put_in(before, after, piece, change)
+  }
+}
+
+// Returns the change that the piece gets, which is new unless it was knitted without just such a
+// one. The project is left half changed if this fails, so it mustn't be saved then.
 pub fn record(
   edit project: Project,
   piece: Piece,
@@ -42,7 +65,11 @@ pub fn record(
   spec before = old project
   claim project.pattern == before.pattern
     and keeps_rest(before.progress, project.progress, piece.name, round)
-  claim if succeeds {
+  claim if succeeds and not has_new(before, project) {
+    is_caught_up(before, project, piece, round) and not before.is_up_to_date(piece)
+  }
+
+  claim if succeeds and has_new(before, project) {
     project.progress.changes == before.progress.changes + [result]
       and result.piece == piece.name
       and result.round == round
@@ -53,10 +80,14 @@ pub fn record(
           == (is_copied and name != piece.name and piece.plan.piece_names.has(name))
       }
       and every other in before.progress.changes { other.number != result.number }
+      and doubles_none(before, piece, result)
   }
 
   claim every other: Piece {
-    if succeeds and before.is_up_to_date(other) and not project.has_passed(other, result) {
+    if succeeds
+        and before.is_up_to_date(other)
+        and has_new(before, project)
+        and not project.has_passed(other, result) {
       project.is_up_to_date(other)
     }
   }
@@ -69,17 +100,14 @@ pub fn record(
 
   wanted = alteration.parse(words, project.pattern, piece.plan)
   check_timing(project, piece, round, wanted)
-  highest = project.progress.changes.map(change => change.number).max() else 0
-  number = Size.of(highest + 1)
-    else fail Refusal { message: "no change can be numbered after {highest}" }
-  copied_to = piece.plan.piece_names.filter(name => is_copied and name != piece.name)
-  change = Change { number, piece: piece.name, round, alteration: wanted, is_copied, copied_to }
-  project.progress.changes.push(change)
+  change = find_lacking(project, piece, round, wanted)
+    else add_new(edit project.progress.changes, piece, round, wanted, is_copied)
   is_late = round <= project.rounds_done(piece)
   if is_late {
     earlier = copy project.progress
     project.add_late(piece, change)
     weighing.recount(edit project.progress, earlier, piece.name, change)
+    prove is_put_in(before, project, piece, change)
     prove if before.is_up_to_date(piece) and before.can_stay_up_to_date(change) {
       project.is_up_to_date(piece)
     } by {
@@ -90,6 +118,35 @@ pub fn record(
   project.check_order()
   for trial in Trial.all { check_knittable(project, change, trial) }
   if is_late { project.check_joins_from(piece.name) }
+  change
+}
+
+// Returns the earliest such change that the piece was knitted without.
+fn find_lacking(project: Project, piece: Piece, round: Int, wanted: Alteration) -> Change? {
+  claim if result is not none { not project.is_up_to_date(piece) }
+
+  project.progress.changes.first_where(change => {
+    change.round == round
+      and change.alteration == wanted
+      and project.progress.was_knitted_without(piece, change)
+  })
+}
+
+fn add_new(
+  edit changes: List<Change>,
+  piece: Piece,
+  round: Size,
+  wanted: Alteration,
+  is_copied: Bool,
+) -> Change {
+  claim changes == if succeeds { old changes + [result] } else { old changes }
+
+  highest = changes.map(change => change.number).max() else 0
+  number = Size.of(highest + 1)
+    else fail Refusal { message: "no change can be numbered after {highest}" }
+  copied_to = piece.plan.piece_names.filter(name => is_copied and name != piece.name)
+  change = Change { number, piece: piece.name, round, alteration: wanted, is_copied, copied_to }
+  changes.push(change)
   change
 }
 
@@ -153,14 +210,9 @@ fn check_joined(project: Project, sources: [Text]) {
 
 // Unraveling only alters what's ahead of a piece if it goes back past one of these rounds.
 fn rounds_lacking_changes(project: Project, piece: Piece) -> List<Size> {
-  project.progress.changes.filter_map(change => {
-    knitted = try project.progress.rounds(piece.name).get(change.round - 1)
-    if change.is_for(piece) and not knitted.changes.has(change.number) {
-      change.round
-    } else {
-      none
-    }
-  })
+  project.progress.changes
+    .filter(change => project.progress.was_knitted_without(piece, change))
+    .map(change => change.round)
 }
 
 // Any joins that lead from the piece are undone too.

@@ -172,8 +172,16 @@ pub fn run(command: Command, edit project: Project) -> Text {
       }
   }
 
-  // A change is recorded for like pieces too, unless it's `--only`, and for no others.
-  claim if succeeds and command is :change(name, _, scope) {
+  // A change is new, unless it gives the piece one that it was knitted without.
+  claim if succeeds
+      and command is :change(name, _, scope)
+      and not changes.has_new(before, project) {
+    scope.round is some(round)
+      and changes.is_caught_up(before, project, before.pattern.piece(name), round)
+  }
+
+  // A new one is recorded for like pieces too, unless it's `--only`, and for no others.
+  claim if succeeds and command is :change(name, _, scope) and changes.has_new(before, project) {
     project.progress.changes.last() is some(made)
       and project.progress.changes == before.progress.changes + [made]
       and made.piece == name
@@ -182,14 +190,19 @@ pub fn run(command: Command, edit project: Project) -> Text {
       and every other in made.copied_to { before.pattern.piece(name).plan.piece_names.has(other) }
   }
 
-  // A late one is put into its round, and the piece is counted afresh from there.
-  claim if succeeds and command is :change(name, _, _) and command.is_late(before) {
+  // A late one is put into its round, and the piece is counted afresh from there. It's never the
+  // double of one that the piece was knitted without.
+  claim if succeeds
+      and command is :change(name, _, _)
+      and changes.has_new(before, project)
+      and command.is_late(before) {
     project.progress.changes.last() is some(made)
       and changes.is_put_in(before, project, before.pattern.piece(name), made)
+      and changes.doubles_none(before, before.pattern.piece(name), made)
   }
 
   // Each of those pieces keeps it, whatever a later edit makes of that piece.
-  claim if succeeds and command is :change(name, _, scope) {
+  claim if succeeds and command is :change(name, _, scope) and changes.has_new(before, project) {
     alike = before.pattern.piece(name).plan.piece_names
     project.progress.changes.last() is some(made) and every edited: Piece {
       if edited.name == name or (not scope.only and alike.has(edited.name)) { made.is_for(edited) }
@@ -213,6 +226,7 @@ pub fn run(command: Command, edit project: Project) -> Text {
     if succeeds and before.pattern.piece(name) returns piece and before.is_up_to_date(piece) {
       project.is_up_to_date(piece)
         or (command is :change(_, _, _)
+          and changes.has_new(before, project)
           and project.progress.changes.last() is some(made)
           and (made.piece != name or not before.can_stay_up_to_date(made))
           and project.has_passed(piece, made))
@@ -298,12 +312,19 @@ fn change(edit project: Project, piece: Piece, words: Str, scope: Scope) -> Text
       piece.name,
       scope.round else (was.rounds_done(piece) + 1),
     )
-  claim if succeeds {
+  claim if succeeds and not changes.has_new(was, project) {
+    scope.round is some(round)
+      and changes.is_caught_up(was, project, piece, round)
+      and not was.is_up_to_date(piece)
+  }
+
+  claim if succeeds and changes.has_new(was, project) {
     project.progress.changes.last() is some(made)
       and project.progress.changes == was.progress.changes + [made]
       and made.piece == piece.name
       and made.round == (scope.round else (was.rounds_done(piece) + 1))
       and (made.round > was.rounds_done(piece) or changes.is_put_in(was, project, piece, made))
+      and changes.doubles_none(was, piece, made)
       and made.is_copied == not scope.only
       and every name in made.copied_to { piece.plan.piece_names.has(name) }
       and every name in piece.plan.piece_names {

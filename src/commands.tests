@@ -751,7 +751,12 @@ fn make_change(
 ) {
   rounds = model.rounds(part) else []
   is_late = round <= model.done(part)
-  meant = Meant {
+  lacking = model.meant_for(part).first_where(each => {
+    (each.round, each.tweak) == (round, tweak)
+      and model.standing(part, rounds, each) == "was knitted without it"
+  })
+
+  meant = lacking else Meant {
     number: (model.meant.last()?.number else 0) + 1,
     part,
     round,
@@ -771,7 +776,7 @@ fn make_change(
   }
 
   var changed = copy model
-  changed.meant.push(meant)
+  if lacking is none { changed.meant.push(meant) }
   if is_late and is_in_time { changed.remember(meant) }
   keeps_yoke = changed.first_moved(:yoke) is none
     and changed.yoke_survives_unraveling(changed.parts_with(meant.number))
@@ -779,7 +784,9 @@ fn make_change(
   text = printed else return
 
   (was, now) = (model.fabrics()[Int(part)], changed.fabrics()[Int(part)])
-  changed.readings = model.readings.map(reading => reading.recounted(meant.number, round, was, now))
+  changed.readings = yarn_model.with_shared_gains(model.readings, meant.number)
+    .map(reading => reading.recounted(meant.number, round, was, now))
+  expect text.starts_with("Change {meant.number} on {meant.part.name}, round {round}: ")
   expect text.contains("  {part.name} has it.") == is_late
   expect_new_misses(text, model, changed)
   expect_new_ends(text, part, model, changed)

@@ -1525,6 +1525,43 @@ test "a piece gets the change that it was knitted without, however that's worded
   })
 }
 
+test "a piece gets the earliest change that it lacks, and after those a new one" with scenarios {
+  with_pattern(cuffs, () => {
+    change = "increase 1 at end --round 2"
+    run_all(["done right --through 4", "change left {change}", "change left {change}"])
+    for words in ["increase 1 at end --round 3", "increase 1 at end in panel 1 --round 2"] {
+      expect output_of("change right {words}").lines()[0].contains(" on right, ")
+    }
+
+    for heading in ["Change 1 on left", "Change 2 on left", "Change 5 on right"] {
+      expect output_of("change right {change}").starts_with(heading)
+    }
+  })
+}
+
+test "a change that a piece lacks is refused if that piece can't take it now" with scenarios {
+  with_pattern(yoked, () => {
+    finish_sources()
+    run_all(["change left increase 1 at start --round 4", "done yoke"])
+    expect refusal_of("change right increase 1 at start --round 4")
+      == "that would alter how right ends, {undo_join}"
+  })
+}
+
+test "forgetting a change undoes its recount for each piece, and keeps a correction between them"
+    with scenarios {
+  with_pattern(cuffs, () => {
+    start: List<Str> = ["weigh Fawn 50", "done left", "done right", "weigh Fawn 4"]
+    end: List<Str> = ["unravel left 0", "unravel right 0"]
+    slips: List<Str> = [
+      "change left increase 5 at end --round 1",
+      "weigh Fawn 40",
+      "change right increase 5 at end --round 1",
+    ]
+    expect yarn_after(start + slips + end + ["forget 1"]) == yarn_after(start + [slips[1]] + end)
+  })
+}
+
 // Changes one byte of a file, or cuts the file off there.
 fn damage(path: Str, position: u16, new_byte: u8?) {
   var contents = (read_file(path) else panic("the file is there")).into_bytes()

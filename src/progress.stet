@@ -201,6 +201,11 @@ pub fn Progress.changes_in(self, knitted: Knitted) -> List<Change> {
   @changes.filter(change => knitted.changes.has(change.number))
 }
 
+pub fn Progress.was_knitted_without(self, piece: Piece, change: Change) -> Bool {
+  knitted = @rounds(piece.name).get(change.round - 1) else return false
+  change.is_for(piece) and not knitted.changes.has(change.number)
+}
+
 // Of two pieces that are alike, each gets every change that's made on either, in the same order
 // and on the same round, unless it was meant for one alone.
 pub proof fn like_pieces_get_the_same_changes(progress: Progress, a: Piece, b: Piece, round: Int) {

@@ -71,8 +71,12 @@ pub fn recount(edit progress: Progress, before: Progress, piece: Str, change: Ch
     }
 
     lengths_knitted = Size.of(weighing.lengths_knitted + missed) else fail too_large()
-    added = SizeDifference.of(missed) else fail too_large()
-    recounts = weighing.recounts + [Recount { change: change.number, added }]
+
+    // The same change may have been put into a like piece already.
+    added = SizeDifference.of(lengths_added(before.weighings, at, change.number) + missed)
+      else fail too_large()
+    recounts = weighing.recounts.filter(each => each.change != change.number)
+      + [Recount { change: change.number, added }]
     Weighing { ..weighing, lengths_knitted, recounts }
   })
 }

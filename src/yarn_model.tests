@@ -44,7 +44,7 @@ pub fn Reading.recounted(self, change: Int, round: Int, was: Fabric, now: Fabric
 }
 
 // Gives each correction that was made after this change the gain of the reading that it corrects.
-fn with_shared_gains(entered: [Reading], change: Int) -> List<Reading> {
+pub fn with_shared_gains(entered: [Reading], change: Int) -> List<Reading> {
   var readings = List<Reading>()
   for each in entered {
     var now = copy each
