@@ -1562,6 +1562,34 @@ test "forgetting a change undoes its recount for each piece, and keeps a correct
   })
 }
 
+const lost_fawn = "the color 'x' was knitted, but has left the pattern. Put that symbol back"
+
+test "a knitted color can't be given a new symbol, which would hide a shortage" with scenarios {
+  with_pattern(example, () => {
+    _ = output_of("done body --through 60")
+    write_file("pattern.txt", example.replace(" x", " f"))
+    expect refusal_of("weigh Fawn 110") == lost_fawn
+    write_file("pattern.txt", example)
+    run_all(["weigh Fawn 110", "unravel body 40", "done body --through 70"])
+    expect output_of("weigh Fawn 100").contains("21.3 g short")
+  })
+}
+
+test "a lost knitted symbol stops the commands that a lost weighed one does" with scenarios {
+  with_pattern(trees, () => {
+    run_all(["done left --through 6", "weigh Moorit 50", "change left note a"])
+    write_file("pattern.txt", trees.replace("x", "f"))
+    late = "change left increase 1 at end --round 3"
+    for command in ["status", "next right", "done left", late, "weigh Fawn 18", "yarn"] {
+      expect refusal_of(command) == lost_fawn
+    }
+
+    run_all(["changes", "forget 1", "unweigh Moorit"])
+    expect output_of("unravel left 1") == "Unraveled left to round 1.\nTo go on: {lost_fawn}."
+    expect output_of("unravel left 0").contains("left, round 1 of 8")
+  })
+}
+
 // Changes one byte of a file, or cuts the file off there.
 fn damage(path: Str, position: u16, new_byte: u8?) {
   var contents = (read_file(path) else panic("the file is there")).into_bytes()
