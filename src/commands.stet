@@ -248,6 +248,11 @@ pub fn run(command: Command, edit project: Project) -> Text {
     }
   }
 
+  // Nor does one drop a stitch from the yarn that's been knitted: each is in one of today's colors.
+  claim if succeeds and (command.looks_ahead() or command is :weigh(_, _)) {
+    before.has_knitted_colors()
+  }
+
   // No piece has a round knitted while one of its sources is unfinished. After an edit that breaks
   // this, only unraveling works.
   claim if succeeds and project.pattern.has_distinct_names() {

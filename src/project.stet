@@ -397,6 +397,17 @@ pub fn Project.check_weighed(self) {
   }
 }
 
+// Whether the pattern has every symbol that's in a knitted round.
+pub spec fn Project.has_knitted_colors(self) -> Bool {
+  every _, rounds in @progress.pieces {
+    every knitted in rounds {
+      every count in knitted.colors {
+        any color in @pattern.colors { color.symbol == count.color }
+      }
+    }
+  }
+}
+
 // Refuses a pattern that has been edited so that it doesn't lead to where the knitter is. A chart's
 // knitted rows may differ in color, so that a misprint can be mended for the repeats to come.
 pub fn Project.check_knitted(self) {
