@@ -162,6 +162,10 @@ While a weighed color's symbol is missing from the pattern, `status`, `next`, `d
 `weigh` and `yarn` are refused, and `unravel` prints no round. Put the symbol back. If the color is to
 be dropped or given another symbol, `unweigh` it until it has no weighing left.
 
+The same goes for a symbol that's in a knitted round, until you put it back or unravel those rounds. Any
+other refusal of the edit comes first. Colors are known by their symbols alone, so nothing notices if
+you swap two colors' symbols, or give one's old symbol to another.
+
 ## What's proved, and what's tested
 
 The proofs start from the pattern and the progress as they were read, and are about commands that

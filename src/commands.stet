@@ -74,6 +74,13 @@ fn Command.needs_weighings(self) -> Bool {
   }
 }
 
+fn Command.piece(self) -> Str? {
+  match self {
+    :next(name) | :done(name, _) | :unravel(name, _) | :change(name, _, _) => name
+    :status | :changes | :forget(_) | :weigh(_, _) | :unweigh(_) | :yarn => none
+  }
+}
+
 pub spec fn Command.moves(self, piece: Str) -> Bool {
   self is :done(name, _) | :unravel(name, _) and name == piece
 }
@@ -271,6 +278,7 @@ pub fn run(command: Command, edit project: Project) -> Text {
 
   if command.needs_weighings() { project.check_weighed() }
   if command is not :unravel(_, _) { project.check_knitted() }
+  if command.needs_weighings() { project.check_knitted_colors(command.piece()) }
   match command {
     :status => report.status(project) + report.cut_offs(project) + yarn_text.warnings(project)
     :next(name) => next_round(project, project.pattern.piece(name))
@@ -379,6 +387,7 @@ fn unravel(edit project: Project, name: Str, round: Int) -> Text {
   next = {
     project.check_weighed()
     project.check_knitted()
+    project.check_knitted_colors(name)
     next_round(project, project.pattern.piece(name))
   } catch refusal {
     "To go on: {refusal.message}.\n"

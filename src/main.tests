@@ -1590,6 +1590,21 @@ test "a lost knitted symbol stops the commands that a lost weighed one does" wit
   })
 }
 
+test "any other refusal of an edit comes before that of a lost knitted symbol" with scenarios {
+  with_pattern("{trees}\n{crown}", () => {
+    run_all(["done left --through 6", "weigh Moorit 50", "change hat note a"])
+    (before, after, why) = each(
+      (".", "m", "the color '.' was weighed"),
+      ("cast on 9", "cast on 8", "pattern.txt no longer matches round 1 of left"),
+      ("piece hat", "piece cap", "change 1 was made on hat"),
+      ("cast on 11", "cast on 5", "hat, round 4: the shaping would leave no stitches"),
+      ("3 times", "3 times\ndecrease 99 at end on round 8", "right, round 8: the shaping would"),
+    )
+    write_file("pattern.txt", "{trees}\n{crown}".replace("x", "f").replace(before, after))
+    expect refusal_of("next right").starts_with(why)
+  })
+}
+
 // Changes one byte of a file, or cuts the file off there.
 fn damage(path: Str, position: u16, new_byte: u8?) {
   var contents = (read_file(path) else panic("the file is there")).into_bytes()

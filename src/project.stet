@@ -399,13 +399,46 @@ pub fn Project.check_weighed(self) {
 
 // Whether the pattern has every symbol that's in a knitted round.
 pub spec fn Project.has_knitted_colors(self) -> Bool {
-  every _, rounds in @progress.pieces {
-    every knitted in rounds {
-      every count in knitted.colors {
-        any color in @pattern.colors { color.symbol == count.color }
+  every _, rounds in @progress.pieces { @has_colors_of(rounds) }
+}
+
+spec fn Project.has_colors_of(self, rounds: [Knitted]) -> Bool {
+  every knitted in rounds {
+    every count in knitted.colors {
+      any color in @pattern.colors { color.symbol == count.color }
+    }
+  }
+}
+
+// Refuses a pattern that has lost a knitted color's symbol, since that yarn would stop being
+// counted. `in_hand` names the piece that the command is for.
+pub fn Project.check_knitted_colors(self, in_hand: Str?) {
+  claim succeeds == @has_knitted_colors()
+
+  lost = @lost_knitted_color() else return
+
+  // What the edit does to the rounds to come is told first, beginning with that piece's.
+  if in_hand is some(name) and @pattern.find_piece(name) is some(piece) { _ = @forecast(piece) }
+  _ = @forecasts()
+  fail Refusal {
+    message: "the color '{lost}' was knitted, but has left the pattern. Put that symbol back",
+  }
+}
+
+fn Project.lost_knitted_color(self) -> Symbol? {
+  claim (result is none) == @has_knitted_colors()
+
+  for _, rounds in @progress.pieces {
+    for at, knitted in rounds {
+      invariant @has_colors_of(rounds[..at])
+
+      if knitted.colors.first_where(count => not @pattern.has_color(count.color)) is some(lost) {
+        return lost.color
       }
     }
   }
+
+  none
 }
 
 // Refuses a pattern that has been edited so that it doesn't lead to where the knitter is. A chart's
