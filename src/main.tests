@@ -1605,6 +1605,45 @@ test "any other refusal of an edit comes before that of a lost knitted symbol" w
   })
 }
 
+fn redrawn(piece: Str, round: Int) -> Text {
+  "{piece}, round {round}: its chart has been redrawn since it was knitted. "
+    + "To record this change, restore the chart, or unravel {piece} to round {round - 1}"
+}
+
+test "late shaping doesn't recolor the rounds of a chart that has been redrawn" with scenarios {
+  with_pattern(example, () => {
+    run_all(["weigh Madder 7", "done left-sleeve --through 24", "weigh Madder 6"])
+    peerie = ". . o .\n  . o . o\n  . . o .\n  . . . ."
+    swapped = example.replace(peerie, "o o . o\no . o .\no o . o\no o o o")
+    write_file("pattern.txt", swapped)
+    expect output_of("yarn").contains("Madder will be about 5.4 g short")
+    change = "change left-sleeve increase 1 at end --round 10"
+    expect refusal_of(change) == redrawn("left-sleeve", 15)
+
+    write_file("pattern.txt", example)
+    _ = output_of(change)
+    write_file("pattern.txt", swapped)
+    expect output_of("yarn").contains("Madder will be about 5.1 g short")
+  })
+}
+
+test "only a redrawn round that's recounted, and has other counts, stops late shaping"
+    with scenarios {
+  with_pattern(trees.replace("x x x .", ". . . x"), () => {
+    knit_trees_as_older()
+    for words in ["increase 1 at end --round 3", "skip shaping --round 5"] {
+      expect refusal_of("change left {words}") == redrawn("left", 5)
+    }
+
+    run_all(["change left note tight --round 3", "change left increase 1 at end --round 6"])
+
+    write_file("pattern.txt", checked_hat)
+    _ = yarn_after(["done hat --through 4"])
+    write_file("pattern.txt", checked_hat.replace("x .", ". x"))
+    _ = output_of("change hat increase 2 at end --round 1")
+  })
+}
+
 // Changes one byte of a file, or cuts the file off there.
 fn damage(path: Str, position: u16, new_byte: u8?) {
   var contents = (read_file(path) else panic("the file is there")).into_bytes()
