@@ -50,6 +50,24 @@ pub spec fn Project.is_worked_with(
     and rounds[at].is_record_of(next, changes)
 }
 
+// Whether today's charts give each round after the first `kept` the count of each color that's
+// saved.
+pub spec fn Project.is_as_drawn(self, piece: Piece, kept: Int) -> Bool {
+  every at in max(kept, 0)..@rounds_done(piece) { @is_round_as_drawn(piece, at) }
+}
+
+pub spec fn Project.is_round_as_drawn(self, piece: Piece, at: Int) -> Bool {
+  rounds = @progress.rounds(piece.name)
+  knitted = rounds.get(at) else return false
+  made = @progress.changes.filter(change => knitted.changes.has(change.number))
+  @first_place(piece) returns first
+    and work_round(@pattern, piece.plan, place_after(first, rounds, at), made) returns some(next)
+    and every color: Symbol {
+      stitches_in(knitted.colors, color)
+        == next.stitches.sum(panel => panel.count(stitch => stitch.color == color))
+    }
+}
+
 // Puts a recorded change into the round that was really knitted with it.
 pub fn Project.add_late(edit self, piece: Piece, change: Change) {
   require 1 <= change.round <= @rounds_done(piece)
@@ -59,6 +77,11 @@ pub fn Project.add_late(edit self, piece: Piece, change: Change) {
   claim @pattern == before.pattern and @progress.differs_only_in(before.progress, piece.name)
   claim if succeeds {
     @is_recount(piece, change, before.progress.rounds(piece.name), @progress.rounds(piece.name))
+  }
+
+  // Whatever a recount alters is the change's doing, and not an edit's.
+  claim if succeeds and change.alteration is not :note(_) {
+    before.is_as_drawn(piece, change.round - 1)
   }
 
   var rounds = copy @progress.rounds(piece.name)
