@@ -44,8 +44,7 @@ None.
   that a change needs on a round to come. Undoing the edit or forgetting the change mends it.
 - A lost piece that a change was only copied to is taken to be dropped. A piece that's renamed or added
   after a change has it only while it's like one that the change was recorded for.
-- An edit may recolor a chart's rows that are already knitted. Those rounds keep their saved counts,
-  until a late change to their shaping counts them afresh, from the chart as it's drawn then.
+- An edit may recolor a chart's rows that are already knitted. Those rounds keep their saved counts.
   A `knit` line that names a color is known by that color, so giving one of its knitted rounds another
   color, or another symbol, is an edit that moves the place.
 - A pattern or a change is refused if any round still to come can't be knitted, in any piece.

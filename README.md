@@ -119,6 +119,11 @@ any weighings since as well. Those rounds keep the other changes that they were 
 no others. A like piece that has knitted that round is left as it is. It's refused if the shaping
 doesn't fit that round, if there's none to skip, or if a later round then couldn't be worked.
 
+Late shaping is also refused if you've redrawn a chart so that its round, or a later one that's knitted,
+would have other counts of its colors. Restore the chart, record the change and redraw it again, or else
+unravel. A late note is still taken. A redrawing that keeps each round's counts isn't noticed, so the
+recount then goes by the new chart.
+
 If you made the same slip on both sleeves, record it on each. A late change with the same round and words,
 as `changes` prints them, as one that the piece "was knitted without" is no new change, even with
 `--only`. The piece gets that one, or the earliest of several. Other words for the same stitches make a

@@ -741,6 +741,17 @@ fn Knitter.remember(edit self, meant: Meant) {
   for at in meant.round - 1..@done(meant.part) { @knitted[Int(meant.part)][at].worked = rounds[at] }
 }
 
+// Whether today's charts give some knitted round from this one on more or less of a shade.
+fn Knitter.is_redrawn_from(self, part: Part, round: Int) -> Bool {
+  rounds = @rounds(part) else panic("the sweater can be finished")
+  for at in round - 1..@done(part) {
+    (was, now) = (@knitted[Int(part)][at].worked.colors.join(""), rounds[at].colors.join(""))
+    if was.bytes.sorted() != now.bytes.sorted() { return true }
+  }
+
+  false
+}
+
 fn make_change(
   edit model: Knitter,
   edit saved: Text,
@@ -780,7 +791,9 @@ fn make_change(
   if is_late and is_in_time { changed.remember(meant) }
   keeps_yoke = changed.first_moved(:yoke) is none
     and changed.yoke_survives_unraveling(changed.parts_with(meant.number))
-  expect (printed is not none) == (is_in_time and keeps_yoke and changed.survives_unraveling())
+  keeps_colors = tweak is :note or not model.is_redrawn_from(part, round)
+  expect (printed is not none)
+    == (is_in_time and keeps_colors and keeps_yoke and changed.survives_unraveling())
   text = printed else return
 
   (was, now) = (model.fabrics()[Int(part)], changed.fabrics()[Int(part)])
@@ -1242,6 +1255,22 @@ test "recording a shared change late on each like piece gives it to each once" (
     expect attempt(unshaped_sweater(), edit late, command)
       == attempt(unshaped_sweater(), edit in_time, command)
   }
+}
+
+// Steps that are drawn freely seldom redraw a chart between knitting it and a late change.
+test "a late change after a chart is redrawn agrees with the model" (
+  sleeve: Design,
+  counts: [Small; 2],
+  changes: [(u8, Tweak); 3],
+) {
+  set_time_limit(120s)
+  var steps = List<Step>()
+  for count in counts {
+    steps.extend([:knit(:left, count), :revise(:left, :redraw, :undo), :knit(:left, 4)])
+    for (pick, tweak) in changes { steps.push(:change_late(:left, pick, tweak, false)) }
+  }
+
+  expect_agreement(Sweater { sleeve: sleeve.mended(), body: sleeve.mended() }, steps)
 }
 
 test "every piece can be followed from the cast-on to the end" (

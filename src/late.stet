@@ -88,8 +88,38 @@ pub fn Project.add_late(edit self, piece: Piece, change: Change) {
   rounds[change.round - 1].changes.push(change.number)
 
   // A note moves no stitch, and the saved counts are truer than a chart that's been redrawn.
-  if change.alteration is not :note(_) { rounds = @recounted(piece, rounds, change.round - 1) }
+  if change.alteration is not :note(_) {
+    @check_as_drawn(piece, change.round - 1)
+    rounds = @recounted(piece, rounds, change.round - 1)
+  }
+
   @progress.pieces[piece.name] = rounds
+}
+
+// Refuses to recount the rounds after the first `kept` if that would recolor one of them.
+fn Project.check_as_drawn(self, piece: Piece, kept: Size) {
+  claim if succeeds { @is_as_drawn(piece, kept) }
+
+  rounds = @progress.rounds(piece.name)
+  first = @first_place(piece)
+  for at in kept..rounds.size {
+    invariant every seen in kept..at { @is_round_as_drawn(piece, seen) }
+
+    from = if at == 0 { first } else { rounds[at - 1].place }
+    if not rounds[at].has_same_colors(@reworked(piece, at + 1, from, rounds[at])) {
+      fail Refusal {
+        message: "{piece.name}, round {at + 1}: its chart has been redrawn since it was knitted. "
+          + "To record this change, restore the chart, or unravel {piece.name} to round {at}",
+      }
+    }
+  }
+}
+
+// Returns a knitted round as it's worked afresh from this place, with the changes that it names.
+fn Project.reworked(self, piece: Piece, number: Int, from: Place, knitted: Knitted) -> Knitted {
+  made = @progress.changes_in(knitted)
+  next = @round_with(piece, number, from, made) else panic("shaping adds or skips no round")
+  Knitted { ..Knitted.of(next, made), stamp: knitted.stamp }
 }
 
 // Returns the first `kept` rounds, and then the rest worked afresh, each with the changes it names.
@@ -113,9 +143,7 @@ fn Project.recounted(self, piece: Piece, rounds: [Knitted], kept: Size) -> List<
     }
 
     from = fresh.last()?.place else @first_place(piece)
-    made = @progress.changes_in(rounds[at])
-    next = @round_with(piece, at + 1, from, made) else panic("shaping adds or skips no round")
-    fresh.push(Knitted { ..Knitted.of(next, made), stamp: rounds[at].stamp })
+    fresh.push(@reworked(piece, at + 1, from, rounds[at]))
   }
 
   fresh

@@ -144,6 +144,19 @@ pub fn Knitted.is_same_round(self, round: Round) -> Bool {
   @place == round.place and (not is_plain or @colors == Knitted.of(round, []).colors)
 }
 
+// Whether both have as many stitches of each color, in whatever order.
+pub fn Knitted.has_same_colors(self, other: Knitted) -> Bool {
+  claim result == every color: Symbol {
+    stitches_in(@colors, color) == stitches_in(other.colors, color)
+  }
+
+  (@colors + other.colors).all(count => @stitches_of(count.color) == other.stitches_of(count.color))
+}
+
+fn Knitted.stitches_of(self, color: Symbol) -> Int {
+  @colors.first_where(count => count.color == color)?.stitches else 0
+}
+
 fn tally(edit colors: List<ColorCount>, panel: [Stitch]) {
   claim colors.sum(count => count.stitches)
     == (old colors).sum(count => count.stitches) + panel.size
