@@ -230,6 +230,7 @@ pub fn forget(edit project: Project, number: Int) {
   spec was = old project
   claim project.pattern == was.pattern and identical(project.progress.pieces, was.progress.pieces)
   claim project.progress.keeps_weights(was.progress)
+  claim if succeeds { project.progress.undoes_recount(was.progress, number) }
   claim every piece: Piece {
     if was.is_up_to_date(piece) { project.is_up_to_date(piece) }
   }

@@ -128,6 +128,10 @@ pub fn run(command: Command, edit project: Project) -> Text {
     or ((command.is_late(before) or command is :forget(_))
       and project.progress.keeps_weights(before.progress))
 
+  claim if succeeds and command is :forget(number) {
+    project.progress.undoes_recount(before.progress, number)
+  }
+
   // A weighing is kept, with how much of its color had been knitted.
   claim if succeeds and command is :weigh(name, _) {
     project.progress.weighings.last() is some(made)

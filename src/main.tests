@@ -1725,6 +1725,24 @@ test "weighings that are too large to multiply are refused, and can be taken bac
   })
 }
 
+test "a saved recount or stamp that's too large is refused, and can be taken back" with scenarios {
+  with_pattern(cuffs, () => {
+    run_all([
+      "done left",
+      "weigh Fawn 40",
+      "change left increase 1 at end --round 1",
+      "unravel left 0",
+    ])
+    alter_progress(`"added":4`, `"added":-` + largest_size)
+    alter_progress(`"stamp":0`, `"stamp":` + largest_size)
+    for command in ["forget 1", "done left"] {
+      expect refusal_of(command).ends_with("Take one back with unweigh")
+    }
+
+    run_all(["unweigh Fawn", "forget 1", "done left"])
+  })
+}
+
 test "a change is refused if there's no number left for it" with scenarios {
   with_sweater(() => {
     _ = output_of("change body note x")

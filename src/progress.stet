@@ -76,6 +76,11 @@ pub fn Weighing.corrects(self, previous: Weighing) -> Bool {
   @lengths_knitted == previous.lengths_knitted
 }
 
+// Returns none if that change hasn't been recorded late since this weighing.
+pub fn Weighing.added_by(self, change: Size) -> SizeDifference? {
+  @recounts.first_where(each => each.change == change)?.added
+}
+
 // Whether this was weighed before the round was last knitted.
 pub fn Weighing.precedes(self, round: Knitted) -> Bool { @stamp < round.stamp }
 
@@ -251,6 +256,20 @@ pub spec fn Progress.keeps_weights(self, before: Progress) -> Bool {
     now = @weighings[at]
     now == Weighing { ..was, lengths_knitted: now.lengths_knitted, recounts: now.recounts }
   }
+}
+
+// Whether each weighing has lost just what it says this change added. If none names the change,
+// they're all as they were.
+pub spec fn Progress.undoes_recount(self, before: Progress, number: Int) -> Bool {
+  @keeps_weights(before)
+    and every at, was in before.weighings {
+      if was.recounts.first_where(each => each.change == number) is some(own) {
+        @weighings[at].lengths_knitted + own.added == was.lengths_knitted
+      }
+    }
+    and (@weighings == before.weighings or any was in before.weighings {
+      any each in was.recounts { each.change == number }
+    })
 }
 
 pub spec fn Progress.was_weighed_before(self, rounds: [Knitted]) -> Bool {

@@ -84,7 +84,11 @@ pub fn recount(edit progress: Progress, before: Progress, piece: Str, change: Ch
 // Takes off each weighing what this change added to it.
 pub fn undo_recount(edit progress: Progress, number: Size) {
   claim identical(progress, Progress { ..old progress, weighings: progress.weighings })
-  claim progress.keeps_weights(old progress)
+  claim if succeeds {
+    progress.undoes_recount(old progress, number)
+  } else {
+    identical(progress, old progress)
+  }
 
   progress.weighings = List.filled_by(progress.weighings.size, at => {
     weighing = progress.weighings[at]
@@ -110,10 +114,11 @@ fn too_large() -> Refusal {
 // by the weighing that it corrects, so that it stays a correction.
 fn lengths_added(weighings: [Weighing], at: Size, number: Size) -> SizeDifference {
   weighing = weighings[at]
-  for earlier in reverse weighings[..at + 1] {
+  if weighing.added_by(number) is some(added) { return added }
+  for earlier in reverse weighings[..at] {
     if earlier.color != weighing.color { continue }
     if not weighing.corrects(earlier) { break }
-    if earlier.recounts.first_where(each => each.change == number) is some(own) { return own.added }
+    if earlier.added_by(number) is some(added) { return added }
   }
 
   0

@@ -19,3 +19,9 @@ END
 "$PROGRAM" change blanket decrease 1 at end --round 1 |
   grep -qF 'blanket is finished: 10000 rounds, ending with 9999 stitches.'
 "$PROGRAM" weigh Fawn 40 | grep -qF 'This corrects the weighing of 4 g.'
+
+# Forgetting the change gives the weighing and its correction the count of the pattern's own rounds.
+"$PROGRAM" unravel blanket 0 > /dev/null
+"$PROGRAM" forget 1 > /dev/null
+"$PROGRAM" done blanket --through 10000 > /dev/null
+"$PROGRAM" weigh Fawn 41 | grep -qF 'This corrects the weighing of 40 g.'
