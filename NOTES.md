@@ -1,7 +1,10 @@
 # Notes
 
 ## Open questions
-None.
+- Should a late change also recount a weighing's later rounds while they're unraveled? Weigh at round 30,
+  unravel to 28, record an increase late on round 20, knit to 30 and weigh again. That should be a
+  correction (rules 7 and 13), but gives a wild rate (bug 4 in REVIEWS.md). The ticket says that such a
+  weighing "recounts as today", so README.md gives this as a limit.
 
 ## Rules that must always hold
 1. Each round that I'm given uses exactly the stitches that the round before left on my needles.

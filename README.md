@@ -115,8 +115,8 @@ even in a finished piece. It means that you really knitted that round that way:
     $ colorwork change left-sleeve skip shaping --round 20   # you left out that increase
 
 The piece keeps its number of rounds done, and its stitches and yarn are counted afresh from there, in
-any weighings since as well. Those rounds keep the other changes that they were knitted with, and gain
-no others. A like piece that has knitted that round is left as it is. It's refused if the shaping
+the weighings since as well (see Yarn). Those rounds keep the other changes that they were knitted with,
+and gain no others. A like piece that has knitted that round is left as it is. It's refused if the shaping
 doesn't fit that round, if there's none to skip, or if a later round then couldn't be worked.
 
 Late shaping is also refused if you've redrawn a chart so that its round, or a later one that's knitted,
@@ -154,8 +154,8 @@ twice. `colorwork unweigh COLOR` takes back only the latest weighing, so the one
 
 Late shaping *recounts* how much had been knitted at each weighing that was made after its round.
 - It leaves a weighing alone if that round has been unraveled since. Every `unravel` is taken as real,
-  even a slip that you put right with `done`, but a round that an older `colorwork` recorded again isn't
-  known to have been unraveled.
+  even a slip that you put right with `done`. If you unraveled the round and knitted it again with an
+  older `colorwork`, that isn't known, and the weighing is recounted.
 - If only later rounds were unraveled, those that you've knitted again are recounted as they are now.
   The rest keep their old counts, which can skew the rate, or keep the next weighing from being a
   correction. To avoid that, knit back to where you weighed before you record the change.
@@ -227,15 +227,21 @@ note, and a late change in a progress.json that's been edited to give two change
   from is only tested.
 - Proved: in a piece that's up to date, late shaping gives each round the same place, counts and
   changes as if it had been recorded in time.
-- Proved: a late change keeps every weighing and its grams. But it recounts how much had been knitted
-  at each, which sets the rate, and that recount isn't proved.
-- Only tested: that recount, that a late note or a joined piece's late change is the same as one in
-  time, and when a late change is refused, as for the source of a begun piece.
-- Known to go wrong: late shaping can hide a shortage or invent one, if you've redrawn the piece's
-  knitted chart rows, or if you unravel rounds that a weighing counted. See REVIEWS.md.
+- Checked before each recount: without the change, today's charts give each of those rounds the count
+  of each color that's saved. It's proved that no recount succeeds otherwise.
+- Proved: a new late change is never the double of one that its piece was knitted without. A `change`
+  that records no new one gives the piece one that it lacked on that round.
+- Proved: a late change and `forget` keep every weighing and its grams. A late change keeps the count of
+  each weighing from before its round was last knitted, unless an older `colorwork` recorded that round.
+- Proved: `forget` takes off each weighing what that has saved as the change's recount, and alters none
+  if none has such a recount.
+- Only tested: how much a recount adds and saves, and so that forgetting a late change leaves no trace.
+  So are what `forget` does to corrections and other later weighings, which change a piece is given, that
+  a late note or a joined piece's late change is the same as one in time, and the other refusals of a late
+  change, as for the source of a begun piece.
 
 **The second sleeve**
-- Proved: a change is recorded for pieces that are alike, on the same round, unless it's `--only`.
+- Proved: a new change is recorded for pieces that are alike, on the same round, unless it's `--only`.
   While both are up to date, each round that the second is given has the place, the count of each
   color and the changes that were recorded for the first. That leaves out the rounds from an `--only`
   change on.
@@ -253,7 +259,7 @@ note, and a late change in a progress.json that's been edited to give two change
 
 **Yarn**
 - These proofs trust each weighing's record of how much had been knitted. That's proved right when you
-  weigh, but not after late shaping (see above).
+  weigh, but not after late shaping is recorded or forgotten (see above).
 - Proved: a projection counts every round that's left of every piece, begun or not.
 - Proved: a color's rate is the weight lost over the yarn knitted, between the weighings that NOTES.md
   says count. A color with no rate of its own goes by the other colors'.
@@ -261,7 +267,8 @@ note, and a late change in a progress.json that's been edited to give two change
   and is short, and name every unfinished piece. A color is short if, at that rate, the knitting from
   its latest weighing to the end takes more than was weighed. With no rate at all, it's short only if
   it weighed nothing.
-- Proved: those commands and `weigh` never succeed while a weighed symbol is missing from the pattern.
+- Proved: those commands and `weigh` never succeed while a weighed or knitted symbol is missing from the
+  pattern. Each checks that as it runs.
 - Proved: a slip and its correction give the same rates, own or borrowed, as one weighing with the
   last total and the new balls of both. That the printed projections then match is only tested.
 - Proved: `weigh` adds one weighing of the color that you name, and only `unweigh` removes one.
