@@ -158,7 +158,7 @@ Late shaping *recounts* how much had been knitted at each weighing that was made
   older `colorwork`, that isn't known, and the weighing is recounted.
 - If only later rounds were unraveled, those that you've knitted again are recounted as they are now.
   The rest keep their old counts, which can skew the rate, or keep the next weighing from being a
-  correction. To avoid that, knit back to where you weighed before you record the change.
+  correction. To avoid that, record them as `done`, record the change, and `unravel` them again.
 - `forget` takes off each weighing just what that change added to it, and a correction of such a
   weighing stays one. Any other weighing that you made after recording the change keeps its count, so
   `unweigh` it if the change was a slip. A recount that an older `colorwork` saved isn't undone.
