@@ -734,11 +734,11 @@ fn take_step(edit model: Knitter, edit saved: Text, step: Step) {
 }
 
 // The knitter really knitted this change's round with it. The rest keep the changes that they had.
-fn Knitter.remember(edit self, meant: Meant) {
-  @knitted[Int(meant.part)][meant.round - 1].changes.push(meant)
+fn Knitter.remember(edit self, part: Part, meant: Meant) {
+  @knitted[Int(part)][meant.round - 1].changes.push(meant)
   if meant.tweak is :note { return }
-  rounds = @rounds(meant.part) else return
-  for at in meant.round - 1..@done(meant.part) { @knitted[Int(meant.part)][at].worked = rounds[at] }
+  rounds = @rounds(part) else return
+  for at in meant.round - 1..@done(part) { @knitted[Int(part)][at].worked = rounds[at] }
 }
 
 // Whether today's charts give some knitted round from this one on more or less of a shade.
@@ -788,7 +788,7 @@ fn make_change(
 
   var changed = copy model
   if lacking is none { changed.meant.push(meant) }
-  if is_late and is_in_time { changed.remember(meant) }
+  if is_late and is_in_time { changed.remember(part, meant) }
   keeps_yoke = changed.first_moved(:yoke) is none
     and changed.yoke_survives_unraveling(changed.parts_with(meant.number))
   keeps_colors = tweak is :note or not model.is_redrawn_from(part, round)
@@ -1271,6 +1271,21 @@ test "a late change after a chart is redrawn agrees with the model" (
   }
 
   expect_agreement(Sweater { sleeve: sleeve.mended(), body: sleeve.mended() }, steps)
+}
+
+// Steps that are drawn freely seldom record the same late change on both sleeves.
+test "the same late change on both sleeves agrees with the model" {
+  taper = Taper { count: 2, is_decrease: false, spot: :end, is_second_panel_only: false }
+  tweak = each(Tweak.note, :taper(taper))
+  expect_agreement(unshaped_sweater(), [
+    :weigh(:a, :unchanged),
+    :finish(:left),
+    :finish(:right),
+    :weigh(:a, :lighter(600)),
+    :change_late(:left, 0, tweak, each(false, true)),
+    each(Step.weigh(:a, :lighter(100)), :revise(:right, :split_or_join, :undo)),
+    :change_late(:right, 0, tweak, each(false, true)),
+  ])
 }
 
 test "every piece can be followed from the cast-on to the end" (
