@@ -2,45 +2,13 @@
 import server/scenarios {
   CommandResult, check_all_or_nothing, check_concurrent, read_file, run_command, write_file,
 }
-
-const sweater = """
-  color . Moorit
-  color x Fawn
-
-  chart cross
-    . . x .
-    . x x x
-    . . x .
-
-  piece body
-    cast on 20 + 20
-    knit Moorit for 2 rounds
-    knit cross for 3 rounds
-    decrease 1 at both ends in each panel on round 4
-
-  piece left and right
-    cast on 16
-    knit cross for 6 rounds
-    knit Fawn for 2 rounds
-    increase 1 at both ends every 3 rounds from round 2, 2 times
-  """
-
-const cuffs = """
-  color . Moorit
-  color x Fawn
-
-  piece left and right
-    cast on 20
-    knit Fawn for 10 rounds
-  """
-
-const shaped_cuffs = cuffs + "\nincrease 1 at both ends on round 6"
+import ./end_to_end/patterns {
+  checked_hat, collared, crown, cuffs, example, shaped_cuffs, sweater, trees, yoked,
+}
 
 fn with_pattern(text: Str, scene: fn()) {
   scenarios.run(main, autostart: false, files: [("pattern.txt", text)], scene)
 }
-
-fn with_sweater(scene: fn()) { with_pattern(sweater, scene) }
 
 // Returns what a command prints, without the last line break. It has to succeed.
 fn output_of(command: Str) -> Text {
@@ -58,8 +26,42 @@ fn refusal_of(command: Str) -> Text {
   result.stderr.trim_prefix("colorwork: ").trim_suffix("\n")
 }
 
+// Runs commands that have to succeed.
+fn run_all(commands: [Str]) {
+  for command in commands { _ = output_of(command) }
+}
+
+// Returns what `yarn` prints after these commands, on a project that's not begun.
+fn yarn_after(commands: [Str]) -> Text {
+  write_file("progress.json", "\{}")
+  run_all(commands)
+  output_of("yarn")
+}
+
+// Edits the saved progress by hand.
+fn alter_progress(before: Str, after: Str) {
+  saved = read_file("progress.json") else panic("the file is there")
+  expect saved.contains(before)
+  write_file("progress.json", saved.replace(before, after))
+}
+
+// The first two rounds of `sweater`'s body are 80 plain stitches, so this makes a stitch weigh 0.1
+// g.
+fn measure_moorit() {
+  _ = output_of("weigh Moorit 25 2x25")
+  _ = output_of("done body --through 2")
+  _ = output_of("weigh Moorit 17 2x25g")
+}
+
+// Finishes all that the yoke of `yoked` is joined from.
+fn finish_sources() {
+  for piece in ["body", "left", "right"] { _ = output_of("done {piece} --through 5") }
+}
+
+const undo_join = "but yoke is begun. Unravel yoke to round 0 first, which undoes the join"
+
 test "each piece keeps its own place" with scenarios {
-  with_sweater(() => {
+  with_pattern(sweater, () => {
     expect output_of("next left") == """
       left, round 1 of 8: cross row 1
         First cast on 16, and join.
@@ -98,7 +100,7 @@ test "each piece keeps its own place" with scenarios {
 }
 
 test "only the rounds that are left can be recorded" with scenarios {
-  with_sweater(() => {
+  with_pattern(sweater, () => {
     _ = output_of("done left --through 2")
     round = each("-1", "2", "9")
     expect refusal_of("done left --through={round}") == "left has rounds 3 to 8 left to knit"
@@ -109,8 +111,7 @@ test "only the rounds that are left can be recorded" with scenarios {
 }
 
 test "a mistake in the pattern is reported before its round is reached" with scenarios {
-  with_sweater(() => {
-    write_file("pattern.txt", sweater.replace("cast on 16", "cast on"))
+  with_pattern(sweater.replace("cast on 16", "cast on"), () => {
     expect refusal_of("status")
       == "pattern.txt, line 16: expected a number of stitches, from 1 to 10000"
     write_file("pattern.txt", sweater + "\ndecrease 10 at both ends on round 8")
@@ -119,7 +120,7 @@ test "a mistake in the pattern is reported before its round is reached" with sce
 }
 
 test "unraveling to a round restores all that was saved and printed there" with scenarios {
-  with_sweater(() => {
+  with_pattern(sweater, () => {
     round = each(1..8)
     _ = output_of("done body")
     printed = output_of("done left --through {round}")
@@ -131,7 +132,7 @@ test "unraveling to a round restores all that was saved and printed there" with 
 }
 
 test "unraveling only goes back" with scenarios {
-  with_sweater(() => {
+  with_pattern(sweater, () => {
     expect refusal_of("unravel left 0") == "left hasn't been begun"
     expect refusal_of("unravel hat 0").starts_with("there's no piece 'hat'")
     first = output_of("next left")
@@ -143,7 +144,7 @@ test "unraveling only goes back" with scenarios {
 }
 
 test "the pattern can be edited where that doesn't move the knitter's place" with scenarios {
-  with_sweater(() => {
+  with_pattern(sweater, () => {
     _ = output_of("done left --through 3")
     edited = sweater.replace("cross for 6", "cross for 9").replace(". . x .", "x x x x")
     write_file("pattern.txt", edited)
@@ -156,7 +157,7 @@ test "the pattern can be edited where that doesn't move the knitter's place" wit
 }
 
 test "inserting a chart row keeps the row number, unless the chart has repeated" with scenarios {
-  with_sweater(() => {
+  with_pattern(sweater, () => {
     taller = sweater.replace(". x x x", ". x x x\nx x x x")
     _ = output_of("done left --through 2")
     write_file("pattern.txt", taller)
@@ -170,7 +171,7 @@ test "inserting a chart row keeps the row number, unless the chart has repeated"
 }
 
 test "an edit that would move the place is refused until it's unraveled" with scenarios {
-  with_sweater(() => {
+  with_pattern(sweater, () => {
     _ = output_of("done left --through 6")
     (before, after, round) = each(
       ("cast on 16", "cast on 20", 1),
@@ -190,9 +191,8 @@ test "an edit that would move the place is refused until it's unraveled" with sc
 }
 
 test "an edit can't move the place from one plain stripe into another" with scenarios {
-  with_sweater(() => {
-    hat = "piece hat\ncast on 20\nknit Moorit for 10 rounds\nknit Fawn for 10 rounds"
-    write_file("pattern.txt", "{sweater}\n{hat}")
+  hat = "piece hat\ncast on 20\nknit Moorit for 10 rounds\nknit Fawn for 10 rounds"
+  with_pattern("{sweater}\n{hat}", () => {
     _ = output_of("done hat --through 15")
     write_file("pattern.txt", "{sweater}\n{hat.replace("Moorit for 10", "Moorit for 20")}")
     expect refusal_of("next hat").starts_with("pattern.txt no longer matches round 11 of hat")
@@ -200,7 +200,7 @@ test "an edit can't move the place from one plain stripe into another" with scen
 }
 
 test "the second sleeve copies the changes that were made to the first" with scenarios {
-  with_sweater(() => {
+  with_pattern(sweater, () => {
     _ = output_of("done left --through 2")
     expect output_of("change left use Moorit for Fawn") == """
       Change 1 on left, round 3: use Moorit for Fawn
@@ -227,14 +227,14 @@ test "the second sleeve copies the changes that were made to the first" with sce
 }
 
 test "a change says so if it alters the stitches that a piece ends with" with scenarios {
-  with_sweater(() => {
+  with_pattern(sweater, () => {
     expect output_of("change left skip 2 rounds")
       .contains("This takes left's last round from 20 to 18 stitches.")
   })
 }
 
 test "a change can be for one sleeve alone" with scenarios {
-  with_sweater(() => {
+  with_pattern(sweater, () => {
     _ = output_of("change right skip 3 rounds --only")
     expect output_of("next right").contains("round 1 of 5")
     expect output_of("next left").contains("round 1 of 8")
@@ -242,7 +242,7 @@ test "a change can be for one sleeve alone" with scenarios {
 }
 
 test "a sleeve that's past a change keeps its place, and gets it once unraveled" with scenarios {
-  with_sweater(() => {
+  with_pattern(sweater, () => {
     printed = output_of("done right --through 4")
     _ = output_of("change left increase 1 at end --round 3")
     expect output_of("next right") == printed
@@ -257,7 +257,7 @@ test "a sleeve that's past a change keeps its place, and gets it once unraveled"
 
 test "a change outlasts unraveling, and can be forgotten only while it isn't knitted"
     with scenarios {
-  with_sweater(() => {
+  with_pattern(sweater, () => {
     first = output_of("done left")
     _ = output_of("change left add 1 round")
     _ = output_of("done right --through 2")
@@ -272,7 +272,7 @@ test "a change outlasts unraveling, and can be forgotten only while it isn't kni
 }
 
 test "a change is refused if it can't be knitted, or leaves a round that can't" with scenarios {
-  with_sweater(() => {
+  with_pattern(sweater, () => {
     _ = output_of("done body --through 2")
     expect refusal_of("change body decrease 18 at end in panel 2")
       == "body, round 4: the shaping would leave no stitches in panel 2"
@@ -290,7 +290,7 @@ test "a change is refused if it can't be knitted, or leaves a round that can't" 
 }
 
 test "a change is refused if the other sleeve couldn't be knitted once unraveled" with scenarios {
-  with_sweater(() => {
+  with_pattern(sweater, () => {
     _ = output_of("done right --through 4")
     _ = output_of("change left increase 10 at end --only")
     expect refusal_of("change left decrease 20 at end --round 2")
@@ -300,7 +300,7 @@ test "a change is refused if the other sleeve couldn't be knitted once unraveled
 }
 
 test "a finished piece can be lengthened, and a piece can be ended early" with scenarios {
-  with_sweater(() => {
+  with_pattern(sweater, () => {
     _ = output_of("done body --through 5")
     expect refusal_of("change body note x") == "body is finished"
     expect output_of("change body add 2 rounds").contains("body, round 6 of 7: cross row 1")
@@ -310,8 +310,7 @@ test "a finished piece can be lengthened, and a piece can be ended early" with s
 }
 
 test "a change can't outlive the color or the panel that it needs" with scenarios {
-  with_sweater(() => {
-    write_file("pattern.txt", "color o Rust\n{sweater}")
+  with_pattern("color o Rust\n{sweater}", () => {
     _ = output_of("change left use Rust for Fawn --round 2")
     _ = output_of("change body increase 1 at end in panel 2")
     write_file("pattern.txt", sweater.replace("20 + 20", "40"))
@@ -326,7 +325,7 @@ test "a change can't outlive the color or the panel that it needs" with scenario
 }
 
 test "a change can't outlive the piece that it was made on" with scenarios {
-  with_sweater(() => {
+  with_pattern(sweater, () => {
     _ = output_of("change left add 9 rounds")
     _ = output_of("done right --through 17")
     write_file("pattern.txt", sweater.replace("left and", "port and"))
@@ -341,7 +340,7 @@ test "a change can't outlive the piece that it was made on" with scenarios {
 }
 
 test "a change can't outlive the color that it replaces" with scenarios {
-  with_sweater(() => {
+  with_pattern(sweater, () => {
     _ = output_of("change left use Moorit for Fawn")
     _ = output_of("done left --through 6")
     write_file("pattern.txt", sweater.replace("x", "*"))
@@ -507,15 +506,8 @@ test "there's no warning for a piece that was knitted without a change" with sce
   })
 }
 
-// The body's first two rounds are 80 plain stitches, so this makes a stitch weigh 0.1 g.
-fn measure_moorit() {
-  _ = output_of("weigh Moorit 25 2x25")
-  _ = output_of("done body --through 2")
-  _ = output_of("weigh Moorit 17 2x25g")
-}
-
 test "weighings project whether each color will last" with scenarios {
-  with_sweater(() => {
+  with_pattern(sweater, () => {
     expect output_of("weigh x 50") == """
       You have 50 g of Fawn in all.
       Fawn: 50 g when weighed. Knit some, and weigh it again.
@@ -536,7 +528,7 @@ test "weighings project whether each color will last" with scenarios {
 }
 
 test "a shortage is shown with each round, and counts pieces that aren't begun" with scenarios {
-  with_sweater(() => {
+  with_pattern(sweater, () => {
     _ = output_of("weigh Moorit 28")
     _ = output_of("done body --through 2")
     _ = output_of("weigh Moorit 27")
@@ -562,7 +554,7 @@ test "a shortage is shown with each round, and counts pieces that aren't begun" 
 }
 
 test "weighings that show no use of a color don't thin the rate that it borrows" with scenarios {
-  with_sweater(() => {
+  with_pattern(sweater, () => {
     _ = output_of("weigh Fawn 15")
     measure_moorit()
     warning = "Warning: Fawn will be about 5.4 g short (15 g left, 20.4 g needed)."
@@ -604,7 +596,7 @@ test "the new balls of a corrected weighing are still new" with scenarios {
 }
 
 test "every ball after --new is a new one" with scenarios {
-  with_sweater(() => {
+  with_pattern(sweater, () => {
     _ = output_of("weigh Moorit 14")
     _ = output_of("done body --through 2")
     expect output_of("weigh Moorit 6 --new 7 7").lines()[1]
@@ -613,7 +605,7 @@ test "every ball after --new is a new one" with scenarios {
 }
 
 test "a weighing begins with the balls that were there before" with scenarios {
-  with_sweater(() => {
+  with_pattern(sweater, () => {
     result = run_command(each("weigh Fawn", "weigh Fawn --new 25", "weigh Fawn --new 2x25 40"))
     expect result.exit_code == 2 and result.stderr.contains("list the balls that you had")
     expect read_file("progress.json") is none
@@ -628,7 +620,7 @@ test "only the totals of old and new balls matter, however they're listed" (
   bought: Weights,
   repeats_option: [Bool; 4],
 ) with scenarios {
-  with_sweater(() => {
+  with_pattern(sweater, () => {
     var command = "weigh Fawn"
     for grams in kept { command.add(" {grams}") }
     for at, grams in bought {
@@ -646,7 +638,7 @@ test "only the totals of old and new balls matter, however they're listed" (
 }
 
 test "a color that has run out is reported even with no rate" with scenarios {
-  with_sweater(() => {
+  with_pattern(sweater, () => {
     _ = output_of("weigh Fawn 0")
     expect output_of("status")
       .ends_with("Warning: Fawn has run out.\n  Still to knit: body, left, right")
@@ -663,17 +655,6 @@ test "a weighing that goes against the knitting since the last one says so" with
     expect output_of("weigh Fawn 40").contains("That's 10 g less than last time")
   })
 }
-
-const checked_hat = """
-  color . Moorit
-  color x Fawn
-  chart check
-    x .
-  piece hat
-    cast on 20
-    knit Moorit for 2 rounds
-    knit check for 8 rounds
-  """
 
 fn lost_symbol(symbol: Str) -> Text {
   "the color '{symbol}' was weighed, but has left the pattern. "
@@ -714,7 +695,7 @@ test "a lost symbol is named even if it was knitted plain" with scenarios {
 }
 
 test "only real weights are recorded" with scenarios {
-  with_sweater(() => {
+  with_pattern(sweater, () => {
     word = each("-3", "1.234", "ten", "0x25", "2x", "1000001", "1e99")
     expect refusal_of("weigh Fawn {word}").starts_with("'{word}' isn't a weight in grams")
     expect refusal_of("weigh Fawn 10000x1000000") == "that's more than 1,000 kg of yarn"
@@ -723,20 +704,16 @@ test "only real weights are recorded" with scenarios {
 }
 
 test "a long round is wrapped, and decreases side by side are counted" with scenarios {
-  with_sweater(() => {
-    write_file(
-      "pattern.txt",
-      sweater + """
-
-        chart wide
-          x x x x x x x x x x x x . . . . . x x x x . . . x x . x x . . . x x x x . . . . .
-        piece hat
-          cast on 82
-          knit wide
-          knit Fawn
-          decrease 41 evenly on round 2
-        """,
-    )
+  hat = """
+    chart wide
+      x x x x x x x x x x x x . . . . . x x x x . . . x x . x x . . . x x x x . . . . .
+    piece hat
+      cast on 82
+      knit wide
+      knit Fawn
+      decrease 41 evenly on round 2
+    """
+  with_pattern("{sweater}\n{hat}", () => {
     expect output_of("next hat") == """
       hat, round 1 of 2: wide row 1
         First cast on 82, and join.
@@ -750,34 +727,6 @@ test "a long round is wrapped, and decreases side by side are counted" with scen
         (41 stitches, from 82)
       """
   })
-}
-
-const yoked = """
-  color . Moorit
-  color x Fawn
-  chart tree
-    . . . .
-    . x . .
-    x x x .
-    . x . x
-  piece body
-    cast on 11 + 11
-    knit tree centered for 5 rounds
-    decrease 1 at start in panel 2 on round 3
-  piece left and right
-    cast on 7
-    knit tree centered for 5 rounds
-    increase 1 at both ends on round 2
-  piece yoke
-    join body panel 1 holding 2 + left holding 1 and 2 + body panel 2 + right holding 3 + 3
-    knit tree centered for 4 rounds
-    decrease 1 at both ends in each panel on round 2
-  """
-
-const collared = yoked + "\npiece collar\njoin yoke panel 2 holding 0 and 1\nknit Fawn for 2 rounds"
-
-fn finish_sources() {
-  for piece in ["body", "left", "right"] { _ = output_of("done {piece} --through 5") }
 }
 
 test "a join takes its sources' stitches as they really end, but not their yarns" with scenarios {
@@ -938,8 +887,6 @@ test "skipping all of a waiting piece doesn't finish it" with scenarios {
   })
 }
 
-const undo_join = "but yoke is begun. Unravel yoke to round 0 first, which undoes the join"
-
 test "no command reopens a source until the join is undone" with scenarios {
   with_pattern(yoked.replace("left and right", "left and right and spare"), () => {
     _ = output_of("change left skip 1 round --round 5")
@@ -1057,30 +1004,6 @@ test "forget guards a join that fits the sleeves only as they were knitted" with
   })
 }
 
-const trees = """
-  color . Moorit
-  color x Fawn
-  chart tree
-    . x . .
-    x x x .
-    . x . x
-  piece left and right
-    cast on 9
-    knit tree centered for 8 rounds
-    increase 1 at both ends every 3 rounds from round 2, 3 times
-  """
-
-const crown = """
-  piece hat
-    cast on 11
-    knit tree centered for 6 rounds
-    decrease 1 at both ends every round from round 2, 4 times
-  """
-
-fn run_all(commands: [Str]) {
-  for command in commands { _ = output_of(command) }
-}
-
 test "a change can be recorded on a round that's knitted, and is then like any other"
     with scenarios {
   with_pattern(trees, () => {
@@ -1166,13 +1089,6 @@ test "a late change has its yarn counted afresh" with scenarios {
         Still to knit: left 6.8 g, right 16.3 g
       """
   })
-}
-
-// Returns what `yarn` prints after these commands, on a project that's not begun.
-fn yarn_after(commands: [Str]) -> Text {
-  write_file("progress.json", "\{}")
-  run_all(commands)
-  output_of("yarn")
 }
 
 test "weighings project the same after a late change as after one that's made in time"
@@ -1328,8 +1244,6 @@ test "a late change that leaves a begun join as it was is recorded" with scenari
       .starts_with("that would alter how yoke ends, but collar is begun")
   })
 }
-
-const example: Str = embed "../example/pattern.txt"
 
 test "a late change that's forgotten no longer counts in the yarn" with scenarios {
   with_pattern(example, () => {
@@ -1654,7 +1568,7 @@ fn damage(path: Str, position: u16, new_byte: u8?) {
 
 test "a damaged file never makes a command panic" (is_pattern: Bool, position: u16, new_byte: u8?)
     with scenarios {
-  with_sweater(() => {
+  with_pattern(sweater, () => {
     measure_moorit()
     _ = output_of("change left use Fawn for Moorit")
     _ = output_of("change left increase 1 at end --round 2")
@@ -1686,7 +1600,7 @@ test "a damaged file never makes a join panic" (is_pattern: Bool, position: u16,
 }
 
 test "damaged progress is reported and left alone" with scenarios {
-  with_sweater(() => {
+  with_pattern(sweater, () => {
     write_file("progress.json", `{"pieces":`)
     result = run_command("done left")
     expect result.exit_code == 2 and result.stderr.contains("progress.json can't be read")
@@ -1695,7 +1609,7 @@ test "damaged progress is reported and left alone" with scenarios {
 }
 
 test "a saved change on round 0 is reported as damage" with scenarios {
-  with_sweater(() => {
+  with_pattern(sweater, () => {
     _ = output_of("change body note x")
     _ = output_of("done body --through 5")
     alter_progress(`"round":1`, `"round":0`)
@@ -1706,14 +1620,8 @@ test "a saved change on round 0 is reported as damage" with scenarios {
 
 const largest_size = "72057594037927936"
 
-fn alter_progress(before: Str, after: Str) {
-  saved = read_file("progress.json") else panic("the file is there")
-  expect saved.contains(before)
-  write_file("progress.json", saved.replace(before, after))
-}
-
 test "weighings that are too large to multiply are refused, and can be taken back" with scenarios {
-  with_sweater(() => {
+  with_pattern(sweater, () => {
     measure_moorit()
     alter_progress(`"lengths_knitted":320`, `"lengths_knitted":` + largest_size)
     expect refusal_of("next body")
@@ -1744,7 +1652,7 @@ test "a saved recount or stamp that's too large is refused, and can be taken bac
 }
 
 test "a change is refused if there's no number left for it" with scenarios {
-  with_sweater(() => {
+  with_pattern(sweater, () => {
     _ = output_of("change body note x")
     alter_progress(`"number":1`, `"number":` + largest_size)
     expect refusal_of("change body note y") == "no change can be numbered after {largest_size}"
@@ -1753,7 +1661,7 @@ test "a change is refused if there's no number left for it" with scenarios {
 
 test "no saved number makes a command panic, however large or small" with scenarios {
   set_time_limit(120s)
-  with_sweater(() => {
+  with_pattern(sweater, () => {
     measure_moorit()
     _ = output_of("weigh Fawn 20")
     _ = output_of("change left increase 1 at end in panel 1")
@@ -1793,12 +1701,12 @@ test "two commands at once act as if one ran after the other" (
   first: Concurrent,
   second: Concurrent,
 ) with scenarios {
-  with_sweater(() => check_concurrent(first.arguments, second.arguments))
+  with_pattern(sweater, () => check_concurrent(first.arguments, second.arguments))
 }
 
 test "whatever fails, the place is the old one or the new one" with scenarios {
   set_time_limit(120s)
-  with_sweater(() => {
+  with_pattern(sweater, () => {
     _ = output_of("done body")
     command = each(
       "done left --through 3",
