@@ -48,14 +48,12 @@ fn alter_progress(before: Str, after: Str) {
 // The first two rounds of `sweater`'s body are 80 plain stitches, so this makes a stitch weigh 0.1
 // g.
 fn measure_moorit() {
-  _ = output_of("weigh Moorit 25 2x25")
-  _ = output_of("done body --through 2")
-  _ = output_of("weigh Moorit 17 2x25g")
+  run_all(["weigh Moorit 25 2x25", "done body --through 2", "weigh Moorit 17 2x25g"])
 }
 
 // Finishes all that the yoke of `yoked` is joined from.
 fn finish_sources() {
-  for piece in ["body", "left", "right"] { _ = output_of("done {piece} --through 5") }
+  run_all(["done body --through 5", "done left --through 5", "done right --through 5"])
 }
 
 const undo_join = "but yoke is begun. Unravel yoke to round 0 first, which undoes the join"
@@ -185,8 +183,7 @@ test "an edit that would move the place is refused until it's unraveled" with sc
       == "pattern.txt no longer matches round {round} of left, which is knitted. "
         + "Undo that edit, or unravel left to round {round - 1}"
     expect output_of("unravel left 5").contains("To go on: pattern.txt no longer matches")
-    _ = output_of("unravel left {round - 1}")
-    _ = output_of("status")
+    run_all(["unravel left {round - 1}", "status"])
   })
 }
 
@@ -211,9 +208,11 @@ test "the second sleeve copies the changes that were made to the first" with sce
         k18 Moorit
         (18 stitches)
       """
-    _ = output_of("change left add 2 rounds --round 4")
-    _ = output_of("change left skip shaping --round 7")
-    _ = output_of("done left --through 10")
+    run_all([
+      "change left add 2 rounds --round 4",
+      "change left skip shaping --round 7",
+      "done left --through 10",
+    ])
     expect output_of("done right --through 2") == """
       right, round 3 of 10: cross row 3
         Change 1, copied from left: use Moorit for Fawn
@@ -259,8 +258,7 @@ test "a change outlasts unraveling, and can be forgotten only while it isn't kni
     with scenarios {
   with_pattern(sweater, () => {
     first = output_of("done left")
-    _ = output_of("change left add 1 round")
-    _ = output_of("done right --through 2")
+    run_all(["change left add 1 round", "done right --through 2"])
     expect refusal_of("forget 1")
       == "change 1 is knitted into right. Unravel right to round 1 first"
     expect output_of("unravel right 1").contains("Change 1, copied from left")
@@ -283,16 +281,14 @@ test "a change is refused if it can't be knitted, or leaves a round that can't" 
     _ = output_of("change right decrease 10 at end --only")
     expect refusal_of("change left decrease 10 at start")
       == "right, round 1: the shaping would leave no stitches"
-    _ = output_of("change right increase 9 at end --only")
-    _ = output_of("change left decrease 10 at start")
+    run_all(["change right increase 9 at end --only", "change left decrease 10 at start"])
     expect refusal_of("forget 2") == "right, round 1: the shaping would leave no stitches"
   })
 }
 
 test "a change is refused if the other sleeve couldn't be knitted once unraveled" with scenarios {
   with_pattern(sweater, () => {
-    _ = output_of("done right --through 4")
-    _ = output_of("change left increase 10 at end --only")
+    run_all(["done right --through 4", "change left increase 10 at end --only"])
     expect refusal_of("change left decrease 20 at end --round 2")
       == "right, round 2: the shaping would leave no stitches"
     _ = output_of("change left decrease 20 at end --round 2 --only")
@@ -311,23 +307,20 @@ test "a finished piece can be lengthened, and a piece can be ended early" with s
 
 test "a change can't outlive the color or the panel that it needs" with scenarios {
   with_pattern("color o Rust\n{sweater}", () => {
-    _ = output_of("change left use Rust for Fawn --round 2")
-    _ = output_of("change body increase 1 at end in panel 2")
+    run_all(["change left use Rust for Fawn --round 2", "change body increase 1 at end in panel 2"])
     write_file("pattern.txt", sweater.replace("20 + 20", "40"))
     expect refusal_of("next body")
       == "body, round 1: a change shapes a panel that has left the pattern"
     _ = output_of("forget 2")
     expect refusal_of("next left")
       == "left, round 2: a change uses the color 'o', which has left the pattern"
-    _ = output_of("forget 1")
-    _ = output_of("status")
+    run_all(["forget 1", "status"])
   })
 }
 
 test "a change can't outlive the piece that it was made on" with scenarios {
   with_pattern(sweater, () => {
-    _ = output_of("change left add 9 rounds")
-    _ = output_of("done right --through 17")
+    run_all(["change left add 9 rounds", "done right --through 17"])
     write_file("pattern.txt", sweater.replace("left and", "port and"))
     why = "change 1 was made on left, which is no longer in the pattern. "
       + "Put that name back, or forget the change"
@@ -341,8 +334,7 @@ test "a change can't outlive the piece that it was made on" with scenarios {
 
 test "a change can't outlive the color that it replaces" with scenarios {
   with_pattern(sweater, () => {
-    _ = output_of("change left use Moorit for Fawn")
-    _ = output_of("done left --through 6")
+    run_all(["change left use Moorit for Fawn", "done left --through 6"])
     write_file("pattern.txt", sweater.replace("x", "*"))
     expect refusal_of("next right")
       == "right, round 1: a change uses the color 'x', which has left the pattern"
@@ -437,9 +429,11 @@ test "a change that makes others miss says so, and they're listed as missed" wit
 
 test "forgetting a change says which others miss without it" with scenarios {
   with_pattern(shaped_cuffs, () => {
-    _ = output_of("change right add 1 round")
-    _ = output_of("change right note cast off loosely --round 11")
-    _ = output_of("change right skip shaping --round 7")
+    run_all([
+      "change right add 1 round",
+      "change right note cast off loosely --round 11",
+      "change right skip shaping --round 7",
+    ])
     expect output_of("forget 1") == """
       Forgot change 1.
       Warning: change 2 now misses left (round 11: note cast off loosely).
@@ -453,8 +447,7 @@ test "forgetting a change says which others miss without it" with scenarios {
 
 test "a miss is told even while the piece can't be finished" with scenarios {
   with_pattern(cuffs, () => {
-    _ = output_of("change left add 1 round")
-    _ = output_of("change left note x --round 11 --only")
+    run_all(["change left add 1 round", "change left note x --round 11 --only"])
     write_file("pattern.txt", "{cuffs}\ndecrease 20 at end on round 3")
     expect output_of("forget 1")
       == "Forgot change 1.\nWarning: change 2 now misses left (round 11: note x)."
@@ -481,8 +474,7 @@ test "a skip hasn't missed while it takes off some of a piece's last rounds" wit
 
 test "a skip can take off the rounds that were added at the end" with scenarios {
   with_pattern(cuffs, () => {
-    _ = output_of("done left --through 10")
-    _ = output_of("change left add 3 rounds")
+    run_all(["done left --through 10", "change left add 3 rounds"])
     expect output_of("change left skip 3 rounds --only") == """
       Change 2 on left, round 11: skip 3 rounds
         left ends there, with 10 rounds.
@@ -494,8 +486,7 @@ test "a skip can take off the rounds that were added at the end" with scenarios 
 
 test "there's no warning for a piece that was knitted without a change" with scenarios {
   with_pattern(shaped_cuffs, () => {
-    _ = output_of("done right --through 8")
-    _ = output_of("change left skip shaping --round 6")
+    run_all(["done right --through 8", "change left skip shaping --round 6"])
     printed = output_of("change left add 1 round")
     expect printed.contains("change 1 now misses left") and not printed.contains("misses right")
     expect output_of("changes").lines()[2].starts_with("  right was knitted without it")
@@ -529,9 +520,7 @@ test "weighings project whether each color will last" with scenarios {
 
 test "a shortage is shown with each round, and counts pieces that aren't begun" with scenarios {
   with_pattern(sweater, () => {
-    _ = output_of("weigh Moorit 28")
-    _ = output_of("done body --through 2")
-    _ = output_of("weigh Moorit 27")
+    run_all(["weigh Moorit 28", "done body --through 2", "weigh Moorit 27"])
 
     // This is plenty for the body and one sleeve.
     expect output_of("weigh Moorit 20").contains("A weighing has to list every ball.")
@@ -565,8 +554,7 @@ test "weighings that show no use of a color don't thin the rate that it borrows"
 
 test "weighing again corrects a slip, and unweigh brings the slip back" with scenarios {
   with_pattern(cuffs, () => {
-    _ = output_of("weigh Fawn 50")
-    _ = output_of("done left --through 2")
+    run_all(["weigh Fawn 50", "done left --through 2"])
     slip = each(49, 4, 400)
     _ = output_of("weigh Fawn {slip}")
     mistaken = output_of("yarn")
@@ -583,9 +571,7 @@ test "weighing again corrects a slip, and unweigh brings the slip back" with sce
 
 test "the new balls of a corrected weighing are still new" with scenarios {
   with_pattern(cuffs, () => {
-    _ = output_of("weigh Fawn 50")
-    _ = output_of("done left --through 2")
-    _ = output_of("weigh Fawn 4 --new 2x25")
+    run_all(["weigh Fawn 50", "done left --through 2", "weigh Fawn 4 --new 2x25"])
     expect output_of("weigh Fawn 44 2x25") == """
       You have 94 g of Fawn in all.
       This corrects the weighing of 54 g. A weighing has to list every ball.
@@ -597,8 +583,7 @@ test "the new balls of a corrected weighing are still new" with scenarios {
 
 test "every ball after --new is a new one" with scenarios {
   with_pattern(sweater, () => {
-    _ = output_of("weigh Moorit 14")
-    _ = output_of("done body --through 2")
+    run_all(["weigh Moorit 14", "done body --through 2"])
     expect output_of("weigh Moorit 6 --new 7 7").lines()[1]
       == "Warning: Moorit will be about 3 g short (20 g left, 23 g needed)."
   })
@@ -648,8 +633,7 @@ test "a color that has run out is reported even with no rate" with scenarios {
 
 test "a weighing that goes against the knitting since the last one says so" with scenarios {
   with_pattern(cuffs, () => {
-    _ = output_of("weigh Fawn 25")
-    _ = output_of("done left --through 2")
+    run_all(["weigh Fawn 25", "done left --through 2"])
     expect output_of("weigh Fawn 50").contains("That's 25 g more than last time")
     _ = output_of("unravel left 1")
     expect output_of("weigh Fawn 40").contains("That's 10 g less than last time")
@@ -663,10 +647,7 @@ fn lost_symbol(symbol: Str) -> Text {
 
 test "a new symbol can't silence a shortage" with scenarios {
   with_pattern(checked_hat, () => {
-    for command in ["weigh Moorit 50", "weigh Fawn 5", "done hat --through 2", "weigh Moorit 46"] {
-      _ = output_of(command)
-    }
-
+    run_all(["weigh Moorit 50", "weigh Fawn 5", "done hat --through 2", "weigh Moorit 46"])
     expect output_of("change hat note a").contains("Warning: Fawn will be about")
     write_file("pattern.txt", checked_hat.replace("x", "f"))
     for command in ["status", "next hat", "done hat", "change hat note b", "weigh f 5", "yarn"] {
@@ -687,8 +668,7 @@ test "a new symbol can't silence a shortage" with scenarios {
 
 test "a lost symbol is named even if it was knitted plain" with scenarios {
   with_pattern(cuffs, () => {
-    _ = output_of("weigh Fawn 50")
-    _ = output_of("done left")
+    run_all(["weigh Fawn 50", "done left"])
     write_file("pattern.txt", cuffs.replace("x", "f"))
     expect refusal_of("status") == lost_symbol("x")
   })
@@ -731,8 +711,7 @@ test "a long round is wrapped, and decreases side by side are counted" with scen
 
 test "a join takes its sources' stitches as they really end, but not their yarns" with scenarios {
   with_pattern(collared, () => {
-    _ = output_of("change left increase 2 at end")
-    _ = output_of("change yoke use Moorit for Fawn")
+    run_all(["change left increase 2 at end", "change yoke use Moorit for Fawn"])
     finish_sources()
     _ = output_of("done yoke --through 4")
     expect output_of("next collar") == """
@@ -845,10 +824,7 @@ test "a joined piece waits for its sources, and its yarn is counted meanwhile" w
   with_pattern(yoked, () => {
     expect refusal_of("done yoke") == "yoke is waiting for body, left, right"
     _ = output_of("change left increase 1 at start --round 4")
-    for command in ["weigh Fawn 10", "done left --through 5", "weigh Fawn 8"] {
-      _ = output_of(command)
-    }
-
+    run_all(["weigh Fawn 10", "done left --through 5", "weigh Fawn 8"])
     waiting = """
       yoke is waiting for body, right.
       Warning: Fawn will be about 3.4 g short (8 g left, 11.4 g needed).
@@ -861,9 +837,11 @@ test "a joined piece waits for its sources, and its yarn is counted meanwhile" w
 
 test "status shows a waiting piece, and each source that ends partway" with scenarios {
   with_pattern(yoked, () => {
-    _ = output_of("done body --through 5")
-    _ = output_of("change left add 1 round --round 4")
-    _ = output_of("change right add 2 rounds --round 5 --only")
+    run_all([
+      "done body --through 5",
+      "change left add 1 round --round 4",
+      "change right add 2 rounds --round 5 --only",
+    ])
     expect output_of("status") == """
       Piece  Rounds done  Stitches now  Next
       body        5 of 5            21  finished
@@ -890,10 +868,12 @@ test "skipping all of a waiting piece doesn't finish it" with scenarios {
 test "no command reopens a source until the join is undone" with scenarios {
   with_pattern(yoked.replace("left and right", "left and right and spare"), () => {
     _ = output_of("change left skip 1 round --round 5")
-    for command in ["body --through 5", "left --through 4", "right --through 4", "yoke"] {
-      _ = output_of("done {command}")
-    }
-
+    run_all([
+      "done body --through 5",
+      "done left --through 4",
+      "done right --through 4",
+      "done yoke",
+    ])
     (reopening, sources) = each(
       ("unravel left 3", "left"),
       ("change body add 1 round", "body"),
@@ -901,8 +881,7 @@ test "no command reopens a source until the join is undone" with scenarios {
       ("forget 1", "left, right"),
     )
     expect refusal_of(reopening) == "that would leave {sources} unfinished, {undo_join}"
-    _ = output_of("unravel yoke 0")
-    _ = output_of(reopening)
+    run_all(["unravel yoke 0", reopening])
     expect output_of("next yoke") == "yoke is waiting for {sources}."
   })
 }
@@ -986,21 +965,18 @@ test "a change is refused if the join would fail once a sleeve was unraveled" wi
 
 test "forget guards a join that fits the sleeves only as they were knitted" with scenarios {
   with_pattern(yoked, () => {
-    _ = output_of("done right --through 5")
-    for words in [
-      "yoke increase 2 at end in panel 4",
-      "left increase 1 at end",
-      "left decrease 2 at start",
-      "yoke decrease 2 at end in panel 4",
-      "yoke decrease 2 at end in panel 2",
-    ] {
-      _ = output_of("change {words}")
-    }
+    run_all([
+      "done right --through 5",
+      "change yoke increase 2 at end in panel 4",
+      "change left increase 1 at end",
+      "change left decrease 2 at start",
+      "change yoke decrease 2 at end in panel 4",
+      "change yoke decrease 2 at end in panel 2",
+    ])
 
     expect refusal_of("forget 2") == "yoke, round 2: the shaping would leave no stitches in panel 2"
     expect output_of("unravel right 0").contains("To go on: yoke, round 2")
-    _ = output_of("forget 4")
-    _ = output_of("status")
+    run_all(["forget 4", "status"])
   })
 }
 
@@ -1279,10 +1255,10 @@ test "forgetting can't leave a weighing with less than nothing knitted" with sce
   with_pattern(cuffs, () => {
     run_all(["weigh Fawn 50", "done left --through 2", "weigh Fawn 40"])
     printed = output_of("yarn")
-    for words in ["increase 90 at end", "decrease 90 at end"] {
-      _ = output_of("change left {words} --round 1")
-    }
-
+    run_all([
+      "change left increase 90 at end --round 1",
+      "change left decrease 90 at end --round 1",
+    ])
     run_all(["unravel left 0", "change left increase 80 at end"])
     expect refusal_of("forget 1")
       == "another late change took off yarn that change 1 added to a weighing. Forget that one first"
@@ -1403,11 +1379,12 @@ test "a weighing isn't recounted by rounds that now hold more than it counted in
 
 test "the same slip on both sleeves is one change" with scenarios {
   with_pattern(example, () => {
-    for words in ["done SLEEVE --through 40", "change SLEEVE increase 1 at end --round 27"] {
-      for sleeve in ["left-sleeve", "right-sleeve"] {
-        _ = output_of(words.replace("SLEEVE", sleeve))
-      }
-    }
+    run_all([
+      "done left-sleeve --through 40",
+      "done right-sleeve --through 40",
+      "change left-sleeve increase 1 at end --round 27",
+      "change right-sleeve increase 1 at end --round 27",
+    ])
 
     expect output_of("changes") == """
       Change 1 on left-sleeve, round 27: increase 1 at end
@@ -1570,9 +1547,11 @@ test "a damaged file never makes a command panic" (is_pattern: Bool, position: u
     with scenarios {
   with_pattern(sweater, () => {
     measure_moorit()
-    _ = output_of("change left use Fawn for Moorit")
-    _ = output_of("change left increase 1 at end --round 2")
-    _ = output_of("done left")
+    run_all([
+      "change left use Fawn for Moorit",
+      "change left increase 1 at end --round 2",
+      "done left",
+    ])
     damage(if is_pattern { "pattern.txt" } else { "progress.json" }, position, new_byte)
     for command in ["changes", "done left", "yarn", "unravel left 0", "forget 2"] {
       expect run_command(command).exit_code <= 2
@@ -1610,8 +1589,7 @@ test "damaged progress is reported and left alone" with scenarios {
 
 test "a saved change on round 0 is reported as damage" with scenarios {
   with_pattern(sweater, () => {
-    _ = output_of("change body note x")
-    _ = output_of("done body --through 5")
+    run_all(["change body note x", "done body --through 5"])
     alter_progress(`"round":1`, `"round":0`)
     result = run_command("changes")
     expect result.exit_code == 2 and result.stderr.contains("progress.json can't be read")
@@ -1628,8 +1606,7 @@ test "weighings that are too large to multiply are refused, and can be taken bac
       == "the weighings are too large to project Moorit from. Take one back with unweigh"
     expect refusal_of("change body increase 1 at end in panel 1 --round 1")
       == "the weighings are too large to recount. Take one back with unweigh"
-    _ = output_of("unweigh Moorit")
-    _ = output_of("next body")
+    run_all(["unweigh Moorit", "next body"])
   })
 }
 
@@ -1663,10 +1640,12 @@ test "no saved number makes a command panic, however large or small" with scenar
   set_time_limit(120s)
   with_pattern(sweater, () => {
     measure_moorit()
-    _ = output_of("weigh Fawn 20")
-    _ = output_of("change left increase 1 at end in panel 1")
-    _ = output_of("change left note x --round 2")
-    _ = output_of("done left")
+    run_all([
+      "weigh Fawn 20",
+      "change left increase 1 at end in panel 1",
+      "change left note x --round 2",
+      "done left",
+    ])
     number = each("0", "10000", "1000000", "4294967295", largest_size, "-9223372036854775808")
     parts = (read_file("progress.json") else "").split(':').map(part => copy part)
     for at, part in parts {
