@@ -2,23 +2,24 @@
 import server/scenarios {
   CommandResult, check_all_or_nothing, check_concurrent, read_file, run_command, write_file,
 }
+import ./end_to_end/older_files { older_changes, older_trees }
 import ./end_to_end/patterns {
   checked_hat, collared, crown, cuffs, example, shaped_cuffs, sweater, trees, yoked,
 }
 
-fn with_pattern(text: Str, scene: fn()) {
+pub fn with_pattern(text: Str, scene: fn()) {
   scenarios.run(main, autostart: false, files: [("pattern.txt", text)], scene)
 }
 
 // Returns what a command prints, without the last line break. It has to succeed.
-fn output_of(command: Str) -> Text {
+pub fn output_of(command: Str) -> Text {
   result = run_command(command)
   expect result.stderr == "" and result.exit_code == 0
   result.stdout.trim_suffix("\n")
 }
 
 // Returns why a command is refused. It has to leave the progress as it was.
-fn refusal_of(command: Str) -> Text {
+pub fn refusal_of(command: Str) -> Text {
   before = read_file("progress.json")
   result = run_command(command)
   expect result.stdout == "" and result.exit_code == 1
@@ -27,12 +28,12 @@ fn refusal_of(command: Str) -> Text {
 }
 
 // Runs commands that have to succeed.
-fn run_all(commands: [Str]) {
+pub fn run_all(commands: [Str]) {
   for command in commands { _ = output_of(command) }
 }
 
 // Returns what `yarn` prints after these commands, on a project that's not begun.
-fn yarn_after(commands: [Str]) -> Text {
+pub fn yarn_after(commands: [Str]) -> Text {
   write_file("progress.json", "\{}")
   run_all(commands)
   output_of("yarn")
@@ -372,20 +373,6 @@ test "pieces that are split keep the changes that they shared, and share no more
   })
 }
 
-// Two changes, as they were saved before a change named the pieces that it's copied to.
-const older_progress = `{"pieces":{},"changes":[`
-  + `{"number":1,"piece":"left","round":11,"alteration":{"add_rounds":3},"is_copied":true},`
-  + `{"number":2,"piece":"left","round":6,"alteration":"skip_shaping","is_copied":true}`
-  + `],"weighings":[]}`
-
-test "a change in an older file still goes to like pieces" with scenarios {
-  with_pattern(shaped_cuffs, () => {
-    write_file("progress.json", older_progress)
-    expect output_of("done right --through 13")
-      == "right is finished: 13 rounds, ending with 20 stitches."
-  })
-}
-
 test "a piece that's made like another shares that one's changes" with scenarios {
   with_pattern(cuffs, () => {
     _ = output_of("change left add 2 rounds")
@@ -402,7 +389,7 @@ test "a piece that's made like another shares that one's changes" with scenarios
 
 test "a change that makes others miss says so, and they're listed as missed" with scenarios {
   with_pattern(shaped_cuffs, () => {
-    write_file("progress.json", older_progress)
+    older_changes().write()
     expect output_of("change right skip 1 round --round 2 --only") == """
       Change 3 on right, round 2: skip 1 round
         right will have it, for 9 rounds in all, ending with 22 stitches.
@@ -1103,45 +1090,6 @@ test "a slip can still be corrected after a late change" with scenarios {
   })
 }
 
-// Saves 50 g at the cast-on and then this weighing, as they were before they listed the rounds
-// done.
-fn weigh_as_older(grams: Int, lengths: Int) {
-  first = `{"color":"x","grams":50,"new_grams":0,"lengths_knitted":0}`
-  second = first.replace(":50", ":{grams}").replace(`knitted":0`, `knitted":` + "{lengths}")
-  alter_progress(`"weighings":[]`, `"weighings":` + "[{first},{second}]")
-}
-
-test "an older weighing is recounted as if only the changed piece had been knitted since"
-    with scenarios {
-  with_pattern(cuffs, () => {
-    change = "change left increase 10 at end --round 2 --only"
-    weighed_after = each(1..=4)
-    in_time = yarn_after([
-      change,
-      "weigh Fawn 50",
-      "done right",
-      "done left --through {weighed_after}",
-      "weigh Fawn 40",
-      "done left --through 5",
-    ])
-
-    _ = yarn_after(["done right", "done left --through {weighed_after}"])
-    weigh_as_older(40, 80 + 80 * weighed_after)
-    knit = "done left --through 5"
-    run_all(if each(true, false) { [change, knit] } else { [knit, change] })
-    expect output_of("yarn") == in_time
-  })
-}
-
-test "an older slip stays corrected through a late change" with scenarios {
-  with_pattern(cuffs, () => {
-    _ = output_of("done left --through 2")
-    weigh_as_older(4, 160)
-    run_all(["weigh Fawn 40", "done right", "change left increase 10 at end --round 2 --only"])
-    expect output_of("yarn").contains("(36 g left, 84 g needed)")
-  })
-}
-
 test "a late change leaves a weighing of smaller rounds that were unraveled" with scenarios {
   with_pattern(cuffs, () => {
     run_all(["weigh Fawn 50", "done left --through 2", "weigh Fawn 40", "unravel left 0"])
@@ -1274,80 +1222,6 @@ test "a late change leaves a weighing of rounds that have since been knitted aga
     run_all(["weigh Fawn 185", knit, "weigh Fawn 135", "unravel body 14"])
     run_all(each([change, knit], [knit, change]))
     expect output_of("yarn").contains("about 14.9 g short (126.3 g left, 141.2 g needed)")
-  })
-}
-
-// Saves six rounds of the left tree, with Fawn weighed before and after, as they were saved before
-// a recount could be undone.
-fn knit_trees_as_older() {
-  var rounds = List<Text>()
-  for at, (fawn, moorit) in [(5, 4), (9, 2), (3, 8), (5, 6), (9, 4), (3, 10)] {
-    rounds.push("""
-      \{"place":\{"pattern_round":{at + 1},"extra_rounds":0,"yarns":[],
-      "chart_row":\{"chart":"tree","number":{at % 3 + 1},"width":4,"is_centered":true},
-      "panels":[\{"stitches":{fawn + moorit},"first_column":{-(at + 2) / 3},"middle_column":4}]},
-      "colors":[\{"color":"x","stitches":{fawn}},\{"color":".","stitches":{moorit}}],"changes":[]}
-      """)
-  }
-
-  weighings = [(28, 0, 0), (18, 170, 6)].map(((grams, lengths, done)) => """
-    \{"color":"x","grams":{grams},"new_grams":0,"lengths_knitted":{lengths},
-    "rounds_done":[\{"piece":"left","rounds":{done}},\{"piece":"right","rounds":0}]}
-    """)
-  write_file(
-    "progress.json",
-    """
-      \{"pieces":\{"left":[{rounds.join(",")}]},"changes":[],"weighings":[{weighings.join(",")}]}
-      """,
-  )
-}
-
-test "an older file's weighing is recounted, restored, and then left alone" with scenarios {
-  with_pattern(trees, () => {
-    knit_trees_as_older()
-    expect output_of("change left increase 8 at end --round 3") == """
-      Change 1 on left, round 3: increase 8 at end
-        left has it.
-        right will have it, for 8 rounds in all, ending with 23 stitches.
-        This takes left's last round from 15 to 23 stitches.
-      left, round 7 of 8: tree row 1
-        10 times: k1 Fawn, k1 Moorit
-        k1 Fawn
-        (21 stitches)
-      Warning: Fawn will be about 2.6 g short (18 g left, 20.6 g needed).
-        Still to knit: left 5.3 g, right 15.3 g
-      """
-    expect output_of("unravel left 2") == """
-      Unraveled left to round 2.
-      left, round 3 of 8: tree row 3
-        Change 1: increase 8 at end
-        k1 Moorit, k1 Fawn, k3 Moorit, k1 Fawn, k3 Moorit, k1 Fawn, k1 Moorit,
-        M2 Moorit, M1 Fawn, M3 Moorit, M1 Fawn, M1 Moorit
-        (19 stitches, from 11)
-      Warning: Fawn will be about 2.7 g short (25.4 g left, 28.1 g needed).
-        Still to knit: left 12.8 g, right 15.3 g
-      """
-    expect output_of("forget 1") == "Forgot change 1."
-    expect output_of("done left --through 6") == """
-      left, round 7 of 8: tree row 1
-        6 times: k1 Fawn, k1 Moorit
-        k1 Fawn
-        (13 stitches)
-      Warning: Fawn will be about 1.8 g short (18 g left, 19.8 g needed).
-        Still to knit: left 4.9 g, right 14.9 g
-      """
-    expect output_of("change left increase 4 at end --round 3") == """
-      Change 1 on left, round 3: increase 4 at end
-        left has it.
-        right will have it, for 8 rounds in all, ending with 19 stitches.
-        This takes left's last round from 15 to 19 stitches.
-      left, round 7 of 8: tree row 1
-        8 times: k1 Fawn, k1 Moorit
-        k1 Fawn
-        (17 stitches)
-      Warning: Fawn will be about 8.8 g short (15.8 g left, 24.6 g needed).
-        Still to knit: left 6.2 g, right 18.4 g
-      """
   })
 }
 
@@ -1521,7 +1395,7 @@ test "late shaping doesn't recolor the rounds of a chart that has been redrawn" 
 test "only a redrawn round that's recounted, and has other counts, stops late shaping"
     with scenarios {
   with_pattern(trees.replace("x x x .", ". . . x"), () => {
-    knit_trees_as_older()
+    older_trees().write()
     for words in ["increase 1 at end --round 3", "skip shaping --round 5"] {
       expect refusal_of("change left {words}") == redrawn("left", 5)
     }
