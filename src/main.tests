@@ -1,7 +1,5 @@
 // The helpers that the tests in end_to_end/ share. They run the real main on a simulated machine.
-import server/scenarios {
-  CommandResult, check_all_or_nothing, check_concurrent, read_file, run_command, write_file,
-}
+import server/scenarios { read_file, run_command, write_file }
 
 pub fn with_pattern(text: Str, scene: fn()) {
   scenarios.run(main, autostart: false, files: [("pattern.txt", text)], scene)
@@ -35,15 +33,7 @@ pub fn yarn_after(commands: [Str]) -> Text {
   output_of("yarn")
 }
 
-// Edits the saved progress by hand.
-pub fn alter_progress(before: Str, after: Str) {
-  saved = read_file("progress.json") else panic("the file is there")
-  expect saved.contains(before)
-  write_file("progress.json", saved.replace(before, after))
-}
-
-// The first two rounds of `sweater`'s body are 80 plain stitches, so this makes a stitch weigh 0.1
-// g.
+// This makes a stitch of `sweater` weigh 0.1 g, since its body begins with 80 plain ones.
 pub fn measure_moorit() {
   run_all(["weigh Moorit 25 2x25", "done body --through 2", "weigh Moorit 17 2x25g"])
 }

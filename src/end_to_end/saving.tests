@@ -2,9 +2,7 @@
 import server/scenarios {
   check_all_or_nothing, check_concurrent, read_file, run_command, write_file,
 }
-import ../main {
-  alter_progress, finish_sources, measure_moorit, output_of, refusal_of, run_all, with_pattern,
-}
+import ../main { finish_sources, measure_moorit, output_of, refusal_of, run_all, with_pattern }
 import ./patterns { collared, cuffs, sweater }
 
 test "damaged progress is reported and left alone" with scenarios {
@@ -14,6 +12,13 @@ test "damaged progress is reported and left alone" with scenarios {
     expect result.exit_code == 2 and result.stderr.contains("progress.json can't be read")
     expect read_file("progress.json") == `{"pieces":`
   })
+}
+
+// Edits the saved progress by hand.
+fn alter_progress(before: Str, after: Str) {
+  saved = read_file("progress.json") else panic("the file is there")
+  expect saved.contains(before)
+  write_file("progress.json", saved.replace(before, after))
 }
 
 test "a saved change on round 0 is reported as damage" with scenarios {
