@@ -56,6 +56,23 @@ test "a slip can still be corrected after a late change" with scenarios {
   })
 }
 
+test "a late note keeps what late shaping added to a weighing" with scenarios {
+  with_pattern("color x Fawn\npiece left and right\ncast on 20\nknit Fawn for 4 rounds", () => {
+    run_all(["weigh Fawn 20", "done left --through 2", "weigh Fawn 15"])
+    _ = output_of("change left increase 10 at end --round 2")
+    expect output_of("change left note smaller needles --round 1") == """
+      Change 2 on left, round 1: note smaller needles
+        left has it.
+        right will have it, for 4 rounds in all, ending with 30 stitches.
+      left, round 3 of 4: plain
+        k30 Fawn
+        (30 stitches)
+      Warning: Fawn will be about 2 g short (15 g left, 17 g needed).
+        Still to knit: left 6 g, right 11 g
+      """
+  })
+}
+
 test "a weighing is recounted if only rounds after the late change's were knitted again"
     with scenarios {
   with_pattern(cuffs, () => {

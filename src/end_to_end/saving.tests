@@ -7,10 +7,11 @@ import ./patterns { collared, cuffs, sweater }
 
 test "damaged progress is reported and left alone" with scenarios {
   with_pattern(sweater, () => {
-    write_file("progress.json", `{"pieces":`)
+    cut_short = each(`{"pieces":`, `{"pieces":{"left":[{"place":{"pattern_round":1,"chart_row":{`)
+    write_file("progress.json", cut_short)
     result = run_command("done left")
     expect result.exit_code == 2 and result.stderr.contains("progress.json can't be read")
-    expect read_file("progress.json") == `{"pieces":`
+    expect result.stdout == "" and read_file("progress.json") == cut_short
   })
 }
 

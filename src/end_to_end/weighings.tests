@@ -1,5 +1,5 @@
 // Weighing yarn, correcting a weighing, and the warnings of a shortage.
-import server/scenarios { read_file, run_command }
+import server/scenarios { read_file, run_command, write_file }
 import ../main { measure_moorit, output_of, refusal_of, run_all, with_pattern }
 import ./patterns { cuffs, sweater }
 
@@ -64,6 +64,59 @@ test "a color that has run out is reported even with no rate" with scenarios {
     expect output_of("status")
       .ends_with("Warning: Fawn has run out.\n  Still to knit: body, left, right")
     expect output_of("weigh Fawn 25").contains("This corrects the weighing of 0 g.")
+  })
+}
+
+test "a hat's three colors are followed through a change, weighings and an edit" with scenarios {
+  hat = """
+    color . Moorit
+    color x Fawn
+    color o Madder
+    chart check
+      x . . .
+    piece hat
+      cast on 12
+      knit Moorit for 2 rounds
+      knit check for 2 rounds
+      knit Madder
+      decrease 4 evenly on round 5
+    """
+  with_pattern(hat, () => {
+    run_all(["weigh Moorit 10", "done hat --through 2", "weigh Moorit 7.6", "weigh Fawn 1.2"])
+    expect output_of("yarn") == """
+      Moorit: enough (7.6 g left, 2 g needed).
+        Still to knit: hat 2 g
+      Warning: Fawn will only just last (1.2 g left, 1.1 g needed).
+        Still to knit: hat 1.1 g
+        This goes by the other colors, until you weigh Fawn again.
+      Madder: not weighed yet.
+      """
+    expect output_of("change hat use Madder for Fawn") == """
+      Change 1 on hat, round 3: use Madder for Fawn
+        hat will have it, for 5 rounds in all, ending with 8 stitches.
+      hat, round 3 of 5: check row 1
+        Change 1: use Madder for Fawn
+        3 times: k3 Moorit, k1 Madder
+        (12 stitches)
+      """
+    expect output_of("unweigh Moorit") == "Took back the weighing of 7.6 g of Moorit."
+    expect output_of("weigh Madder 0") == """
+      You have 0 g of Madder in all.
+      Warning: Madder has run out.
+        Still to knit: hat
+      """
+    expect output_of("done hat --through 4") == """
+      hat, round 5 of 5: plain
+        4 times: k2tog Madder, k1 Madder
+        (8 stitches, from 12)
+      Warning: Madder has run out.
+        Still to knit: hat
+      """
+    write_file("pattern.txt", hat.replace("cast on 12", "cast on 16"))
+    expect output_of("unravel hat 3")
+      == "Unraveled hat to round 3.\n"
+        + "To go on: pattern.txt no longer matches round 1 of hat, which is knitted. "
+        + "Undo that edit, or unravel hat to round 0."
   })
 }
 
