@@ -67,20 +67,6 @@ pub fn Command.saves(self) -> Bool {
   }
 }
 
-fn Command.needs_weighings(self) -> Bool {
-  match self {
-    :status | :next(_) | :done(_, _) | :change(_, _, _) | :weigh(_, _) | :yarn => true
-    :unravel(_, _) | :changes | :forget(_) | :unweigh(_) => false
-  }
-}
-
-fn Command.piece(self) -> Str? {
-  match self {
-    :next(name) | :done(name, _) | :unravel(name, _) | :change(name, _, _) => name
-    :status | :changes | :forget(_) | :weigh(_, _) | :unweigh(_) | :yarn => none
-  }
-}
-
 pub spec fn Command.moves(self, piece: Str) -> Bool {
   self is :done(name, _) | :unravel(name, _) and name == piece
 }
@@ -153,7 +139,7 @@ pub fn run(command: Command, edit project: Project) -> Text {
   }
 
   // Only unraveling works on a pattern that no longer leads to the knitter's place.
-  claim if succeeds and command is not :unravel(_, _) { before.check_knitted() succeeds }
+  claim if succeeds and command is not :unravel(_, _) { before.check_place() succeeds }
 
   claim if succeeds and command is :unravel(name, round) {
     0 <= round < before.progress.rounds(name).size
@@ -280,9 +266,7 @@ pub fn run(command: Command, edit project: Project) -> Text {
     }
   }
 
-  if command.needs_weighings() { project.check_weighed() }
-  if command is not :unravel(_, _) { project.check_knitted() }
-  if command.needs_weighings() { project.check_knitted_colors(command.piece()) }
+  check_edits_before(command, project)
   match command {
     :status => report.status(project) + report.cut_offs(project) + yarn_text.warnings(project)
     :next(name) => next_round(project, project.pattern.piece(name))
@@ -313,6 +297,16 @@ pub fn run(command: Command, edit project: Project) -> Text {
     }
     :unweigh(name) => weighing.remove_latest(edit project.progress, project.pattern.color(name))
     :yarn => yarn_text.outlooks(project, project.pattern.colors)
+  }
+}
+
+// The commands that mend a bad edit have to work in spite of it.
+fn check_edits_before(command: Command, project: Project) {
+  match command {
+    :next(name) | :done(name, _) | :change(name, _, _) => project.check_edits(name)
+    :status | :weigh(_, _) | :yarn => project.check_edits(none)
+    :changes | :forget(_) | :unweigh(_) => project.check_place()
+    :unravel(_, _) => {}
   }
 }
 
@@ -389,9 +383,7 @@ fn unravel(edit project: Project, name: Str, round: Int) -> Text {
 
   // The unraveling stands even if some other problem hides the next round.
   next = {
-    project.check_weighed()
-    project.check_knitted()
-    project.check_knitted_colors(name)
+    project.check_edits(name)
     next_round(project, project.pattern.piece(name))
   } catch refusal {
     "To go on: {refusal.message}.\n"

@@ -1,19 +1,37 @@
 // The pattern may have been edited since the last command, so it's checked against what's saved.
 part of project
 
-// Refuses a pattern that has lost a weighed color's symbol, since its warnings would stop.
-pub fn Project.check_weighed(self) {
-  lost =
-    @progress.weighings.first_where(weighing => not @pattern.has_color(weighing.color)) else return
-  fail Refusal {
-    message: "the color '{lost.color}' was weighed, but has left the pattern. "
-      + "Put that symbol back, and then unweigh the color if it's to be dropped",
+// Refuses a pattern that no longer fits what's saved. If it has several faults, this is the order
+// in which they're told. `in_hand` names the piece that the command is for.
+pub fn Project.check_edits(self, in_hand: Str?) {
+  claim if succeeds {
+    @has_weighed_colors() and @check_place() succeeds and @has_knitted_colors()
+  }
+
+  // Without its symbol, a color's warnings would stop.
+  if @lost_weighed_color() is some(lost) {
+    fail Refusal {
+      message: "the color '{lost}' was weighed, but has left the pattern. "
+        + "Put that symbol back, and then unweigh the color if it's to be dropped",
+    }
+  }
+
+  @check_place()
+
+  // Without its symbol, a color's yarn would stop being counted. A fault in the rounds to come is
+  // told first, but is only looked for here, since otherwise the command finds it, or is there to
+  // mend it.
+  if @lost_knitted_color() is some(lost) {
+    @check_rounds_to_come(in_hand)
+    fail Refusal {
+      message: "the color '{lost}' was knitted, but has left the pattern. Put that symbol back",
+    }
   }
 }
 
 // Refuses a pattern that has been edited so that it doesn't lead to where the knitter is. A chart's
 // knitted rows may differ in color, so that a misprint can be mended for the repeats to come.
-pub fn Project.check_knitted(self) {
+pub fn Project.check_place(self) {
   claim if succeeds { @is_in_order() }
   claim if succeeds {
     every name, rounds in @progress.pieces {
@@ -75,6 +93,25 @@ fn mismatch(piece: Str, round_number: Int) -> Refusal {
   }
 }
 
+// Refuses a round to come that can't be knitted, beginning with those of the piece in hand.
+fn Project.check_rounds_to_come(self, in_hand: Str?) {
+  if in_hand is some(name) and @pattern.find_piece(name) is some(piece) { _ = @forecast(piece) }
+  _ = @forecasts()
+}
+
+// Whether the pattern has every symbol that has been weighed.
+pub spec fn Project.has_weighed_colors(self) -> Bool {
+  every made in @progress.weighings {
+    any color in @pattern.colors { color.symbol == made.color }
+  }
+}
+
+fn Project.lost_weighed_color(self) -> Symbol? {
+  claim (result is none) == @has_weighed_colors()
+
+  @progress.weighings.first_where(weighing => not @pattern.has_color(weighing.color))?.color
+}
+
 // Whether the pattern has every symbol that's in a knitted round.
 pub spec fn Project.has_knitted_colors(self) -> Bool {
   every _, rounds in @progress.pieces { @has_colors_of(rounds) }
@@ -85,21 +122,6 @@ spec fn Project.has_colors_of(self, rounds: [Knitted]) -> Bool {
     every count in knitted.colors {
       any color in @pattern.colors { color.symbol == count.color }
     }
-  }
-}
-
-// Refuses a pattern that has lost a knitted color's symbol, since that yarn would stop being
-// counted. `in_hand` names the piece that the command is for.
-pub fn Project.check_knitted_colors(self, in_hand: Str?) {
-  claim succeeds == @has_knitted_colors()
-
-  lost = @lost_knitted_color() else return
-
-  // What the edit does to the rounds to come is told first, beginning with that piece's.
-  if in_hand is some(name) and @pattern.find_piece(name) is some(piece) { _ = @forecast(piece) }
-  _ = @forecasts()
-  fail Refusal {
-    message: "the color '{lost}' was knitted, but has left the pattern. Put that symbol back",
   }
 }
 
