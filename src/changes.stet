@@ -1,4 +1,6 @@
 // Records, forgets and describes deliberate changes.
+part recorded
+
 import ./alteration { Alteration }
 import ./counts
 import ./misses { Miss }
@@ -8,50 +10,6 @@ import ./project { Project, recounting_keeps_up_to_date }
 import ./refusal { Refusal }
 import ./round { has_shaping }
 import ./weighing
-
-// Whether a change on this round of this piece has left alone all that it should.
-pub spec fn keeps_rest(before: Progress, after: Progress, piece: Str, round: Int) -> Bool {
-  done = before.rounds(piece).size
-  after.rounds(piece).size == done
-    and after.keeps_weights(before)
-    and every other: Text {
-      other == piece or identical(after.rounds(other), before.rounds(other))
-    }
-    and if round > done {
-      identical(after.pieces, before.pieces) and after.weighings == before.weighings
-    }
-}
-
-// Whether the change is one that may be late, and the piece's knitted rounds now have it, but no
-// weighing from before its round does.
-pub spec fn is_put_in(before: Project, after: Project, piece: Piece, change: Change) -> Bool {
-  was = before.progress.rounds(piece.name)
-  change.alteration is :shape(_) | :skip_shaping | :note(_)
-    and after.is_recount(piece, change, was, after.progress.rounds(piece.name))
-    and after.progress.keeps_earlier_counts(before.progress, was[change.round - 1])
-}
-
-pub spec fn has_new(before: Project, after: Project) -> Bool {
-  after.progress.changes.size > before.progress.changes.size
-}
-
-// Whether the piece wasn't knitted without just such a change already.
-pub spec fn doubles_none(before: Project, piece: Piece, made: Change) -> Bool {
-  every other in before.progress.changes {
-    if before.progress.was_knitted_without(piece, other) {
-      other.round != made.round or other.alteration != made.alteration
-    }
-  }
-}
-
-// Whether no change is new, and the piece has been given one that this round was knitted without.
-pub spec fn is_caught_up(before: Project, after: Project, piece: Piece, round: Int) -> Bool {
-  after.progress.changes == before.progress.changes and any change in before.progress.changes {
-    change.round == round
-      and before.progress.was_knitted_without(piece, change)
-      and is_put_in(before, after, piece, change)
-  }
-}
 
 // Returns the change that the piece gets, which is new unless it was knitted without just such a
 // one. The project is left half changed if this fails, so it mustn't be saved then.
@@ -65,37 +23,9 @@ pub fn record(
   spec before = old project
   claim project.pattern == before.pattern
     and keeps_rest(before.progress, project.progress, piece.name, round)
-  claim if succeeds and not has_new(before, project) {
-    is_caught_up(before, project, piece, round) and not before.is_up_to_date(piece)
-  }
-
-  claim if succeeds and has_new(before, project) {
-    project.progress.changes == before.progress.changes + [result]
-      and result.piece == piece.name
-      and result.round == round
-      and (round > before.rounds_done(piece) or is_put_in(before, project, piece, result))
-      and result.is_copied == is_copied
-      and every name: Text {
-        result.copied_to.has(name)
-          == (is_copied and name != piece.name and piece.plan.piece_names.has(name))
-      }
-      and every other in before.progress.changes { other.number != result.number }
-      and doubles_none(before, piece, result)
-  }
-
-  claim every other: Piece {
-    if succeeds
-        and before.is_up_to_date(other)
-        and has_new(before, project)
-        and not project.has_passed(other, result) {
-      project.is_up_to_date(other)
-    }
-  }
-
-  claim if succeeds and before.is_up_to_date(piece) and before.can_stay_up_to_date(result) {
-    project.is_up_to_date(piece)
-  }
-
+  claim if succeeds { is_recorded(before, project, piece, round, is_copied) }
+  claim if succeeds and new_change(before, project) is some(made) { result == made }
+  claim if succeeds { keeps_up_to_date(before, project, piece) }
   claim if succeeds { project.is_in_order() }
 
   wanted = alteration.parse(words, project.pattern, piece.plan)

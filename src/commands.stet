@@ -169,41 +169,10 @@ pub fn run(command: Command, edit project: Project) -> Text {
       }
   }
 
-  // A change is new, unless it gives the piece one that it was knitted without.
-  claim if succeeds
-      and command is :change(name, _, scope)
-      and not changes.has_new(before, project) {
-    scope.round is some(round)
-      and changes.is_caught_up(before, project, before.pattern.piece(name), round)
-  }
-
-  // A new one is recorded for like pieces too, unless it's `--only`, and for no others.
-  claim if succeeds and command is :change(name, _, scope) and changes.has_new(before, project) {
-    project.progress.changes.last() is some(made)
-      and project.progress.changes == before.progress.changes + [made]
-      and made.piece == name
-      and made.round == (scope.round else (before.progress.rounds(name).size + 1))
-      and made.is_copied == not scope.only
-      and every other in made.copied_to { before.pattern.piece(name).plan.piece_names.has(other) }
-  }
-
-  // A late one is put into its round, and the piece is counted afresh from there. It's never the
-  // double of one that the piece was knitted without.
-  claim if succeeds
-      and command is :change(name, _, _)
-      and changes.has_new(before, project)
-      and command.is_late(before) {
-    project.progress.changes.last() is some(made)
-      and changes.is_put_in(before, project, before.pattern.piece(name), made)
-      and changes.doubles_none(before, before.pattern.piece(name), made)
-  }
-
-  // Each of those pieces keeps it, whatever a later edit makes of that piece.
-  claim if succeeds and command is :change(name, _, scope) and changes.has_new(before, project) {
-    alike = before.pattern.piece(name).plan.piece_names
-    project.progress.changes.last() is some(made) and every edited: Piece {
-      if edited.name == name or (not scope.only and alike.has(edited.name)) { made.is_for(edited) }
-    }
+  // A change is on the next round unless it names one, and is copied unless it's `--only`.
+  claim if succeeds and command is :change(name, _, scope) {
+    round = scope.round else (before.progress.rounds(name).size + 1)
+    changes.is_recorded(before, project, before.pattern.piece(name), round, not scope.only)
   }
 
   // No `change` or `forget` makes another change miss without saying so.
@@ -223,8 +192,7 @@ pub fn run(command: Command, edit project: Project) -> Text {
     if succeeds and before.pattern.piece(name) returns piece and before.is_up_to_date(piece) {
       project.is_up_to_date(piece)
         or (command is :change(_, _, _)
-          and changes.has_new(before, project)
-          and project.progress.changes.last() is some(made)
+          and changes.new_change(before, project) is some(made)
           and (made.piece != name or not before.can_stay_up_to_date(made))
           and project.has_passed(piece, made))
     }
@@ -316,42 +284,14 @@ fn next_round(project: Project, piece: Piece) -> Text {
 
 fn change(edit project: Project, piece: Piece, words: Str, scope: Scope) -> Text {
   spec was = old project
+  spec due = scope.round else (was.rounds_done(piece) + 1)
   claim project.pattern == was.pattern
-    and changes.keeps_rest(
-      was.progress,
-      project.progress,
-      piece.name,
-      scope.round else (was.rounds_done(piece) + 1),
-    )
-  claim if succeeds and not changes.has_new(was, project) {
-    scope.round is some(round)
-      and changes.is_caught_up(was, project, piece, round)
-      and not was.is_up_to_date(piece)
+    and changes.keeps_rest(was.progress, project.progress, piece.name, due)
+  claim if succeeds {
+    changes.is_recorded(was, project, piece, due, not scope.only)
   }
 
-  claim if succeeds and changes.has_new(was, project) {
-    project.progress.changes.last() is some(made)
-      and project.progress.changes == was.progress.changes + [made]
-      and made.piece == piece.name
-      and made.round == (scope.round else (was.rounds_done(piece) + 1))
-      and (made.round > was.rounds_done(piece) or changes.is_put_in(was, project, piece, made))
-      and changes.doubles_none(was, piece, made)
-      and made.is_copied == not scope.only
-      and every name in made.copied_to { piece.plan.piece_names.has(name) }
-      and every name in piece.plan.piece_names {
-        scope.only or name == piece.name or made.copied_to.has(name)
-      }
-      and every other: Piece {
-        if was.is_up_to_date(other) and not project.has_passed(other, made) {
-          project.is_up_to_date(other)
-        }
-      }
-  }
-
-  claim if succeeds and was.is_up_to_date(piece) and project.progress.changes.last() is some(made) {
-    project.is_up_to_date(piece) or not was.can_stay_up_to_date(made)
-  }
-
+  claim if succeeds { changes.keeps_up_to_date(was, project, piece) }
   claim if succeeds { project.is_in_order() }
 
   round = scope.round else (project.rounds_done(piece) + 1)
