@@ -88,22 +88,19 @@ pub spec fn Command.looks_ahead(self) -> Bool {
   self is :status | :next(_) | :done(_, _) | :change(_, _, _) | :yarn
 }
 
+// The claims say what a whole command does, a subject at a time.
 pub fn run(command: Command, edit project: Project) -> Text {
   spec before = old project
-  claim project.pattern == before.pattern
 
-  // Whatever a command alters is saved, and it moves no place but the one that it was asked to.
+  // What's left alone. Whatever a command alters is saved, and it moves no place but the one that
+  // it was asked to. Not even a late change alters how many rounds a piece has done.
+  claim project.pattern == before.pattern
   claim if not command.saves() { identical(project, before) }
   claim every piece: Text {
+    (was, now) = (before.progress.rounds(piece), project.progress.rounds(piece))
     command.moves(piece)
-      or command.is_late_for(piece, before)
-      or identical(project.progress.rounds(piece), before.progress.rounds(piece))
-  }
-
-  // Not even a late change alters how many rounds a piece has done.
-  claim every piece: Text {
-    command.moves(piece)
-      or project.progress.rounds(piece).size == before.progress.rounds(piece).size
+      or identical(now, was)
+      or (command.is_late_for(piece, before) and now.size == was.size)
   }
 
   // No change or weighing is lost to a command that's about something else.
@@ -114,40 +111,15 @@ pub fn run(command: Command, edit project: Project) -> Text {
     or ((command.is_late(before) or command is :forget(_))
       and project.progress.keeps_weights(before.progress))
 
-  claim if succeeds and command is :forget(number) {
-    project.progress.undoes_recount(before.progress, number)
-  }
-
-  // A weighing is kept, with how much of its color had been knitted.
-  claim if succeeds and command is :weigh(name, _) {
-    project.progress.weighings.last() is some(made)
-      and project.progress.weighings == before.progress.weighings + [made]
-      and made.color == before.pattern.color(name).symbol
-      and made.lengths_knitted == yarn.lengths_knitted(before.forecasts(), made.color)
-  }
-
-  // A weighing precedes the rounds that are knitted after it, and no others.
-  claim if succeeds and command is :done(name, _) {
-    had = before.progress.rounds(name).size
-    project.progress.was_weighed_before(project.progress.rounds(name)[had..])
-  }
-
-  claim if succeeds and command is :weigh(_, _) {
-    project.progress.weighings.last() is some(made) and every _, rounds in before.progress.pieces {
-      every round in rounds { not made.precedes(round) }
-    }
-  }
-
-  // Only unraveling works on a pattern that no longer leads to the knitter's place.
+  // Edits. Only unraveling works on a pattern that no longer leads to the knitter's place, and no
+  // edit quietly drops a change, a weighing or a knitted stitch.
   claim if succeeds and command is not :unravel(_, _) { before.check_place() succeeds }
-
-  claim if succeeds and command is :unravel(name, round) {
-    0 <= round < before.progress.rounds(name).size
-      and identical(project.progress.rounds(name), before.progress.rounds(name)[..round])
-      and project.progress.differs_only_in(before.progress, name)
+  claim if succeeds and command.looks_ahead() { project.has_changed_pieces() }
+  claim if succeeds and (command.looks_ahead() or command is :weigh(_, _)) {
+    project.has_weighed_colors() and before.has_knitted_colors()
   }
 
-  // The round that's printed is the next one, and that's the one that `done` records.
+  // Rounds. The one that's printed is the next one, and that's the one that `done` records.
   claim if succeeds and command is :next(name) | :done(name, _) | :change(name, _, _) {
     piece = project.pattern.piece(name)
     if not project.is_waiting(piece) and project.next_round(piece) is some(next) {
@@ -169,7 +141,19 @@ pub fn run(command: Command, edit project: Project) -> Text {
       }
   }
 
-  // A change is on the next round unless it names one, and is copied unless it's `--only`.
+  claim if succeeds and command is :unravel(name, round) {
+    0 <= round < before.progress.rounds(name).size
+      and identical(project.progress.rounds(name), before.progress.rounds(name)[..round])
+      and project.progress.differs_only_in(before.progress, name)
+  }
+
+  // Joins. No piece has a round knitted while one of its sources is unfinished. After an edit that
+  // breaks this, only unraveling works.
+  claim if succeeds and project.pattern.has_distinct_names() {
+    project.is_in_order() or (command is :unravel(_, _) and not before.is_in_order())
+  }
+
+  // Changes. One is on the next round unless it names another, and is copied unless it's `--only`.
   claim if succeeds and command is :change(name, _, scope) {
     round = scope.round else (before.progress.rounds(name).size + 1)
     changes.is_recorded(before, project, before.pattern.piece(name), round, not scope.only)
@@ -198,33 +182,28 @@ pub fn run(command: Command, edit project: Project) -> Text {
     }
   }
 
-  // No edit to the pattern quietly drops a change: each one still has the piece that it was made
-  // on.
-  claim if succeeds and command.looks_ahead() {
-    every made in project.progress.changes {
-      any piece in project.pattern.pieces { piece.name == made.piece }
-    }
+  // Yarn. A weighing is kept, with how much of its color had been knitted. It precedes the rounds
+  // that are knitted after it, and no others.
+  claim if succeeds and command is :weigh(name, _) {
+    project.progress.weighings.last() is some(made)
+      and project.progress.weighings == before.progress.weighings + [made]
+      and made.color == before.pattern.color(name).symbol
+      and made.lengths_knitted == yarn.lengths_knitted(before.forecasts(), made.color)
+      and every _, rounds in before.progress.pieces {
+        every round in rounds { not made.precedes(round) }
+      }
   }
 
-  // Nor does one drop a weighing, so the next claim covers every color that has been weighed.
-  claim if succeeds and (command.looks_ahead() or command is :weigh(_, _)) {
-    every made in project.progress.weighings {
-      any color in project.pattern.colors { color.symbol == made.color }
-    }
+  claim if succeeds and command is :done(name, _) {
+    had = before.progress.rounds(name).size
+    project.progress.was_weighed_before(project.progress.rounds(name)[had..])
   }
 
-  // Nor does one drop a stitch from the yarn that's been knitted: each is in one of today's colors.
-  claim if succeeds and (command.looks_ahead() or command is :weigh(_, _)) {
-    before.has_knitted_colors()
+  claim if succeeds and command is :forget(number) {
+    project.progress.undoes_recount(before.progress, number)
   }
 
-  // No piece has a round knitted while one of its sources is unfinished. After an edit that breaks
-  // this, only unraveling works.
-  claim if succeeds and project.pattern.has_distinct_names() {
-    project.is_in_order() or (command is :unravel(_, _) and not before.is_in_order())
-  }
-
-  // No shortage goes unmentioned.
+  // No shortage goes unmentioned. This covers every weighing, since none has lost its color.
   claim if succeeds and command.looks_ahead() {
     every color in project.pattern.colors {
       if yarn_text.runs_short(project, project.forecasts(), color.symbol) {

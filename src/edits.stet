@@ -99,6 +99,13 @@ fn Project.check_rounds_to_come(self, in_hand: Str?) {
   _ = @forecasts()
 }
 
+// Whether the pattern has each piece that a change was made on.
+pub spec fn Project.has_changed_pieces(self) -> Bool {
+  every change in @progress.changes {
+    any piece in @pattern.pieces { piece.name == change.piece }
+  }
+}
+
 // Whether the pattern has every symbol that has been weighed.
 pub spec fn Project.has_weighed_colors(self) -> Bool {
   every made in @progress.weighings {

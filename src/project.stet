@@ -264,11 +264,7 @@ pub fn Project.forecasts(self) -> List<Forecast> {
       and every at in 0..result.size { @is_forecast(@pattern.pieces[at], result[at]) }
   }
 
-  claim if succeeds {
-    every change in @progress.changes {
-      any piece in @pattern.pieces { piece.name == change.piece }
-    }
-  }
+  claim if succeeds { @has_changed_pieces() }
 
   for change in @progress.changes {
     if @pattern.find_piece(change.piece) is none {
