@@ -1,4 +1,4 @@
-// The yarn half of the model in commands.tests. It follows NOTES.md, and imports none of the
+// The model's weighings and projections. Like the rest of this folder, it imports none of the
 // program.
 pub table Shade | title: Str {
   a             | "A1"
