@@ -1,7 +1,5 @@
 // Compares what the commands print with the slow model in model/.
-import json
-import ./pattern_file
-import ./progress { Progress }
+import ./driver/folder { Folder, change_command, done_command, weigh_command }
 import ./driver/printed_round { expect_round }
 import ./model/knitter { Knitter, Made, Meant, is_miss, with_yoke }
 import ./model/sweater {
@@ -86,25 +84,13 @@ fn expect_cut_offs(printed: Str, model: Knitter) {
   expect printed.count("cut off") == cut_offs.count("cut off")
 }
 
-// Runs a command as main does, keeping what it saves only if it succeeds.
-fn attempt(sweater: Sweater, edit saved: Text, command: Command) -> Text? {
-  var project = Project {
-    pattern: pattern_file.parse(sweater.text()),
-    progress: json.decode_saved<Progress>(saved),
-  }
-
-  printed = run(command, edit project) catch _ { return none }
-  saved = json.encode(project.progress)
-  printed
-}
-
-fn take_step(edit model: Knitter, edit saved: Text, step: Step) {
+fn take_step(edit model: Knitter, edit folder: Folder, step: Step) {
   match step {
     :knit(part, _) | :finish(part) => {
       done = model.done(part)
       rounds = model.rounds(part) else []
       count = if step is :knit(_, few) { Int(few) } else { max(rounds.size - done, 1) }
-      printed = attempt(model.sweater, edit saved, :done(part.name, Done { through: done + count }))
+      printed = folder.attempt(done_command(part, done + count))
       expect (printed is not none)
         == (done + count <= rounds.size and model.awaited(part).is_empty())
       if printed is none { return }
@@ -113,31 +99,31 @@ fn take_step(edit model: Knitter, edit saved: Text, step: Step) {
         model.knitted[Int(part)].push(Made { changes: made, worked: rounds[round - 1] })
       }
 
-      expect printed == attempt(model.sweater, edit saved, :next(part.name))
+      expect printed == folder.attempt(:next(part.name))
     }
     :unravel(part, count) => {
       round = model.done(part) - count
-      printed = attempt(model.sweater, edit saved, :unravel(part.name, round))
+      printed = folder.attempt(:unravel(part.name, round))
       var changed = copy model
       changed.unravel(part, max(round, 0))
       expect (printed is not none) == (round >= 0 and changed.first_moved(:yoke) is none)
       text = printed else return
       model = changed
       if model.can_finish() {
-        expect text.cut('\n').1 == attempt(model.sweater, edit saved, :next(part.name))
+        expect text.cut('\n').1 == folder.attempt(:next(part.name))
       } else {
         expect model.sweater.sources().has(part) and text.contains("\nTo go on: yoke")
       }
     }
     :change(part, ahead, tweak, only) =>
-      make_change(edit model, edit saved, part, model.done(part) + ahead, tweak, only)
+      make_change(edit model, edit folder, part, model.done(part) + ahead, tweak, only)
     :change_near_end(part, back, tweak, only) => {
       round = max((model.rounds(part)?.size else 0) + 2 - back, model.done(part) + 1)
-      make_change(edit model, edit saved, part, round, tweak, only)
+      make_change(edit model, edit folder, part, round, tweak, only)
     }
     :change_late(part, pick, tweak, only) => {
       round = Int(pick) % max(model.done(part), 1) + 1
-      make_change(edit model, edit saved, part, round, tweak, only)
+      make_change(edit model, edit folder, part, round, tweak, only)
     }
     :forget(unwanted) => {
       var changed = copy model
@@ -146,7 +132,7 @@ fn take_step(edit model: Knitter, edit saved: Text, step: Step) {
       is_knitted = model.knitted.any(
         rounds => rounds.any(made => made.changes.any(each => each.number == unwanted))
       )
-      printed = attempt(model.sweater, edit saved, :forget(unwanted))
+      printed = folder.attempt(:forget(unwanted))
       keeps_yoke = changed.is_in_order()
         and (changed.yoke_survives_unraveling(model.parts_with(unwanted))
           or not model.yoke_survives_unraveling(model.parts_with(unwanted)))
@@ -159,24 +145,27 @@ fn take_step(edit model: Knitter, edit saved: Text, step: Step) {
       expect_new_misses(printed else return, model, changed)
       model = changed
     }
-    :weigh(shade, scale) => weigh(edit model, edit saved, shade, scale)
+    :weigh(shade, scale) => weigh(edit model, edit folder, shade, scale)
     :unweigh(shade) => {
       latest = model.readings.find_last_where(reading => reading.shade == shade)
-      printed = attempt(model.sweater, edit saved, :unweigh(shade.title))
+      printed = folder.attempt(:unweigh(shade.title))
       expect (printed is none) == (latest is none)
       if latest is some(at) { _ = model.readings.remove(at) }
     }
     :revise(part, revision, remedy) => {
       before = model.sweater
       model.sweater.revise(part, revision)
-      if not keeps_revision(edit model, edit saved, remedy) { model.sweater = before }
+      folder.pattern = model.sweater.text()
+      if keeps_revision(edit model, edit folder, remedy) { return }
+      model.sweater = before
+      folder.pattern = before.text()
     }
   }
 }
 
 fn make_change(
   edit model: Knitter,
-  edit saved: Text,
+  edit folder: Folder,
   part: Part,
   round: Int,
   tweak: Tweak,
@@ -198,8 +187,7 @@ fn make_change(
     were_split: model.sweater.right is not none,
   }
 
-  command = Command.change(part.name, [tweak.words()], Scope { round, only })
-  printed = attempt(model.sweater, edit saved, command)
+  printed = folder.attempt(change_command(part, tweak.words(), round, only))
   is_in_time = match tweak {
     :add(_) => not is_late and round <= rounds.size + 1
     :skip(count) => not is_late and round + count <= rounds.size + 1
@@ -230,7 +218,7 @@ fn make_change(
 }
 
 // Each shade starts as one ball of 10 g.
-fn weigh(edit model: Knitter, edit saved: Text, shade: Shade, scale: Scale) {
+fn weigh(edit model: Knitter, edit folder: Folder, shade: Shade, scale: Scale) {
   latest = model.readings.last_where(reading => reading.shade == shade)
   had = latest.map(reading => reading.kept + reading.bought) else 1000
   kept = match scale {
@@ -245,36 +233,35 @@ fn weigh(edit model: Knitter, edit saved: Text, shade: Shade, scale: Scale) {
   reading = Reading { shade, kept, bought, quarters_knitted, rounds_done }
   model.readings.push(reading)
 
-  new_ball: List<WeightWord> = if bought > 0 { [:new(in_grams(bought))] } else { [] }
-  weights = Weights { words: [WeightWord.ball(in_grams(kept))] + new_ball }
-  printed = attempt(model.sweater, edit saved, :weigh(shade.title, weights))
+  new_ball: Text? = if bought > 0 { in_grams(bought) } else { none }
+  printed = folder.attempt(weigh_command(shade, in_grams(kept), new_ball))
   expect printed == yarn_model.receipt(reading, latest) + model.verdicts()[Int(shade)]
 }
 
 // Tries the commands on a pattern that has just been edited. Returns false if the edit is undone.
-fn keeps_revision(edit model: Knitter, edit saved: Text, remedy: Remedy) -> Bool {
+fn keeps_revision(edit model: Knitter, edit folder: Folder, remedy: Remedy) -> Bool {
   for part in reverse Part.all {
     moved = model.first_moved(part) else continue
-    for command in [Command.status, :changes, :done(part.name, Done { through: none })] {
-      expect attempt(model.sweater, edit saved, command) is none
+    for command in [Command.status, :changes, done_command(part)] {
+      expect folder.attempt(command) is none
     }
 
     if remedy is :undo { return false }
-    expect attempt(model.sweater, edit saved, :unravel(part.name, moved - 1)) is not none
+    expect folder.attempt(:unravel(part.name, moved - 1)) is not none
     model.unravel(part, moved - 1)
   }
 
-  expect_reports(model, edit saved)
+  expect_reports(model, edit folder)
   model.survives_unraveling()
 }
 
-fn expect_reports(model: Knitter, edit saved: Text) {
+fn expect_reports(model: Knitter, edit folder: Folder) {
   can_finish = model.can_finish()
   if can_finish {
-    expect attempt(model.sweater, edit saved, :yarn) == model.verdicts().join("")
-    expect_list_of_changes(attempt(model.sweater, edit saved, :changes) else "", model)
+    expect folder.attempt(:yarn) == model.verdicts().join("")
+    expect_list_of_changes(folder.attempt(:changes) else "", model)
     if model.sweater.yoke is not none {
-      status = attempt(model.sweater, edit saved, :status) else ""
+      status = folder.attempt(:status) else ""
       expect status.contains("waiting") == not model.awaited(:yoke).is_empty()
       expect_cut_offs(status, model)
     }
@@ -282,7 +269,7 @@ fn expect_reports(model: Knitter, edit saved: Text) {
 
   warnings = if can_finish { model.warnings() } else { "" }
   for part in model.sweater.parts() {
-    printed = attempt(model.sweater, edit saved, :next(part.name))
+    printed = folder.attempt(:next(part.name))
     expect (printed is not none) == can_finish
     rounds = model.rounds(part) else continue
     text = printed else continue
@@ -315,12 +302,16 @@ fn Step.without_yoke(self) -> Step {
 }
 
 fn expect_agreement(sweater: Sweater, steps: [Step]) {
-  var model = Knitter { sweater }, saved = "\{}"
-  expect_reports(model, edit saved)
+  var model = Knitter { sweater }, folder = Folder.of(sweater)
+  expect_reports(model, edit folder)
   if not model.can_finish() { return }
   for step in steps {
-    take_step(edit model, edit saved, if sweater.yoke is none { step.without_yoke() } else { step })
-    expect_reports(model, edit saved)
+    take_step(
+      edit model,
+      edit folder,
+      if sweater.yoke is none { step.without_yoke() } else { step },
+    )
+    expect_reports(model, edit folder)
 
     // No command leads to a dead end, unless the yoke was fitted to a sleeve that's now unraveled.
     if not model.can_finish() {
@@ -359,10 +350,6 @@ test "weighings between sittings agree with the model" (
 type Ball = Int where 0 <= it <= 50
 data Entry { kept: Ball, bought: Ball }
 
-fn weigh_command(shade: Shade, kept: Int, bought: Int) -> Command {
-  :weigh(shade.title, Weights { words: [:ball("{kept}"), :new("{bought}")] })
-}
-
 // One knitter gets each weighing right, and the other only after some slips. Shade c is weighed
 // just once, so it borrows its rate.
 test "correcting a weighing gives the same projections as weighing rightly" (
@@ -370,23 +357,22 @@ test "correcting a weighing gives the same projections as weighing rightly" (
 ) {
   stretch = Stretch { motif: :wave, rounds: 1, is_centered: false }
   design = Design { widths: [7, 9], stretches: [stretch; 3], rhythms: [none, none, none] }
-  sweater = Sweater { sleeve: design, body: design }
-  var careful = "\{}"
-  expect attempt(sweater, edit careful, weigh_command(:c, 50, 0)) is not none
+  var careful = Folder.of(Sweater { sleeve: design, body: design })
+  careful.run_all([weigh_command(:c, "50")])
   var hasty = copy careful
   for (is_a, slips, last) in sittings {
     shade: Shade = if is_a { :a } else { :b }
     var listed_as_new = 0
     for slip in slips.filter_map(maybe => maybe) {
-      _ = attempt(sweater, edit hasty, weigh_command(shade, slip.kept, slip.bought))
+      _ = hasty.attempt(weigh_command(shade, "{slip.kept}", "{slip.bought}"))
       listed_as_new += slip.bought
     }
 
-    _ = attempt(sweater, edit hasty, weigh_command(shade, last.kept + listed_as_new, last.bought))
-    _ = attempt(sweater, edit careful, weigh_command(shade, last.kept, listed_as_new + last.bought))
-    for command in [Command.yarn, :done("body", Done { through: none })] {
-      printed = attempt(sweater, edit careful, command)
-      expect printed is not none and attempt(sweater, edit hasty, command) == printed
+    _ = hasty.attempt(weigh_command(shade, "{last.kept + listed_as_new}", "{last.bought}"))
+    _ = careful.attempt(weigh_command(shade, "{last.kept}", "{listed_as_new + last.bought}"))
+    for command in [Command.yarn, done_command(:body)] {
+      printed = careful.attempt(command)
+      expect printed is not none and hasty.attempt(command) == printed
     }
   }
 }
@@ -519,35 +505,19 @@ fn unshaped_sweater() -> Sweater {
   Sweater { sleeve: design, body: design }
 }
 
-// Runs a command that has to succeed, on the unshaped sweater.
-fn carry_out(edit saved: Text, command: Command) {
-  expect attempt(unshaped_sweater(), edit saved, command) is not none
-}
-
-fn rounds_done(saved: Str, sleeve: Sleeve) -> Int {
-  json.decode_saved<Progress>(saved).rounds(sleeve.name).size
-}
-
-type Sleeve = left | right
+type Sleeve = Part where it is :left | :right
 
 // Some rounds are knitted and a shade is weighed. Then all but one of them may be unraveled.
 data Sitting { sleeve: Sleeve, rounds: Small, shade: Shade, grams: Ball, unraveled: Spare }
 
-fn Sitting.commands(self, done: Int) -> List<Command> {
-  var commands: List<Command> = [
-    :done(@sleeve.name, Done { through: done + @rounds }),
-    weigh_command(@shade, @grams, 0),
-  ]
-
-  if 0 < @unraveled < @rounds {
-    commands.push(:unravel(@sleeve.name, done + @rounds - @unraveled))
-  }
-
-  commands
+fn Sitting.carry_out(self, edit folder: Folder) {
+  last = folder.rounds_done(@sleeve) + @rounds
+  folder.run_all([done_command(@sleeve, last), weigh_command(@shade, "{@grams}")])
+  if 0 < @unraveled < @rounds { folder.run_all([:unravel(@sleeve.name, last - @unraveled)]) }
 }
 
-fn increase(sleeve: Sleeve, count: Small, round: Int, only: Bool = false) -> Command {
-  :change(sleeve.name, ["increase {count} at end in each panel"], Scope { round, only })
+fn increase_at_end(count: Small) -> Taper {
+  Taper { count, is_decrease: false, spot: :end, is_second_panel_only: false }
 }
 
 // One knitter records a late change by mistake, and the other never does. Both record the same
@@ -558,33 +528,25 @@ test "recording a late change, unraveling and forgetting it leaves no trace" (
   count: Small,
   corrections: [Shade?; 3],
 ) {
-  var careful = "\{}"
+  var careful = Folder.of(unshaped_sweater())
   for (sitting, true_change) in sittings {
-    for command in sitting.commands(rounds_done(careful, sitting.sleeve)) {
-      carry_out(edit careful, command)
-    }
-
-    at = Int(true_change else continue) % rounds_done(careful, sitting.sleeve)
-    carry_out(edit careful, increase(sitting.sleeve, 1, at + 1, only: true))
+    sitting.carry_out(edit careful)
+    at = Int(true_change else continue) % careful.rounds_done(sitting.sleeve)
+    careful.run_all([
+      change_command(sitting.sleeve, increase_at_end(1).words(), at + 1, only: true),
+    ])
   }
 
-  for shade in Shade.all { carry_out(edit careful, weigh_command(shade, 9, 0)) }
+  careful.run_all(Shade.all.map(shade => weigh_command(shade, "9")))
   sleeve = sittings[0].0.sleeve
-  round = Int(pick) % rounds_done(careful, sleeve) + 1
+  round = Int(pick) % careful.rounds_done(sleeve) + 1
   var hasty = copy careful
-  carry_out(edit hasty, increase(sleeve, count, round))
-  later = corrections.filter_map(shade => weigh_command(try shade, 8, 0))
-  for command in later + [Command.unravel(sleeve.name, round - 1)] {
-    carry_out(edit careful, command)
-    carry_out(edit hasty, command)
-  }
-
-  carry_out(edit hasty, :forget(sittings.count(sitting => sitting.1 is not none) + 1))
-  expect hasty == careful
-}
-
-fn weighed_lengths(saved: Str) -> List<Size> {
-  json.decode_saved<Progress>(saved).weighings.map(each => each.lengths_knitted)
+  hasty.run_all([change_command(sleeve, increase_at_end(count).words(), round)])
+  later = corrections.filter_map(shade => weigh_command(try shade, "8"))
+    + [Command.unravel(sleeve.name, round - 1)]
+  careful.run_all(later)
+  hasty.run_all(later + [Command.forget(sittings.count(sitting => sitting.1 is not none) + 1)])
+  expect hasty.saved == careful.saved
 }
 
 test "a late change never alters a weighing from before its round was last knitted" (
@@ -593,19 +555,18 @@ test "a late change never alters a weighing from before its round was last knitt
   count: Small,
 ) {
   sleeve = sittings[0].sleeve
-  var saved = "\{}", earlier_weighings = List<Int>()  // There's a count for each knitted round.
+  var folder = Folder.of(unshaped_sweater())
+  var earlier_weighings = List<Int>()  // There's a count for each knitted round.
   for weighings, sitting in sittings {
-    for command in sitting.commands(rounds_done(saved, sitting.sleeve)) {
-      carry_out(edit saved, command)
-    }
-
-    earlier_weighings.grow_to(rounds_done(saved, sleeve), weighings)
+    sitting.carry_out(edit folder)
+    earlier_weighings.grow_to(folder.rounds_done(sleeve), weighings)
   }
 
   at = Int(pick) % earlier_weighings.size
-  before = weighed_lengths(saved)
-  carry_out(edit saved, increase(sleeve, count, at + 1))
-  expect weighed_lengths(saved)[..earlier_weighings[at]] == before[..earlier_weighings[at]]
+  before = folder.progress().weighings.map(each => each.lengths_knitted)
+  folder.run_all([change_command(sleeve, increase_at_end(count).words(), at + 1)])
+  after = folder.progress().weighings.map(each => each.lengths_knitted)
+  expect after[..earlier_weighings[at]] == before[..earlier_weighings[at]]
 }
 
 // Steps that are drawn freely seldom unravel a round that has been weighed, or forget a late
@@ -644,19 +605,21 @@ test "recording a shared change late on each like piece gives it to each once" (
   var on_first = List<Command>(), on_second = List<Command>()
   for (round, count) in slips {
     words = if count is some(more) { "increase {more} at start in panel 2" } else { "note tight" }
-    on_first.push(:change(first.name, [words], Scope { round, only: false }))
-    on_second.push(:change(second.name, [words], Scope { round, only: is_second_only }))
+    on_first.push(change_command(first, words, round))
+    on_second.push(change_command(second, words, round, only: is_second_only))
   }
 
-  knitting = [weigh_command(:a, 50, 0)]
-    + Sleeve.all.map(sleeve => Command.done(sleeve.name, Done { through: 8 }))
-    + [weigh_command(:a, 40, 0)]
-  var in_time = "\{}", late = "\{}"
-  for command in on_first + knitting { carry_out(edit in_time, command) }
-  for command in knitting + on_first + on_second.reversed() { carry_out(edit late, command) }
+  knitting: List<Command> = [
+    weigh_command(:a, "50"),
+    done_command(:left, 8),
+    done_command(:right, 8),
+    weigh_command(:a, "40"),
+  ]
+  var in_time = Folder.of(unshaped_sweater()), late = Folder.of(unshaped_sweater())
+  in_time.run_all(on_first + knitting)
+  late.run_all(knitting + on_first + on_second.reversed())
   for command in [Command.changes, :status, :yarn, :next(second.name)] {
-    expect attempt(unshaped_sweater(), edit late, command)
-      == attempt(unshaped_sweater(), edit in_time, command)
+    expect late.attempt(command) == in_time.attempt(command)
   }
 }
 
@@ -699,12 +662,12 @@ test "every piece can be followed from the cast-on to the end" (
   set_time_limit(120s)
   var sweater = Sweater { sleeve: sleeve.mended(), body: body.mended() }
   if yoke is some(drawn) { sweater = with_yoke(sweater, drawn) }
-  var saved = "\{}"
+  var folder = Folder.of(sweater)
   for part in sweater.parts() {
-    var printed = attempt(sweater, edit saved, :next(part.name))
+    var printed = folder.attempt(:next(part.name))
     for worked in Knitter { sweater }.rounds(part) else panic("a mended design can be knitted") {
       expect_round(printed else "", worked)
-      printed = attempt(sweater, edit saved, :done(part.name, Done { through: none }))
+      printed = folder.attempt(done_command(part))
     }
 
     expect printed?.starts_with("{part.name} is finished") == true
