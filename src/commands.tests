@@ -1,101 +1,94 @@
-// Compares what the commands print with the slow model in model/.
+// Runs drawn commands in memory, and compares what they print with the slow model in model/.
+import arrays
 import ./driver/folder { Folder, change_command, done_command, weigh_command }
 import ./driver/printed_round { expect_round }
 import ./driver/steps { Loss, Scale, Step, expect_agreement }
 import ./model/knitter { Knitter, with_yoke }
 import ./model/sweater {
-  Design, Motif, Part, Revision, Rhythm, Small, Spare, Stretch, Sweater, Taper, Tweak, Yoke,
+  Design, Motif, Part, Revision, Rhythm, Small, Spare, Stretch, Sweater, Taper, Tweak, Width, Yoke,
 }
 import ./model/yarn as yarn_model { Shade }
+
+type Sleeve = Part where it is :left | :right
+
+fn shortest(motif: Motif, is_centered: Bool = false) -> Stretch {
+  Stretch { motif, rounds: 1, is_centered }
+}
+
+fn increase_at_end(count: Small) -> Taper {
+  Taper { count, is_decrease: false, spot: :end, is_second_panel_only: false }
+}
+
+// The body and the sleeves have the same design.
+fn fixed_sweater(widths: [Width; 2], stretches: [Stretch; 3], rhythm: Rhythm? = none) -> Sweater {
+  design = Design { widths, stretches, rhythms: [rhythm, none, none] }
+  Sweater { sleeve: design, body: design }
+}
+
+// Any round of this sweater can take an increase at its ends.
+fn unshaped_sweater() -> Sweater {
+  motifs: [Motif; 3] = [:peerie, :wave, :b]
+  fixed_sweater([7, 9], arrays.map(motifs, motif => shortest(motif, is_centered: true)))
+}
+
+fn mended_sweater(sleeve: Design, body: Design) -> Sweater {
+  Sweater { sleeve: sleeve.mended(), body: body.mended() }
+}
+
+test "every piece can be followed from the cast-on to the end" (
+  sleeve: Design,
+  body: Design,
+  yoke: Yoke?,
+) {
+  set_time_limit(120s)
+  var sweater = mended_sweater(sleeve, body)
+  if yoke is some(drawn) { sweater = with_yoke(sweater, drawn) }
+  var folder = Folder.of(sweater)
+  for part in sweater.parts() {
+    var printed = folder.attempt(:next(part.name))
+    for worked in Knitter { sweater }.rounds(part) else panic("a mended design can be knitted") {
+      expect_round(printed else "", worked)
+      printed = folder.attempt(done_command(part))
+    }
+
+    expect printed?.starts_with("{part.name} is finished") == true
+  }
+}
 
 test "every printed round agrees with the model" (sleeve: Design, body: Design, steps: List<Step>) {
   set_time_limit(120s)
   expect_agreement(Sweater { sleeve, body: body.mended() }, steps)
 }
 
-// Steps that are drawn freely seldom weigh one shade twice with knitting in between.
-test "weighings between sittings agree with the model" (
-  sleeve: Design,
-  body: Design,
-  sittings: [(Part, Small, [Scale?; 3], Step); 4],
-) {
-  set_time_limit(120s)
-  var steps = List<Step>()
-  for (part, count, scales, other_step) in sittings {
-    steps.push(:knit(part, count))
-    for shade in Shade.all {
-      if scales[Int(shade)] is some(scale) { steps.push(:weigh(shade, scale)) }
-    }
+// Steps that are drawn freely seldom meet in the order that a rule needs. So each test from here
+// fixes the order for one subject, and varies the rest.
 
-    steps.push(other_step)
-  }
-
-  expect_agreement(Sweater { sleeve: sleeve.mended(), body: body.mended() }, steps)
-}
-
-type Ball = Int where 0 <= it <= 50
-data Entry { kept: Ball, bought: Ball }
-
-// One knitter gets each weighing right, and the other only after some slips. Shade c is weighed
-// just once, so it borrows its rate.
-test "correcting a weighing gives the same projections as weighing rightly" (
-  sittings: [(Bool, [Entry?; 3], Entry); 5],
-) {
-  stretch = Stretch { motif: :wave, rounds: 1, is_centered: false }
-  design = Design { widths: [7, 9], stretches: [stretch; 3], rhythms: [none, none, none] }
-  var careful = Folder.of(Sweater { sleeve: design, body: design })
-  careful.run_all([weigh_command(:c, "50")])
-  var hasty = copy careful
-  for (is_a, slips, last) in sittings {
-    shade: Shade = if is_a { :a } else { :b }
-    var listed_as_new = 0
-    for slip in slips.filter_map(maybe => maybe) {
-      _ = hasty.attempt(weigh_command(shade, "{slip.kept}", "{slip.bought}"))
-      listed_as_new += slip.bought
-    }
-
-    _ = hasty.attempt(weigh_command(shade, "{last.kept + listed_as_new}", "{last.bought}"))
-    _ = careful.attempt(weigh_command(shade, "{last.kept}", "{listed_as_new + last.bought}"))
-    for command in [Command.yarn, done_command(:body)] {
-      printed = careful.attempt(command)
-      expect printed is not none and hasty.attempt(command) == printed
-    }
-  }
-}
-
-// Steps that are drawn freely seldom edit a stretch that's already knitted.
 test "an edit to a knitted stretch agrees with the model" {
   set_time_limit(120s)
-  first = Stretch { motif: each(Motif.all), rounds: 1, is_centered: false }
-  second = Stretch { ..first, motif: each(Motif.all) }
+  first = shortest(each(Motif.all))
+  second = shortest(each(Motif.all))
   edited = each(Stretch { ..first, rounds: 2 }, second)
-  design = Design { widths: [5, 6], stretches: [first, second, first], rhythms: [none, none, none] }
-  expect_agreement(Sweater { sleeve: design, body: design }, [
+  expect_agreement(fixed_sweater([5, 6], [first, second, first]), [
     :knit(:body, 4),
     :knit(:body, 4),
     :revise(:body, :stretch(0, edited), :unravel),
   ])
 }
 
-// Steps that are drawn freely seldom split the sleeves between two changes.
 test "changes before and after a split agree with the model" (
   sleeve: Design,
-  tweaks: [(Bool, Small, Tweak, Bool); 4],
+  tweaks: [(Sleeve, Small, Tweak, Bool); 4],
   revision: Revision,
   later: [Step; 3],
 ) {
   set_time_limit(120s)
-  var steps = tweaks.map(((is_left, ahead, tweak, only)) => {
-    Step.change(if is_left { :left } else { :right }, ahead, tweak, only)
-  })
-
+  var steps = tweaks.map(((part, ahead, tweak, only)) => Step.change(part, ahead, tweak, only))
   steps.insert(2, :revise(:right, :split_or_join, :undo))
   steps.insert(3, :revise(:right, revision, :undo))
   steps.extend(later)
-  expect_agreement(Sweater { sleeve: sleeve.mended(), body: sleeve.mended() }, steps)
+  expect_agreement(mended_sweater(sleeve, sleeve), steps)
 }
 
-// Steps that are drawn freely seldom move one change's round out from under it.
 test "changes that make others miss agree with the model" (
   last_changes: [(Small, Tweak); 3],
   shifts: [(Bool, Small, Bool, Step); 3],
@@ -113,15 +106,11 @@ test "changes that make others miss agree with the model" (
   }
 
   steps.push(:forget(unwanted))
-  stretch = Stretch { motif: :solid, rounds: 1, is_centered: false }
-  taper = Taper { count: 1, is_decrease: false, spot: :end, is_second_panel_only: false }
-  rhythm = Rhythm { taper, first: 2, interval: 2, times: 3 }
-  design = Design { widths: [5, 6], stretches: [stretch; 3], rhythms: [rhythm, none, none] }
-  expect_agreement(Sweater { sleeve: design, body: design }, steps)
+  rhythm = Rhythm { taper: increase_at_end(1), first: 2, interval: 2, times: 3 }
+  expect_agreement(fixed_sweater([5, 6], [shortest(:solid); 3], rhythm), steps)
 }
 
-// Designs that are drawn freely seldom end in the chart that the yoke begins with, and steps that
-// are drawn freely seldom reach the yoke.
+// The sources end with the stretch that the yoke begins with, so that its chart may carry on.
 test "a yoke agrees with the model, before and after it's joined" (
   designs: [Design; 2],
   yoke: Yoke,
@@ -151,10 +140,28 @@ test "a yoke agrees with the model, before and after it's joined" (
   }
 
   steps.extend(later)
-  expect_agreement(with_yoke(Sweater { sleeve: sleeve.mended(), body: body.mended() }, top), steps)
+  expect_agreement(with_yoke(mended_sweater(sleeve, body), top), steps)
 }
 
-// Steps that are drawn freely seldom change a knitted round that has been weighed or joined.
+test "weighings between sittings agree with the model" (
+  sleeve: Design,
+  body: Design,
+  sittings: [(Part, Small, [Scale?; 3], Step); 4],
+) {
+  set_time_limit(120s)
+  var steps = List<Step>()
+  for (part, count, scales, other_step) in sittings {
+    steps.push(:knit(part, count))
+    for shade in Shade.all {
+      if scales[Int(shade)] is some(scale) { steps.push(:weigh(shade, scale)) }
+    }
+
+    steps.push(other_step)
+  }
+
+  expect_agreement(mended_sweater(sleeve, body), steps)
+}
+
 test "late changes agree with the model" (
   designs: [Design; 2],
   yoke: Yoke,
@@ -179,19 +186,87 @@ test "late changes agree with the model" (
     }
   }
 
-  sweater = Sweater { sleeve: designs[0].mended(), body: designs[1].mended() }
-  expect_agreement(with_yoke(sweater, yoke), steps)
+  expect_agreement(with_yoke(mended_sweater(designs[0], designs[1]), yoke), steps)
 }
 
-// Any round of this sweater can take an increase at its ends.
-fn unshaped_sweater() -> Sweater {
-  first = Stretch { motif: :peerie, rounds: 1, is_centered: true }
-  stretches = [first, Stretch { ..first, motif: :wave }, Stretch { ..first, motif: :b }]
-  design = Design { widths: [7, 9], stretches, rhythms: [none, none, none] }
-  Sweater { sleeve: design, body: design }
+test "a late change after a chart is redrawn agrees with the model" (
+  sleeve: Design,
+  counts: [Small; 2],
+  changes: [(u8, Tweak); 3],
+) {
+  set_time_limit(120s)
+  var steps = List<Step>()
+  for count in counts {
+    steps.extend([:knit(:left, count), :revise(:left, :redraw, :undo), :knit(:left, 4)])
+    for (pick, tweak) in changes { steps.push(:change_late(:left, pick, tweak, false)) }
+  }
+
+  expect_agreement(mended_sweater(sleeve, sleeve), steps)
 }
 
-type Sleeve = Part where it is :left | :right
+test "the same late change on both sleeves agrees with the model" {
+  tweak = each(Tweak.note, :taper(increase_at_end(2)))
+  expect_agreement(unshaped_sweater(), [
+    :weigh(:a, :unchanged),
+    :finish(:left),
+    :finish(:right),
+    :weigh(:a, :lighter(600)),
+    :change_late(:left, 0, tweak, each(false, true)),
+    each(Step.weigh(:a, :lighter(100)), :revise(:right, :split_or_join, :undo)),
+    :change_late(:right, 0, tweak, each(false, true)),
+  ])
+}
+
+test "recounts agree with the model, through unraveling and forgetting" (
+  sittings: [(Sleeve, Shade, Loss, Small?, u8, Small, Bool); 6],
+) {
+  set_time_limit(120s)
+  var steps = Shade.all.map(shade => Step.weigh(shade, :unchanged))
+  for (part, shade, loss, unraveled, pick, unwanted, only) in sittings {
+    weighing = Step.weigh(shade, :lighter(loss))
+    steps.extend([
+      :knit(part, 3),
+      weighing,
+      :change_late(part, pick, :taper(increase_at_end(2)), only),
+      weighing,
+    ])
+    if unraveled is some(count) { steps.extend([:unravel(part, count), :forget(unwanted)]) }
+  }
+
+  for part in [Part.left, :right] { steps.grow_by(18, :unravel(part, 1)) }
+  steps.extend([:forget(2), :forget(1), :forget(3)])
+  expect_agreement(unshaped_sweater(), steps)
+}
+
+// The tests from here need no model. Each tries one of NOTES.md's rules on the program alone.
+
+type Ball = Int where 0 <= it <= 50
+data Entry { kept: Ball, bought: Ball }
+
+// One knitter gets each weighing right, and the other only after some slips. Shade c is weighed
+// just once, so it borrows its rate.
+test "correcting a weighing gives the same projections as weighing rightly" (
+  sittings: [(Bool, [Entry?; 3], Entry); 5],
+) {
+  var careful = Folder.of(fixed_sweater([7, 9], [shortest(:wave); 3]))
+  careful.run_all([weigh_command(:c, "50")])
+  var hasty = copy careful
+  for (is_a, slips, last) in sittings {
+    shade: Shade = if is_a { :a } else { :b }
+    var listed_as_new = 0
+    for slip in slips.filter_map(maybe => maybe) {
+      _ = hasty.attempt(weigh_command(shade, "{slip.kept}", "{slip.bought}"))
+      listed_as_new += slip.bought
+    }
+
+    _ = hasty.attempt(weigh_command(shade, "{last.kept + listed_as_new}", "{last.bought}"))
+    _ = careful.attempt(weigh_command(shade, "{last.kept}", "{listed_as_new + last.bought}"))
+    for command in [Command.yarn, done_command(:body)] {
+      printed = careful.attempt(command)
+      expect printed is not none and hasty.attempt(command) == printed
+    }
+  }
+}
 
 // Some rounds are knitted and a shade is weighed. Then all but one of them may be unraveled.
 data Sitting { sleeve: Sleeve, rounds: Small, shade: Shade, grams: Ball, unraveled: Spare }
@@ -200,10 +275,6 @@ fn Sitting.carry_out(self, edit folder: Folder) {
   last = folder.rounds_done(@sleeve) + @rounds
   folder.run_all([done_command(@sleeve, last), weigh_command(@shade, "{@grams}")])
   if 0 < @unraveled < @rounds { folder.run_all([:unravel(@sleeve.name, last - @unraveled)]) }
-}
-
-fn increase_at_end(count: Small) -> Taper {
-  Taper { count, is_decrease: false, spot: :end, is_second_panel_only: false }
 }
 
 // One knitter records a late change by mistake, and the other never does. Both record the same
@@ -255,31 +326,6 @@ test "a late change never alters a weighing from before its round was last knitt
   expect after[..earlier_weighings[at]] == before[..earlier_weighings[at]]
 }
 
-// Steps that are drawn freely seldom unravel a round that has been weighed, or forget a late
-// change.
-test "recounts agree with the model, through unraveling and forgetting" (
-  sittings: [(Bool, Shade, Loss, Small?, u8, Small, Bool); 6],
-) {
-  set_time_limit(120s)
-  var steps = Shade.all.map(shade => Step.weigh(shade, :unchanged))
-  for (is_left, shade, loss, unraveled, pick, unwanted, only) in sittings {
-    part: Part = if is_left { :left } else { :right }
-    taper = Taper { count: 2, is_decrease: false, spot: :end, is_second_panel_only: false }
-    weighing = Step.weigh(shade, :lighter(loss))
-    steps.extend([
-      :knit(part, 3),
-      weighing,
-      :change_late(part, pick, :taper(taper), only),
-      weighing,
-    ])
-    if unraveled is some(count) { steps.extend([:unravel(part, count), :forget(unwanted)]) }
-  }
-
-  for part in [Part.left, :right] { steps.grow_by(18, :unravel(part, 1)) }
-  steps.extend([:forget(2), :forget(1), :forget(3)])
-  expect_agreement(unshaped_sweater(), steps)
-}
-
 // One knitter records each change once, in time. The other records it late on both sleeves, in
 // either order. The changes may be the same as each other.
 test "recording a shared change late on each like piece gives it to each once" (
@@ -306,56 +352,5 @@ test "recording a shared change late on each like piece gives it to each once" (
   late.run_all(knitting + on_first + on_second.reversed())
   for command in [Command.changes, :status, :yarn, :next(second.name)] {
     expect late.attempt(command) == in_time.attempt(command)
-  }
-}
-
-// Steps that are drawn freely seldom redraw a chart between knitting it and a late change.
-test "a late change after a chart is redrawn agrees with the model" (
-  sleeve: Design,
-  counts: [Small; 2],
-  changes: [(u8, Tweak); 3],
-) {
-  set_time_limit(120s)
-  var steps = List<Step>()
-  for count in counts {
-    steps.extend([:knit(:left, count), :revise(:left, :redraw, :undo), :knit(:left, 4)])
-    for (pick, tweak) in changes { steps.push(:change_late(:left, pick, tweak, false)) }
-  }
-
-  expect_agreement(Sweater { sleeve: sleeve.mended(), body: sleeve.mended() }, steps)
-}
-
-// Steps that are drawn freely seldom record the same late change on both sleeves.
-test "the same late change on both sleeves agrees with the model" {
-  taper = Taper { count: 2, is_decrease: false, spot: :end, is_second_panel_only: false }
-  tweak = each(Tweak.note, :taper(taper))
-  expect_agreement(unshaped_sweater(), [
-    :weigh(:a, :unchanged),
-    :finish(:left),
-    :finish(:right),
-    :weigh(:a, :lighter(600)),
-    :change_late(:left, 0, tweak, each(false, true)),
-    each(Step.weigh(:a, :lighter(100)), :revise(:right, :split_or_join, :undo)),
-    :change_late(:right, 0, tweak, each(false, true)),
-  ])
-}
-
-test "every piece can be followed from the cast-on to the end" (
-  sleeve: Design,
-  body: Design,
-  yoke: Yoke?,
-) {
-  set_time_limit(120s)
-  var sweater = Sweater { sleeve: sleeve.mended(), body: body.mended() }
-  if yoke is some(drawn) { sweater = with_yoke(sweater, drawn) }
-  var folder = Folder.of(sweater)
-  for part in sweater.parts() {
-    var printed = folder.attempt(:next(part.name))
-    for worked in Knitter { sweater }.rounds(part) else panic("a mended design can be knitted") {
-      expect_round(printed else "", worked)
-      printed = folder.attempt(done_command(part))
-    }
-
-    expect printed?.starts_with("{part.name} is finished") == true
   }
 }

@@ -1,8 +1,8 @@
 // Compares the lists and warnings that the commands print with the model's.
-import ./folder { Folder }
-import ./printed_round { expect_round }
 import ../model/knitter { Knitter, is_miss }
 import ../model/sweater { Part }
+import ./folder { Folder }
+import ./printed_round { expect_round }
 
 // Runs the commands that only report, and compares what they print with the model.
 pub fn expect_reports(model: Knitter, edit folder: Folder) {

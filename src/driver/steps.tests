@@ -1,10 +1,10 @@
 // Takes the same steps in the program and in the model.
 import ../commands { Command }
-import ./folder { Folder, change_command, done_command, weigh_command }
-import ./reports { expect_cut_offs, expect_new_ends, expect_new_misses, expect_reports }
 import ../model/knitter { Knitter, Made, Meant }
 import ../model/sweater { Part, Revision, Small, Sweater, Tweak, Worked }
 import ../model/yarn as yarn_model { Reading, Shade, in_grams }
+import ./folder { Folder, change_command, done_command, weigh_command }
+import ./reports { expect_cut_offs, expect_new_ends, expect_new_misses, expect_reports }
 
 // What the knitter does if an edit to the pattern would move their place.
 pub type Remedy = undo | unravel

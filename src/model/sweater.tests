@@ -56,7 +56,7 @@ pub type Revision =
   | redraw
   | split_or_join
 
-pub data Planned { stretch: Int, tapers: List<Taper> }
+data Planned { stretch: Int, tapers: List<Taper> }
 pub data Needle { columns: List<Int>, middle: Int }
 
 pub data Start { needles: List<Needle>, rows_done: Int = 0 }
@@ -165,7 +165,7 @@ pub fn Sweater.design(self, part: Part) -> Design {
   }
 }
 
-pub fn Design.text(self) -> Text { "cast on {@widths[0]} + {@widths[1]}\n{@instructions()}" }
+fn Design.text(self) -> Text { "cast on {@widths[0]} + {@widths[1]}\n{@instructions()}" }
 
 fn Design.instructions(self) -> Text {
   var text = ""
