@@ -6,6 +6,7 @@ import ./project { Forecast, Project }
 import ./refusal { Refusal }
 import ./weighing
 import ./yarn { Projection }
+import ./weights
 
 type Outlook { is_warning: Bool = false, text: Text }
 
@@ -110,7 +111,7 @@ fn without_rate(forecasts: [Forecast], color: Color, grams: Grams) -> Outlook {
 
   if grams > 0 {
     return Outlook {
-      text: "{color.name}: {weighing.describe(grams)} when weighed. Knit some, and weigh it again.\n",
+      text: "{color.name}: {weights.describe(grams)} when weighed. Knit some, and weigh it again.\n",
     }
   }
 
@@ -139,4 +140,4 @@ fn describe(color: Color, projection: Projection) -> Text {
     + "  Still to knit: {needs}\n"
 }
 
-fn tenths(weight: Int) -> Text { weighing.describe(Grams.units(weight * 10)) }
+fn tenths(weight: Int) -> Text { weights.describe(Grams.units(weight * 10)) }
