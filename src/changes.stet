@@ -7,9 +7,9 @@ import ./misses { Miss }
 import ./pattern { Pattern, Piece }
 import ./progress { Change, Progress, changes_due }
 import ./project { Project, recounting_keeps_up_to_date }
+import ./recounts
 import ./refusal { Refusal }
 import ./round { has_shaping }
-import ./weighing
 
 // Returns the change that the piece gets, which is new unless it was knitted without just such a
 // one. The project is left half changed if this fails, so it mustn't be saved then.
@@ -36,7 +36,7 @@ pub fn record(
   if is_late {
     earlier = copy project.progress
     project.add_late(piece, change)
-    weighing.recount(edit project.progress, earlier, piece.name, change)
+    recounts.apply(edit project.progress, earlier, piece.name, change)
     prove is_put_in(before, project, piece, change)
     prove if before.is_up_to_date(piece) and before.can_stay_up_to_date(change) {
       project.is_up_to_date(piece)
@@ -180,7 +180,7 @@ pub fn forget(edit project: Project, number: Int) {
   // Where an edit to the pattern has broken several changes, they can be forgotten one by one.
   change = project.progress.changes[at]
   passed = Trial.all.filter(trial => is_knittable(project, change, trial))
-  weighing.undo_recount(edit project.progress, change.number)
+  recounts.undo(edit project.progress, change.number)
   _ = project.progress.changes.remove(at)
   prove every piece: Piece {
     if was.is_up_to_date(piece) { project.is_up_to_date(piece) }

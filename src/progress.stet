@@ -53,7 +53,9 @@ pub data Weighing {
   // How far each piece had got, so that a late change can recount. Older files don't have this.
   rounds_done: List<RoundCount>? = none,
 
-  // There's one for each late change since, even if it added nothing. Older files don't have these.
+  // There's one for each late change since. Older files don't have these. One that added nothing is
+  // kept, since a weighing with none is taken to be later than the change, and may inherit
+  // another's.
   recounts: List<Recount> = [],
 }
 
@@ -77,8 +79,14 @@ pub fn Weighing.corrects(self, previous: Weighing) -> Bool {
 }
 
 // Returns none if that change hasn't been recorded late since this weighing.
-pub fn Weighing.added_by(self, change: Size) -> SizeDifference? {
-  @recounts.first_where(each => each.change == change)?.added
+pub fn Weighing.recount_for(self, change: Size) -> Recount? {
+  @recounts.first_where(each => each.change == change)
+}
+
+// Returns how many of the piece's rounds were knitted, or none if the weighing is too old to say.
+pub fn Weighing.listed_rounds(self, piece: Str) -> Size? {
+  some(listed) = @rounds_done else return none
+  listed.first_where(each => each.piece == piece)?.rounds else 0
 }
 
 // Whether this was weighed before the round was last knitted.
