@@ -1,5 +1,6 @@
 // Carries out a command on a project in memory, and returns what to print.
 import cli
+import ./change_text
 import ./changes
 import ./counts
 import ./misses
@@ -164,7 +165,7 @@ pub fn run(command: Command, edit project: Project) -> Text {
     every made in before.progress.changes {
       every piece in project.pattern.pieces {
         if misses.is_missed(project, piece, made) and not misses.is_missed(before, piece, made) {
-          changes.warns_of(result, made, piece)
+          change_text.warns_of(result, made, piece)
         }
       }
     }
@@ -228,13 +229,13 @@ pub fn run(command: Command, edit project: Project) -> Text {
       earlier = copy project
       recorded = change(edit project, piece, words.join(" "), scope)
       next = report.next_round(project, piece) + report.cut_offs(project)
-      recorded + changes.warnings(earlier, project) + next + yarn_text.warnings(project)
+      recorded + change_text.warnings(earlier, project) + next + yarn_text.warnings(project)
     }
-    :changes => changes.list(project)
+    :changes => change_text.list(project)
     :forget(number) => {
       earlier = copy project
       changes.forget(edit project, number)
-      "Forgot change {number}.\n" + changes.warnings(earlier, project)
+      "Forgot change {number}.\n" + change_text.warnings(earlier, project)
     }
     :weigh(name, weights) => {
       color = project.pattern.color(name)
@@ -279,7 +280,7 @@ fn change(edit project: Project, piece: Piece, words: Str, scope: Scope) -> Text
   watched = [piece] + joined
   before = watched.map(each => project.final_stitches(each))
   recorded = changes.record(edit project, piece, round, words, not scope.only)
-  changes.describe(project, recorded) + new_final_counts(project, watched, before)
+  change_text.describe(project, recorded) + new_final_counts(project, watched, before)
 }
 
 // Skipped rounds take their shaping with them, which is easy to overlook.

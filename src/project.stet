@@ -27,6 +27,10 @@ pub fn Forecast.check_ahead(self, number: Int) {
 
 pub fn Project.rounds_done(self, piece: Piece) -> Size { @progress.rounds(piece.name).size }
 
+pub fn Project.pieces_for(self, change: Change) -> List<Piece> {
+  @pattern.pieces.filter(piece => change.is_for(piece))
+}
+
 pub fn Project.place(self, piece: Piece) -> Place {
   spec rounds = @progress.rounds(piece.name)
   claim if rounds.is_empty() and piece.plan.beginning is :cast_on(counts) {
