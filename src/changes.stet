@@ -10,6 +10,7 @@ import ./project { Project, recounting_keeps_up_to_date }
 import ./recounts
 import ./refusal { Refusal }
 import ./round { has_shaping }
+import ./knittable
 
 // Returns the change that the piece gets, which is new unless it was knitted without just such a
 // one. The project is left half changed if this fails, so it mustn't be saved then.
@@ -46,7 +47,7 @@ pub fn record(
   }
 
   project.check_order()
-  for trial in Trial.all { check_knittable(project, change, trial) }
+  knittable.demand(project, change, knittable.Check.all)
   if is_late { project.check_joins_from(piece.name) }
   change
 }
@@ -102,55 +103,6 @@ fn check_timing(project: Project, piece: Piece, round: Int, wanted: Alteration) 
   }
 }
 
-// The pieces that a change is for have to stay knittable, however far they're later unraveled, and
-// so do those that are joined from them. These are tried apart, since a joined piece may have been
-// fitted to a sleeve as it was knitted.
-type Trial = own | joined | joined_once_unraveled
-
-fn check_knittable(project: Project, change: Change, trial: Trial) {
-  pieces = project.pieces_for(change)
-  match trial {
-    :own => for piece in pieces {
-      _ = project.forecast(piece)
-      for round in rounds_lacking_changes(project, piece) {
-        _ = unraveled(copy project, piece, round - 1).forecast(piece)
-      }
-    }
-    :joined => check_joined(project, pieces.map(piece => piece.name))
-    :joined_once_unraveled => for piece in pieces {
-      for round in rounds_lacking_changes(project, piece) {
-        check_joined(unraveled(copy project, piece, round - 1), [piece.name])
-      }
-    }
-  }
-}
-
-fn is_knittable(project: Project, change: Change, trial: Trial) -> Bool {
-  check_knittable(project, change, trial) catch _ { return false }
-  true
-}
-
-fn check_joined(project: Project, sources: [Text]) {
-  for joined in project.pattern.joined_from(sources) { _ = project.forecast(joined) }
-}
-
-// Unraveling only alters what's ahead of a piece if it goes back past one of these rounds.
-fn rounds_lacking_changes(project: Project, piece: Piece) -> List<Size> {
-  project.progress.changes
-    .filter(change => project.progress.was_knitted_without(piece, change))
-    .map(change => change.round)
-}
-
-// Any joins that lead from the piece are undone too.
-fn unraveled(take project: Project, piece: Piece, last: Int) -> Project {
-  for joined in project.pattern.joined_from([piece.name]) {
-    project.progress.unravel(joined.name, 0)
-  }
-
-  project.unravel(piece.name, last)
-  project
-}
-
 // The project is left half changed if this fails, so it mustn't be saved then.
 pub fn forget(edit project: Project, number: Int) {
   spec was = old project
@@ -173,9 +125,10 @@ pub fn forget(edit project: Project, number: Int) {
     }
   }
 
-  // Where an edit to the pattern has broken several changes, they can be forgotten one by one.
+  // Only the checks that pass now have to pass afterward. So where an edit to the pattern has
+  // broken several changes, they can be forgotten one by one.
   change = project.progress.changes[at]
-  passed = Trial.all.filter(trial => is_knittable(project, change, trial))
+  passed = knittable.passed(project, change)
   recounts.undo(edit project.progress, change.number)
   _ = project.progress.changes.remove(at)
   prove every piece: Piece {
@@ -185,7 +138,7 @@ pub fn forget(edit project: Project, number: Int) {
   }
 
   project.check_order()
-  for trial in passed { check_knittable(project, change, trial) }
+  knittable.demand(project, change, passed)
 }
 
 proof fn forgetting_alters_no_round(before: Project, after: Project, at: Size, piece: Piece) {
