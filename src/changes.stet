@@ -30,10 +30,10 @@ pub fn record(
   claim if succeeds { project.is_in_order() }
 
   wanted = alteration.parse(words, project.pattern, piece.plan)
-  check_timing(project, piece, round, wanted)
+  is_late = 1 <= round <= project.rounds_done(piece)
+  check_timing(project, piece, round, wanted, is_late)
   change = find_lacking(project, piece, round, wanted)
     else add_new(edit project.progress.changes, piece, round, wanted, is_copied)
-  is_late = round <= project.rounds_done(piece)
   if is_late {
     earlier = copy project.progress
     project.add_late(piece, change)
@@ -82,11 +82,10 @@ fn add_new(
 }
 
 // Refuses an alteration that couldn't take effect on this round.
-fn check_timing(project: Project, piece: Piece, round: Int, wanted: Alteration) {
+fn check_timing(project: Project, piece: Piece, round: Int, wanted: Alteration, is_late: Bool) {
   forecast = project.forecast(piece)
   if wanted is :add_rounds(_) and round == forecast.total_rounds() + 1 { return }
-  is_late = wanted.can_be_late() and 1 <= round <= forecast.knitted.size
-  if not is_late { forecast.check_ahead(round) }
+  if not (is_late and wanted.can_be_late()) { forecast.check_ahead(round) }
 
   rounds_left = forecast.total_rounds() - round + 1
   if wanted is :skip_rounds(count) and count > rounds_left {
