@@ -1,5 +1,5 @@
 // A pattern, and the knitter's progress through it.
-part edits, in_time, joined_round, late, like_pieces, order, same_ends
+part edits, ends, in_time, joined_round, late, like_pieces, order, same_ends
 
 import ./alteration { Alteration }
 import ./join { Ends }
@@ -42,41 +42,6 @@ pub fn Project.place(self, piece: Piece) -> Place {
   }
 
   if @progress.rounds(piece.name).last() is some(last) { last.place } else { @first_place(piece) }
-}
-
-pub fn Project.first_place(self, piece: Piece) -> Place {
-  join.first_place(piece, @ends_before(piece))
-}
-
-// Returns where each piece that leads to this one will end. Going down the pattern works each of
-// them out once, however many joins lead from it.
-pub fn Project.ends_before(self, piece: Piece) -> Ends {
-  claim if succeeds {
-    @ends_of(@pattern.leading_to(piece)) is some(found) and identical(result, found)
-  }
-
-  claim if succeeds { @has_saved_ends(result) }
-
-  leading = @pattern.leading_to(piece)
-  var ends: Ends = Map()
-  for at, above in leading {
-    invariant @ends_of(leading[..at]) is some(found) and identical(ends, found)
-    invariant @has_saved_ends(ends)
-
-    ends = @with_end(ends, above)
-  }
-
-  ends
-}
-
-fn Project.with_end(self, take ends: Ends, piece: Piece) -> Ends {
-  claim if succeeds and @pattern.pieces.has(piece) and @has_saved_ends(old ends) {
-    @has_saved_ends(result)
-  }
-
-  from = @progress.rounds(piece.name).last()?.place else join.first_place(piece, ends)
-  ends[piece.name] = @rounds_ahead(piece, from).last()?.place else from
-  ends
 }
 
 // Returns none if the piece is finished.
