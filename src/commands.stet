@@ -217,18 +217,18 @@ pub fn run(command: Command, edit project: Project) -> Text {
   check_edits_before(command, project)
   match command {
     :status => report.status(project) + report.cut_offs(project) + yarn_text.warnings(project)
-    :next(name) => next_round(project, project.pattern.piece(name))
+    :next(name) => next_with_warnings(project, project.pattern.piece(name))
     :done(name, options) => {
       piece = project.pattern.piece(name)
       project.knit_through(piece, options.through else (project.rounds_done(piece) + 1))
-      next_round(project, piece)
+      next_with_warnings(project, piece)
     }
     :unravel(name, round) => unravel(edit project, name, round)
     :change(name, words, scope) => {
       piece = project.pattern.piece(name)
       earlier = copy project
       recorded = change(edit project, piece, words.join(" "), scope)
-      next = report.next_round(project, piece) + report.cut_offs(project)
+      next = report.describe_next(project, piece) + report.cut_offs(project)
       recorded + change_text.warnings(earlier, project) + next + yarn_text.warnings(project)
     }
     :changes => change_text.list(project)
@@ -258,8 +258,8 @@ fn check_edits_before(command: Command, project: Project) {
   }
 }
 
-fn next_round(project: Project, piece: Piece) -> Text {
-  report.next_round(project, piece) + yarn_text.warnings(project)
+fn next_with_warnings(project: Project, piece: Piece) -> Text {
+  report.describe_next(project, piece) + yarn_text.warnings(project)
 }
 
 fn change(edit project: Project, piece: Piece, words: Str, scope: Scope) -> Text {
@@ -304,7 +304,7 @@ fn unravel(edit project: Project, name: Str, round: Int) -> Text {
   // The unraveling stands even if some other problem hides the next round.
   next = {
     project.check_edits(name)
-    next_round(project, project.pattern.piece(name))
+    next_with_warnings(project, project.pattern.piece(name))
   } catch refusal {
     "To go on: {refusal.message}.\n"
   }

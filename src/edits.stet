@@ -59,7 +59,7 @@ fn Project.check_rounds(self, piece: Piece, start: Place, rounds: [Knitted]) {
     invariant @leads_through(piece.plan, start, rounds[..index])
 
     made = @progress.changes_in(knitted)
-    replayed = round.next_round(piece.plan, place, alterations_of(made)) catch _ {
+    replayed = round.work_out(piece.plan, place, alterations_of(made)) catch _ {
       fail mismatch(piece.name, index + 1)
     }
 
@@ -77,7 +77,7 @@ pub spec fn Project.leads_through(self, plan: Plan, from: Place, rounds: [Knitte
   every at, knitted in rounds {
     before = place_after(from, rounds, at)
     made = @progress.changes.filter(change => knitted.changes.has(change.number))
-    round.next_round(plan, before, made.map(change => change.alteration)) returns some(next)
+    round.work_out(plan, before, made.map(change => change.alteration)) returns some(next)
       and round.follows(before.panels, next)
       and next.place == knitted.place
       and if next.place.chart_row is some(row) and row.is_plain() {

@@ -51,7 +51,7 @@ pub proof fn joining_keeps_every_stitch(
   if project.next_round(piece) returns some(first) and project.place(piece) returns start {
     due = changes_due(project.progress.changes, piece, 1).map(change => change.alteration)
     prove at < start.panels.size and join.is_taken_from(end, taken, start.panels[at])
-    prove round.next_round(piece.plan, start, due) returns some(same) and identical(same, first)
+    prove round.work_out(piece.plan, start, due) returns some(same) and identical(same, first)
     prove round.is_shaped_evenly(piece.plan, start, first.place, due, at + 1)
       or round.keeps_columns(start.panels[at], first.stitches[at], first.place.panels[at])
   }

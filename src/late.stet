@@ -45,7 +45,7 @@ pub spec fn Project.is_worked_with(
     return rounds[at].changes == changes.map(change => change.number)
   }
 
-  work_round(@pattern, piece.plan, from, changes) returns some(next)
+  round_with_changes(@pattern, piece.plan, from, changes) returns some(next)
     and round.follows(from.panels, next)
     and rounds[at].is_record_of(next, changes)
 }
@@ -61,7 +61,9 @@ pub spec fn Project.is_round_as_drawn(self, piece: Piece, at: Int) -> Bool {
   knitted = rounds.get(at) else return false
   made = @progress.changes.filter(change => knitted.changes.has(change.number))
   @first_place(piece) returns first
-    and work_round(@pattern, piece.plan, place_after(first, rounds, at), made) returns some(next)
+    and round_with_changes(@pattern, piece.plan, place_after(first, rounds, at), made) returns some(
+      next
+    )
     and every color: Symbol {
       stitches_in(knitted.colors, color)
         == next.stitches.sum(panel => panel.count(stitch => stitch.color == color))
@@ -118,7 +120,11 @@ fn Project.check_as_drawn(self, piece: Piece, kept: Size) {
 // Returns a knitted round as it's worked afresh from this place, with the changes that it names.
 fn Project.reworked(self, piece: Piece, number: Int, from: Place, knitted: Knitted) -> Knitted {
   made = @progress.changes_in(knitted)
-  next = @round_with(piece, number, from, made) else panic("shaping adds or skips no round")
+  worked = round_with_changes(@pattern, piece.plan, from, made) catch refusal {
+    fail on_round(piece, number, refusal)
+  }
+
+  next = worked else panic("shaping adds or skips no round")
   Knitted { ..Knitted.of(next, made), stamp: knitted.stamp }
 }
 

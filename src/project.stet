@@ -52,16 +52,17 @@ pub fn Project.next_round(self, piece: Piece) -> Round? {
   claim if succeeds {
     due = changes_due(@progress.changes, piece, @progress.rounds(piece.name).size + 1)
     alterations = due.map(change => change.alteration)
-    round.next_round(piece.plan, @place(piece), alterations) returns _
-      and identical(result, round.next_round(piece.plan, @place(piece), alterations))
+    round.work_out(piece.plan, @place(piece), alterations) returns _
+      and identical(result, round.work_out(piece.plan, @place(piece), alterations))
   }
 
-  @round_from(piece, @rounds_done(piece) + 1, @place(piece))
+  @round_with_due_changes(piece, @rounds_done(piece) + 1, @place(piece))
 }
 
-fn Project.round_from(self, piece: Piece, number: Int, place: Place) -> Round? {
+// Returns the piece's round of this number, if it starts at `place`.
+fn Project.round_with_due_changes(self, piece: Piece, number: Int, place: Place) -> Round? {
   claim if succeeds {
-    work_round(
+    round_with_changes(
       @pattern,
       piece.plan,
       place,
@@ -75,21 +76,24 @@ fn Project.round_from(self, piece: Piece, number: Int, place: Place) -> Round? {
     if result is some(next) { round.rounds_left(piece.plan, next.place) == left - 1 }
   }
 
-  @round_with(piece, number, place, @progress.changes_on(piece, number))
-}
-
-fn Project.round_with(self, piece: Piece, number: Int, place: Place, changes: [Change]) -> Round? {
-  work_round(@pattern, piece.plan, place, changes) catch refusal {
-    fail Refusal { message: "{piece.name}, round {number}: {refusal.message}" }
+  due = @progress.changes_on(piece, number)
+  round_with_changes(@pattern, piece.plan, place, due) catch refusal {
+    fail on_round(piece, number, refusal)
   }
 }
 
-// Every round that's printed, forecast or recorded comes from here.
-fn work_round(pattern: Pattern, plan: Plan, place: Place, changes: [Change]) -> Round? {
+// Adds to a refusal which round it's about.
+fn on_round(piece: Piece, number: Int, refusal: Refusal) -> Refusal {
+  Refusal { message: "{piece.name}, round {number}: {refusal.message}" }
+}
+
+// Returns the round after `place`, with just these changes. Every round that's printed, forecast or
+// recorded comes from here.
+fn round_with_changes(pattern: Pattern, plan: Plan, place: Place, changes: [Change]) -> Round? {
   claim if succeeds {
     alterations = changes.map(change => change.alteration)
-    round.next_round(plan, place, alterations) returns _
-      and identical(result, round.next_round(plan, place, alterations))
+    round.work_out(plan, place, alterations) returns _
+      and identical(result, round.work_out(plan, place, alterations))
   }
 
   claim if succeeds and result is some(next) { round.follows(place.panels, next) }
@@ -101,7 +105,7 @@ fn work_round(pattern: Pattern, plan: Plan, place: Place, changes: [Change]) -> 
     }
   }
 
-  next = try round.next_round(plan, place, alterations_of(changes))
+  next = try round.work_out(plan, place, alterations_of(changes))
   named = next.place.yarns.values() + next.place.yarns.keys()
   if named.first_where(color => not pattern.has_color(color)) is some(color) {
     fail Refusal { message: "a change uses the color '{color}', which has left the pattern" }
@@ -119,7 +123,7 @@ pub spec fn Project.is_round(
   knitted: Knitted,
 ) -> Bool {
   changes = changes_due(@progress.changes, piece, number)
-  work_round(@pattern, piece.plan, from, changes) returns some(next)
+  round_with_changes(@pattern, piece.plan, from, changes) returns some(next)
     and round.follows(from.panels, next)
     and knitted.is_record_of(next, changes)
 }
@@ -171,7 +175,12 @@ pub spec fn Project.is_forecast(self, piece: Piece, forecast: Forecast) -> Bool 
 pub spec fn Project.are_last_rounds(self, piece: Piece, start: Place, ahead: [Knitted]) -> Bool {
   due = changes_due(@progress.changes, piece, @rounds_done(piece) + ahead.size + 1)
   @are_rounds(piece, @rounds_done(piece), start, ahead)
-    and work_round(@pattern, piece.plan, place_after(start, ahead, ahead.size), due) returns none
+    and round_with_changes(
+      @pattern,
+      piece.plan,
+      place_after(start, ahead, ahead.size),
+      due,
+    ) returns none
 }
 
 pub spec fn Project.is_unchanged(self, piece: Piece) -> Bool {
@@ -208,7 +217,7 @@ fn Project.rounds_ahead(self, piece: Piece, start: Place) -> List<Knitted> {
 
   done = @rounds_done(piece)
   var ahead = List<Knitted>(), place = copy start
-  while @round_from(piece, done + ahead.size + 1, place) is some(next) {
+  while @round_with_due_changes(piece, done + ahead.size + 1, place) is some(next) {
     invariant identical(place, place_after(start, ahead, ahead.size))
     invariant @are_rounds(piece, done, start, ahead)
     invariant if round.is_within(piece.plan, start) { round.is_within(piece.plan, place) }

@@ -9,7 +9,7 @@ import ./round { Place, Round }
 import ./round_text
 
 // Returns the piece's next round, or says that it's waiting or finished.
-pub fn next_round(project: Project, piece: Piece) -> Text {
+pub fn describe_next(project: Project, piece: Piece) -> Text {
   claim if succeeds and not project.is_waiting(piece) and project.next_round(piece) is some(next) {
     result.contains(round_text.instructions(next, project.pattern))
   }

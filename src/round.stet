@@ -59,7 +59,7 @@ pub fn has_shaping(plan: Plan, from: Position, to: Position) -> Bool {
 
 // Returns the round after `from`, with the alterations that start on it, or none if the piece is
 // finished.
-pub fn next_round(plan: Plan, from: Place, alterations: [Alteration] = []) -> Round? {
+pub fn work_out(plan: Plan, from: Place, alterations: [Alteration] = []) -> Round? {
   claim if succeeds and result is some(round) { follows(from.panels, round) }
 
   // A round takes one off those that are left, and a piece ends only when there are none.

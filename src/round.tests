@@ -23,7 +23,7 @@ fn knit(instructions: Str, changes: [(Int, Str)] = []) -> List<Text> {
   loop {
     due = changes.filter(change => change.0 == rounds.size + 1)
     alterations = due.map(change => alteration.parse(change.1, pattern, plan))
-    round = next_round(plan, place, alterations) else break
+    round = work_out(plan, place, alterations) else break
     panels = round.stitches.map(panel => panel.map(stitch => "{stitch.color}").join(""))
     rounds.push(panels.join("|"))
     place = round.place
