@@ -15,19 +15,33 @@ pub proof fn like_pieces_get_the_same_rounds(project: Project, first: Piece, sec
   }
 
   like_pieces_keep_step(project, first, second, done)
-  same_changes_due(project.progress.changes, first, second, done + 1)
+  like_pieces_get_the_same_changes(project.progress.changes, first, second, done + 1)
 }
 
 // Whether no change up to round `last` is for just one of these pieces.
 pub spec fn shares_changes(changes: [Change], a: Piece, b: Piece, last: Int) -> Bool {
-  every change in changes {
-    change.round > last or change.is_copied or (change.piece != a.name and change.piece != b.name)
-  }
+  every change in changes { change.round > last or is_for_both_or_neither(change, a, b) }
 }
 
-proof fn same_changes_due(changes: [Change], a: Piece, b: Piece, number: Int) {
-  require a.is_like(b), shares_changes(changes, a, b, number)
+pub spec fn is_for_both_or_neither(change: Change, a: Piece, b: Piece) -> Bool {
+  change.is_copied or (change.piece != a.name and change.piece != b.name)
+}
+
+// Of two pieces that are alike, each gets every change that's made on either, in the same order
+// and on the same round, unless it was meant for one alone.
+pub proof fn like_pieces_get_the_same_changes(changes: [Change], a: Piece, b: Piece, number: Int) {
+  require a.plan.piece_names == b.plan.piece_names
+  require a.plan.piece_names.has(a.name), b.plan.piece_names.has(b.name)
+  require every change in changes {
+    change.round != number or is_for_both_or_neither(change, a, b)
+  }
+
   claim changes_due(changes, a, number) == changes_due(changes, b, number)
+  claim every change in changes {
+    if change.piece == a.name and change.round == number {
+      changes_due(changes, b, number).has(change)
+    }
+  }
 }
 
 proof fn like_pieces_keep_step(project: Project, a: Piece, b: Piece, done: Int) {
@@ -43,6 +57,6 @@ proof fn like_pieces_keep_step(project: Project, a: Piece, b: Piece, done: Int) 
 
   if done > 0 {
     like_pieces_keep_step(project, a, b, done - 1)
-    same_changes_due(project.progress.changes, a, b, done)
+    like_pieces_get_the_same_changes(project.progress.changes, a, b, done)
   }
 }

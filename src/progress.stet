@@ -232,21 +232,6 @@ pub fn Progress.was_knitted_without(self, piece: Piece, change: Change) -> Bool 
   change.is_for(piece) and not knitted.changes.has(change.number)
 }
 
-// Of two pieces that are alike, each gets every change that's made on either, in the same order
-// and on the same round, unless it was meant for one alone.
-pub proof fn like_pieces_get_the_same_changes(progress: Progress, a: Piece, b: Piece, round: Int) {
-  require a.plan.piece_names == b.plan.piece_names
-  require a.plan.piece_names.has(a.name), b.plan.piece_names.has(b.name)
-  require every change in progress.changes { change.round != round or change.is_copied }
-
-  claim progress.changes_on(a, round) == progress.changes_on(b, round)
-  claim every change in progress.changes {
-    if change.piece == a.name and change.round == round {
-      progress.changes_on(b, round).has(change)
-    }
-  }
-}
-
 pub fn Progress.rounds(self, piece: Str) -> [Knitted] {
   if @pieces.get(piece) is some(rounds) { rounds } else { [] }
 }
