@@ -8,10 +8,15 @@ pub data Pattern { colors: List<Color> = [], pieces: List<Piece> = [] }
 
 pub data Color { symbol: Symbol, name: Text }
 
-// The rows, and each row's stitches, are in the order in which they're knitted. Plain knitting is
-// a chart of one stitch.
+// The rows, and each row's stitches, are in the order in which they're knitted.
 pub data Chart { name: Text, rows: List<List<Symbol>> }
   where rows.size > 0, every row in rows { row.size > 0 }
+
+// This is saved with each plain round, so changing it would move every knitter's place.
+pub const plain_chart_name = "plain"
+
+// A `knit` line that names a color follows a chart of one stitch.
+pub fn Chart.plain(color: Symbol) -> Chart { Chart { name: plain_chart_name, rows: [[color]] } }
 
 // A stretch of rounds that follow one chart.
 pub data Band { chart: Chart, rounds: Count, is_centered: Bool }

@@ -96,7 +96,7 @@ fn in_use(name: Str) -> Refusal { Refusal { message: "'{name}' is already in use
 fn Reader.find_chart(self, name: Str) -> Chart? {
   if @charts.first_where(chart => chart.name == name) is some(chart) { return chart }
   color = try @pattern.colors.first_where(color => color.is_called(name))
-  Chart { name: "plain", rows: [[color.symbol]] }
+  Chart.plain(color.symbol)
 }
 
 // A chart is drawn as it looks when knitted, so it's read from the bottom right.

@@ -1,7 +1,7 @@
 // Works out a piece's next round from the place where the last one left it.
 import ./alteration { Alteration }
 import ./panel { Count, Panel, Row, Shape, Stitch, Symbol, is_stacked }
-import ./pattern { Plan }
+import ./pattern { Plan, plain_chart_name }
 import ./refusal { Refusal }
 import ./shaping { Shaping }
 
@@ -17,8 +17,9 @@ pub data Place {
 // Which row of which chart a round follows, and all else that decides where its motifs stand.
 pub data ChartRow { chart: Text, number: Size, width: Size, is_centered: Bool }
 
-// Whether the round's `knit` line names a color, and not a chart.
-pub fn ChartRow.is_plain(self) -> Bool { @width == 1 and @chart == "plain" }
+// Whether the round's `knit` line names a color, and not a chart. The knitter's own chart is taken
+// for one if it has the same name and width.
+pub fn ChartRow.is_plain(self) -> Bool { @width == 1 and @chart == plain_chart_name }
 
 pub data Round {
   stitches: List<List<Stitch>>,  // There's a list for each panel.
