@@ -3,14 +3,13 @@ part recorded
 
 import ./alteration { Alteration }
 import ./counts
-import ./misses { Miss }
-import ./pattern { Pattern, Piece }
+import ./knittable
+import ./pattern { Piece }
 import ./progress { Change, Progress, changes_due }
 import ./project { Project, recounting_keeps_up_to_date }
 import ./recounts
 import ./refusal { Refusal }
 import ./round { has_shaping }
-import ./knittable
 
 // Returns the change that the piece gets, which is new unless it was knitted without just such a
 // one. The project is left half changed if this fails, so it mustn't be saved then.

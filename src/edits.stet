@@ -19,8 +19,7 @@ pub fn Project.check_edits(self, in_hand: Str?) {
   @check_place()
 
   // Without its symbol, a color's yarn would stop being counted. A fault in the rounds to come is
-  // told first, but is only looked for here, since otherwise the command finds it, or is there to
-  // mend it.
+  // told before that. If no color is lost, the command finds such a fault itself, as it forecasts.
   if @lost_knitted_color() is some(lost) {
     @check_rounds_to_come(in_hand)
     fail Refusal {

@@ -41,10 +41,9 @@ fn miscount(weighing: Weighing, before: Progress, after: Progress, piece: Str) -
   count = min(weighed, before.rounds(piece).size)
   counted = yarn.lengths_in(before.rounds(piece)[..count], weighing.color)
 
-  // Stamps only show that the change's own round is the one that was weighed, and older files have
-  // none. Later rounds may have been unraveled and knitted again, larger. These must have been if
-  // they hold more than the weighing counted in all, and recounting them could take it below
-  // nothing.
+  // The stamps only vouch for the change's own round, and older files have none. The rounds after
+  // it may have been unraveled and knitted again. If they now hold more than the weighing counted
+  // in all, they can't be the ones that were weighed, and a recount could take it below zero.
   if counted > weighing.lengths_knitted { return 0 }
   yarn.lengths_in(after.rounds(piece)[..count], weighing.color) - counted
 }
