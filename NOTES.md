@@ -27,7 +27,6 @@ Patterns and edits:
 - So that a mistyped number can't fill the memory, a count in a pattern or a change is at most
   10,000, as are a panel's stitches and a piece's planned rounds. A weighing is at most 1,000 kg,
   and has up to two decimal places.
-- A pattern covers knitting in the round.
 - Every chart keeps to the columns of the cast-on, or of the last even shaping.
 - Several decreases at one end of a panel are worked as one, such as k3tog.
 - A pattern or a change is refused if any round still to come can't be knitted, in any piece. That

@@ -1,35 +1,75 @@
 # Colorwork Place Keeper
 
-`colorwork` keeps your place through repeating color charts and shaping, prints each round as runs
-of colors, copies your changes from one sleeve to the other, joins the pieces into a yoke, and warns
-if a color will run short.
+`colorwork` is a command for knitters who work stranded colorwork in the round, as in a Shetland
+sweater. It keeps your place through repeating charts and shaping, and prints each round as runs of
+colors. It also copies your changes from one sleeve to the other, joins the pieces into a yoke, and
+warns you if a color will run short.
+
+## Getting started
 
 Build it with `stet release -o out/colorwork`, and put out/ on your PATH. A project is a folder with
 a pattern.txt. Run the command there, or name the folder with `-C`. Your place is kept beside the
-pattern, in progress.json. To try it, go to a copy of example/:
+pattern, in progress.json.
 
-    $ colorwork weigh Fawn 2x25                  # two balls of 25 g
-    $ colorwork next left-sleeve                 # print the round to knit
-    $ colorwork done left-sleeve                 # record it, and print the one after
+To try it, make a copy of example/, which is a child's sweater, and go into that folder. Weigh a color
+before you begin, here two balls of 25 g, and ask for a piece's `next` round:
+
+    $ colorwork weigh Fawn 2x25
+    You have 50 g of Fawn in all.
+    Fawn: 50 g when weighed. Knit some, and weigh it again.
+    $ colorwork next left-sleeve
+    left-sleeve, round 1 of 94: rib row 1
+      First cast on 40, and join.
+      10 times: k2 Moorit, k2 Fawn
+      (40 stitches)
+
+When you've knitted that round, `done` records it and prints the one after. You can record several at
+once:
+
+    $ colorwork done left-sleeve
+    left-sleeve, round 2 of 94: rib row 1
+      10 times: k2 Moorit, k2 Fawn
+      (40 stitches)
     $ colorwork done left-sleeve --through 24
     left-sleeve, round 25 of 94: oxo row 3
       M1 Fawn, k1 Fawn
       3 times: k2 Moorit, k2 Fawn, k1 Moorit, k2 Fawn, k2 Moorit, k3 Fawn
       k2 Moorit, k2 Fawn, k1 Moorit, k2 Fawn, k2 Moorit, k1 Fawn, M1 Fawn
       (49 stitches, from 47)
+
+`k3` is knit three, `M1` is make one, and `k2tog` is knit two together, leaning whichever way you like.
+
+Weigh the balls again now and then, to learn whether they'll last. If you go wrong, `unravel` puts an
+earlier round back on your needles. `status` shows where every piece stands.
+
     $ colorwork weigh Fawn 22 25
     You have 47 g of Fawn in all.
     Warning: Fawn will be about 82.1 g short (47 g left, 129.1 g needed).
       Still to knit: body 56.1 g, left-sleeve 16.4 g, right-sleeve 19.4 g, yoke 37.2 g
-    $ colorwork change left-sleeve add 9 rounds  # right-sleeve will do the same
-    $ colorwork unravel left-sleeve 20           # round 20 is on the needles again
+    $ colorwork unravel left-sleeve 20
+    Unraveled left-sleeve to round 20.
+    left-sleeve, round 21 of 94: peerie row 3
+      23 times: k1 Moorit, k1 Madder
+      k1 Moorit
+      (47 stitches)
+    Warning: Fawn will be about 82.2 g short (47.1 g left, 129.3 g needed).
+      Still to knit: body 56.1 g, left-sleeve 16.6 g, right-sleeve 19.4 g, yoke 37.2 g
     $ colorwork status
+    Piece         Rounds done  Stitches now  Next
+    body              0 of 85             -  rib row 1
+    left-sleeve      20 of 94            47  peerie row 3
+    right-sleeve      0 of 94             -  rib row 1
+    yoke              0 of 54             -  waiting
+    Warning: Fawn will be about 82.2 g short (47.1 g left, 129.3 g needed).
+      Still to knit: body 56.1 g, left-sleeve 16.6 g, right-sleeve 19.4 g, yoke 37.2 g
 
-`k3` is knit three, `M1` is make one, and `k2tog` is knit two together, leaning whichever way you
-like. The exit code is 1 if a command or the pattern is refused, 2 for a wrong option or a file that
-can't be read or saved, and 3 if the command was carried out but its output was lost.
+`colorwork --help` lists all the commands. The exit code is 1 if a command or the pattern is refused, 2
+for a wrong option or a file that can't be read or saved, and 3 if the command was carried out but its
+output was lost.
 
 ## The pattern
+
+pattern.txt lists the colors, the charts and the pieces. This one shows most of what it can say:
 
     color . Moorit       # A symbol for the charts, and a name of one word.
     color x Fawn
@@ -95,10 +135,11 @@ taken, hold a whole panel, or be for pieces that are alike.
 
 ## Changes
 
-`colorwork change PIECE …` departs from the pattern on the next round, or on `--round N`. Pieces that
-are alike get it on the same round, whichever you knit first, unless you add `--only`. A change
-stays with each piece that it was recorded for, by name, even if you later give each its own `piece`
-block. Changes that you make after that go to their own piece alone.
+A *change* departs from the pattern, as `colorwork change left-sleeve add 9 rounds` does. It's made on
+the next round, or on `--round N`. Pieces that are alike get it on the same round, whichever you knit
+first, unless you add `--only`. A change stays with each piece that it was recorded for, by name, even
+if you later give each its own `piece` block. Changes that you make after that go to their own piece
+alone.
 
 | Words | What happens |
 |-|-|
@@ -110,9 +151,8 @@ block. Changes that you make after that go to their own piece alone.
 | `note smaller needles` | The note is shown with the round. |
 
 `increase`, `decrease`, `skip shaping` and `note` can be recorded *late*, on a round that's knitted,
-even in a finished piece. It means that you really knitted that round that way:
-
-    $ colorwork change left-sleeve skip shaping --round 20   # you left out that increase
+even in a finished piece. It means that you really knitted that round that way. If you left out the
+increase on round 20, run `colorwork change left-sleeve skip shaping --round 20`.
 
 The piece keeps its number of rounds done, and its stitches and yarn are counted afresh from there, in
 the weighings since as well (see Yarn). Those rounds keep the other changes that they were knitted with,
