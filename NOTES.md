@@ -71,7 +71,6 @@ Changes:
 Yarn:
 - A float takes a quarter of a stitch's yarn, and each color in a round is carried all the way round.
   Casting on and off aren't counted.
-- Unraveled yarn is used again. If it's thrown away, the next weighing puts the stock right.
 - Once they're corrected, two weighings count toward a rate only if more of the color was knitted and
   its weight didn't rise. A color with no rate of its own goes by the other colors' weighings alone.
 - Yarn that's needed is rounded up to a tenth of a gram for each piece, and what's left is rounded down.

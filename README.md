@@ -197,8 +197,7 @@ Late shaping *recounts* how much had been knitted at each weighing that was made
   even a slip that you put right with `done`. If you unraveled the round and knitted it again with an
   older `colorwork`, that isn't known, and the weighing is recounted.
 - If only later rounds were unraveled, those that you've knitted again are recounted as they are now.
-  The rest keep their old counts, which can skew the rate, or keep the next weighing from being a
-  correction. To avoid that, record them as `done`, record the change, and `unravel` them again.
+  The rest keep their old counts (see Limits).
 - `forget` takes off each weighing just what that change added to it, and a correction of such a
   weighing stays one. Any other weighing that you made after recording the change keeps its count, so
   `unweigh` it if the change was a slip. A recount that an older `colorwork` saved isn't undone.
@@ -208,8 +207,33 @@ While a weighed color's symbol is missing from the pattern, `status`, `next`, `d
 be dropped or given another symbol, `unweigh` it until it has no weighing left.
 
 The same goes for a symbol that's in a knitted round, until you put it back or unravel those rounds. Any
-other refusal of the edit comes first. Colors are known by their symbols alone, so nothing notices if
-you swap two colors' symbols, or give one's old symbol to another.
+other refusal of the edit comes first.
+
+## Limits
+
+Each of these can mislead you, and none is refused.
+
+- **A late change while later rounds are unraveled** leaves a weighing of those rounds with its old
+  counts, so weighing again can give a wild rate. Record them as `done`, record the change, and `unravel`
+  them again. If it's too late for that, `unweigh` the color back through that weighing, and weigh afresh.
+- **Rounds that you add after a skip has ended a piece** can be lost, if the skip was of more rounds than
+  the piece now has left. `forget` both changes, skip just the rounds that are left, and add them again.
+- **A chart that's one stitch wide and named `plain`** starts again at a join, with no warning. Give it
+  another name before you knit it.
+- **Swapping two colors' symbols** swaps their weighings too, and so can hide a shortage. Once a color is
+  weighed or knitted, keep its symbol, and give that to no other. If you've swapped them, swap them back.
+- **Deleting a chart row below your place** keeps your row number, so you pass over a row. Unravel to
+  before that row first, or leave the row in.
+- **Making two pieces alike again, when each had the same change,** gives both of them that change twice.
+  Look at `changes`, and `forget` one of the two before you knit its round.
+- **A mistyped `--new`** isn't put right by weighing again, though that prints "This corrects". `unweigh`
+  the color back through the slip, and then weigh again.
+- **A weighing that's too high** "doesn't count toward the rate", but the next weighing is measured from
+  it, and shows a wild shortage. Weigh again before you knit on, or later `unweigh` back through it.
+- **Throwing unraveled yarn away** spoils the rate, since that yarn is taken to be used again. Weigh the
+  color just before you unravel, and again without that yarn before you knit on.
+- **A progress.json that's a broken link** looks like a project that isn't begun, and `done` may start
+  again from round 1. If `status` shows nothing knitted, mend the link before you record anything.
 
 ## What's proved, and what's tested
 
