@@ -49,7 +49,8 @@ Joins:
 Changes:
 - A piece that a change wasn't recorded for, such as one that's renamed, added or made like another,
   shares it only while it's like a piece that it was recorded for, and never if it's `--only`. A lost
-  piece that a change was only copied to is taken to be dropped.
+  piece that a change was only copied to is taken to be dropped. A change in an older progress.json
+  was recorded for one piece alone.
 - A change is refused if a piece couldn't be finished after unraveling back past it, or if a piece
   that's joined from that one then couldn't. That's tried for each piece that the change is for, one
   at a time. So unraveling a source can leave a joined piece to be mended, and then says so.

@@ -156,8 +156,9 @@ increase on round 20, run `colorwork change left-sleeve skip shaping --round 20`
 
 The piece keeps its number of rounds done, and its stitches and yarn are counted afresh from there, in
 the weighings since as well (see Yarn). Those rounds keep the other changes that they were knitted with,
-and gain no others. A like piece that has knitted that round is left as it is. It's refused if the shaping
-doesn't fit that round, if there's none to skip, or if a later round then couldn't be worked.
+and gain no others. A late note alters no count. A like piece that has knitted that round is left as it is.
+The change is refused if the shaping doesn't fit that round, if there's none to skip, or if a later round
+then couldn't be worked.
 
 Late shaping is also refused if you've redrawn a chart so that its round, or a later one that's knitted,
 would have other counts of its colors. Restore the chart, record the change and redraw it again, or else
@@ -185,7 +186,8 @@ Record the rounds that you've knitted, and then list the weight of **every** bal
 `colorwork weigh Moorit 12.5 4x25`. Put balls that you've just bought last, after `--new`, as in
 `12.5 --new 25 26`, or `0 --new 2x25` if the old ones are used up. Two weighings with some knitting
 between them give a rate, and from then on a color that's short, or has under a tenth to spare, is
-shown with every round. `colorwork yarn` shows all the colors.
+shown with every round. With no rate yet, a color is short only if it weighed nothing. `colorwork yarn`
+shows all the colors.
 
 To correct a weighing, up or down, weigh again with just as much of that color knitted. However many
 come in a row, every rate goes by the last total, and the `--new` balls of them all still count as
@@ -235,111 +237,44 @@ Each of these can mislead you, and none is refused.
 - **A progress.json that's a broken link** looks like a project that isn't begun, and `done` may start
   again from round 1. If `status` shows nothing knitted, mend the link before you record anything.
 
-## What's proved, and what's tested
+## What's proved, and what's only tested
 
-The proofs start from the pattern and the progress as they were read, and are about commands that
-are carried out. Reading both files and a change's words, saving the result and accepting a fair
-command are only tested.
+What's *proved* has been checked by a computer for every possible pattern and history. The proofs begin
+once your files have been read, and are about commands that are carried out.
 
-Two proofs below are only for a piece that's *up to date*: its knitted rounds are just what today's
-pattern and changes would give. That leaves out a piece that was knitted without one of its changes,
-or whose knitted chart rows have been redrawn. They also leave out a joined piece, a piece with a late
-note, and a late change in a progress.json that's been edited to give two changes the same number.
+- **Stitches.** The round that `next`, `done` or `change` gives you uses exactly the stitches on your
+  needles, and `done` records that same round. At a join, the stitches that you work and those that you
+  hold add up to those of the source's last knitted round.
+- **Motifs.** Each stitch has its chart's color, or the yarn that you use for it. Unless a panel is shaped
+  `evenly`, its stitches stay in their chart columns, through shaping and through a join.
+- **Your place.** Knitting on and then unraveling gives back the same place, counts and next round. Only
+  `done` and `unravel` alter how many rounds a piece has done, and only for the piece that you name.
+- **The second sleeve.** A new change is recorded for both sleeves, unless it's `--only`, and stays with
+  both if you split them. Up to any `--only` change, each round of the second has the first's place,
+  changes and number of stitches in each color.†
+- **Late changes.** Late shaping gives a piece the same rounds and counts as if you'd recorded it in
+  time.† It alters no weighing from before its round was last knitted, unless an older `colorwork`
+  recorded that round. A new late change never doubles one that its piece was knitted without.
+- **Yarn.** If a weighed color that you still need will run short at its rate, `status`, `next`, `done`,
+  `change` and `yarn` warn you, counting every unfinished piece, begun or not. A slip and its correction
+  give the same rate as one weighing with the last total and the new balls of both. All this trusts the
+  record of how much had been knitted at each weighing, whose recounts are only tested.
 
-**Stitches**
-- Proved: in each panel, the round that `next`, `done` or `change` prints uses exactly the stitches
-  that your place has, and leaves exactly those that it makes. Folding it into runs and repeats
-  changes no stitch. `done` records that same round, with its count of each color, and each further
-  round of `--through` follows the one before.
-- Only tested: putting the runs into words, the stitch count below them, how many stitches the
-  shaping adds or removes, and what a change does to a round's shaping or yarns.
+† These two hold only while a piece's knitted rounds are just what today's pattern and changes give. They
+leave out a joined piece, one that was knitted without one of its changes, one with a late note or a
+redrawn chart, and a progress.json that you've edited by hand.
 
-**Motifs**
-- Proved: that round follows the next row of its `knit` line's chart, and each stitch has the row's
-  color for its column, or the yarn that stands in for it. On every row, unless the panel is shaped
-  `evenly` there, a stitch whose column was in the round before is worked into the stitch in that
-  column. Columns can only move where a `knit` line begins, or on a first row that's all one color.
-- Only tested: which column is the middle one after a cast-on or an even shaping.
+Some rules are *checked as a command runs*, and it's proved that the command is refused if they fail.
+Every command but `unravel` checks that the pattern still leads to your place, and that no begun piece has
+an unfinished source. `weigh` and the five above check that no weighed or knitted symbol is missing. Late
+shaping checks that a redrawn chart wouldn't alter a knitted round's counts.
 
-**Joins**
-- Proved: when you're given round 1, the stitches that it uses in a joined panel and those that are
-  held come to exactly those of the source's last knitted round. Unless the panel is shaped `evenly`
-  there, it keeps its middle, and a new stitch in a joined stitch's column is worked into that stitch.
-- Checked as each command runs: no begun piece has a source with a round left. It's proved that no
-  command succeeds otherwise, but for an `unravel` after an edit has already broken that rule.
-- Only tested: that no two pieces have one name and no panel is taken twice, a source whose rounds are
-  all skipped, the size of a piece that's still waiting, which row a join starts on, the warnings of a
-  motif that's cut off, what's printed of the join or the wait, and what a change to a source is
-  refused for or prints.
+Everything else is *only tested*, on examples and against a separate model of a sweater. That includes:
+- reading your pattern, your changes and your weights, and accepting a fair command;
+- how many stitches the shaping adds or removes, where a chart is centered, and which row a join starts on;
+- putting a round into words, the printed grams, and what `unravel` and `weigh` print;
+- finding the changes that miss a piece, and that forgetting a late change leaves no trace;
+- that a refused command saves nothing, and that a crash, a power cut or two commands at once leave you
+  the old place or the new one.
 
-**Your place**
-- Proved: unraveling keeps exactly the rounds up to the one that you name. Knitting on and then
-  unraveling gives back the same place, counts and next round, and alters no change or weighing. Only
-  `done`, `unravel` and a late change alter a piece's rounds, and only those of the piece that they name.
-- Checked as each command but `unravel` runs: the pattern still leads through every saved round to
-  your place, with each plain round in the color that you knitted. It's proved that none of them
-  succeeds otherwise. A chart's row is known by its number, and what's drawn in it isn't compared.
-- Only tested: the round that `unravel` prints, and that a refused command saves nothing. A crash, a
-  power cut or a second command at the same time leaves the old place or the new one.
-
-**Late changes**
-- Proved: no change alters how many rounds any piece has done, and only shaping or a note can be late.
-  The rounds before a late change stay as they were. Its own round gains it, and that round and the
-  later ones otherwise have just the changes that they had.
-- Proved: a late note alters no round's place or counts. After late shaping, each round from there is
-  what the pattern and those changes make of the round before. What a joined piece's round 1 is made
-  from is only tested.
-- Proved: in a piece that's up to date, late shaping gives each round the same place, counts and
-  changes as if it had been recorded in time.
-- Checked before each recount: without the change, today's charts give each of those rounds the count
-  of each color that's saved. It's proved that no recount succeeds otherwise.
-- Proved: a new late change is never the double of one that its piece was knitted without. A `change`
-  that records no new one gives the piece one that it lacked on that round.
-- Proved: a late change and `forget` keep every weighing and its grams. A late change keeps the count of
-  each weighing from before its round was last knitted, unless an older `colorwork` recorded that round.
-- Proved: `forget` takes off each weighing what that has saved as the change's recount, and alters none
-  if none has such a recount.
-- Only tested: how much a recount adds and saves, and so that forgetting a late change leaves no trace.
-  So are what `forget` does to corrections and other later weighings, which change a piece is given, that
-  a late note or a joined piece's late change is the same as one in time, and the other refusals of a late
-  change, as for the source of a begun piece.
-
-**The second sleeve**
-- Proved: a new change is recorded for pieces that are alike, on the same round, unless it's `--only`.
-  While both are up to date, each round that the second is given has the place, the count of each
-  color and the changes that were recorded for the first. That leaves out the rounds from an `--only`
-  change on.
-- Proved: a new change stays with each of those pieces by name, however the pattern is edited. No
-  other piece gets it, unless it's made like one of them. Only `change` and `forget` alter the list of
-  changes.
-- Proved: `change` and `forget` print a warning for each piece that another change is found to miss,
-  and wasn't before. Finding whether a change misses is only tested, and so are the order of the
-  warnings and the list that `changes` prints.
-- Checked whenever a round is printed: the pattern still has the piece that each change was made on,
-  and both colors of a `use` that's in force.
-- Only tested: what the second piece is given in the cases that are left out, and that `piece a and b`
-  makes two pieces alike. Changes in an older progress.json name one piece, and reach others only
-  while they're alike.
-
-**Yarn**
-- These proofs trust each weighing's record of how much had been knitted. That's proved right when you
-  weigh, but not after late shaping is recorded or forgotten (see above).
-- Proved: a projection counts every round that's left of every piece, begun or not.
-- Proved: a color's rate is the weight lost over the yarn knitted, between the weighings that NOTES.md
-  says count. A color with no rate of its own goes by the other colors'.
-- Proved: `status`, `next`, `done`, `change` and `yarn` warn of each weighed color that's still needed
-  and is short, and name every unfinished piece. A color is short if, at that rate, the knitting from
-  its latest weighing to the end takes more than was weighed. With no rate at all, it's short only if
-  it weighed nothing.
-- Proved: those commands and `weigh` never succeed while a weighed or knitted symbol is missing from the
-  pattern. Each checks that as it runs.
-- Proved: a slip and its correction give the same rates, own or borrowed, as one weighing with the
-  last total and the new balls of both. That the printed projections then match is only tested.
-- Proved: `weigh` adds one weighing of the color that you name, and only `unweigh` removes one.
-- Only tested: reading the weights, taking back a weighing, the printed grams, "only just last",
-  the warnings of `weigh` and `unravel`, and that there's no warning when there's plenty. A projection
-  is an estimate, which is as good as your scale and as steady as your tension.
-
-The rounds, the misses and the yarn reports are also compared with a separate model of a body, two
-sleeves and a yoke, through drawn runs of knitting, unraveling, changes in time and late,
-`forget`, weighings, splits and other edits to the pattern.
+A projection is still an estimate, which is as good as your scale and as steady as your tension.
