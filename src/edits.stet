@@ -4,9 +4,7 @@ part of project
 // Refuses a pattern that no longer fits what's saved. If it has several faults, this is the order
 // in which they're told. `in_hand` names the piece that the command is for.
 pub fn Project.check_edits(self, in_hand: Str?) {
-  claim if succeeds {
-    @has_weighed_colors() and @check_place() succeeds and @has_knitted_colors()
-  }
+  claim succeeds == (@has_weighed_colors() and @check_place() succeeds and @has_knitted_colors())
 
   // Without its symbol, a color's warnings would stop.
   if @lost_weighed_color() is some(lost) {
