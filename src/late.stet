@@ -60,14 +60,14 @@ pub spec fn Project.is_round_as_drawn(self, piece: Piece, at: Int) -> Bool {
   rounds = @progress.rounds(piece.name)
   knitted = rounds.get(at) else return false
   made = @progress.changes.filter(change => knitted.changes.has(change.number))
-  @first_place(piece) returns first
-    and round_with_changes(@pattern, piece.plan, place_after(first, rounds, at), made) returns some(
-      next
-    )
-    and every color: Symbol {
-      stitches_in(knitted.colors, color)
-        == next.stitches.sum(panel => panel.count(stitch => stitch.color == color))
-    }
+  @first_place(piece) returns first and {
+    from = place_after(first, rounds, at)
+    round_with_changes(@pattern, piece.plan, from, made) returns some(next)
+      and every color: Symbol {
+        stitches_in(knitted.colors, color)
+          == next.stitches.sum(panel => panel.count(stitch => stitch.color == color))
+      }
+  }
 }
 
 // Puts a recorded change into the round that was really knitted with it.

@@ -62,12 +62,9 @@ pub fn Project.next_round(self, piece: Piece) -> Round? {
 // Returns the piece's round of this number, if it starts at `place`.
 fn Project.round_with_due_changes(self, piece: Piece, number: Int, place: Place) -> Round? {
   claim if succeeds {
-    round_with_changes(
-      @pattern,
-      piece.plan,
-      place,
-      changes_due(@progress.changes, piece, number),
-    ) returns next and identical(result, next)
+    changes = changes_due(@progress.changes, piece, number)
+    round_with_changes(@pattern, piece.plan, place, changes) returns next
+      and identical(result, next)
   }
 
   claim if succeeds and result is some(next) { round.is_within(piece.plan, next.place) }
@@ -174,13 +171,9 @@ pub spec fn Project.is_forecast(self, piece: Piece, forecast: Forecast) -> Bool 
 // Whether these rounds take the piece from `start` to its end.
 pub spec fn Project.are_last_rounds(self, piece: Piece, start: Place, ahead: [Knitted]) -> Bool {
   due = changes_due(@progress.changes, piece, @rounds_done(piece) + ahead.size + 1)
+  end = place_after(start, ahead, ahead.size)
   @are_rounds(piece, @rounds_done(piece), start, ahead)
-    and round_with_changes(
-      @pattern,
-      piece.plan,
-      place_after(start, ahead, ahead.size),
-      due,
-    ) returns none
+    and round_with_changes(@pattern, piece.plan, end, due) returns none
 }
 
 pub spec fn Project.is_unchanged(self, piece: Piece) -> Bool {

@@ -41,6 +41,7 @@ pub spec fn names_unfinished(text: [u8], forecasts: [Forecast]) -> Bool {
 
 // Says of each of these colors whether it will last.
 pub fn outlooks(project: Project, colors: [Color]) -> Text {
+  claim if succeeds { project.has_changed_pieces() }
   claim if succeeds {
     every color in colors {
       if runs_short(project, project.forecasts(), color.symbol) {
@@ -55,6 +56,7 @@ pub fn outlooks(project: Project, colors: [Color]) -> Text {
 
 // Says the same, for just the colors that may run out.
 pub fn warnings(project: Project) -> Text {
+  claim if succeeds { project.has_changed_pieces() }
   claim if succeeds {
     every color in project.pattern.colors {
       if runs_short(project, project.forecasts(), color.symbol) {
