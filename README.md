@@ -239,7 +239,7 @@ Each of these can mislead you, and none is refused.
 
 ## What's proved, and what's only tested
 
-What's *proved* has been checked by a computer for every possible pattern and history. The proofs begin
+What's *proved* has been shown by a computer to hold for every possible pattern and history. The proofs begin
 once your files have been read, and are about commands that are carried out.
 
 - **Stitches.** The round that `next`, `done` or `change` gives you uses exactly the stitches on your
@@ -250,11 +250,12 @@ once your files have been read, and are about commands that are carried out.
 - **Your place.** Knitting on and then unraveling gives back the same place, counts and next round. Only
   `done` and `unravel` alter how many rounds a piece has done, and only for the piece that you name.
 - **The second sleeve.** A new change is recorded for both sleeves, unless it's `--only`, and stays with
-  both if you split them. Up to any `--only` change, each round of the second has the first's place,
-  changes and number of stitches in each color.†
+  both if you split them. Until any `--only` change, each round of the second has the same place, changes
+  and number of stitches in each color as the first had.†
 - **Late changes.** Late shaping gives a piece the same rounds and counts as if you'd recorded it in
   time.† It alters no weighing from before its round was last knitted, unless an older `colorwork`
-  recorded that round. A new late change never doubles one that its piece was knitted without.
+  recorded that round. A new late change never has the round and words of one that its piece was knitted
+  without.
 - **Yarn.** If a weighed color that you still need will run short at its rate, `status`, `next`, `done`,
   `change` and `yarn` warn you, counting every unfinished piece, begun or not. A slip and its correction
   give the same rate as one weighing with the last total and the new balls of both. All this trusts the
@@ -266,8 +267,8 @@ redrawn chart, and a progress.json that you've edited by hand.
 
 Some rules are *checked as a command runs*, and it's proved that the command is refused if they fail.
 Every command but `unravel` checks that the pattern still leads to your place, and that no begun piece has
-an unfinished source. `weigh` and the five above check that no weighed or knitted symbol is missing. Late
-shaping checks that a redrawn chart wouldn't alter a knitted round's counts.
+an unfinished source. `status`, `next`, `done`, `change`, `weigh` and `yarn` check that no weighed or
+knitted symbol is missing. Late shaping checks that a redrawn chart wouldn't alter a knitted round's counts.
 
 Everything else is *only tested*, on examples and against a separate model of a sweater. That includes:
 - reading your pattern, your changes and your weights, and accepting a fair command;
