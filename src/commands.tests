@@ -1,5 +1,4 @@
 // Runs drawn commands in memory, and compares what they print with the slow model in model/.
-import arrays
 import ./driver/folder { Folder, change_command, done_command, weigh_command }
 import ./driver/printed_round { expect_round }
 import ./driver/steps { Loss, Scale, Step, expect_agreement }
@@ -27,8 +26,8 @@ fn fixed_sweater(widths: [Width; 2], stretches: [Stretch; 3], rhythm: Rhythm? = 
 
 // Any round of this sweater can take an increase at its ends.
 fn unshaped_sweater() -> Sweater {
-  motifs: [Motif; 3] = [:peerie, :wave, :b]
-  fixed_sweater([7, 9], arrays.map(motifs, motif => shortest(motif, is_centered: true)))
+  first = shortest(:peerie, is_centered: true)
+  fixed_sweater([7, 9], [first, Stretch { ..first, motif: :wave }, Stretch { ..first, motif: :b }])
 }
 
 fn mended_sweater(sleeve: Design, body: Design) -> Sweater {
