@@ -239,8 +239,8 @@ Each of these can mislead you, and none is refused.
 
 ## What's proved, and what's only tested
 
-What's *proved* has been shown by a computer to hold for every possible pattern and history. The proofs begin
-once your files have been read, and are about commands that are carried out.
+What's *proved* has been shown by a computer to hold for every possible pattern and history. The proofs
+begin once your files have been read, and are about commands that are carried out.
 
 - **Stitches.** The round that `next`, `done` or `change` gives you uses exactly the stitches on your
   needles, and `done` records that same round. At a join, the stitches that you work and those that you
@@ -253,7 +253,7 @@ once your files have been read, and are about commands that are carried out.
   both if you split them. Until any `--only` change, each round of the second has the same place, changes
   and number of stitches in each color as the first had.†
 - **Late changes.** Late shaping gives a piece the same rounds and counts as if you'd recorded it in
-  time.† It alters no weighing from before its round was last knitted, unless an older `colorwork`
+  time.† A weighing from before its round was last knitted keeps its count, unless an older `colorwork`
   recorded that round. A new late change never has the round and words of one that its piece was knitted
   without.
 - **Yarn.** If a weighed color that you still need will run short at its rate, `status`, `next`, `done`,
